@@ -1,0 +1,72 @@
+// What one owner gets.
+import ./terms { Mode }
+
+pub data Assignment<Item: Key + Copy> {
+  // The positions of the owner's bundles in the plan's list, in ascending order.
+  bundles: List<Size>,
+  // The items that the owner had, and that none of those bundles holds.
+  added: Set<Item>,
+  // The items that those bundles hold, and that the owner didn't have.
+  withheld: Set<Item>,
+}
+
+// Gives an owner each of the picked bundles that the mode allows, and works out the exceptions
+// that turn those into exactly `items`.
+pub fn assign<Item: Key + Copy>(
+  items: Set<Item>,
+  bundles: [Set<Item>],
+  picks: [Size],
+  mode: Mode,
+) -> Assignment<Item> {
+  claim result.reproduces(items, bundles)
+  claim result.has_no_idle_exception(bundles)
+  claim if mode is :strict { result.stays_within(items, bundles) }
+
+  var given = List<Size>(), supplied = Set<Item>()
+  for pick in picks {
+    invariant every at in given { at < bundles.size }
+    invariant every item: Item { supplied.has(item) == supplies(bundles, given, item) }
+    invariant if mode is :strict {
+      every item in supplied { items.has(item) }
+    }
+
+    if mode is :strict and not items.has_all(bundles[pick]) { continue }
+    supplied.add_all(bundles[pick])
+    given.push(pick)
+  }
+
+  Assignment {
+    bundles: given,
+    added: items.difference(supplied),
+    withheld: supplied.difference(items),
+  }
+}
+
+pub fn Assignment.exception_count(self) -> Size { @added.size + @withheld.size }
+
+// The package's claims are written in terms of these definitions.
+
+spec fn supplies<Item: Key + Copy>(bundles: [Set<Item>], given: [Size], item: Item) -> Bool {
+  any at in given { at < bundles.size and bundles[at].has(item) }
+}
+
+// The owner's bundles exist, and with the exceptions they come to exactly `items`.
+pub spec fn Assignment.reproduces(self, items: Set<Item>, bundles: [Set<Item>]) -> Bool {
+  (every at in @bundles { at < bundles.size }) and every item: Item {
+    items.has(item)
+      == ((supplies(bundles, @bundles, item) or @added.has(item)) and not @withheld.has(item))
+  }
+}
+
+// Nothing is added that a bundle supplies anyway, and nothing is withheld that none supplies.
+pub spec fn Assignment.has_no_idle_exception(self, bundles: [Set<Item>]) -> Bool {
+  (every item in @added { not supplies(bundles, @bundles, item) })
+    and every item in @withheld { supplies(bundles, @bundles, item) }
+}
+
+// None of the owner's bundles holds anything but `items`.
+pub spec fn Assignment.stays_within(self, items: Set<Item>, bundles: [Set<Item>]) -> Bool {
+  every item: Item {
+    if supplies(bundles, @bundles, item) { items.has(item) }
+  }
+}

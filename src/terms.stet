@@ -1,0 +1,21 @@
+// What a plan is charged for, and what it may do.
+
+pub type Charge = Int where it >= 0
+
+// A bundle is charged once, however many owners get it. An exception is one item that's added to
+// one owner, or withheld from one owner.
+pub data Charges { per_bundle: Charge, per_exception: Charge }
+
+// In strict mode, nobody gets a bundle that holds an item they didn't have. In lenient mode they
+// may, and that item is then withheld from them.
+pub type Mode = strict | lenient
+
+// The total is wider than a charge, so that a caller can use the largest Int to mean "never".
+pub fn Charges.total(self, bundles: Size, exceptions: Size) -> i128 {
+  claim result == @per_bundle * bundles + @per_exception * exceptions
+
+  i128(@per_bundle) * bundles + i128(@per_exception) * exceptions
+}
+
+expect Charges { per_bundle: 5, per_exception: 2 }.total(3, 4) == 23
+expect Charges { per_bundle: Int.max_value(), per_exception: 1 }.total(4, 4) == i128(1) << 65
