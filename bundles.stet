@@ -3,9 +3,11 @@
 pub module
 
 import ./src/assignment
+import ./src/plan
 import ./src/terms
 
 pub type Charge = terms.Charge
 pub type Charges = terms.Charges
 pub type Mode = terms.Mode
 pub type Assignment<Item: Key + Copy> = assignment.Assignment<Item>
+pub type Plan<Owner: Key + Copy, Item: Key + Copy> = plan.Plan<Owner, Item>

@@ -44,6 +44,21 @@ pub fn assign<Item: Key + Copy>(
 
 pub fn Assignment.exception_count(self) -> Size { @added.size + @withheld.size }
 
+// Returns how many more exceptions this owner would need without one of the plan's bundles.
+internal fn Assignment.exceptions_saved_by(self, bundle: Size, bundles: [Set<Item>]) -> Int {
+  claim result == @saving_from(bundle, bundles)
+
+  if not @bundles.has(bundle) { return 0 }
+
+  var saved = 0
+  for item in bundles[bundle] {
+    if @bundles.any(other => other != bundle and bundles[other].has(item)) { continue }
+    saved += if @withheld.has(item) { -1 } else { 1 }
+  }
+
+  saved
+}
+
 // The package's claims are written in terms of these definitions.
 
 spec fn supplies<Item: Key + Copy>(bundles: [Set<Item>], given: [Size], item: Item) -> Bool {
@@ -69,4 +84,19 @@ pub spec fn Assignment.stays_within(self, items: Set<Item>, bundles: [Set<Item>]
   every item: Item {
     if supplies(bundles, @bundles, item) { items.has(item) }
   }
+}
+
+// Without a bundle, each item that only it supplied either has to be added, or no longer has to be
+// withheld.
+pub spec fn Assignment.saving_from(self, bundle: Int, bundles: [Set<Item>]) -> Int {
+  if not (0 <= bundle < bundles.size and any at in @bundles { at == bundle }) { return 0 }
+  bundles[bundle].keys().sum(item => @saving_on(item, bundle, bundles))
+}
+
+spec fn Assignment.saving_on(self, item: Item, bundle: Int, bundles: [Set<Item>]) -> Int {
+  if any at in @bundles { at != bundle and at < bundles.size and bundles[at].has(item) } {
+    return 0
+  }
+
+  if @withheld.has(item) { -1 } else { 1 }
 }

@@ -1,3 +1,10 @@
 // Tests write a set of items as a word, with a letter for each item.
 
 pub fn letters(word: Str) -> Set<Char> { Set.of(word.char_list()) }
+
+// Returns a table whose owners are numbered from 0.
+pub fn owners_of(words: [Str]) -> Map<Int, Set<Char>> {
+  var owners = Map<Int, Set<Char>>()
+  for owner, word in words { owners[owner] = letters(word) }
+  owners
+}

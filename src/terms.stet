@@ -17,5 +17,10 @@ pub fn Charges.total(self, bundles: Size, exceptions: Size) -> i128 {
   i128(@per_bundle) * bundles + i128(@per_exception) * exceptions
 }
 
+// A bundle that only breaks even isn't worth having, since fewer bundles are easier to manage.
+internal fn Charges.is_worth_a_bundle(self, exceptions_saved: Int) -> Bool {
+  i128(@per_exception) * exceptions_saved > @per_bundle
+}
+
 expect Charges { per_bundle: 5, per_exception: 2 }.total(3, 4) == 23
 expect Charges { per_bundle: Int.max_value(), per_exception: 1 }.total(4, 4) == i128(1) << 65

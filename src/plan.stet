@@ -1,0 +1,131 @@
+// Turns a proposal into a plan. The search only proposes, so the rules that are proved here hold
+// whatever it comes up with.
+import ./assignment { Assignment, assign }
+import ./terms { Charges, Mode }
+
+pub data Plan<Owner: Key + Copy, Item: Key + Copy> {
+  bundles: List<Set<Item>>,
+  assignments: Map<Owner, Assignment<Item>>,
+  total_charge: i128,
+}
+
+// `picks` has a list of positions in `bundles` for each owner, in the owners' order.
+pub data Proposal<Item: Key + Copy> { bundles: List<Set<Item>>, picks: List<List<Size>> }
+
+// Makes a plan of the proposed bundles, leaving out any that doesn't pay for itself.
+pub fn settle<Owner: Key + Copy, Item: Key + Copy>(
+  owners: Map<Owner, Set<Item>>,
+  take proposal: Proposal<Item>,
+  charges: Charges,
+  mode: Mode,
+) -> Plan<Owner, Item> {
+  claim result.reproduces(owners)
+  claim if mode is :strict { result.stays_within(owners) }
+  claim result.is_charged_fairly(charges)
+  claim result.has_only_paying_bundles(charges)
+
+  loop {
+    decreases proposal.bundles.size
+
+    plan = follow(owners, proposal, charges, mode)
+    unpaid = plan.find_unpaid_bundle(charges) else return plan
+    proposal.remove_bundle(unpaid)
+  }
+}
+
+fn follow<Owner: Key + Copy, Item: Key + Copy>(
+  owners: Map<Owner, Set<Item>>,
+  proposal: Proposal<Item>,
+  charges: Charges,
+  mode: Mode,
+) -> Plan<Owner, Item> {
+  claim result.bundles.size == proposal.bundles.size
+  claim result.reproduces(owners)
+  claim if mode is :strict { result.stays_within(owners) }
+  claim result.is_charged_fairly(charges)
+
+  var assignments = Map<Owner, Assignment<Item>>()
+  for owner, items in owners {
+    assignments[owner] = assign(items, proposal.bundles, proposal.picks[assignments.size], mode)
+  }
+
+  var plan = Plan { bundles: proposal.bundles, assignments, total_charge: 0 }
+  plan.total_charge = charges.total(plan.bundles.size, plan.exception_count())
+  plan
+}
+
+fn Proposal.remove_bundle(edit self, bundle: Size) {
+  claim @bundles.size == old @bundles.size - 1
+
+  _ = @bundles.remove(bundle)
+  for edit picks in @picks {
+    picks.retain(pick => pick != bundle)
+    for edit pick in picks {
+      if pick > bundle { pick -= 1 }
+    }
+  }
+}
+
+fn Plan.find_unpaid_bundle(self, charges: Charges) -> Size? {
+  claim if result is none { @has_only_paying_bundles(charges) }
+
+  for bundle in 0..@bundles.size {
+    if not charges.is_worth_a_bundle(@exceptions_saved_by(bundle)) { return bundle }
+  }
+
+  none
+}
+
+// Counts the items that are added or withheld, over all owners.
+pub fn Plan.exception_count(self) -> Size {
+  claim result == @assignments.values().sum(each => each.added.size + each.withheld.size)
+
+  var count = 0
+  for _, assignment in @assignments { count += assignment.exception_count() }
+  count
+}
+
+// Returns how many more exceptions there would be without the bundle at this position, if its
+// owners kept their other bundles.
+pub fn Plan.exceptions_saved_by(self, bundle: Size) -> Int {
+  require bundle < @bundles.size
+  claim result == @saving_from(bundle)
+
+  var saved = 0
+  for _, assignment in @assignments { saved += assignment.exceptions_saved_by(bundle, @bundles) }
+  saved
+}
+
+// The package's claims are written in terms of these definitions.
+
+// The plan has exactly these owners, and gives each of them exactly their items.
+pub spec fn Plan.reproduces(self, owners: Map<Owner, Set<Item>>) -> Bool {
+  @assignments.size == owners.size and every owner, items in owners {
+    @assignments.get(owner) is some(assignment) and assignment.reproduces(items, @bundles)
+  }
+}
+
+// Nobody gets a bundle that holds an item they didn't have.
+pub spec fn Plan.stays_within(self, owners: Map<Owner, Set<Item>>) -> Bool {
+  every owner, items in owners {
+    @assignments.get(owner) is some(assignment) and assignment.stays_within(items, @bundles)
+  }
+}
+
+// The total is what the bundles and exceptions come to, and each exception changes something.
+pub spec fn Plan.is_charged_fairly(self, charges: Charges) -> Bool {
+  exceptions = @assignments.values().sum(each => each.added.size + each.withheld.size)
+  @total_charge == charges.per_bundle * @bundles.size + charges.per_exception * exceptions
+    and every _, assignment in @assignments { assignment.has_no_idle_exception(@bundles) }
+}
+
+// Removing any one bundle would raise the total charge.
+pub spec fn Plan.has_only_paying_bundles(self, charges: Charges) -> Bool {
+  every bundle in 0..@bundles.size {
+    charges.per_exception * @saving_from(bundle) > charges.per_bundle
+  }
+}
+
+spec fn Plan.saving_from(self, bundle: Int) -> Int {
+  @assignments.values().sum(assignment => assignment.saving_from(bundle, @bundles))
+}

@@ -1,0 +1,24 @@
+import ./letters { letters, owners_of }
+
+const charges = Charges { per_bundle: 3, per_exception: 1 }
+
+test "of two bundles that each make the other needless, only one is removed" {
+  proposal = Proposal<Char> { bundles: [letters("abc"), letters("abc")], picks: [[0, 1], [0, 1]] }
+  plan = settle(owners_of(["abc", "abcd"]), proposal, charges, each(Mode.all))
+  expect plan.bundles == [letters("abc")]
+  expect plan.assignments[1] == Assignment { bundles: [0], added: letters("d"), withheld: Set() }
+  expect plan.exceptions_saved_by(0) == 6
+  expect plan.total_charge == 4
+}
+
+test "a bundle that only breaks even is removed" {
+  proposal = Proposal<Char> { bundles: [letters("abc")], picks: [[0]] }
+  plan = settle(owners_of(["abc"]), proposal, charges, :strict)
+  expect plan.bundles.is_empty() and plan.exception_count() == 3
+}
+
+test "what's withheld counts against a bundle" {
+  proposal = Proposal<Char> { bundles: [letters("abcdef")], picks: [[0]] }
+  expect settle(owners_of(["abcde"]), proposal, charges, :lenient).exceptions_saved_by(0) == 4
+  expect settle(owners_of(["abcd"]), proposal, charges, :lenient).bundles.is_empty()
+}
