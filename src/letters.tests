@@ -1,4 +1,5 @@
 // Tests write a set of items as a word, with a letter for each item.
+import bitset { BitSet }
 
 pub fn letters(word: Str) -> Set<Char> { Set.of(word.char_list()) }
 
@@ -8,3 +9,5 @@ pub fn owners_of(words: [Str]) -> Map<Int, Set<Char>> {
   for owner, word in words { owners[owner] = letters(word) }
   owners
 }
+
+pub fn bits_of(word: Str) -> BitSet { BitSet.of(word.bytes.map(letter => Size(letter - 'a'))) }
