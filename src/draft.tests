@@ -1,0 +1,47 @@
+import ./letters { bits_of, rows_of, words_of }
+
+const charges = Charges { per_bundle: 3, per_exception: 1 }
+
+test "a change that doesn't help is undone" {
+  rows = rows_of(["abc", "abcd"])
+  var draft = Draft.new(rows, charges, each(Mode.all))
+  expect draft.attempt((edit trial) => { trial.add(bits_of("abc")) })
+  expect not draft.attempt((edit trial) => trial.put(0, bits_of("ab")))
+  expect words_of(draft.bundles) == ["abc"] and draft.charge() == 4
+}
+
+test "a better bundle pushes out the one that it makes needless" {
+  rows = rows_of(["abc", "abcd"])
+  var draft = Draft.new(rows, charges, each(Mode.all))
+  draft.add(bits_of("ab"))
+  expect draft.attempt((edit trial) => { trial.add(bits_of("abc")) })
+  expect words_of(draft.bundles) == ["abc"]
+}
+
+fn bits(mask: u8) -> BitSet { BitSet.of_words([mask]) }
+
+fn Draft.count_exceptions(self, without: Size?) -> Int {
+  var count = 0
+  for at, row in @rows {
+    for item in 0..8 {
+      is_supplied = @choices[at].picks.any(slot => slot != without and @bundles[slot].has(item))
+      if is_supplied != row.items.has(item) { count += row.weight }
+    }
+  }
+
+  count
+}
+
+test "the running totals match a recount" (owned: [u8; 6], changes: List<(u8, u8)>, mode: Mode) {
+  rows = List.filled_by(6, at => Row { items: bits(owned[at]), weight: at + 1 })
+  var draft = Draft.new(rows, charges, mode)
+  for (place, mask) in changes {
+    slot = place % 5
+    if slot < draft.bundles.size { draft.put(slot, bits(mask)) } else { draft.add(bits(mask)) }
+
+    expect draft.exceptions == draft.count_exceptions(none)
+    for other, saving in draft.savings {
+      expect saving == draft.count_exceptions(other) - draft.exceptions
+    }
+  }
+}
