@@ -4,6 +4,7 @@ pub module
 
 import ./src/assignment
 import ./src/plan
+import ./src/search
 import ./src/terms
 
 pub type Charge = terms.Charge
@@ -11,3 +12,19 @@ pub type Charges = terms.Charges
 pub type Mode = terms.Mode
 pub type Assignment<Item: Key + Copy> = assignment.Assignment<Item>
 pub type Plan<Owner: Key + Copy, Item: Key + Copy> = plan.Plan<Owner, Item>
+
+// Returns some bundles, which of them each owner gets, and the items to add or withhold so that
+// each owner has exactly their set. It looks for a low total charge, but may miss the lowest. The
+// same input, in the same order, always gives the same plan.
+pub fn find<Owner: Key + Copy, Item: Key + Copy + Owned>(
+  owners: Map<Owner, Set<Item>>,
+  charges: Charges,
+  mode: Mode,
+) -> Plan<Owner, Item> {
+  claim result.reproduces(owners)
+  claim if mode is :strict { result.stays_within(owners) }
+  claim result.has_only_paying_bundles(charges)
+  claim result.is_charged_fairly(charges)
+
+  plan.settle(owners, search.propose(owners, charges, mode), charges, mode)
+}

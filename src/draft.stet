@@ -5,8 +5,10 @@ import ./choice { Choice, choose_leniently, choose_strictly }
 import ./grid { Row }
 import ./terms { Charges, Mode }
 
-// How many combinations of bundles a row tries in lenient mode.
+// How many combinations of bundles a row tries in lenient mode, during the search and at its end.
+// The second is enough to try every combination of 12 bundles.
 const quick_tries = 16
+const final_tries = 1 << 12
 
 pub type Draft {
   pub readonly rows: [Row],
@@ -70,6 +72,28 @@ pub fn Draft.put(edit self, slot: Size, take bundle: BitSet) {
   }
 }
 
+// Returns the intersection of the rows that have all of `core`, or none if no row does.
+pub fn Draft.common_items(self, core: BitSet) -> BitSet? {
+  first = try @rows.first_where(row => row.items.has_all(core))
+  var common = first.items
+  for row in @rows {
+    if row.items.has_all(core) { common.retain_all(row.items) }
+  }
+
+  common
+}
+
+// Returns how many exceptions a new bundle would save, if everyone kept the bundles they have.
+pub fn Draft.gain(self, bundle: BitSet) -> Int {
+  size = bundle.count()
+  var total = 0
+  for at, row in @rows {
+    if @gain_for(at, bundle, size) is some(gain) { total += row.weight * gain }
+  }
+
+  total
+}
+
 // Returns how many exceptions one of a row's owners would save by also getting a bundle of `size`
 // items. It's none if the mode forbids that, or they'd be worse off.
 fn Draft.gain_for(self, row: Size, bundle: BitSet, size: Size) -> Size? {
@@ -120,4 +144,17 @@ pub fn Draft.attempt(edit self, change: fn(edit Draft)) -> ignorable Bool {
 // A lower rank is better. Between equal charges, it prefers fewer bundles and then smaller ones.
 pub fn Draft.rank(self) -> (i128, Size, Size) {
   (@charge(), @slots().size, @bundles.sum(bundle => bundle.count()))
+}
+
+// Lets each row choose with more care, and then removes any bundle that costs as much as its owners
+// would lose by switching to others.
+pub fn Draft.finish(edit self) {
+  @tries = final_tries
+  for row in 0..@rows.size { @choose_again(row) }
+
+  for _ in 0..@bundles.size {
+    slots = @slots()
+    for slot in slots { @attempt((edit trial) => trial.remove(slot)) }
+    if @slots() == slots { return }
+  }
 }

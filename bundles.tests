@@ -1,0 +1,33 @@
+import ./src/letters { letters, owners_of }
+
+fn per_bundle(charge: Charge) -> Charges { Charges { per_bundle: charge, per_exception: 1 } }
+
+test "mixtures of two packs come apart, and a stray item is added by itself" {
+  plan = find(owners_of(["abcd", "xyz", "abcdxyz", "abcdq"]), per_bundle(3), each(Mode.all))
+  expect plan.bundles == [letters("abcd"), letters("xyz")]
+  expect plan.assignments[2] == Assignment<Char> { bundles: [0, 1], added: Set(), withheld: Set() }
+  expect plan.assignments[3]
+    == Assignment<Char> { bundles: [0], added: letters("q"), withheld: Set() }
+  expect plan.total_charge == 7
+}
+
+test "no owners, or owners with nothing, cost nothing" {
+  owners = owners_of(["", ""][..each(0..=2)])
+  plan = find(owners, per_bundle(0), each(Mode.all))
+  expect plan.bundles.is_empty() and plan.total_charge == 0
+  expect plan.assignments.keys() == owners.keys()
+}
+
+test "free exceptions leave no bundles, and free bundles leave no exceptions" {
+  owners = owners_of(["ab", "bc", "abc", "d"])
+  mode = each(Mode.all)
+  expect find(owners, Charges { per_bundle: each(0, 1), per_exception: 0 }, mode).bundles.is_empty()
+  expect find(owners, per_bundle(0), mode).exception_count() == 0
+}
+
+test "the largest charges don't overflow" {
+  most = Int.max_value()
+  charges = Charges { per_bundle: most, per_exception: most }
+  plan = find(owners_of(["ab", "abc", "xy"]), charges, each(Mode.all))
+  expect plan.total_charge == i128(most) * 3
+}

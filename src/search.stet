@@ -1,0 +1,44 @@
+// Looks for a cheap plan, by improving a draft until no step helps.
+import ./candidates { add_candidates }
+import ./draft { Draft }
+import ./grid { Grid, grid_of }
+import ./plan { Proposal }
+import ./terms { Charges, Mode }
+
+pub fn propose<Owner: Key, Item: Key + Copy + Owned>(
+  owners: Map<Owner, Set<Item>>,
+  charges: Charges,
+  mode: Mode,
+) -> Proposal<Item> {
+  grid = grid_of(owners)
+  var draft = Draft.new(grid.rows, charges, mode)
+  improve(edit draft)
+  draft.finish()
+  proposal_of(draft, grid)
+}
+
+// Every change that's kept lowers the draft's rank, so this comes to an end.
+fn improve(edit draft: Draft) {
+  loop {
+    before = draft.rank()
+    add_candidates(edit draft)
+    if draft.rank() >= before { return }
+  }
+}
+
+// Lists the bundles that save the most first.
+fn proposal_of<Item: Key + Copy>(draft: Draft, grid: Grid<Item>) -> Proposal<Item> {
+  slots = draft.slots().sorted_by(slot => -draft.savings[slot])
+  var positions = Map<Size, Size>()
+  for position, slot in slots { positions[slot] = position }
+
+  row_picks = List.filled_by(grid.rows.size, row => {
+    needed = draft.choices[row].needed_picks(grid.rows[row].items, draft.bundles)
+    needed.map(slot => positions[slot]).sorted()
+  })
+
+  Proposal {
+    bundles: slots.map(slot => grid.items_in(draft.bundles[slot])),
+    picks: grid.owner_rows.map(row => row_picks[row]),
+  }
+}
