@@ -1,0 +1,106 @@
+// Checks plans against the spec's words by brute force. A set of items is a mask here, and nothing
+// of the package's is called but `find`.
+import bundles { Charges, Mode, Plan }
+import random
+
+data Problem { owned: List<u64>, charges: Charges, mode: Mode }
+
+// Each owner has a mixture of a few packs, with an item flipped here and there.
+fn random_problem(seed: u32, mode: Mode, max_owners: Int, item_count: Int) -> Problem {
+  var rng = random.new(seed)
+  all_items = (u64(1) << item_count) - 1
+  packs = List.filled_by(rng.between(1, 6), _ => rng.next() & rng.next() & all_items)
+  noise = [0.0, 0.05, 0.15, 0.5][rng.below(4)]
+  owned = List.filled_by(rng.between(0, max_owners), _ => {
+    var mask: u64 = 0
+    for pack in packs {
+      if rng.chance(0.5) { mask |= pack }
+    }
+
+    for item in 0..item_count {
+      if rng.chance(noise) { mask ^= u64(1) << item }
+    }
+
+    mask
+  })
+
+  Problem {
+    owned,
+    charges: Charges { per_bundle: rng.below(9), per_exception: rng.below(4) },
+    mode,
+  }
+}
+
+fn Problem.solve(self) -> Plan<Int, u8> {
+  var owners = Map<Int, Set<u8>>()
+  for owner, mask in @owned {
+    owners[owner] =
+      Set.of(List.filled_by(64, bit => u8(bit)).filter(bit => ((mask >> bit) & 1) == 1))
+  }
+
+  bundles.find(owners, @charges, @mode)
+}
+
+fn mask_of(items: Set<u8>) -> u64 {
+  var mask: u64 = 0
+  for item in items { mask |= u64(1) << item }
+  mask
+}
+
+// Returns the charge for these bundles, if each owner gets the best combination that's allowed.
+fn Problem.lowest_charge(self, masks: [u64]) -> Int {
+  var unions = Set<u64>.of([0])
+  for mask in masks { unions.extend(unions.map(union => union | mask)) }
+
+  exceptions = @owned.sum(owned => {
+    allowed = unions.keys().filter(union => @mode is :lenient or (union & ~owned) == 0)
+    allowed.map(union => (union ^ owned).count_ones()).min() else panic("no bundles is allowed")
+  })
+
+  @charges.per_bundle * masks.size + @charges.per_exception * exceptions
+}
+
+test "a plan gives each owner their set, and is charged for what it uses" (seed: u32, mode: Mode) {
+  problem = random_problem(seed, mode, 20, 40)
+  plan = problem.solve()
+  var exceptions = 0
+  for owner, owned in problem.owned {
+    assignment = plan.assignments[owner]
+    var supplied: u64 = 0
+    for at in assignment.bundles { supplied |= mask_of(plan.bundles[at]) }
+
+    expect ((supplied | mask_of(assignment.added)) & ~mask_of(assignment.withheld)) == owned
+    expect mode is :lenient or (supplied & ~owned) == 0
+    expect assignment.bundles.is_sorted()
+    exceptions += (supplied ^ owned).count_ones()
+  }
+
+  Charges { per_bundle, per_exception } = problem.charges
+  expect plan.total_charge == per_bundle * plan.bundles.size + per_exception * exceptions
+}
+
+test "removing a bundle costs more, even if its owners switch to others" (seed: u32, mode: Mode) {
+  problem = random_problem(seed, mode, 12, 12)
+  plan = problem.solve()
+  masks = plan.bundles.map(mask_of)
+  expect problem.lowest_charge(masks) == plan.total_charge
+  for at in 0..masks.size {
+    expect problem.lowest_charge(masks[..at] + masks[at + 1..]) > plan.total_charge
+  }
+}
+
+test "nobody gets a bundle that saves them nothing" (seed: u32, mode: Mode) {
+  problem = random_problem(seed, mode, 20, 20)
+  plan = problem.solve()
+  for owner, owned in problem.owned {
+    assignment = plan.assignments[owner]
+    for left_out in assignment.bundles {
+      var rest: u64 = 0
+      for at in assignment.bundles {
+        if at != left_out { rest |= mask_of(plan.bundles[at]) }
+      }
+
+      expect (rest ^ owned).count_ones() > assignment.added.size + assignment.withheld.size
+    }
+  }
+}
