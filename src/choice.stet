@@ -3,7 +3,7 @@ import bitset { BitSet }
 import ./bits { difference, intersection, union }
 
 pub data Choice {
-  // Positions in the list of bundles, in ascending order.
+  // Positions in the list of bundles.
   picks: List<Size>,
   // For each pick, how many more exceptions there would be without it.
   savings: List<Int>,
@@ -14,11 +14,10 @@ pub data Choice {
 }
 
 pub fn Choice.of(items: BitSet, bundles: [BitSet], take picks: List<Size>) -> Choice {
-  picks.sort()
   var supplied = BitSet.new(), supplied_twice = BitSet.new()
   for pick in picks {
     if supplied.has_any(bundles[pick]) {
-      supplied_twice.add_all(intersection(supplied, bundles[pick]))
+      supplied_twice.add_all(intersection(bundles[pick], supplied))
     }
 
     supplied.add_all(bundles[pick])
@@ -66,7 +65,7 @@ pub fn choose_leniently(items: BitSet, bundles: [BitSet], previous: [Size], trie
   start = Combination { picks: [], missing: strict.missing, accepted: items, withheld: 0 }
   var best = start
   for pick in previous {
-    if options.has(pick) { best = best.plus(pick, bundles[pick]) }
+    if options.has(pick) { best.add(pick, bundles[pick]) }
   }
 
   var search = Search { bundles, best, tries_left: tries }
@@ -85,13 +84,11 @@ fn Combination.overshoot(self, bundle: BitSet) -> Int {
   bundle.count() - bundle.count_shared(@accepted)
 }
 
-fn Combination.plus(self, pick: Size, bundle: BitSet) -> Combination {
-  Combination {
-    picks: @picks + [pick],
-    missing: difference(@missing, bundle),
-    accepted: union(@accepted, bundle),
-    withheld: @withheld + @overshoot(bundle),
-  }
+fn Combination.add(edit self, pick: Size, bundle: BitSet) {
+  @picks.push(pick)
+  @withheld += @overshoot(bundle)
+  @missing.remove_all(bundle)
+  @accepted.add_all(bundle)
 }
 
 // A branch-and-bound search. It takes the most promising bundle first, so that even a few tries
@@ -99,6 +96,9 @@ fn Combination.plus(self, pick: Size, bundle: BitSet) -> Combination {
 type Search { bundles: [BitSet], best: Combination, tries_left: Size }
 
 fn Search.explore(edit self, current: Combination, options: [Size]) {
+  decreases @tries_left
+  claim @tries_left <= old @tries_left
+
   if current.exceptions() < @best.exceptions() { @best = current }
 
   allowance = @best.exceptions() - current.withheld
@@ -117,20 +117,25 @@ fn Search.explore(edit self, current: Combination, options: [Size]) {
   for at, option in useful {
     if @tries_left == 0 or least_possible >= @best.exceptions() { return }
     @tries_left -= 1
-    @explore(current.plus(option, @bundles[option]), useful[at + 1..])
+    var next = copy current
+    next.add(option, @bundles[option])
+    @explore(next, useful[at + 1..])
   }
 }
 
 // Returns the picks without those that save nothing. The smallest go first, since that tends to
 // leave the fewest.
-pub fn Choice.needed_picks(take self, items: BitSet, bundles: [BitSet]) -> List<Size> {
+pub fn needed_picks(items: BitSet, bundles: [BitSet], take picks: List<Size>) -> List<Size> {
   loop {
+    decreases picks.size
+
+    choice = Choice.of(items, bundles, copy picks)
     var needless = List<Size>()
-    for at, pick in @picks {
-      if @savings[at] <= 0 { needless.push(pick) }
+    for at, saving in choice.savings {
+      if saving <= 0 { needless.push(at) }
     }
 
-    smallest = needless.min_by(pick => bundles[pick].count()) else return @picks
-    self = Choice.of(items, bundles, @picks.filter(pick => pick != smallest))
+    smallest = needless.min_by(at => bundles[picks[at]].count()) else return picks
+    _ = picks.remove(smallest)
   }
 }

@@ -20,7 +20,7 @@ test "a search with no tries keeps the previous picks" {
 test "an owner gets one large bundle in place of its parts" {
   items = bits_of("abcd")
   bundles = bundles_of(["ab", "abcd", "cd"])
-  expect choose_strictly(items, bundles).needed_picks(items, bundles) == [1]
+  expect needed_picks(items, bundles, [0, 1, 2]) == [1]
 }
 
 test "with enough tries, no combination beats the lenient choice" (seed: u32) {
@@ -42,5 +42,5 @@ test "with enough tries, no combination beats the lenient choice" (seed: u32) {
   bundles = masks.map(mask => BitSet.of_words([mask]))
   choice = choose_leniently(items, bundles, [rng.below(8)], 256)
   expect choice.exceptions == fewest
-  expect Choice.of(items, bundles, choice.needed_picks(items, bundles)).exceptions == fewest
+  expect Choice.of(items, bundles, needed_picks(items, bundles, choice.picks)).exceptions == fewest
 }

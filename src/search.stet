@@ -1,5 +1,6 @@
 // Looks for a cheap plan, by improving a draft until no step helps.
 import ./candidates { add_candidates }
+import ./choice { needed_picks }
 import ./draft { Draft }
 import ./grid { Grid, grid_of }
 import ./plan { Proposal }
@@ -33,7 +34,7 @@ fn proposal_of<Item: Key + Copy>(draft: Draft, grid: Grid<Item>) -> Proposal<Ite
   for position, slot in slots { positions[slot] = position }
 
   row_picks = List.filled_by(grid.rows.size, row => {
-    needed = draft.choices[row].needed_picks(grid.rows[row].items, draft.bundles)
+    needed = needed_picks(grid.rows[row].items, draft.bundles, draft.choices[row].picks)
     needed.map(slot => positions[slot]).sorted()
   })
 
