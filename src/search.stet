@@ -4,6 +4,7 @@ import ./choice { needed_picks }
 import ./draft { Draft }
 import ./grid { Grid, grid_of }
 import ./plan { Proposal }
+import ./reshape { trim_bundles }
 import ./terms { Charges, Mode }
 
 pub fn propose<Owner: Key, Item: Key + Copy + Owned>(
@@ -23,6 +24,7 @@ fn improve(edit draft: Draft) {
   loop {
     before = draft.rank()
     add_candidates(edit draft)
+    trim_bundles(edit draft)
     if draft.rank() >= before { return }
   }
 }

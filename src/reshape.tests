@@ -1,0 +1,22 @@
+import ./letters { bits_of, rows_of, words_of }
+import ./terms { Charges, Mode }
+
+const charges = Charges { per_bundle: 2, per_exception: 1 }
+
+// Returns what one step makes of these bundles.
+fn reshaped(owned: [Str], bundles: [Str], mode: Mode, step: fn(edit Draft)) -> List<Text> {
+  rows = rows_of(owned)
+  var draft = Draft.new(rows, charges, mode)
+  for bundle in bundles { draft.add(bits_of(bundle)) }
+  step(edit draft)
+  words_of(draft.bundles)
+}
+
+test "an item that's mostly withheld is trimmed" {
+  expect reshaped(["abc", "abc", "abcd"], ["abcd"], :lenient, trim_bundles) == ["abc"]
+}
+
+test "an item that another bundle always supplies is trimmed" {
+  expect reshaped(["abc", "abcxyz"], ["abc", "cxyz"], each(Mode.all), trim_bundles)
+    == ["abc", "xyz"]
+}
