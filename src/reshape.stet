@@ -1,6 +1,6 @@
 // Improves the bundles that have been chosen. A change is kept only if it makes the draft better.
 import bitset { BitSet }
-import ./bits { difference, union }
+import ./bits { difference, intersection, union }
 import ./draft { Draft }
 import ./poll { Poll }
 
@@ -23,4 +23,60 @@ fn best_fit(draft: Draft, slot: Size) -> BitSet? {
 
   fitted = poll.best_bundle(draft.mode)
   if fitted.key() == bundle.key() { none } else { fitted }
+}
+
+// Replaces two bundles with one, where they have much the same owners or much the same items.
+pub fn merge_bundles(edit draft: Draft) {
+  for slot in draft.slots() {
+    if usual_companion(draft, slot) is some(other) {
+      merge(edit draft, slot, other, union(draft.bundles[slot], draft.bundles[other]))
+    }
+
+    if most_alike(draft, slot) is some(other) {
+      merge(edit draft, slot, other, intersection(draft.bundles[slot], draft.bundles[other]))
+    }
+  }
+}
+
+fn merge(edit draft: Draft, slot: Size, other: Size, merged: BitSet) {
+  draft.attempt((edit trial) => {
+    trial.put(slot, merged)
+    trial.remove(other)
+    if best_fit(trial, slot) is some(fitted) { trial.put(slot, fitted) }
+  })
+}
+
+// Returns the bundle that the most owners get along with this one.
+fn usual_companion(draft: Draft, slot: Size) -> Size? {
+  var shared_owners = List.filled(draft.bundles.size, 0)
+  for row, choice in draft.choices {
+    if not choice.picks.has(slot) { continue }
+    for other in choice.picks { shared_owners[other] += draft.rows[row].weight }
+  }
+
+  best_partner(draft, slot, other => shared_owners[other])
+}
+
+// Returns the bundle that shares the most items with this one.
+fn most_alike(draft: Draft, slot: Size) -> Size? {
+  best_partner(draft, slot, other => draft.bundles[slot].count_shared(draft.bundles[other]))
+}
+
+fn best_partner(draft: Draft, slot: Size, in_common: fn(Size) -> Int) -> Size? {
+  partners = draft.slots().filter(other => other != slot and in_common(other) > 0)
+  partners.max_by(other => in_common(other))
+}
+
+// Grows every bundle to the intersection of the rows that have all of it, which may let several
+// bundles take over the work of another between them. Then it trims them back.
+pub fn absorb_bundles(edit draft: Draft) {
+  draft.attempt((edit trial) => {
+    for slot in trial.slots() {
+      grown = trial.common_items(trial.bundles[slot]) else continue
+      if grown.key() != trial.bundles[slot].key() { trial.put(slot, grown) }
+    }
+
+    trial.remove_unpaid()
+    trim_bundles(edit trial)
+  })
 }

@@ -20,3 +20,21 @@ test "an item that another bundle always supplies is trimmed" {
   expect reshaped(["abc", "abcxyz"], ["abc", "cxyz"], each(Mode.all), trim_bundles)
     == ["abc", "xyz"]
 }
+
+test "bundles that always go together are merged" {
+  expect reshaped(["abcxyz", "abcxyz"], ["abc", "xyz"], each(Mode.all), merge_bundles) == ["abcxyz"]
+}
+
+test "bundles that are also needed apart aren't merged" {
+  merged = reshaped(["abcxyz", "abc", "xyz"], ["abc", "xyz"], each(Mode.all), merge_bundles)
+  expect merged == ["abc", "xyz"]
+}
+
+test "bundles that hardly differ are merged into what they share" {
+  expect reshaped(["abcdx", "abcdy"], ["abcdx", "abcdy"], :strict, merge_bundles) == ["abcd"]
+}
+
+test "a bundle that's never needed alone is absorbed by the others" {
+  absorbed = reshaped(["abcxyz", "defxyz"], ["abc", "def", "xyz"], each(Mode.all), absorb_bundles)
+  expect absorbed == ["abcxyz", "defxyz"]
+}

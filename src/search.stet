@@ -4,7 +4,7 @@ import ./choice { needed_picks }
 import ./draft { Draft }
 import ./grid { Grid, grid_of }
 import ./plan { Proposal }
-import ./reshape { trim_bundles }
+import ./reshape { absorb_bundles, merge_bundles, trim_bundles }
 import ./terms { Charges, Mode }
 
 pub fn propose<Owner: Key, Item: Key + Copy + Owned>(
@@ -25,6 +25,8 @@ fn improve(edit draft: Draft) {
     before = draft.rank()
     add_candidates(edit draft)
     trim_bundles(edit draft)
+    absorb_bundles(edit draft)
+    merge_bundles(edit draft)
     if draft.rank() >= before { return }
   }
 }
