@@ -80,3 +80,56 @@ pub fn absorb_bundles(edit draft: Draft) {
     trim_bundles(edit trial)
   })
 }
+
+// Cuts bundles in two, where some owners want only a part, or several bundles have a part in
+// common.
+pub fn split_bundles(edit draft: Draft) {
+  for slot in draft.slots() {
+    if most_wanted_part(draft, slot) is some(part) {
+      draft.attempt((edit trial) => split_off(edit trial, part))
+    }
+
+    other = most_alike(draft, slot) else continue
+    shared = intersection(draft.bundles[slot], draft.bundles[other])
+    draft.attempt((edit trial) => split_off(edit trial, shared))
+  }
+}
+
+// Returns the part of a bundle that would save the most exceptions if owners could get it alone.
+fn most_wanted_part(draft: Draft, slot: Size) -> BitSet? {
+  bundle = draft.bundles[slot]
+  var gains = Map<List<u64>, Int>()
+  for at, row in draft.rows {
+    choice = draft.choices[at]
+    if choice.exceptions == 0 or not row.items.has_any(bundle) { continue }
+
+    gain = if choice.picks.has(slot) {
+      bundle.count() - bundle.count_shared(row.items)
+    } else {
+      bundle.count_shared(choice.missing)
+    }
+
+    if gain > 0 {
+      gains.get_or_insert(intersection(row.items, bundle).key(), 0) += row.weight * gain
+    }
+  }
+
+  entries = gains.entry_list()
+  best = try entries.max_by(entry => entry.value)
+  BitSet.of_words(best.key)
+}
+
+// Makes `part` a bundle, and cuts it out of each bundle that holds all of it. What's left of those
+// is cut out of others in turn, since a split often pays only when the same pieces keep turning up.
+fn split_off(edit draft: Draft, part: BitSet) {
+  var pieces: List<Size> = [draft.add(part)]
+  while pieces.pop() is some(piece) {
+    if draft.bundles[piece].is_empty() { continue }
+
+    for slot in draft.slots() {
+      if slot == piece or not draft.bundles[slot].has_all(draft.bundles[piece]) { continue }
+      draft.put(slot, difference(draft.bundles[slot], draft.bundles[piece]))
+      pieces.push(slot)
+    }
+  }
+}

@@ -38,3 +38,13 @@ test "a bundle that's never needed alone is absorbed by the others" {
   absorbed = reshaped(["abcxyz", "defxyz"], ["abc", "def", "xyz"], each(Mode.all), absorb_bundles)
   expect absorbed == ["abcxyz", "defxyz"]
 }
+
+test "a bundle is split for owners who want only half of it" {
+  split = reshaped(["abcdxyz", "abcd", "xyz"], ["abcdxyz"], each(Mode.all), split_bundles)
+  expect split == ["abcd", "xyz"]
+}
+
+test "six combinations are split into their five parts, though no one cut pays" {
+  kits = ["abwx", "abyz", "cdwx", "cdyz", "efwx", "efyz"]
+  expect reshaped(kits, kits, each(Mode.all), split_bundles) == ["ab", "cd", "ef", "wx", "yz"]
+}

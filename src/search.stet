@@ -4,7 +4,7 @@ import ./choice { needed_picks }
 import ./draft { Draft }
 import ./grid { Grid, grid_of }
 import ./plan { Proposal }
-import ./reshape { absorb_bundles, merge_bundles, trim_bundles }
+import ./reshape { absorb_bundles, merge_bundles, split_bundles, trim_bundles }
 import ./terms { Charges, Mode }
 
 pub fn propose<Owner: Key, Item: Key + Copy + Owned>(
@@ -27,6 +27,7 @@ fn improve(edit draft: Draft) {
     trim_bundles(edit draft)
     absorb_bundles(edit draft)
     merge_bundles(edit draft)
+    split_bundles(edit draft)
     if draft.rank() >= before { return }
   }
 }
