@@ -19,14 +19,19 @@ pub fn propose<Owner: Key, Item: Key + Copy + Owned>(
   proposal_of(draft, grid)
 }
 
-// Every change that's kept lowers the draft's rank, so this comes to an end.
+// A later step waits until the earlier ones have nothing left to do. Splitting too soon breaks real
+// packs into fragments, to mend exceptions that a new bundle would have mended better.
 fn improve(edit draft: Draft) {
   loop {
     before = draft.rank()
     add_candidates(edit draft)
     trim_bundles(edit draft)
+    if draft.rank() < before { continue }
+
     absorb_bundles(edit draft)
     merge_bundles(edit draft)
+    if draft.rank() < before { continue }
+
     split_bundles(edit draft)
     if draft.rank() >= before { return }
   }
