@@ -67,18 +67,30 @@ fn best_partner(draft: Draft, slot: Size, in_common: fn(Size) -> Int) -> Size? {
   partners.max_by(other => in_common(other))
 }
 
-// Grows every bundle to the intersection of the rows that have all of it, which may let several
-// bundles take over the work of another between them. Then it trims them back.
+// Widens every bundle, which may let several take over the work of another between them. Then it
+// trims them back.
 pub fn absorb_bundles(edit draft: Draft) {
   draft.attempt((edit trial) => {
     for slot in trial.slots() {
-      grown = trial.common_items(trial.bundles[slot]) else continue
-      if grown.key() != trial.bundles[slot].key() { trial.put(slot, grown) }
+      wider = widened(trial, slot) else continue
+      if wider.key() != trial.bundles[slot].key() { trial.put(slot, wider) }
     }
 
     trial.remove_unpaid()
     trim_bundles(edit trial)
   })
+}
+
+// Adds to a bundle the items that are common to the owners who'd be worse off without it.
+fn widened(draft: Draft, slot: Size) -> BitSet? {
+  var common: BitSet? = none
+  for row, choice in draft.choices {
+    if not (choice.picks.find(slot) is some(at) and choice.savings[at] > 0) { continue }
+    items = draft.rows[row].items
+    if edit common is some(shared) { shared.retain_all(items) } else { common = items }
+  }
+
+  union(try common, draft.bundles[slot])
 }
 
 // Cuts bundles in two, where some owners want only a part, or several bundles have a part in
