@@ -31,3 +31,11 @@ test "the largest charges don't overflow" {
   plan = find(owners_of(["ab", "abc", "xy"]), charges, each(Mode.all))
   expect plan.total_charge == i128(most) * 3
 }
+
+test "only lenient mode finds a pack that nobody has all of" {
+  owners = owners_of(["bcdef", "acdef", "abdef", "abcef", "abcdf", "abcde"])
+  lenient = find(owners, per_bundle(20), :lenient)
+  expect lenient.bundles == [letters("abcdef")]
+  expect lenient.assignments[0].withheld == letters("a")
+  expect find(owners, per_bundle(20), :strict).bundles.is_empty()
+}

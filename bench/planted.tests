@@ -9,3 +9,11 @@ test "packs that overlap heavily are recovered exactly" {
   expect plan.total_charge == 150
   expect planted.packs.all(pack => plan.bundles.has(pack))
 }
+
+test "lenient mode recovers the packs of hundreds of owners through noise" {
+  planted = plant(Recipe { owners: 500, items: 200, packs: 20, noise: 0.02 }, 1)
+  charges = Charges { per_bundle: 10, per_exception: 1 }
+  plan = bundles.find(planted.owners, charges, :lenient)
+  expect plan.total_charge <= planted.charge(charges, :lenient)
+  expect planted.packs.all(pack => plan.bundles.has(pack))
+}

@@ -2,6 +2,10 @@
 // them.
 import bitset { BitSet }
 import ./draft { Draft }
+import ./poll { Poll }
+
+// How many times a candidate is filled out before it's judged. Trimming carries on from there.
+const max_polls = 4
 
 // `gain` is how many exceptions the bundle would save.
 type Candidate { bundle: BitSet, gain: Int }
@@ -30,13 +34,48 @@ fn generate(draft: Draft) -> List<Candidate> {
     if choice.missing.is_empty() { continue }
 
     core = best_intersection(draft, choice.missing)
-    bundle = draft.common_items(core) else panic("the core came from a row, which has all of it")
-    if seen.add(bundle.key()) {
-      candidates.push(Candidate { bundle, gain: draft.gain(bundle) })
-    }
+    bundle = common_items(draft, core)
+    if seen.add(bundle.key()) { candidates.push(filled_out(draft, bundle)) }
   }
 
   candidates
+}
+
+// Returns the intersection of the rows that have all of `core`.
+fn common_items(draft: Draft, core: BitSet) -> BitSet {
+  first =
+    draft.rows.first_where(row => row.items.has_all(core)) else panic("a core is part of a row")
+  var common = first.items
+  for row in draft.rows {
+    if row.items.has_all(core) { common.retain_all(row.items) }
+  }
+
+  common
+}
+
+// Where owners lack an item here and there, an intersection is only a fragment of their pack, and
+// may not pay though the pack would. So in lenient mode, the owners who'd take it vote on its
+// items.
+fn filled_out(draft: Draft, take bundle: BitSet) -> Candidate {
+  var best = Candidate { gain: draft.gain(bundle), bundle }
+  if draft.mode is :strict { return best }
+
+  for _ in 0..max_polls {
+    size = best.bundle.count()
+    var poll = Poll.new()
+    for at, row in draft.rows {
+      if draft.gain_for(at, best.bundle, size) is some(gain) and gain > 0 {
+        poll.ask(row, draft.choices[at].supplied)
+      }
+    }
+
+    voted = poll.best_bundle(draft.mode)
+    gain = draft.gain(voted)
+    if gain <= best.gain { break }
+    best = Candidate { bundle: voted, gain }
+  }
+
+  best
 }
 
 // Intersects `core` with what one row after another lacks, each time taking the row that keeps the

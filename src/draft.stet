@@ -72,17 +72,6 @@ pub fn Draft.put(edit self, slot: Size, take bundle: BitSet) {
   }
 }
 
-// Returns the intersection of the rows that have all of `core`, or none if no row does.
-pub fn Draft.common_items(self, core: BitSet) -> BitSet? {
-  first = try @rows.first_where(row => row.items.has_all(core))
-  var common = first.items
-  for row in @rows {
-    if row.items.has_all(core) { common.retain_all(row.items) }
-  }
-
-  common
-}
-
 // Returns how many exceptions a new bundle would save, if everyone kept the bundles they have.
 pub fn Draft.gain(self, bundle: BitSet) -> Int {
   size = bundle.count()
@@ -96,7 +85,7 @@ pub fn Draft.gain(self, bundle: BitSet) -> Int {
 
 // Returns how many exceptions one of a row's owners would save by also getting a bundle of `size`
 // items. It's none if the mode forbids that, or they'd be worse off.
-fn Draft.gain_for(self, row: Size, bundle: BitSet, size: Size) -> Size? {
+pub fn Draft.gain_for(self, row: Size, bundle: BitSet, size: Size) -> Size? {
   choice = @choices[row]
   if @rows[row].items.has_all(bundle) { return bundle.count_shared(choice.missing) }
   if @mode is :strict or not bundle.has_any(choice.missing) { return none }
