@@ -9,4 +9,4 @@
 2. In strict mode, nobody gets a bundle that holds an item they didn't have.
 3. No bundle is kept if removing it would lower the total charge.
 4. The total charge is what the plan's bundles and exceptions come to, and nobody is charged for an exception that changes nothing.
-5. A plan never costs more than an obvious one: no bundles, a bundle for each different set, or a bundle for each item.
+5. A plan never costs more than an obvious one: no bundles, a bundle for each different set, or a bundle for each item. A lenient plan never costs more than the strict one.

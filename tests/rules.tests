@@ -104,3 +104,51 @@ test "nobody gets a bundle that saves them nothing" (seed: u32, mode: Mode) {
     }
   }
 }
+
+test "a plan never costs more than an obvious one" (seed: u32, mode: Mode) {
+  problem = random_problem(seed, mode, each(6, 30), each(7, 24))
+  Charges { per_bundle, per_exception } = problem.charges
+  var all_items: u64 = 0
+  for owned in problem.owned { all_items |= owned }
+
+  charge = problem.solve().total_charge
+  expect charge <= per_exception * problem.owned.sum(owned => owned.count_ones())
+  expect charge <= per_bundle * Set.of(problem.owned).count(owned => owned != 0)
+  expect charge <= per_bundle * all_items.count_ones()
+}
+
+test "lenient mode never costs more than strict" (seed: u32) {
+  strict = random_problem(seed, :strict, 30, 16)
+  expect Problem { ..strict, mode: :lenient }.solve().total_charge <= strict.solve().total_charge
+}
+
+// Tries every way to add up to `room` of the masks below `limit` to the chosen bundles.
+fn Problem.optimum(self, chosen: [u64], limit: u64, room: Size) -> Int {
+  var lowest = @lowest_charge(chosen)
+  if room == 0 { return lowest }
+  for mask in 1..limit {
+    lowest = min(lowest, @optimum(chosen + [mask], mask, room - 1))
+  }
+
+  lowest
+}
+
+// A local search can't promise the optimum. This records how close it comes, so that it stays
+// there.
+test "most plans for four items are the cheapest there is" {
+  mode = each(Mode.all)
+  var optimal = 0
+  for seed in 0..100 {
+    problem = Problem {
+      ..random_problem(u32(seed), mode, 12, 4),
+      charges: Charges { per_bundle: 1 + seed % 4, per_exception: 1 },
+    }
+
+    // More than four bundles can't help, since one for each item leaves no exceptions.
+    excess = problem.solve().total_charge - problem.optimum([], 16, 4)
+    expect 0 <= excess <= 1
+    if excess == 0 { optimal += 1 }
+  }
+
+  expect optimal >= if mode is :strict { 100 } else { 96 }
+}
