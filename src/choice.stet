@@ -119,6 +119,8 @@ fn Search.explore(edit self, current: Combination, options: [Size]) {
     @tries_left -= 1
     var next = copy current
     next.add(option, @bundles[option])
+
+    // allow(deep-input): Each level uses up a try and an option, and one of those is always few.
     @explore(next, useful[at + 1..])
   }
 }

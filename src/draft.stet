@@ -5,10 +5,11 @@ import ./choice { Choice, choose_leniently, choose_strictly }
 import ./grid { Row }
 import ./terms { Charges, Mode }
 
-// How many combinations of bundles a row tries in lenient mode, during the search and at its end.
-// The second is enough to try every combination of 12 bundles.
+// How many combinations of bundles a row tries in lenient mode, while the search goes on.
 const quick_tries = 16
-const final_tries = 1 << 12
+
+// If the search ends with no more bundles than this, each row may try every combination of them.
+const few_bundles = 12
 
 pub type Draft {
   pub readonly rows: [Row],
@@ -135,12 +136,17 @@ pub fn Draft.rank(self) -> (i128, Size, Size) {
   (@charge(), @slots().size, @bundles.sum(bundle => bundle.count()))
 }
 
-// Lets each row choose with more care, and then removes any bundle that costs as much as its owners
-// would lose by switching to others.
+// Removes any bundle that costs as much as its owners would lose by switching to others.
 pub fn Draft.finish(edit self) {
-  @tries = final_tries
-  for row in 0..@rows.size { @choose_again(row) }
+  @remove_replaceable()
+  if @mode is :strict or @slots().size > few_bundles { return }
 
+  @tries = 1 << few_bundles
+  for row in 0..@rows.size { @choose_again(row) }
+  @remove_replaceable()
+}
+
+fn Draft.remove_replaceable(edit self) {
   for _ in 0..@bundles.size {
     slots = @slots()
     for slot in slots { @attempt((edit trial) => trial.remove(slot)) }
