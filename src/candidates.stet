@@ -61,10 +61,9 @@ fn filled_out(draft: Draft, take bundle: BitSet) -> Candidate {
   if draft.mode is :strict { return best }
 
   for _ in 0..max_polls {
-    size = best.bundle.count()
     var poll = Poll.new()
     for at, row in draft.rows {
-      if draft.gain_for(at, best.bundle, size) is some(gain) and gain > 0 {
+      if draft.gain_for(at, best.bundle) is some(gain) and gain > 0 {
         poll.ask(row, draft.choices[at].supplied)
       }
     }

@@ -36,45 +36,76 @@ pub fn Choice.of(items: BitSet, bundles: [BitSet], take picks: List<Size>) -> Ch
   Choice { picks, savings, supplied, supplied_twice, missing, exceptions }
 }
 
-// Picks every bundle that fits inside `items`, which is the best that strict mode allows. That
-// includes bundles that others make needless, so that a bundle's saving shows only what nothing
-// else could supply.
-pub fn choose_strictly(items: BitSet, bundles: [BitSet]) -> Choice {
+// Returns the bundles that fit inside `items`. Every choice picks all of these, even those that
+// others make needless, so that a bundle's saving shows only what nothing else could supply.
+fn fitting(items: BitSet, bundles: [BitSet]) -> List<Size> {
   var picks = List<Size>()
   for at, bundle in bundles {
     if items.has_all(bundle) and not bundle.is_empty() { picks.push(at) }
   }
 
-  Choice.of(items, bundles, picks)
+  picks
 }
 
-// Also picks bundles that overshoot, where that leaves fewer exceptions. This is NP-hard, so it
-// tries at most `tries` combinations, which is enough to find the best of n bundles if it's 2^n.
-// The result is never worse than the `previous` picks.
-pub fn choose_leniently(items: BitSet, bundles: [BitSet], previous: [Size], tries: Size) -> Choice {
-  strict = choose_strictly(items, bundles)
+// Returns the best choice that strict mode allows.
+pub fn choose_strictly(items: BitSet, bundles: [BitSet]) -> Choice {
+  Choice.of(items, bundles, fitting(items, bundles))
+}
 
-  // A bundle that overshoots costs at least one exception itself.
-  if strict.exceptions <= 1 { return strict }
+// Also picks bundles that overshoot. It starts both from the `previous` picks and afresh, so the
+// result is never worse than those, or than the strict choice.
+pub fn choose_greedily(items: BitSet, bundles: [BitSet], previous: [Size]) -> Choice {
+  picks = fitting(items, bundles)
+  afresh = descend(items, bundles, picks)
+  overshooting = previous.filter(pick => not items.has_all(bundles[pick]))
+  if overshooting.is_empty() { return afresh }
 
-  var options = List<Size>()
+  carried_on = descend(items, bundles, picks + overshooting)
+  if carried_on.exceptions < afresh.exceptions { carried_on } else { afresh }
+}
+
+// Adds or drops one bundle at a time, while that leaves fewer exceptions.
+fn descend(items: BitSet, bundles: [BitSet], take picks: List<Size>) -> Choice {
+  loop {
+    choice = Choice.of(items, bundles, copy picks)
+    if choice.savings.find_min_by(saving => saving) is some(worst) and choice.savings[worst] < 0 {
+      _ = picks.remove(worst)
+    } else {
+      addition = choice.best_addition(bundles) else return choice
+      picks.push(addition)
+    }
+  }
+}
+
+fn Choice.best_addition(self, bundles: [BitSet]) -> Size? {
+  var best: Size? = none, best_gain = 0
   for at, bundle in bundles {
-    if bundle.has_any(strict.missing) { options.push(at) }
+    if not bundle.has_any(@missing) { continue }
+    gain = @gain_from(bundle)
+    if gain > best_gain { (best, best_gain) = (at, gain) }
   }
 
-  start = Combination { picks: [], missing: strict.missing, accepted: items, withheld: 0 }
-  var best = start
-  for pick in previous {
-    if options.has(pick) { best.add(pick, bundles[pick]) }
-  }
-
-  var search = Search { bundles, best, tries_left: tries }
-  search.explore(start, options)
-  if search.best.picks.is_empty() { return strict }
-  Choice.of(items, bundles, strict.picks + search.best.picks)
+  best
 }
 
-// Some bundles that overshoot. `accepted` has the owner's items and those that are already
+// Returns how many fewer exceptions there would be with this bundle too.
+pub fn Choice.gain_from(self, bundle: BitSet) -> Int {
+  wanted = bundle.count_shared(@missing)
+  unwanted = bundle.count() - wanted - bundle.count_shared(@supplied)
+  wanted - unwanted
+}
+
+// Returns the best choice that lenient mode allows. That's NP-hard, and this can take 2^n steps for
+// n bundles.
+pub fn choose_exhaustively(items: BitSet, bundles: [BitSet]) -> Choice {
+  strict = choose_strictly(items, bundles)
+  start = Combination { picks: strict.picks, missing: strict.missing, accepted: items, withheld: 0 }
+  var search = Search { bundles, best: start }
+  search.explore(start, List.filled_by(bundles.size, at => at))
+  Choice.of(items, bundles, search.best.picks)
+}
+
+// A choice that's being explored. `accepted` has the owner's items and those that are already
 // withheld, which another bundle can hold at no cost.
 type Combination { picks: List<Size>, missing: BitSet, accepted: BitSet, withheld: Int }
 
@@ -91,13 +122,11 @@ fn Combination.add(edit self, pick: Size, bundle: BitSet) {
   @accepted.add_all(bundle)
 }
 
-// A branch-and-bound search. It takes the most promising bundle first, so that even a few tries
-// find the greedy answer.
-type Search { bundles: [BitSet], best: Combination, tries_left: Size }
+// A branch-and-bound search. It takes the most promising bundle first, to tighten the bound early.
+type Search { bundles: [BitSet], best: Combination }
 
 fn Search.explore(edit self, current: Combination, options: [Size]) {
-  decreases @tries_left
-  claim @tries_left <= old @tries_left
+  decreases options.size
 
   if current.exceptions() < @best.exceptions() { @best = current }
 
@@ -115,12 +144,11 @@ fn Search.explore(edit self, current: Combination, options: [Size]) {
   useful = ranked.map(((_, option)) => option)
   least_possible = current.withheld + out_of_reach.count()
   for at, option in useful {
-    if @tries_left == 0 or least_possible >= @best.exceptions() { return }
-    @tries_left -= 1
+    if least_possible >= @best.exceptions() { return }
     var next = copy current
     next.add(option, @bundles[option])
 
-    // allow(deep-input): Each level uses up a try and an option, and one of those is always few.
+    // allow(deep-input): Each level uses up a bundle, and this is only called with a few.
     @explore(next, useful[at + 1..])
   }
 }

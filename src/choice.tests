@@ -9,12 +9,18 @@ test "strict mode picks what fits, and credits a bundle with what only it suppli
 }
 
 test "two bundles that overshoot in the same way can pay together, though neither does alone" {
-  choice = choose_leniently(bits_of("abcd"), bundles_of(["abxyz", "cdxyz"]), [], 4)
+  choice = choose_exhaustively(bits_of("abcd"), bundles_of(["abxyz", "cdxyz"]))
   expect choice.picks == [0, 1] and choice.exceptions == 3
 }
 
-test "a search with no tries keeps the previous picks" {
-  expect choose_leniently(bits_of("abc"), bundles_of(["abcx"]), [0], 0).picks == [0]
+test "the greedy choice keeps previous picks that help, and replaces one that hurts" {
+  bundles = bundles_of(["abxyz", "cdxyz", "euvw", "efgq"])
+  expect choose_greedily(bits_of("abcdefg"), bundles, [0, 1, 2]).picks == [0, 1, 3]
+}
+
+test "previous picks that only hurt together are dropped together" {
+  bundles = bundles_of(["abx", "cdx", "abcd"])
+  expect choose_greedily(bits_of("abcd"), bundles, [0, 1]).picks == [2]
 }
 
 test "an owner gets one large bundle in place of its parts" {
@@ -23,7 +29,7 @@ test "an owner gets one large bundle in place of its parts" {
   expect needed_picks(items, bundles, [0, 1, 2]) == [1]
 }
 
-test "with enough tries, no combination beats the lenient choice" (seed: u32) {
+test "no combination beats the exhaustive choice" (seed: u32) {
   var rng = random.new(seed)
   wanted = rng.next() & 0xffff
   masks = List.filled_by(8, _ => rng.next() & rng.next() & 0xffff)
@@ -40,7 +46,7 @@ test "with enough tries, no combination beats the lenient choice" (seed: u32) {
 
   items = BitSet.of_words([wanted])
   bundles = masks.map(mask => BitSet.of_words([mask]))
-  choice = choose_leniently(items, bundles, [rng.below(8)], 256)
+  choice = choose_exhaustively(items, bundles)
   expect choice.exceptions == fewest
   expect Choice.of(items, bundles, needed_picks(items, bundles, choice.picks)).exceptions == fewest
 }

@@ -1,14 +1,13 @@
 // The plan that the search is working on. As its bundles change, it keeps each row's choice and
 // each bundle's saving up to date.
 import bitset { BitSet }
-import ./choice { Choice, choose_leniently, choose_strictly }
+import ./choice { Choice, choose_exhaustively, choose_greedily, choose_strictly }
 import ./grid { Row }
 import ./terms { Charges, Mode }
 
-// How many combinations of bundles a row tries in lenient mode, while the search goes on.
-const quick_tries = 16
-
-// If the search ends with no more bundles than this, each row may try every combination of them.
+// In lenient mode, a row tries every combination of very few bundles during the search, and of a
+// few at its end. With more than that, it chooses greedily.
+const very_few_bundles = 4
 const few_bundles = 12
 
 pub type Draft {
@@ -22,7 +21,7 @@ pub type Draft {
   // These are shared between copies, since each change is tried on a copy of the draft.
   pub readonly choices: List<Frozen<Choice>>,
   exceptions: Int,
-  tries: Size = quick_tries,
+  is_exhaustive: Bool = false,
 }
 
 // Starts with no bundles, so that every item of every owner is an exception.
@@ -63,45 +62,41 @@ pub fn Draft.remove(edit self, slot: Size) { @put(slot, BitSet.new()) }
 // Replaces a slot's bundle, and lets the rows that had the old one or may want the new one choose
 // again.
 pub fn Draft.put(edit self, slot: Size, take bundle: BitSet) {
-  size = bundle.count()
+  is_removal = bundle.is_empty()
   @bundles[slot] = bundle
   for row in 0..@rows.size {
-    if @choices[row].picks.has(slot)
-        or (size > 0 and @gain_for(row, @bundles[slot], size) is not none) {
-      @choose_again(row)
-    }
+    may_want = not is_removal and @gain_for(row, @bundles[slot]) is not none
+    if may_want or @choices[row].picks.has(slot) { @choose_again(row) }
   }
 }
 
 // Returns how many exceptions a new bundle would save, if everyone kept the bundles they have.
 pub fn Draft.gain(self, bundle: BitSet) -> Int {
-  size = bundle.count()
   var total = 0
   for at, row in @rows {
-    if @gain_for(at, bundle, size) is some(gain) { total += row.weight * gain }
+    if @gain_for(at, bundle) is some(gain) { total += row.weight * gain }
   }
 
   total
 }
 
-// Returns how many exceptions one of a row's owners would save by also getting a bundle of `size`
-// items. It's none if the mode forbids that, or they'd be worse off.
-pub fn Draft.gain_for(self, row: Size, bundle: BitSet, size: Size) -> Size? {
+// Returns how many exceptions one of a row's owners would save by also getting this bundle. It's
+// none if the mode forbids that, or the bundle overshoots for too little in return.
+pub fn Draft.gain_for(self, row: Size, bundle: BitSet) -> Size? {
   choice = @choices[row]
   if @rows[row].items.has_all(bundle) { return bundle.count_shared(choice.missing) }
   if @mode is :strict or not bundle.has_any(choice.missing) { return none }
-
-  wanted = bundle.count_shared(choice.missing)
-  unwanted = size - wanted - bundle.count_shared(choice.supplied)
-  Size.of(wanted - unwanted)
+  Size.of(choice.gain_from(bundle))
 }
 
 fn Draft.choose_again(edit self, row: Size) {
   Row { items, weight } = @rows[row]
   before = @choices[row]
+  is_exhaustive = @is_exhaustive or @bundles.size <= very_few_bundles
   after = match @mode {
     :strict => choose_strictly(items, @bundles)
-    :lenient => choose_leniently(items, @bundles, before.picks, @tries)
+    :lenient if is_exhaustive => choose_exhaustively(items, @bundles)
+    :lenient => choose_greedily(items, @bundles, before.picks)
   }
 
   for at, slot in before.picks { @savings[slot] -= weight * before.savings[at] }
@@ -141,7 +136,7 @@ pub fn Draft.finish(edit self) {
   @remove_replaceable()
   if @mode is :strict or @slots().size > few_bundles { return }
 
-  @tries = 1 << few_bundles
+  @is_exhaustive = true
   for row in 0..@rows.size { @choose_again(row) }
   @remove_replaceable()
 }
