@@ -26,7 +26,7 @@ fn main() {
   measure(Recipe { owners: 500, items: 200, packs: 20, noise: 0.02 }, balanced)
   measure(Recipe { owners: 500, items: 200, packs: 20, noise: 0.02 }, exact_fit)
   measure(Recipe { owners: 1000, items: 500, packs: 50, noise: 0.1 }, balanced)
-  measure(Recipe { owners: 10_000, items: 1000, packs: 50, noise: 0.01 }, balanced)
+  measure(Recipe { owners: 5000, items: 1000, packs: 50, noise: 0.01 }, balanced)
 
   // With this many packs and this much noise, there's hardly any pattern to find.
   measure(Recipe { owners: 1000, items: 200, packs: 1000, noise: 0.5 }, balanced)

@@ -8,34 +8,50 @@ import ./plan { Proposal }
 import ./reshape { absorb_bundles, merge_bundles, split_bundles, trim_bundles }
 import ./terms { Charges, Mode }
 
+// On a table with no pattern, a lenient search creeps along for minutes at many times the strict
+// charge. So it's given up if it still costs over twice as much after this many rounds.
+const rounds_to_catch_up = 8
+
 pub fn propose<Owner: Key, Item: Key + Copy + Owned>(
   owners: Map<Owner, Set<Item>>,
   charges: Charges,
   mode: Mode,
 ) -> Proposal<Item> {
   grid = grid_of(owners)
-  strict = best_draft(grid.rows, grid.items.size, charges, :strict)
-  if mode is :strict { return proposal_of(strict, grid) }
-
-  // Lenient mode allows every strict plan, so it should never cost more.
-  lenient = best_draft(grid.rows, grid.items.size, charges, :lenient)
-  if lenient.charge() <= strict.charge() { return proposal_of(lenient, grid) }
-  proposal_of(search_from(strict.bundles, grid.rows, charges, :lenient), grid)
+  strict = strict_draft(grid.rows, grid.items.size, charges)
+  match mode {
+    :strict => proposal_of(strict, grid)
+    :lenient => proposal_of(lenient_draft(strict), grid)
+  }
 }
 
-// Starts from no bundles. That can get stuck above the charge of a plan that's already known, and
-// then it starts again from that plan.
-fn best_draft(rows: [Row], item_count: Size, charges: Charges, mode: Mode) -> Draft {
-  var best = search_from([], rows, charges, mode)
+// Starts from no bundles. If that gets stuck above the charge of an obvious plan, it starts again
+// from that plan.
+fn strict_draft(rows: [Row], item_count: Size, charges: Charges) -> Draft {
+  draft = search_from([], rows, charges, :strict)
 
   one_per_row = rows.map(row => row.items).filter(items => not items.is_empty())
   one_per_item = List.filled_by(item_count, item => BitSet.of([item]))
-  exact_fit = if one_per_row.size <= one_per_item.size { one_per_row } else { one_per_item }
-  if charges.total(exact_fit.size, 0) < best.charge() {
-    best = search_from(exact_fit, rows, charges, mode)
+  obvious = if one_per_row.size <= one_per_item.size { one_per_row } else { one_per_item }
+  if draft.charge() <= charges.total(obvious.size, 0) { return draft }
+  search_from(obvious, rows, charges, :strict)
+}
+
+// Starts from no bundles too. Lenient mode allows every strict plan, so if that doesn't catch up
+// with the strict draft, it starts again from there.
+fn lenient_draft(strict: Draft) -> Draft {
+  var draft = Draft.new(strict.rows, strict.charges, :lenient), rounds = 0
+  while improve(edit draft) {
+    rounds += 1
+    if rounds >= rounds_to_catch_up and draft.charge() / 2 > strict.charge() { break }
   }
 
-  best
+  if draft.charge() > strict.charge() {
+    return search_from(strict.bundles, strict.rows, strict.charges, :lenient)
+  }
+
+  draft.finish()
+  draft
 }
 
 fn search_from(bundles: [BitSet], rows: [Row], charges: Charges, mode: Mode) -> Draft {
@@ -43,27 +59,26 @@ fn search_from(bundles: [BitSet], rows: [Row], charges: Charges, mode: Mode) -> 
 
   var draft = Draft.new(rows, charges, mode)
   for bundle in bundles { draft.add(bundle) }
-  improve(edit draft)
+  while improve(edit draft) {}
   draft.finish()
   draft
 }
 
-// A later step waits until the earlier ones have nothing left to do. Splitting too soon breaks real
-// packs into fragments, to mend exceptions that a new bundle would have mended better.
-fn improve(edit draft: Draft) {
-  loop {
-    before = draft.rank()
-    add_candidates(edit draft)
-    trim_bundles(edit draft)
-    if draft.rank() < before { continue }
+// Runs one round of the search, and returns whether it lowered the draft's rank. A later step waits
+// until the earlier ones have nothing left to do. Splitting too soon breaks real packs into
+// fragments, to mend exceptions that a new bundle would have mended better.
+fn improve(edit draft: Draft) -> Bool {
+  before = draft.rank()
+  add_candidates(edit draft)
+  trim_bundles(edit draft)
+  if draft.rank() < before { return true }
 
-    absorb_bundles(edit draft)
-    merge_bundles(edit draft)
-    if draft.rank() < before { continue }
+  absorb_bundles(edit draft)
+  merge_bundles(edit draft)
+  if draft.rank() < before { return true }
 
-    split_bundles(edit draft)
-    if draft.rank() >= before { return }
-  }
+  split_bundles(edit draft)
+  draft.rank() < before
 }
 
 // Lists the bundles that save the most first.
