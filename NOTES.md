@@ -1,7 +1,7 @@
 # Notes
 
 ## Open questions about the spec
-- **When a bundle is removed, may its owners switch to other bundles?** The spec doesn't say. Rule 3 always holds if they just keep their other bundles. In strict mode it also holds however they switch. In lenient mode, finding an owner's best switch is NP-hard, so there that stronger reading is only promised for plans with few bundles.
+- **When a bundle is removed, may its owners switch to other bundles?** The spec doesn't say. Rule 3 always holds if they just keep their other bundles. In strict mode it also holds however they switch. In lenient mode, finding an owner's best switch is NP-hard, so there that stronger reading is only promised when the search ends with at most 12 bundles.
 - **How many bundles are "too many" for an exact fit?** The two charges alone decide. There's no cap on the number of bundles.
 
 ## Rules that must always hold
@@ -10,3 +10,9 @@
 3. No bundle is kept if removing it would lower the total charge.
 4. The total charge is what the plan's bundles and exceptions come to, and nobody is charged for an exception that changes nothing.
 5. A plan never costs more than an obvious one: no bundles, a bundle for each different set, or a bundle for each item. A lenient plan never costs more than the strict one.
+
+## Other rules
+- The same table, in the same order, always gives the same plan. Another order may give another plan.
+- A plan lists its owners in the order they were given, including those who have nothing.
+- An owner's bundles are listed in ascending order of position.
+- Bundles that save more generally come first.
