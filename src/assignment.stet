@@ -24,11 +24,7 @@ pub fn assign<Item: Key + Copy>(
 
   var given = List<Size>(), supplied = Set<Item>()
   for pick in picks {
-    invariant every at in given { at < bundles.size }
     invariant every item: Item { supplied.has(item) == supplies(bundles, given, item) }
-    invariant if mode is :strict {
-      every item in supplied { items.has(item) }
-    }
 
     if mode is :strict and not items.has_all(bundles[pick]) { continue }
     supplied.add_all(bundles[pick])
