@@ -69,7 +69,7 @@ These hold for every plan that `find` returns, whatever the search proposed:
 - Each bundle costs less than the exceptions it saves. Those are the items that owners get from it alone, less the items that are withheld because of it alone.
 - The total charge is what the bundles and exceptions come to. Nothing is added that a bundle supplies, and nothing is withheld that none does.
 
-The proofs are checked for the types that this project uses, which include Int and Text.
+The code is generic, and the proofs are checked with Ints as owners and items, and with Texts through the demo.
 
 ## What's only tested
 - A bundle's saving, as counted above, is what really removing it would add. So removing any one bundle raises the total charge.
