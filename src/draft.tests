@@ -45,3 +45,40 @@ test "the running totals match a recount" (owned: [u8; 6], changes: List<(u8, u8
     }
   }
 }
+
+// Finishes a lenient draft, and returns each row's exceptions and the bundles that remain. The
+// draft is padded to `size` bundles, with ones that other owners need.
+fn finished(owned: [Str], bundles: [Str], size: Size) -> (List<Size>, List<Text>) {
+  padding = List.filled_by(size - bundles.size, at => BitSet.of([26 + at]))
+  rows = rows_of(owned) + padding.map(items => Row { items, weight: 4 })
+  var draft = Draft.new(rows, charges, :lenient)
+  for bundle in padding + bundles.map(word => bits_of(word)) { draft.add(bundle) }
+  draft.finish()
+  (
+    draft.choices[..owned.size].map(choice => choice.exceptions),
+    words_of(draft.bundles[padding.size..]),
+  )
+}
+
+// "abxyz" and "cdxyz" only suit "abcd" together, which a greedy choice doesn't see.
+test "with up to 12 bundles, finishing finds a combination that the greedy choice missed" {
+  (exceptions, _) = finished(["abcd", "abxyz", "cdxyz"], ["abxyz", "cdxyz"], each(2..=12))
+  expect exceptions == [3, 0, 0]
+}
+
+test "finishing removes a bundle whose owners can switch to another, however many there are" {
+  (_, bundles) = finished(["pqrs", "pqrst"], ["pqrs", "pqrst"], each(2..=20))
+  expect bundles.size == 1
+}
+
+test "a draft that finishing brings down to 12 bundles gets the best combinations too" {
+  bundles = ["abxyz", "cdxyz", "pqrs", "pqrst"]
+  (exceptions, _) = finished(["abcd", "abxyz", "cdxyz", "pqrs", "pqrst"], bundles, 13)
+  expect exceptions[0] == 3
+}
+
+test "finishing removes a bundle whose owners can only switch to a combination" {
+  owned = ["abcd", "abxyz", "abxyz", "cdxyz", "cdxyz"]
+  (_, bundles) = finished(owned, ["abcd", "abxyz", "cdxyz"], each(3..=12))
+  expect bundles == ["abxyz", "cdxyz"]
+}

@@ -5,28 +5,48 @@ import random
 
 data Problem { owned: List<u64>, charges: Charges, mode: Mode }
 
-// Each owner has a mixture of a few packs, with an item flipped here and there.
+fn random_packs(edit rng: random.Rng, count: Size, item_count: Int) -> List<u64> {
+  List.filled_by(count, _ => rng.next() & rng.next() & ((u64(1) << item_count) - 1))
+}
+
+// Returns a mixture of the packs, with an item flipped here and there.
+fn random_mixture(edit rng: random.Rng, packs: [u64], item_count: Int, noise: F64) -> u64 {
+  var mask: u64 = 0
+  for pack in packs {
+    if rng.chance(0.5) { mask |= pack }
+  }
+
+  for item in 0..item_count {
+    if rng.chance(noise) { mask ^= u64(1) << item }
+  }
+
+  mask
+}
+
 fn random_problem(seed: u32, mode: Mode, max_owners: Int, item_count: Int) -> Problem {
   var rng = random.new(seed)
-  all_items = (u64(1) << item_count) - 1
-  packs = List.filled_by(rng.between(1, 6), _ => rng.next() & rng.next() & all_items)
+  pack_count = rng.between(1, 6)
+  packs = random_packs(edit rng, pack_count, item_count)
   noise = [0.0, 0.05, 0.15, 0.5][rng.below(4)]
-  owned = List.filled_by(rng.between(0, max_owners), _ => {
-    var mask: u64 = 0
-    for pack in packs {
-      if rng.chance(0.5) { mask |= pack }
-    }
-
-    for item in 0..item_count {
-      if rng.chance(noise) { mask ^= u64(1) << item }
-    }
-
-    mask
-  })
-
+  owner_count = rng.between(0, max_owners)
   Problem {
-    owned,
+    owned: List.filled_by(owner_count, _ => random_mixture(edit rng, packs, item_count, noise)),
     charges: Charges { per_bundle: rng.below(9), per_exception: rng.below(4) },
+    mode,
+  }
+}
+
+// Returns a problem whose plan has about a dozen bundles, which overlap and overshoot. That's where
+// the best combination is hard to find.
+fn crowded_problem(seed: u32, mode: Mode) -> Problem {
+  var rng = random.new(seed)
+  item_count = rng.between(12, 24)
+  pack_count = rng.between(5, 10)
+  packs = random_packs(edit rng, pack_count, item_count)
+  owner_count = rng.between(15, 40)
+  Problem {
+    owned: List.filled_by(owner_count, _ => random_mixture(edit rng, packs, item_count, 0.1)),
+    charges: Charges { per_bundle: rng.between(3, 6), per_exception: 1 },
     mode,
   }
 }
@@ -79,14 +99,39 @@ test "a plan gives each owner their set, and is charged for what it uses" (seed:
   expect plan.total_charge == per_bundle * plan.bundles.size + per_exception * exceptions
 }
 
+// Each owner has the best combination, and no bundle could go even if its owners switched.
+fn Problem.expect_best_use(self, plan: Plan<Int, u8>) {
+  masks = plan.bundles.map(mask_of)
+  expect @lowest_charge(masks) == plan.total_charge
+  for at in 0..masks.size {
+    expect @lowest_charge(masks[..at] + masks[at + 1..]) > plan.total_charge
+  }
+}
+
 test "removing a bundle costs more, even if its owners switch to others" (seed: u32, mode: Mode) {
   problem = random_problem(seed, mode, 12, 12)
+  problem.expect_best_use(problem.solve())
+}
+
+test "a crowded plan makes the best use of its bundles" (seed: u32, mode: Mode) {
+  problem = crowded_problem(seed, mode)
   plan = problem.solve()
-  masks = plan.bundles.map(mask_of)
-  expect problem.lowest_charge(masks) == plan.total_charge
-  for at in 0..masks.size {
-    expect problem.lowest_charge(masks[..at] + masks[at + 1..]) > plan.total_charge
+  if mode is :strict or plan.bundles.size <= 12 { problem.expect_best_use(plan) }
+}
+
+// Only about one crowded table in 25 needs more than a greedy choice, so a few generated ones
+// aren't enough. These include some that do at the limit of 12 bundles.
+test "hundreds of lenient plans, of up to 12 bundles, make the best use of them" {
+  set_time_limit(120s)
+  var at_the_limit = 0
+  for seed in 0..400 {
+    problem = crowded_problem(u32(seed), :lenient)
+    plan = problem.solve()
+    if plan.bundles.size <= 12 { problem.expect_best_use(plan) }
+    if plan.bundles.size == 12 { at_the_limit += 1 }
   }
+
+  expect at_the_limit >= 10
 }
 
 test "nobody gets a bundle that saves them nothing" (seed: u32, mode: Mode) {
