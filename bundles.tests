@@ -18,6 +18,12 @@ test "no owners, or owners with nothing, cost nothing" {
   expect plan.assignments.keys() == owners.keys()
 }
 
+test "the owners come back in the order they were given" {
+  owners =
+    Map.of_pairs([(7, letters("abc")), (2, letters("")), (9, letters("x")), (1, letters("cba"))])
+  expect find(owners, per_bundle(1), each(Mode.all)).assignments.keys() == [7, 2, 9, 1]
+}
+
 test "free exceptions leave no bundles, and free bundles leave no exceptions" {
   owners = owners_of(["ab", "bc", "abc", "d"])
   mode = each(Mode.all)

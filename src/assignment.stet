@@ -11,7 +11,7 @@ pub data Assignment<Item: Key + Copy> {
 }
 
 // Gives an owner each of the picked bundles that the mode allows, and works out the exceptions
-// that turn those into exactly `items`.
+// that turn those into exactly `items`. The picks may come in any order, and may repeat.
 pub fn assign<Item: Key + Copy>(
   items: Set<Item>,
   bundles: [Set<Item>],
@@ -21,11 +21,15 @@ pub fn assign<Item: Key + Copy>(
   claim result.reproduces(items, bundles)
   claim result.has_no_idle_exception(bundles)
   claim if mode is :strict { result.stays_within(items, bundles) }
+  claim result.is_in_order()
 
   var given = List<Size>(), supplied = Set<Item>()
-  for pick in picks {
+  ascending = picks.sorted()
+  for at, pick in ascending {
     invariant every item: Item { supplied.has(item) == supplies(bundles, given, item) }
+    invariant every earlier in given { at > 0 and earlier <= ascending[at - 1] }
 
+    if given.last() == pick { continue }
     if mode is :strict and not items.has_all(bundles[pick]) { continue }
     supplied.add_all(bundles[pick])
     given.push(pick)
@@ -66,6 +70,13 @@ pub spec fn Assignment.reproduces(self, items: Set<Item>, bundles: [Set<Item>]) 
   (every at in @bundles { at < bundles.size }) and every item: Item {
     items.has(item)
       == ((supplies(bundles, @bundles, item) or @added.has(item)) and not @withheld.has(item))
+  }
+}
+
+// The owner's bundles are listed in ascending order, so none is listed twice.
+pub spec fn Assignment.is_in_order(self) -> Bool {
+  every later in 0..@bundles.size {
+    every earlier in 0..later { @bundles[earlier] < @bundles[later] }
   }
 }
 

@@ -21,6 +21,7 @@ pub fn settle<Owner: Key + Copy, Item: Key + Copy>(
 ) -> Plan<Owner, Item> {
   claim result.reproduces(owners)
   claim if mode is :strict { result.stays_within(owners) }
+  claim result.is_in_order(owners)
   claim result.is_charged_fairly(charges)
   claim result.has_only_paying_bundles(charges)
 
@@ -42,6 +43,7 @@ fn follow<Owner: Key + Copy, Item: Key + Copy>(
   claim result.bundles.size == proposal.bundles.size
   claim result.reproduces(owners)
   claim if mode is :strict { result.stays_within(owners) }
+  claim result.is_in_order(owners)
   claim result.is_charged_fairly(charges)
 
   var assignments = Map<Owner, Assignment<Item>>()
@@ -103,6 +105,12 @@ pub spec fn Plan.reproduces(self, owners: Map<Owner, Set<Item>>) -> Bool {
   @assignments.size == owners.size and every owner, items in owners {
     @assignments.get(owner) is some(assignment) and assignment.reproduces(items, @bundles)
   }
+}
+
+// The owners are in the order they were given. Each one's bundles ascend, with none listed twice.
+pub spec fn Plan.is_in_order(self, owners: Map<Owner, Set<Item>>) -> Bool {
+  @assignments.keys() == owners.keys()
+    and every _, assignment in @assignments { assignment.is_in_order() }
 }
 
 // Nobody gets a bundle that holds an item they didn't have.

@@ -89,7 +89,7 @@ fn proposal_of<Item: Key + Copy>(draft: Draft, grid: Grid<Item>) -> Proposal<Ite
 
   row_picks = List.filled_by(grid.rows.size, row => {
     needed = needed_picks(grid.rows[row].items, draft.bundles, draft.choices[row].picks)
-    needed.map(slot => positions[slot]).sorted()
+    needed.map(slot => positions[slot])
   })
 
   Proposal {
