@@ -24,6 +24,7 @@ pub fn find<Owner: Key + Copy, Item: Key + Copy + Owned>(
   claim result.reproduces(owners)
   claim if mode is :strict { result.stays_within(owners) }
   claim result.is_in_order(owners)
+  claim result.needs_every_bundle(owners, charges)
   claim result.has_only_paying_bundles(charges)
   claim result.is_charged_fairly(charges)
 

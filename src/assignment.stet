@@ -1,6 +1,8 @@
 // What one owner gets.
 import ./terms { Mode }
 
+part proofs/assignment
+
 pub data Assignment<Item: Key + Copy> {
   // The positions of the owner's bundles in the plan's list, in ascending order.
   bundles: List<Size>,
@@ -93,6 +95,22 @@ pub spec fn Assignment.stays_within(self, items: Set<Item>, bundles: [Set<Item>]
   }
 }
 
+// How many exceptions an owner of `items` would need if they lost this bundle and kept their
+// others: one for each item that those lack, and one for each withheld item that they still hold.
+pub spec fn Assignment.exceptions_without(
+  self,
+  bundle: Int,
+  items: Set<Item>,
+  bundles: [Set<Item>],
+) -> Int {
+  items.keys().count(item => not @others_supply(item, bundle, bundles))
+    + @withheld.keys().count(item => @others_supply(item, bundle, bundles))
+}
+
+spec fn Assignment.others_supply(self, item: Item, bundle: Int, bundles: [Set<Item>]) -> Bool {
+  any at in @bundles { at != bundle and at < bundles.size and bundles[at].has(item) }
+}
+
 // Without a bundle, each item that only it supplied either has to be added, or no longer has to be
 // withheld.
 pub spec fn Assignment.saving_from(self, bundle: Int, bundles: [Set<Item>]) -> Int {
@@ -101,9 +119,6 @@ pub spec fn Assignment.saving_from(self, bundle: Int, bundles: [Set<Item>]) -> I
 }
 
 spec fn Assignment.saving_on(self, item: Item, bundle: Int, bundles: [Set<Item>]) -> Int {
-  if any at in @bundles { at != bundle and at < bundles.size and bundles[at].has(item) } {
-    return 0
-  }
-
+  if @others_supply(item, bundle, bundles) { return 0 }
   if @withheld.has(item) { -1 } else { 1 }
 }

@@ -3,6 +3,8 @@
 import ./assignment { Assignment, assign }
 import ./terms { Charges, Mode }
 
+part proofs/plan
+
 pub data Plan<Owner: Key + Copy, Item: Key + Copy> {
   bundles: List<Set<Item>>,
   assignments: Map<Owner, Assignment<Item>>,
@@ -24,11 +26,13 @@ pub fn settle<Owner: Key + Copy, Item: Key + Copy>(
   claim result.is_in_order(owners)
   claim result.is_charged_fairly(charges)
   claim result.has_only_paying_bundles(charges)
+  claim result.needs_every_bundle(owners, charges)
 
   loop {
     decreases proposal.bundles.size
 
     plan = follow(owners, proposal, charges, mode)
+    proof paying_bundles_are_needed(plan, owners, charges)
     unpaid = plan.find_unpaid_bundle(charges) else return plan
     proposal.remove_bundle(unpaid)
   }
@@ -128,6 +132,31 @@ pub spec fn Plan.is_charged_fairly(self, charges: Charges) -> Bool {
 }
 
 // Removing any one bundle would raise the total charge.
+pub spec fn Plan.needs_every_bundle(self, owners: Map<Owner, Set<Item>>, charges: Charges) -> Bool {
+  every bundle in 0..@bundles.size { @charge_without(bundle, owners, charges) > @total_charge }
+}
+
+// What the plan would cost without this bundle, if every owner kept their other bundles.
+spec fn Plan.charge_without(
+  self,
+  bundle: Int,
+  owners: Map<Owner, Set<Item>>,
+  charges: Charges,
+) -> Int {
+  charges.per_bundle * (@bundles.size - 1)
+    + charges.per_exception * @exceptions_without(bundle, owners)
+}
+
+spec fn Plan.exceptions_without(self, bundle: Int, owners: Map<Owner, Set<Item>>) -> Int {
+  owners.entry_list().sum(owner => @exceptions_of(owner.key, owner.value, bundle))
+}
+
+spec fn Plan.exceptions_of(self, owner: Owner, items: Set<Item>, removed: Int) -> Int {
+  assignment = @assignments.get(owner) else return 0
+  assignment.exceptions_without(removed, items, @bundles)
+}
+
+// Each bundle costs less than the exceptions that it saves.
 pub spec fn Plan.has_only_paying_bundles(self, charges: Charges) -> Bool {
   every bundle in 0..@bundles.size {
     charges.per_exception * @saving_from(bundle) > charges.per_bundle

@@ -1,0 +1,48 @@
+part of assignment
+
+import ./sums { same_count }
+
+// A bundle's counted saving is what the owner would really lose with it.
+pub proof fn saving_is_what_is_lost<Item: Key + Copy>(
+  assignment: Assignment<Item>,
+  bundle: Int,
+  items: Set<Item>,
+  bundles: [Set<Item>],
+) {
+  require 0 <= bundle < bundles.size
+  require assignment.reproduces(items, bundles), assignment.has_no_idle_exception(bundles)
+  claim assignment.exceptions_without(bundle, items, bundles)
+    == assignment.added.size + assignment.withheld.size + assignment.saving_from(bundle, bundles)
+
+  added = assignment.added
+  withheld = assignment.withheld
+  is_given = any at in assignment.bundles { at == bundle }
+
+  // What the other bundles lack was either added already, or came from this one alone.
+  same_count(items, item => added.has(item), added, _ => true)
+  same_count(
+    items,
+    item => not assignment.others_supply(item, bundle, bundles) and not added.has(item),
+    bundles[bundle],
+    item => is_given and assignment.saving_on(item, bundle, bundles) == 1,
+  )
+  prove items.keys().count(item => not assignment.others_supply(item, bundle, bundles))
+    == items.keys().count(item => added.has(item)) + items.keys()
+      .count(item => not assignment.others_supply(item, bundle, bundles) and not added.has(item))
+
+  // What's no longer withheld came from this one alone too.
+  same_count(
+    withheld,
+    item => not assignment.others_supply(item, bundle, bundles),
+    bundles[bundle],
+    item => is_given and assignment.saving_on(item, bundle, bundles) == -1,
+  )
+  prove withheld.size
+    == withheld.keys().count(item => not assignment.others_supply(item, bundle, bundles))
+      + withheld.keys().count(item => assignment.others_supply(item, bundle, bundles))
+  prove assignment.saving_from(bundle, bundles)
+    == bundles[bundle].keys()
+        .count(item => is_given and assignment.saving_on(item, bundle, bundles) == 1)
+      - bundles[bundle].keys()
+        .count(item => is_given and assignment.saving_on(item, bundle, bundles) == -1)
+}
