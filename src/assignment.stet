@@ -24,12 +24,20 @@ pub fn assign<Item: Key + Copy>(
   claim result.has_no_idle_exception(bundles)
   claim if mode is :strict { result.stays_within(items, bundles) }
   claim result.is_in_order()
+  claim result.follows(picks, items, bundles, mode)
 
   var given = List<Size>(), supplied = Set<Item>()
   ascending = picks.sorted()
   for at, pick in ascending {
     invariant every item: Item { supplied.has(item) == supplies(bundles, given, item) }
     invariant every earlier in given { at > 0 and earlier <= ascending[at - 1] }
+
+    invariant every earlier in ascending[..at] {
+      given.has(earlier)
+        or (mode is :strict and earlier < bundles.size and not items.has_all(bundles[earlier]))
+    }
+
+    invariant every earlier in given { picks.has(earlier) }
 
     if given.last() == pick { continue }
     if mode is :strict and not items.has_all(bundles[pick]) { continue }
@@ -61,9 +69,16 @@ internal fn Assignment.exceptions_saved_by(self, bundle: Size, bundles: [Set<Ite
   saved
 }
 
+// Returns the positions that the owner's other bundles will have, once this one is removed.
+pub fn Assignment.picks_without(self, bundle: Size) -> List<Size> {
+  claim @leaves(result, bundle)
+
+  @bundles.filter(at => at != bundle).map(at => if at < bundle { at } else { at - 1 })
+}
+
 // The package's claims are written in terms of these definitions.
 
-spec fn supplies<Item: Key + Copy>(bundles: [Set<Item>], given: [Size], item: Item) -> Bool {
+pub spec fn supplies<Item: Key + Copy>(bundles: [Set<Item>], given: [Size], item: Item) -> Bool {
   any at in given { at < bundles.size and bundles[at].has(item) }
 }
 
@@ -80,6 +95,37 @@ pub spec fn Assignment.is_in_order(self) -> Bool {
   every later in 0..@bundles.size {
     every earlier in 0..later { @bundles[earlier] < @bundles[later] }
   }
+}
+
+// If the mode allows all the picks, the owner is supplied with just what they hold.
+pub spec fn Assignment.follows(
+  self,
+  picks: [Size],
+  items: Set<Item>,
+  bundles: [Set<Item>],
+  mode: Mode,
+) -> Bool {
+  if mode is :lenient or every item: Item {
+    if supplies(bundles, picks, item) { items.has(item) }
+  } {
+    every item: Item {
+      supplies(bundles, @bundles, item) == supplies(bundles, picks, item)
+    }
+  }
+}
+
+// The picks are the owner's other bundles. Those after the one that's removed have moved down.
+pub spec fn Assignment.leaves(self, picks: [Size], removed: Int) -> Bool {
+  (every pick in picks {
+    any at in @bundles {
+      at == if pick < removed { pick } else { pick + 1 }
+    }
+  })
+    and every at in @bundles {
+      at == removed or any pick in picks {
+        pick == if at < removed { at } else { at - 1 }
+      }
+    }
 }
 
 // Nothing is added that a bundle supplies anyway, and nothing is withheld that none supplies.

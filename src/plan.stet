@@ -17,7 +17,7 @@ pub data Proposal<Item: Key + Copy> { bundles: List<Set<Item>>, picks: List<List
 // Makes a plan of the proposed bundles, leaving out any that doesn't pay for itself.
 pub fn settle<Owner: Key + Copy, Item: Key + Copy>(
   owners: Map<Owner, Set<Item>>,
-  take proposal: Proposal<Item>,
+  proposal: Proposal<Item>,
   charges: Charges,
   mode: Mode,
 ) -> Plan<Owner, Item> {
@@ -28,13 +28,14 @@ pub fn settle<Owner: Key + Copy, Item: Key + Copy>(
   claim result.has_only_paying_bundles(charges)
   claim result.needs_every_bundle(owners, charges)
 
+  var plan = follow(owners, proposal, charges, mode)
   loop {
-    decreases proposal.bundles.size
+    decreases plan.bundles.size
+    invariant plan.is_sound(owners, charges, mode)
 
-    plan = follow(owners, proposal, charges, mode)
     proof paying_bundles_are_needed(plan, owners, charges)
     unpaid = plan.find_unpaid_bundle(charges) else return plan
-    proposal.remove_bundle(unpaid)
+    plan = plan.without(unpaid, owners, charges, mode)
   }
 }
 
@@ -44,11 +45,9 @@ fn follow<Owner: Key + Copy, Item: Key + Copy>(
   charges: Charges,
   mode: Mode,
 ) -> Plan<Owner, Item> {
-  claim result.bundles.size == proposal.bundles.size
-  claim result.reproduces(owners)
-  claim if mode is :strict { result.stays_within(owners) }
-  claim result.is_in_order(owners)
-  claim result.is_charged_fairly(charges)
+  claim identical(result.bundles, proposal.bundles)
+  claim result.is_sound(owners, charges, mode)
+  claim result.follows(proposal, owners, mode)
 
   var assignments = Map<Owner, Assignment<Item>>()
   for owner, items in owners {
@@ -60,16 +59,28 @@ fn follow<Owner: Key + Copy, Item: Key + Copy>(
   plan
 }
 
-fn Proposal.remove_bundle(edit self, bundle: Size) {
-  claim @bundles.size == old @bundles.size - 1
+// Returns the plan without one of its bundles. Every owner keeps their others.
+fn Plan.without(
+  self,
+  bundle: Size,
+  owners: Map<Owner, Set<Item>>,
+  charges: Charges,
+  mode: Mode,
+) -> Plan<Owner, Item> {
+  proved require bundle < @bundles.size and @is_sound(owners, charges, mode)
+  claim identical(result.bundles, @bundles.without(bundle))
+  claim result.is_sound(owners, charges, mode)
+  claim result.exceptions() == @exceptions_without(bundle, owners)
 
-  _ = @bundles.remove(bundle)
-  for edit picks in @picks {
-    picks.retain(pick => pick != bundle)
-    for edit pick in picks {
-      if pick > bundle { pick -= 1 }
-    }
+  var proposal = Proposal<Item> {
+    bundles: copy @bundles,
+    picks: @assignments.map((_, assignment) => assignment.picks_without(bundle)),
   }
+
+  _ = proposal.bundles.remove(bundle)
+  plan = follow(owners, proposal, charges, mode)
+  proof removal_is_as_defined(self, bundle, proposal, plan, owners, charges, mode)
+  plan
 }
 
 fn Plan.find_unpaid_bundle(self, charges: Charges) -> Size? {
@@ -84,7 +95,7 @@ fn Plan.find_unpaid_bundle(self, charges: Charges) -> Size? {
 
 // Counts the items that are added or withheld, over all owners.
 pub fn Plan.exception_count(self) -> Size {
-  claim result == @assignments.values().sum(each => each.added.size + each.withheld.size)
+  claim result == @exceptions()
 
   var count = 0
   for _, assignment in @assignments { count += assignment.exception_count() }
@@ -103,6 +114,27 @@ pub fn Plan.exceptions_saved_by(self, bundle: Size) -> Int {
 }
 
 // The package's claims are written in terms of these definitions.
+
+// These are the rules that hold even before the bundles that don't pay are removed.
+spec fn Plan.is_sound(self, owners: Map<Owner, Set<Item>>, charges: Charges, mode: Mode) -> Bool {
+  @reproduces(owners)
+    and (mode is :lenient or @stays_within(owners))
+    and @is_in_order(owners)
+    and @is_charged_fairly(charges)
+}
+
+// Each owner is supplied with what was picked for them, if the mode allows it.
+spec fn Plan.follows(
+  self,
+  proposal: Proposal<Item>,
+  owners: Map<Owner, Set<Item>>,
+  mode: Mode,
+) -> Bool {
+  @assignments.size == owners.size <= proposal.picks.size and every at in 0..owners.size {
+    @assignments.values()[at]
+      .follows(proposal.picks[at], owners.values()[at], proposal.bundles, mode)
+  }
+}
 
 // The plan has exactly these owners, and gives each of them exactly their items.
 pub spec fn Plan.reproduces(self, owners: Map<Owner, Set<Item>>) -> Bool {
@@ -126,9 +158,12 @@ pub spec fn Plan.stays_within(self, owners: Map<Owner, Set<Item>>) -> Bool {
 
 // The total is what the bundles and exceptions come to, and each exception changes something.
 pub spec fn Plan.is_charged_fairly(self, charges: Charges) -> Bool {
-  exceptions = @assignments.values().sum(each => each.added.size + each.withheld.size)
-  @total_charge == charges.per_bundle * @bundles.size + charges.per_exception * exceptions
+  @total_charge == charges.per_bundle * @bundles.size + charges.per_exception * @exceptions()
     and every _, assignment in @assignments { assignment.has_no_idle_exception(@bundles) }
+}
+
+pub spec fn Plan.exceptions(self) -> Int {
+  @assignments.values().sum(each => each.added.size + each.withheld.size)
 }
 
 // Removing any one bundle would raise the total charge.

@@ -27,17 +27,13 @@ fn items_of(mask: u8) -> Set<Int> {
   Set.of([0, 1, 2, 3, 4].filter(bit => ((mask >> bit) & 1) == 1))
 }
 
-// The claim about paying bundles counts what each one saves. This ties that count to a real
-// removal.
 test "a bundle saves the exceptions that removing it adds" (rows: List<(u8, u8)>, masks: [u8; 5]) {
   var owners = Map<Int, Set<Int>>()
   for owner, (owned, _) in rows { owners[owner] = items_of(owned) }
 
   picks = rows.map(((_, picked)) => items_of(picked).map(at => Size(at)))
-  var proposal = Proposal<Int> { bundles: masks.map(items_of), picks }
-  before = follow(owners, proposal, charges, :lenient)
+  before = follow(owners, Proposal<Int> { bundles: masks.map(items_of), picks }, charges, :lenient)
   bundle = each(0..5)
-  proposal.remove_bundle(bundle)
-  after = follow(owners, proposal, charges, :lenient)
+  after = before.without(bundle, owners, charges, :lenient)
   expect after.exception_count() - before.exception_count() == before.exceptions_saved_by(bundle)
 }

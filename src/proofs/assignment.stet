@@ -46,3 +46,43 @@ pub proof fn saving_is_what_is_lost<Item: Key + Copy>(
       - bundles[bundle].keys()
         .count(item => is_given and assignment.saving_on(item, bundle, bundles) == -1)
 }
+
+// An owner who is given their other bundles again has the exceptions that `exceptions_without`
+// defines.
+pub proof fn others_are_kept<Item: Key + Copy>(
+  before: Assignment<Item>,
+  bundle: Size,
+  picks: [Size],
+  after: Assignment<Item>,
+  items: Set<Item>,
+  bundles: [Set<Item>],
+  remaining: [Set<Item>],
+  mode: Mode,
+) {
+  require bundle < bundles.size, identical(remaining, bundles.without(bundle))
+  require before.reproduces(items, bundles), before.has_no_idle_exception(bundles)
+  require mode is :lenient or before.stays_within(items, bundles)
+  require before.leaves(picks, bundle), after.follows(picks, items, remaining, mode)
+  require after.reproduces(items, remaining), after.has_no_idle_exception(remaining)
+  claim after.added.size + after.withheld.size == before.exceptions_without(bundle, items, bundles)
+
+  prove every item: Item {
+    if supplies(remaining, picks, item) { before.others_supply(item, bundle, bundles) }
+  }
+
+  prove every item: Item {
+    if before.others_supply(item, bundle, bundles) { supplies(remaining, picks, item) }
+  }
+
+  prove every item: Item {
+    supplies(remaining, after.bundles, item) == before.others_supply(item, bundle, bundles)
+  }
+
+  same_count(after.added, _ => true, items, item => not before.others_supply(item, bundle, bundles))
+  same_count(
+    after.withheld,
+    _ => true,
+    before.withheld,
+    item => before.others_supply(item, bundle, bundles),
+  )
+}
