@@ -3,6 +3,7 @@
 pub module
 
 import ./src/assignment
+import ./src/obvious { all_items, different_sets, or_exact_fit }
 import ./src/plan
 import ./src/search
 import ./src/terms
@@ -27,6 +28,10 @@ pub fn find<Owner: Key + Copy, Item: Key + Copy + Owned>(
   claim result.needs_every_bundle(owners, charges)
   claim result.has_only_paying_bundles(charges)
   claim result.is_charged_fairly(charges)
+  claim result.total_charge <= charges.per_bundle * different_sets(owners.values())
+  claim result.total_charge <= charges.per_bundle * all_items(owners).size
+  claim if charges.per_bundle < charges.per_exception { result.exceptions() == 0 }
 
-  plan.settle(owners, search.propose(owners, charges, mode), charges, mode)
+  searched = plan.settle(owners, search.propose(owners, charges, mode), charges, mode)
+  or_exact_fit(searched, owners, charges, mode)
 }

@@ -1,6 +1,6 @@
 // Turns a proposal into a plan. The search only proposes, so the rules that are proved here hold
 // whatever it comes up with.
-import ./assignment { Assignment, assign }
+import ./assignment { Assignment, assign, supplies }
 import ./terms { Charges, Mode }
 
 part proofs/plan
@@ -21,20 +21,25 @@ pub fn settle<Owner: Key + Copy, Item: Key + Copy>(
   charges: Charges,
   mode: Mode,
 ) -> Plan<Owner, Item> {
-  claim result.reproduces(owners)
-  claim if mode is :strict { result.stays_within(owners) }
-  claim result.is_in_order(owners)
-  claim result.is_charged_fairly(charges)
-  claim result.has_only_paying_bundles(charges)
-  claim result.needs_every_bundle(owners, charges)
+  claim result.is_settled(owners, charges, mode)
+  claim if proposal.fits_exactly(owners) {
+    result.matches_exact_fit(proposal.bundles.size, charges)
+  }
 
   var plan = follow(owners, proposal, charges, mode)
+  proof exact_fit_has_no_exceptions(plan, proposal, owners, charges, mode)
   loop {
     decreases plan.bundles.size
+    invariant plan.bundles.size <= proposal.bundles.size
+    invariant if proposal.fits_exactly(owners) {
+      plan.matches_exact_fit(proposal.bundles.size, charges)
+    }
+
     invariant plan.is_sound(owners, charges, mode)
 
     proof paying_bundles_are_needed(plan, owners, charges)
     unpaid = plan.find_unpaid_bundle(charges) else return plan
+    proof saving_is_what_removal_adds(plan, unpaid, owners, charges)
     plan = plan.without(unpaid, owners, charges, mode)
   }
 }
@@ -85,6 +90,9 @@ fn Plan.without(
 
 fn Plan.find_unpaid_bundle(self, charges: Charges) -> Size? {
   claim if result is none { @has_only_paying_bundles(charges) }
+  claim if result is some(unpaid) {
+    unpaid < @bundles.size and charges.per_exception * @saving_from(unpaid) <= charges.per_bundle
+  }
 
   for bundle in 0..@bundles.size {
     if not charges.is_worth_a_bundle(@exceptions_saved_by(bundle)) { return bundle }
@@ -102,6 +110,11 @@ pub fn Plan.exception_count(self) -> Size {
   count
 }
 
+// Where a bundle costs less than an exception, a plan should have no exceptions.
+internal fn Plan.is_exact_enough(self, charges: Charges) -> Bool {
+  charges.per_bundle >= charges.per_exception or @exception_count() == 0
+}
+
 // Returns how many more exceptions there would be without the bundle at this position, if its
 // owners kept their other bundles.
 pub fn Plan.exceptions_saved_by(self, bundle: Size) -> Int {
@@ -114,6 +127,17 @@ pub fn Plan.exceptions_saved_by(self, bundle: Size) -> Int {
 }
 
 // The package's claims are written in terms of these definitions.
+
+pub spec fn Plan.is_settled(
+  self,
+  owners: Map<Owner, Set<Item>>,
+  charges: Charges,
+  mode: Mode,
+) -> Bool {
+  @is_sound(owners, charges, mode)
+    and @needs_every_bundle(owners, charges)
+    and @has_only_paying_bundles(charges)
+}
 
 // These are the rules that hold even before the bundles that don't pay are removed.
 spec fn Plan.is_sound(self, owners: Map<Owner, Set<Item>>, charges: Charges, mode: Mode) -> Bool {
@@ -164,6 +188,25 @@ pub spec fn Plan.is_charged_fairly(self, charges: Charges) -> Bool {
 
 pub spec fn Plan.exceptions(self) -> Int {
   @assignments.values().sum(each => each.added.size + each.withheld.size)
+}
+
+// The bundles that are picked for each owner come to exactly their set.
+pub spec fn Proposal.fits_exactly<Item: Key + Copy, Owner: Key + Copy>(
+  self,
+  owners: Map<Owner, Set<Item>>,
+) -> Bool {
+  @picks.size == owners.size and every at in 0..owners.size {
+    every item: Item {
+      supplies(@bundles, @picks[at], item) == owners.values()[at].has(item)
+    }
+  }
+}
+
+// The plan is as cheap as an exact fit of this many bundles. If a bundle costs less than an
+// exception, it's an exact fit too.
+pub spec fn Plan.matches_exact_fit(self, bundles: Int, charges: Charges) -> Bool {
+  @total_charge <= charges.per_bundle * bundles
+    and (charges.per_bundle >= charges.per_exception or @exceptions() == 0)
 }
 
 // Removing any one bundle would raise the total charge.

@@ -162,6 +162,17 @@ test "a plan never costs more than an obvious one" (seed: u32, mode: Mode) {
   expect charge <= per_bundle * all_items.count_ones()
 }
 
+test "a bundle that costs less than an exception gives an exact fit" (seed: u32, mode: Mode) {
+  per_bundle = each(0, 1, 9, Int.max_value() - 1)
+  problem = Problem {
+    ..random_problem(seed, mode, 20, 16),
+    charges: Charges { per_bundle, per_exception: per_bundle + 1 },
+  }
+
+  expect problem.solve().assignments
+    .all((_, given) => given.added.is_empty() and given.withheld.is_empty())
+}
+
 test "lenient mode never costs more than strict" (seed: u32) {
   strict = random_problem(seed, :strict, 30, 16)
   expect Problem { ..strict, mode: :lenient }.solve().total_charge <= strict.solve().total_charge

@@ -86,3 +86,23 @@ pub proof fn others_are_kept<Item: Key + Copy>(
     item => before.others_supply(item, bundle, bundles),
   )
 }
+
+pub proof fn exact_picks_need_no_exceptions<Item: Key + Copy>(
+  assignment: Assignment<Item>,
+  picks: [Size],
+  items: Set<Item>,
+  bundles: [Set<Item>],
+  mode: Mode,
+) {
+  require assignment.reproduces(items, bundles), assignment.has_no_idle_exception(bundles)
+  require assignment.follows(picks, items, bundles, mode)
+  require every item: Item { supplies(bundles, picks, item) == items.has(item) }
+  claim assignment.added.size == 0 and assignment.withheld.size == 0
+
+  prove every item: Item {
+    supplies(bundles, assignment.bundles, item) == items.has(item)
+  }
+
+  if assignment.added.size > 0 { prove assignment.added.has(assignment.added.keys()[0]) }
+  if assignment.withheld.size > 0 { prove assignment.withheld.has(assignment.withheld.keys()[0]) }
+}

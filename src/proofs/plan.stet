@@ -1,6 +1,6 @@
 part of plan
 
-import ../assignment { others_are_kept, saving_is_what_is_lost }
+import ../assignment { exact_picks_need_no_exceptions, others_are_kept, saving_is_what_is_lost }
 import ./sums { same_sum }
 
 // What `exceptions_saved_by` counts is what removing the bundle would add.
@@ -107,4 +107,35 @@ proof fn removal_is_as_defined<Owner: Key + Copy, Item: Key + Copy>(
     has,
     each => each.added.size + each.withheld.size,
   )
+}
+
+proof fn exact_fit_has_no_exceptions<Owner: Key + Copy, Item: Key + Copy>(
+  plan: Plan<Owner, Item>,
+  proposal: Proposal<Item>,
+  owners: Map<Owner, Set<Item>>,
+  charges: Charges,
+  mode: Mode,
+) {
+  require plan.is_sound(owners, charges, mode), plan.follows(proposal, owners, mode)
+  require identical(plan.bundles, proposal.bundles)
+  claim if proposal.fits_exactly(owners) { plan.exceptions() == 0 }
+
+  assignments = plan.assignments.values()
+  if proposal.fits_exactly(owners) {
+    prove every at in 0..owners.size {
+      identical(plan.assignments.get(owners.entry_list()[at].key), some(assignments[at]))
+    }
+
+    prove every at in 0..owners.size {
+      assignments[at].added.size + assignments[at].withheld.size == 0
+    } by {
+      exact_picks_need_no_exceptions(
+        assignments[at],
+        proposal.picks[at],
+        owners.values()[at],
+        plan.bundles,
+        mode,
+      )
+    }
+  }
 }

@@ -1,0 +1,181 @@
+// The exact fits that need no search: a bundle for each different set, or one for each item. The
+// search aims to beat them, and falling back on one here is what guarantees it.
+import ./assignment { supplies }
+import ./plan { Plan, Proposal, settle }
+import ./terms { Charges, Mode }
+
+part proofs/obvious
+
+// Returns the plan, unless an obvious exact fit would do better.
+pub fn or_exact_fit<Owner: Key + Copy, Item: Key + Copy>(
+  take plan: Plan<Owner, Item>,
+  owners: Map<Owner, Set<Item>>,
+  charges: Charges,
+  mode: Mode,
+) -> Plan<Owner, Item> {
+  proved require plan.is_settled(owners, charges, mode)
+  claim result.is_settled(owners, charges, mode)
+  claim result.matches_exact_fit(different_sets(owners.values()), charges)
+  claim result.matches_exact_fit(all_items(owners).size, charges)
+
+  all = all_items(owners)
+  per_set = bundle_per_set(owners, all)
+  fewest = min(all.size, per_set.bundles.size)
+  if plan.total_charge <= charges.total(fewest, 0) and plan.is_exact_enough(charges) { return plan }
+  settle(
+    owners,
+    if fewest == all.size { bundle_per_item(owners, all) } else { per_set },
+    charges,
+    mode,
+  )
+}
+
+// Returns every item that anyone has.
+pub fn all_items<Owner: Key, Item: Key + Copy>(owners: Map<Owner, Set<Item>>) -> Set<Item> {
+  claim is_union(result, owners.values())
+
+  var all = Set<Item>()
+  for at in 0..owners.size {
+    invariant every item: Item {
+      all.has(item) == any earlier in 0..at { owners.values()[earlier].has(item) }
+    }
+
+    all.add_all(owners.value_at(at))
+  }
+
+  all
+}
+
+fn bundle_per_item<Owner: Key + Copy, Item: Key + Copy>(
+  owners: Map<Owner, Set<Item>>,
+  all: Set<Item>,
+) -> Proposal<Item> {
+  proved require is_union(all, owners.values())
+  claim result.fits_exactly(owners)
+  claim result.bundles.size == all.size
+
+  bundles = all.map(item => Set.of([item]))
+  prove every at in 0..all.size {
+    every item: Item { bundles[at].has(item) == (item == all.keys()[at]) }
+  }
+
+  var picks = List<List<Size>>()
+  for at in 0..owners.size {
+    invariant picks.size == at
+    invariant every earlier in 0..at {
+      every item: Item {
+        supplies(bundles, picks[earlier], item) == owners.values()[earlier].has(item)
+      }
+    }
+
+    items = owners.value_at(at)
+    positions = positions_in(all, items)
+    prove every item: Item { supplies(bundles, positions, item) == items.has(item) }
+    picks.push(positions)
+  }
+
+  Proposal { bundles, picks }
+}
+
+fn bundle_per_set<Owner: Key + Copy, Item: Key + Copy>(
+  owners: Map<Owner, Set<Item>>,
+  all: Set<Item>,
+) -> Proposal<Item> {
+  proved require is_union(all, owners.values())
+  claim result.fits_exactly(owners)
+  claim result.bundles.size <= different_sets(owners.values())
+
+  // A Set can't be a key, so `seen` has the positions of each bundle's items.
+  var bundles = List<Set<Item>>(), picks = List<List<Size>>(), seen = Set<List<Size>>()
+  for at in 0..owners.size {
+    invariant picks.size == at and seen.size == bundles.size
+    invariant every bundle in 0..bundles.size {
+      are_positions(seen.keys()[bundle], all, bundles[bundle]) and all.has_all(bundles[bundle])
+    }
+
+    invariant every earlier in 0..at {
+      picks_just(owners.values()[earlier], picks[earlier], bundles)
+    }
+
+    invariant bundles.size <= range_list(0, at).count(each => is_new(owners.values(), each))
+
+    items = owners.value_at(at)
+    if items.is_empty() {
+      picks.push([])
+      continue
+    }
+
+    key = positions_in(all, items)
+    prove every bundle in 0..bundles.size {
+      (seen.keys()[bundle] == key) == same_items(bundles[bundle], items)
+    } by {
+      positions_tell_sets_apart(all, bundles[bundle], seen.keys()[bundle], items, key)
+    }
+
+    if seen.position(key) is some(bundle) {
+      prove picks_just(items, [Size(bundle)], bundles)
+      picks.push([bundle])
+    } else {
+      prove every bundle in 0..bundles.size { not same_items(bundles[bundle], items) }
+      proof unseen_set_is_new(owners.values(), at, picks, bundles)
+      picks.push([bundles.size])
+      bundles.push(items)
+      seen.put(key)
+    }
+  }
+
+  prove every at in 0..owners.size {
+    every item: Item {
+      supplies(bundles, picks[at], item) == owners.values()[at].has(item)
+    }
+  } by {
+    prove picks_just(owners.values()[at], picks[at], bundles)
+  }
+
+  Proposal { bundles, picks }
+}
+
+// Returns where the items are in `all`. Equal sets give the same list, whatever their order.
+fn positions_in<Item: Key + Copy>(all: Set<Item>, items: Set<Item>) -> List<Size> {
+  proved require all.has_all(items)
+  claim are_positions(result, all, items)
+
+  positions = items.map(item => Size(all.position(item) else panic("`all` has every item")))
+  prove positions.size == items.size
+  prove every at in 0..items.size {
+    positions[at] < all.size and all.keys()[positions[at]] == items.keys()[at]
+  }
+
+  prove positions.all_distinct(position => position)
+  prove every position in positions { position < all.size and items.has(all.keys()[position]) }
+  prove every position in 0..all.size {
+    if items.has(all.keys()[position]) {
+      any each in positions { each == position }
+    }
+  }
+
+  positions.sorted()
+}
+
+// The package's claims are written in terms of these definitions.
+
+spec fn is_union<Item: Key + Copy>(all: Set<Item>, sets: [Set<Item>]) -> Bool {
+  every item: Item {
+    all.has(item) == any at in 0..sets.size { sets[at].has(item) }
+  }
+}
+
+// How many different sets there are, apart from the empty one.
+pub spec fn different_sets<Item: Key + Copy>(sets: [Set<Item>]) -> Int {
+  range_list(0, sets.size).count(at => is_new(sets, at))
+}
+
+spec fn is_new<Item: Key + Copy>(sets: [Set<Item>], at: Int) -> Bool {
+  0 <= at < sets.size
+    and not sets[at].is_empty()
+    and every earlier in 0..at { not same_items(sets[earlier], sets[at]) }
+}
+
+spec fn same_items<Item: Key + Copy>(a: Set<Item>, b: Set<Item>) -> Bool {
+  every item: Item { a.has(item) == b.has(item) }
+}
