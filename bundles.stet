@@ -3,9 +3,10 @@
 pub module
 
 import ./src/assignment
+import ./src/grid { grid_of }
 import ./src/obvious { all_items, different_sets, or_exact_fit }
-import ./src/plan
-import ./src/search
+import ./src/plan { is_good_enough, settle }
+import ./src/search { lenient_draft, proposal_of, strict_draft }
 import ./src/terms
 
 pub type Charge = terms.Charge
@@ -32,6 +33,23 @@ pub fn find<Owner: Key + Copy, Item: Key + Copy + Owned>(
   claim result.total_charge <= charges.per_bundle * all_items(owners).size
   claim if charges.per_bundle < charges.per_exception { result.exceptions() == 0 }
 
-  searched = plan.settle(owners, search.propose(owners, charges, mode), charges, mode)
-  or_exact_fit(searched, owners, charges, mode)
+  grid = grid_of(owners)
+  draft = strict_draft(grid.rows, grid.items.size, charges)
+  searched = settle(owners, proposal_of(draft, grid), charges, :strict)
+  strict = or_exact_fit(searched, owners, charges)
+  if mode is :strict { return strict }
+
+  // Lenient mode allows the strict plan too, so that stands unless this one is as good.
+  lenient = settle(owners, proposal_of(lenient_draft(draft), grid), charges, :lenient)
+  if is_good_enough(lenient, strict.total_charge, charges) { lenient } else { strict }
+}
+
+// Allowing items to be withheld never makes a plan cost more.
+pub proof fn lenient_costs_no_more<Owner: Key + Copy, Item: Key + Copy + Owned>(
+  owners: Map<Owner, Set<Item>>,
+  charges: Charges,
+) {
+  claim if find(owners, charges, :lenient) returns lenient {
+    if find(owners, charges, :strict) returns strict { lenient.total_charge <= strict.total_charge }
+  }
 }

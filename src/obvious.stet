@@ -1,32 +1,31 @@
 // The exact fits that need no search: a bundle for each different set, or one for each item. The
 // search aims to beat them, and falling back on one here is what guarantees it.
 import ./assignment { supplies }
-import ./plan { Plan, Proposal, settle }
-import ./terms { Charges, Mode }
+import ./plan { Plan, Proposal, is_good_enough, settle }
+import ./terms { Charges }
 
 part proofs/obvious
 
-// Returns the plan, unless an obvious exact fit would do better.
+// Returns a strict plan, unless an obvious exact fit would do better.
 pub fn or_exact_fit<Owner: Key + Copy, Item: Key + Copy>(
   take plan: Plan<Owner, Item>,
   owners: Map<Owner, Set<Item>>,
   charges: Charges,
-  mode: Mode,
 ) -> Plan<Owner, Item> {
-  proved require plan.is_settled(owners, charges, mode)
-  claim result.is_settled(owners, charges, mode)
+  proved require plan.is_settled(owners, charges, :strict)
+  claim result.is_settled(owners, charges, :strict)
   claim result.matches_exact_fit(different_sets(owners.values()), charges)
   claim result.matches_exact_fit(all_items(owners).size, charges)
 
   all = all_items(owners)
   per_set = bundle_per_set(owners, all)
   fewest = min(all.size, per_set.bundles.size)
-  if plan.total_charge <= charges.total(fewest, 0) and plan.is_exact_enough(charges) { return plan }
+  if is_good_enough(plan, charges.total(fewest, 0), charges) { return plan }
   settle(
     owners,
     if fewest == all.size { bundle_per_item(owners, all) } else { per_set },
     charges,
-    mode,
+    :strict,
   )
 }
 

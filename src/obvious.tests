@@ -1,41 +1,40 @@
 import ./letters { letters, owners_of }
 
 // Returns what becomes of a proposal that gives every owner all of these bundles.
-fn checked(owned: [Str], bundles: [Str], charges: Charges, mode: Mode) -> Plan<Int, Char> {
+fn checked(owned: [Str], bundles: [Str], charges: Charges) -> Plan<Int, Char> {
   owners = owners_of(owned)
   proposal = Proposal<Char> {
     bundles: bundles.map(word => letters(word)),
     picks: List.filled(owned.size, List.filled_by(bundles.size, at => at)),
   }
 
-  or_exact_fit(settle(owners, proposal, charges, mode), owners, charges, mode)
+  or_exact_fit(settle(owners, proposal, charges, :strict), owners, charges)
 }
 
 const usual = Charges { per_bundle: 2, per_exception: 1 }
 
 test "if nothing is proposed, each different set gets a bundle, whatever its order" {
-  plan = checked(["abcd", "", "dcba", "abxy"], [], usual, each(Mode.all))
+  plan = checked(["abcd", "", "dcba", "abxy"], [], usual)
   expect plan.bundles == [letters("abcd"), letters("abxy")] and plan.total_charge == 4
 }
 
 test "where there are fewer items than sets, each item gets a bundle" {
-  plan = checked(["ab", "bc", "ac", "abc"], [], usual, each(Mode.all))
+  plan = checked(["ab", "bc", "ac", "abc"], [], usual)
   expect plan.bundles == [letters("a"), letters("b"), letters("c")] and plan.total_charge == 6
 }
 
 test "an obvious plan still loses the bundles that don't pay" {
-  plan = checked(["abcd", "abcd", "x"], [], usual, each(Mode.all))
+  plan = checked(["abcd", "abcd", "x"], [], usual)
   expect plan.bundles == [letters("abcd")] and plan.total_charge == 3
 }
 
 test "a plan that's as cheap as the obvious ones is kept" {
-  plan = checked(["abcx", "abcy"], ["abc"], usual, each(Mode.all))
+  plan = checked(["abcx", "abcy"], ["abc"], usual)
   expect plan.bundles == [letters("abc")] and plan.total_charge == 4
 }
 
 test "if a bundle costs less than an exception, a plan that has one isn't kept" {
   cheap_bundles = Charges { per_bundle: 9, per_exception: 10 }
-  plan =
-    checked(["ab", "cd", "abcd", "ef", "abef", "x"], ["ab", "cd", "ef"], cheap_bundles, :strict)
+  plan = checked(["ab", "cd", "abcd", "ef", "abef", "x"], ["ab", "cd", "ef"], cheap_bundles)
   expect plan.exception_count() == 0
 }

@@ -44,6 +44,17 @@ pub fn settle<Owner: Key + Copy, Item: Key + Copy>(
   }
 }
 
+// Returns whether the plan costs no more than `limit`. If a bundle costs less than an exception, it
+// also has to be an exact fit.
+pub fn is_good_enough<Owner: Key + Copy, Item: Key + Copy>(
+  plan: Plan<Owner, Item>,
+  limit: i128,
+  charges: Charges,
+) -> Bool {
+  plan.total_charge <= limit
+    and (charges.per_bundle >= charges.per_exception or plan.exception_count() == 0)
+}
+
 fn follow<Owner: Key + Copy, Item: Key + Copy>(
   owners: Map<Owner, Set<Item>>,
   proposal: Proposal<Item>,
@@ -108,11 +119,6 @@ pub fn Plan.exception_count(self) -> Size {
   var count = 0
   for _, assignment in @assignments { count += assignment.exception_count() }
   count
-}
-
-// Where a bundle costs less than an exception, a plan should have no exceptions.
-internal fn Plan.is_exact_enough(self, charges: Charges) -> Bool {
-  charges.per_bundle >= charges.per_exception or @exception_count() == 0
 }
 
 // Returns how many more exceptions there would be without the bundle at this position, if its

@@ -37,3 +37,11 @@ test "a bundle saves the exceptions that removing it adds" (rows: List<(u8, u8)>
   after = before.without(bundle, owners, charges, :lenient)
   expect after.exception_count() - before.exception_count() == before.exceptions_saved_by(bundle)
 }
+
+test "a plan is good enough up to the limit, but not with an exception that a bundle would beat" {
+  proposal = Proposal<Char> { bundles: [letters("abcd")], picks: [[0], [0]] }
+  plan = settle(owners_of(["abcd", "abc"]), proposal, charges, :lenient)
+  expect is_good_enough(plan, 4, charges) and not is_good_enough(plan, 3, charges)
+  expect is_good_enough(plan, 99, Charges { per_bundle: 2, per_exception: 2 })
+  expect not is_good_enough(plan, 99, Charges { per_bundle: 1, per_exception: 2 })
+}

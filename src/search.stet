@@ -3,7 +3,7 @@ import bitset { BitSet }
 import ./candidates { add_candidates }
 import ./choice { needed_picks }
 import ./draft { Draft }
-import ./grid { Grid, Row, grid_of }
+import ./grid { Grid, Row }
 import ./plan { Proposal }
 import ./reshape { absorb_bundles, merge_bundles, split_bundles, trim_bundles }
 import ./terms { Charges, Mode }
@@ -12,22 +12,9 @@ import ./terms { Charges, Mode }
 // charge. So it's given up if it still costs over twice as much after this many rounds.
 const rounds_to_catch_up = 8
 
-pub fn propose<Owner: Key, Item: Key + Copy + Owned>(
-  owners: Map<Owner, Set<Item>>,
-  charges: Charges,
-  mode: Mode,
-) -> Proposal<Item> {
-  grid = grid_of(owners)
-  strict = strict_draft(grid.rows, grid.items.size, charges)
-  match mode {
-    :strict => proposal_of(strict, grid)
-    :lenient => proposal_of(lenient_draft(strict), grid)
-  }
-}
-
 // Starts from no bundles. If that gets stuck above the charge of an obvious plan, it starts again
 // from that plan.
-fn strict_draft(rows: [Row], item_count: Size, charges: Charges) -> Draft {
+pub fn strict_draft(rows: [Row], item_count: Size, charges: Charges) -> Draft {
   draft = search_from([], rows, charges, :strict)
 
   one_per_row = rows.map(row => row.items).filter(items => not items.is_empty())
@@ -39,7 +26,7 @@ fn strict_draft(rows: [Row], item_count: Size, charges: Charges) -> Draft {
 
 // Starts from no bundles too. Lenient mode allows every strict plan, so if that doesn't catch up
 // with the strict draft, it starts again from there.
-fn lenient_draft(strict: Draft) -> Draft {
+pub fn lenient_draft(strict: Draft) -> Draft {
   var draft = Draft.new(strict.rows, strict.charges, :lenient), rounds = 0
   while improve(edit draft) {
     rounds += 1
@@ -82,7 +69,7 @@ fn improve(edit draft: Draft) -> Bool {
 }
 
 // Lists the bundles that save the most first.
-fn proposal_of<Item: Key + Copy>(draft: Draft, grid: Grid<Item>) -> Proposal<Item> {
+pub fn proposal_of<Item: Key + Copy>(draft: Draft, grid: Grid<Item>) -> Proposal<Item> {
   slots = draft.slots().sorted_by(slot => -draft.savings[slot])
   var positions = Map<Size, Size>()
   for position, slot in slots { positions[slot] = position }
