@@ -5,7 +5,7 @@ pub module
 import ./src/assignment
 import ./src/grid { grid_of }
 import ./src/obvious { all_items, different_sets, or_exact_fit }
-import ./src/plan { is_good_enough, settle }
+import ./src/plan { beats_no_bundles, is_good_enough, settle }
 import ./src/search { lenient_draft, proposal_of, strict_draft }
 import ./src/terms
 
@@ -29,6 +29,7 @@ pub fn find<Owner: Key + Copy, Item: Key + Copy + Owned>(
   claim result.needs_every_bundle(owners, charges)
   claim result.has_only_paying_bundles(charges)
   claim result.is_charged_fairly(charges)
+  claim result.total_charge <= charges.per_exception * owners.values().sum(items => items.size)
   claim result.total_charge <= charges.per_bundle * different_sets(owners.values())
   claim result.total_charge <= charges.per_bundle * all_items(owners).size
   claim if charges.per_bundle < charges.per_exception { result.exceptions() == 0 }
@@ -37,6 +38,7 @@ pub fn find<Owner: Key + Copy, Item: Key + Copy + Owned>(
   draft = strict_draft(grid.rows, grid.items.size, charges)
   searched = settle(owners, proposal_of(draft, grid), charges, :strict)
   strict = or_exact_fit(searched, owners, charges)
+  proof beats_no_bundles(strict, owners, charges)
   if mode is :strict { return strict }
 
   // Lenient mode allows the strict plan too, so that stands unless this one is as good.

@@ -106,3 +106,64 @@ pub proof fn exact_picks_need_no_exceptions<Item: Key + Copy>(
   if assignment.added.size > 0 { prove assignment.added.has(assignment.added.keys()[0]) }
   if assignment.withheld.size > 0 { prove assignment.withheld.has(assignment.withheld.keys()[0]) }
 }
+
+// How many of the items would be missing if only the first `count` of the bundles existed.
+pub spec fn Assignment.missing_with_first(
+  self,
+  count: Int,
+  items: Set<Item>,
+  bundles: [Set<Item>],
+) -> Int {
+  items.keys().count(item => not @first_supply(count, item, bundles))
+}
+
+spec fn Assignment.first_supply(self, count: Int, item: Item, bundles: [Set<Item>]) -> Bool {
+  any at in @bundles { at < count and at < bundles.size and bundles[at].has(item) }
+}
+
+// With no bundles everything is missing, and with all of them just the exceptions are.
+pub proof fn missing_at_the_ends<Item: Key + Copy>(
+  assignment: Assignment<Item>,
+  items: Set<Item>,
+  bundles: [Set<Item>],
+) {
+  require assignment.reproduces(items, bundles), assignment.has_no_idle_exception(bundles)
+  require assignment.stays_within(items, bundles)
+  claim assignment.missing_with_first(0, items, bundles) == items.size
+  claim assignment.missing_with_first(bundles.size, items, bundles)
+    == assignment.added.size + assignment.withheld.size
+
+  if assignment.withheld.size > 0 { prove assignment.withheld.has(assignment.withheld.keys()[0]) }
+  same_count(
+    assignment.added,
+    _ => true,
+    items,
+    item => not assignment.first_supply(bundles.size, item, bundles),
+  )
+}
+
+// A bundle saves at least as much beside the earlier bundles as it does beside all the others.
+pub proof fn saves_more_beside_fewer<Item: Key + Copy>(
+  assignment: Assignment<Item>,
+  bundle: Int,
+  items: Set<Item>,
+  bundles: [Set<Item>],
+) {
+  require 0 <= bundle < bundles.size
+  require assignment.reproduces(items, bundles), assignment.has_no_idle_exception(bundles)
+  claim assignment.missing_with_first(bundle + 1, items, bundles)
+      + assignment.saving_from(bundle, bundles)
+    <= assignment.missing_with_first(bundle, items, bundles)
+
+  saving_is_what_is_lost(assignment, bundle, items, bundles)
+  same_count(
+    assignment.added,
+    _ => true,
+    items,
+    item => not supplies(bundles, assignment.bundles, item),
+  )
+  prove items.keys().count(item => not assignment.first_supply(bundle + 1, item, bundles))
+      + items.keys().count(item => not assignment.others_supply(item, bundle, bundles))
+    <= items.keys().count(item => not assignment.first_supply(bundle, item, bundles))
+      + items.keys().count(item => not supplies(bundles, assignment.bundles, item))
+}

@@ -1,7 +1,10 @@
 part of plan
 
-import ../assignment { exact_picks_need_no_exceptions, others_are_kept, saving_is_what_is_lost }
-import ./sums { same_sum }
+import ../assignment {
+  exact_picks_need_no_exceptions, missing_at_the_ends, others_are_kept, saves_more_beside_fewer,
+  saving_is_what_is_lost,
+}
+import ./sums { no_greater_sum, same_sum }
 
 // What `exceptions_saved_by` counts is what removing the bundle would add.
 pub proof fn saving_is_what_removal_adds<Owner: Key + Copy, Item: Key + Copy>(
@@ -138,4 +141,90 @@ proof fn exact_fit_has_no_exceptions<Owner: Key + Copy, Item: Key + Copy>(
       )
     }
   }
+}
+
+// A strict plan whose bundles all pay costs no more than one with no bundles. Put them in one at a
+// time, and each saves more than it costs.
+pub proof fn beats_no_bundles<Owner: Key + Copy, Item: Key + Copy>(
+  plan: Plan<Owner, Item>,
+  owners: Map<Owner, Set<Item>>,
+  charges: Charges,
+) {
+  require plan.is_settled(owners, charges, :strict)
+  claim plan.total_charge <= charges.per_exception * owners.values().sum(items => items.size)
+
+  sets = owners.values()
+  assignments = plan.assignments.values()
+  prove every at in 0..owners.size {
+    identical(plan.assignments.get(owners.entry_list()[at].key), some(assignments[at]))
+  }
+
+  prove every at in 0..owners.size {
+    plan.missing_for(at, 0, owners) == sets[at].size
+      and plan.missing_for(at, plan.bundles.size, owners)
+        == assignments[at].added.size + assignments[at].withheld.size
+  } by {
+    missing_at_the_ends(assignments[at], sets[at], plan.bundles)
+  }
+
+  same_sum(
+    range_list(0, owners.size),
+    at => plan.missing_for(at, 0, owners),
+    sets,
+    items => items.size,
+  )
+  same_sum(
+    range_list(0, owners.size),
+    at => plan.missing_for(at, plan.bundles.size, owners),
+    assignments,
+    each => each.added.size + each.withheld.size,
+  )
+  first_bundles_pay(plan, plan.bundles.size, owners, charges)
+}
+
+proof fn first_bundles_pay<Owner: Key + Copy, Item: Key + Copy>(
+  plan: Plan<Owner, Item>,
+  count: Int,
+  owners: Map<Owner, Set<Item>>,
+  charges: Charges,
+) {
+  require 0 <= count <= plan.bundles.size, plan.is_settled(owners, charges, :strict)
+  claim charges.per_bundle * count + charges.per_exception * plan.missing_with_first(count, owners)
+    <= charges.per_exception * plan.missing_with_first(0, owners)
+
+  if count > 0 {
+    bundle = count - 1
+    assignments = plan.assignments.values()
+    first_bundles_pay(plan, bundle, owners, charges)
+    prove every at in 0..owners.size {
+      identical(plan.assignments.get(owners.entry_list()[at].key), some(assignments[at]))
+    }
+
+    prove every at in 0..owners.size {
+      assignments[at].saving_from(bundle, plan.bundles)
+        <= plan.missing_for(at, bundle, owners) - plan.missing_for(at, count, owners)
+    } by {
+      saves_more_beside_fewer(assignments[at], bundle, owners.values()[at], plan.bundles)
+    }
+
+    no_greater_sum(
+      assignments,
+      each => each.saving_from(bundle, plan.bundles),
+      range_list(0, owners.size),
+      at => plan.missing_for(at, bundle, owners) - plan.missing_for(at, count, owners),
+    )
+    prove plan.saving_from(bundle)
+      <= plan.missing_with_first(bundle, owners) - plan.missing_with_first(count, owners)
+    prove charges.per_exception * plan.saving_from(bundle) > charges.per_bundle
+  }
+}
+
+// How many items would be missing, over all owners, if only the first `count` bundles existed.
+spec fn Plan.missing_with_first(self, count: Int, owners: Map<Owner, Set<Item>>) -> Int {
+  range_list(0, owners.size).sum(at => @missing_for(at, count, owners))
+}
+
+spec fn Plan.missing_for(self, at: Int, count: Int, owners: Map<Owner, Set<Item>>) -> Int {
+  if not (0 <= at < min(owners.size, @assignments.size)) { return 0 }
+  @assignments.values()[at].missing_with_first(count, owners.values()[at], @bundles)
 }

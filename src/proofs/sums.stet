@@ -49,3 +49,10 @@ pub proof fn same_sum<A: Exact, B: Exact>(a: [A], f: fn(A) -> Int, b: [B], g: fn
 
   if a.size > 0 { same_sum(a[..a.size - 1], f, b[..b.size - 1], g) }
 }
+
+pub proof fn no_greater_sum<A: Exact, B: Exact>(a: [A], f: fn(A) -> Int, b: [B], g: fn(B) -> Int) {
+  require a.size == b.size, every at in 0..a.size { f(a[at]) <= g(b[at]) }
+  claim a.sum(f) <= b.sum(g)
+
+  if a.size > 0 { no_greater_sum(a[..a.size - 1], f, b[..b.size - 1], g) }
+}
