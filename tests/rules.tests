@@ -1,65 +1,7 @@
 // Checks plans against the spec's words by brute force. A set of items is a mask here, and nothing
 // of the package's is called but `find`.
 import bundles { Charges, Mode, Plan }
-import random
-
-data Problem { owned: List<u64>, charges: Charges, mode: Mode }
-
-fn random_packs(edit rng: random.Rng, count: Size, item_count: Int) -> List<u64> {
-  List.filled_by(count, _ => rng.next() & rng.next() & ((u64(1) << item_count) - 1))
-}
-
-// Returns a mixture of the packs, with an item flipped here and there.
-fn random_mixture(edit rng: random.Rng, packs: [u64], item_count: Int, noise: F64) -> u64 {
-  var mask: u64 = 0
-  for pack in packs {
-    if rng.chance(0.5) { mask |= pack }
-  }
-
-  for item in 0..item_count {
-    if rng.chance(noise) { mask ^= u64(1) << item }
-  }
-
-  mask
-}
-
-fn random_problem(seed: u32, mode: Mode, max_owners: Int, item_count: Int) -> Problem {
-  var rng = random.new(seed)
-  pack_count = rng.between(1, 6)
-  packs = random_packs(edit rng, pack_count, item_count)
-  noise = [0.0, 0.05, 0.15, 0.5][rng.below(4)]
-  owner_count = rng.between(0, max_owners)
-  Problem {
-    owned: List.filled_by(owner_count, _ => random_mixture(edit rng, packs, item_count, noise)),
-    charges: Charges { per_bundle: rng.below(9), per_exception: rng.below(4) },
-    mode,
-  }
-}
-
-// Returns a problem whose plan has about a dozen bundles, which overlap and overshoot. That's where
-// the best combination is hard to find.
-fn crowded_problem(seed: u32, mode: Mode) -> Problem {
-  var rng = random.new(seed)
-  item_count = rng.between(12, 24)
-  pack_count = rng.between(5, 10)
-  packs = random_packs(edit rng, pack_count, item_count)
-  owner_count = rng.between(15, 40)
-  Problem {
-    owned: List.filled_by(owner_count, _ => random_mixture(edit rng, packs, item_count, 0.1)),
-    charges: Charges { per_bundle: rng.between(3, 6), per_exception: 1 },
-    mode,
-  }
-}
-
-fn Problem.solve(self) -> Plan<Int, u8> {
-  var owners = Map<Int, Set<u8>>()
-  for owner, mask in @owned {
-    owners[owner] =
-      Set.of(List.filled_by(64, bit => u8(bit)).filter(bit => ((mask >> bit) & 1) == 1))
-  }
-
-  bundles.find(owners, @charges, @mode)
-}
+import ./problems { Problem, crowded_problem, random_problem }
 
 fn mask_of(items: Set<u8>) -> u64 {
   var mask: u64 = 0

@@ -1,0 +1,29 @@
+// `find` mends or replaces a poor proposal, which would hide a fault in the search. It would also
+// void the promises about combinations, which only the search keeps. So these tests look at the
+// proposal itself.
+import bundles { Charges, Mode }
+import /src/grid { grid_of }
+import /src/search { lenient_draft, proposal_of, strict_draft }
+import ./problems { Problem, crowded_problem, random_problem }
+
+fn expect_proposal_to_stand(problem: Problem) {
+  grid = grid_of(problem.owners())
+  strict = strict_draft(grid.rows, grid.items.size, problem.charges)
+  draft = if problem.mode is :strict { strict } else { lenient_draft(strict) }
+  plan = problem.solve()
+  expect plan.bundles == proposal_of(draft, grid).bundles
+  expect plan.total_charge <= draft.charge()
+}
+
+test "the search's proposal stands" (seed: u32, mode: Mode) {
+  expect_proposal_to_stand(random_problem(seed, mode, each(6, 30), each(7, 24)))
+}
+
+test "the search's proposal stands in a crowded plan" (seed: u32, mode: Mode) {
+  expect_proposal_to_stand(crowded_problem(seed, mode))
+}
+
+test "the search finds an exact fit by itself, if bundles cost less" (seed: u32, mode: Mode) {
+  charges = Charges { per_bundle: each(1, 9), per_exception: 10 }
+  expect_proposal_to_stand(Problem { ..random_problem(seed, mode, 20, 16), charges })
+}
