@@ -82,3 +82,16 @@ test "finishing removes a bundle whose owners can only switch to a combination" 
   (_, bundles) = finished(owned, ["abcd", "abxyz", "cdxyz"], each(3..=12))
   expect bundles == ["abxyz", "cdxyz"]
 }
+
+// "abxyz" is worth keeping while it makes a pair with "cdxyz", which is looked at after it.
+test "removing one bundle can make an earlier one replaceable" {
+  rows = rows_of(["abcd", "abcd", "abxyz", "abxyz", "cdxyz"])
+    + ["abxyzq", "cdxyzr"].map(word => Row { items: bits_of(word), weight: 4 })
+  var draft = Draft.new(rows, charges, :lenient)
+  for word in ["abxyz", "cdxyz", "abxyzq", "cdxyzr"] { draft.add(bits_of(word)) }
+  for row in 0..rows.size { draft.choose_again(row) }
+  expect draft.choices[0].picks == [0, 1]
+
+  draft.remove_replaceable()
+  expect words_of(draft.bundles) == ["abqxyz", "cdrxyz"]
+}

@@ -120,6 +120,11 @@ test "lenient mode never costs more than strict" (seed: u32) {
   expect Problem { ..strict, mode: :lenient }.solve().total_charge <= strict.solve().total_charge
 }
 
+test "the same table gives the same plan, down to its order" (seed: u32, mode: Mode) {
+  problem = random_problem(seed, mode, 20, 20)
+  expect "{problem.solve()}" == "{problem.solve()}"
+}
+
 // Tries every way to add up to `room` of the masks below `limit` to the chosen bundles.
 fn Problem.optimum(self, chosen: [u64], limit: u64, room: Size) -> Int {
   var lowest = @lowest_charge(chosen)

@@ -27,3 +27,14 @@ test "the search finds an exact fit by itself, if bundles cost less" (seed: u32,
   charges = Charges { per_bundle: each(1, 9), per_exception: 10 }
   expect_proposal_to_stand(Problem { ..random_problem(seed, mode, 20, 16), charges })
 }
+
+// The rules leave the search free to get worse. This records how well it does, so that it can't.
+test "a hundred crowded plans cost no more than they used to" {
+  mode = each(Mode.all)
+  var total: i128 = 0
+  for seed in 0..100 {
+    total += crowded_problem(u32(seed), mode).solve().total_charge
+  }
+
+  expect total <= if mode is :strict { 6382 } else { 6062 }
+}
