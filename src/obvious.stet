@@ -92,6 +92,7 @@ fn bundle_per_set<Owner: Key + Copy, Item: Key + Copy>(
       are_positions(seen.keys()[bundle], all, bundles[bundle]) and all.has_all(bundles[bundle])
     }
 
+    // Each owner so far has one bundle, which is just their set.
     invariant every earlier in 0..at {
       picks_just(owners.values()[earlier], picks[earlier], bundles)
     }
@@ -112,23 +113,13 @@ fn bundle_per_set<Owner: Key + Copy, Item: Key + Copy>(
     }
 
     if seen.position(key) is some(bundle) {
-      prove picks_just(items, [Size(bundle)], bundles)
       picks.push([bundle])
     } else {
-      prove every bundle in 0..bundles.size { not same_items(bundles[bundle], items) }
       proof unseen_set_is_new(owners.values(), at, picks, bundles)
       picks.push([bundles.size])
       bundles.push(items)
       seen.put(key)
     }
-  }
-
-  prove every at in 0..owners.size {
-    every item: Item {
-      supplies(bundles, picks[at], item) == owners.values()[at].has(item)
-    }
-  } by {
-    prove picks_just(owners.values()[at], picks[at], bundles)
   }
 
   Proposal { bundles, picks }
@@ -140,19 +131,6 @@ fn positions_in<Item: Key + Copy>(all: Set<Item>, items: Set<Item>) -> List<Size
   claim are_positions(result, all, items)
 
   positions = items.map(item => Size(all.position(item) else panic("`all` has every item")))
-  prove positions.size == items.size
-  prove every at in 0..items.size {
-    positions[at] < all.size and all.keys()[positions[at]] == items.keys()[at]
-  }
-
-  prove positions.all_distinct(position => position)
-  prove every position in positions { position < all.size and items.has(all.keys()[position]) }
-  prove every position in 0..all.size {
-    if items.has(all.keys()[position]) {
-      any each in positions { each == position }
-    }
-  }
-
   positions.sorted()
 }
 

@@ -30,14 +30,13 @@ pub fn settle<Owner: Key + Copy, Item: Key + Copy>(
   proof exact_fit_has_no_exceptions(plan, proposal, owners, charges, mode)
   loop {
     decreases plan.bundles.size
-    invariant plan.bundles.size <= proposal.bundles.size
+
+    // Removing a bundle that doesn't pay can't raise the charge. Where a bundle costs less than an
+    // exception, it saved none, so an exact fit stays exact.
     invariant if proposal.fits_exactly(owners) {
       plan.matches_exact_fit(proposal.bundles.size, charges)
     }
 
-    invariant plan.is_sound(owners, charges, mode)
-
-    proof paying_bundles_are_needed(plan, owners, charges)
     unpaid = plan.find_unpaid_bundle(charges) else return plan
     proof saving_is_what_removal_adds(plan, unpaid, owners, charges)
     plan = plan.without(unpaid, owners, charges, mode)

@@ -37,9 +37,6 @@ pub proof fn saving_is_what_is_lost<Item: Key + Copy>(
     bundles[bundle],
     item => is_given and assignment.saving_on(item, bundle, bundles) == -1,
   )
-  prove withheld.size
-    == withheld.keys().count(item => not assignment.others_supply(item, bundle, bundles))
-      + withheld.keys().count(item => assignment.others_supply(item, bundle, bundles))
   prove assignment.saving_from(bundle, bundles)
     == bundles[bundle].keys()
         .count(item => is_given and assignment.saving_on(item, bundle, bundles) == 1)
@@ -66,18 +63,6 @@ pub proof fn others_are_kept<Item: Key + Copy>(
   require after.reproduces(items, remaining), after.has_no_idle_exception(remaining)
   claim after.added.size + after.withheld.size == before.exceptions_without(bundle, items, bundles)
 
-  prove every item: Item {
-    if supplies(remaining, picks, item) { before.others_supply(item, bundle, bundles) }
-  }
-
-  prove every item: Item {
-    if before.others_supply(item, bundle, bundles) { supplies(remaining, picks, item) }
-  }
-
-  prove every item: Item {
-    supplies(remaining, after.bundles, item) == before.others_supply(item, bundle, bundles)
-  }
-
   same_count(after.added, _ => true, items, item => not before.others_supply(item, bundle, bundles))
   same_count(
     after.withheld,
@@ -98,13 +83,6 @@ pub proof fn exact_picks_need_no_exceptions<Item: Key + Copy>(
   require assignment.follows(picks, items, bundles, mode)
   require every item: Item { supplies(bundles, picks, item) == items.has(item) }
   claim assignment.added.size == 0 and assignment.withheld.size == 0
-
-  prove every item: Item {
-    supplies(bundles, assignment.bundles, item) == items.has(item)
-  }
-
-  if assignment.added.size > 0 { prove assignment.added.has(assignment.added.keys()[0]) }
-  if assignment.withheld.size > 0 { prove assignment.withheld.has(assignment.withheld.keys()[0]) }
 }
 
 // How many of the items would be missing if only the first `count` of the bundles existed.

@@ -49,10 +49,4 @@ proof fn unseen_set_is_new<Item: Key + Copy>(
   require every earlier in 0..at { picks_just(sets[earlier], picks[earlier], bundles) }
   require every bundle in 0..bundles.size { not same_items(bundles[bundle], sets[at]) }
   claim is_new(sets, at)
-
-  prove sets[at].has(sets[at].keys()[0])
-  prove every earlier in 0..at { not same_items(sets[earlier], sets[at]) } by {
-    prove picks_just(sets[earlier], picks[earlier], bundles)
-    if not sets[earlier].is_empty() { prove not same_items(bundles[picks[earlier][0]], sets[at]) }
-  }
 }

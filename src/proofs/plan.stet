@@ -31,29 +31,6 @@ pub proof fn saving_is_what_removal_adds<Owner: Key + Copy, Item: Key + Copy>(
   } by {
     saving_is_what_is_lost(assignments[at], bundle, entries[at].value, plan.bundles)
   }
-
-  same_sum(
-    entries,
-    owner => plan.exceptions_of(owner.key, owner.value, bundle),
-    assignments,
-    each => each.added.size + each.withheld.size + each.saving_from(bundle, plan.bundles),
-  )
-}
-
-proof fn paying_bundles_are_needed<Owner: Key + Copy, Item: Key + Copy>(
-  plan: Plan<Owner, Item>,
-  owners: Map<Owner, Set<Item>>,
-  charges: Charges,
-) {
-  require plan.reproduces(owners), plan.is_in_order(owners), plan.is_charged_fairly(charges)
-  claim plan.has_only_paying_bundles(charges) == plan.needs_every_bundle(owners, charges)
-
-  prove every bundle in 0..plan.bundles.size {
-    plan.charge_without(bundle, owners, charges)
-      == plan.total_charge - charges.per_bundle + charges.per_exception * plan.saving_from(bundle)
-  } by {
-    saving_is_what_removal_adds(plan, bundle, owners, charges)
-  }
 }
 
 // Following the picks that remain leaves the exceptions that `exceptions_without` defines.
@@ -103,13 +80,6 @@ proof fn removal_is_as_defined<Owner: Key + Copy, Item: Key + Copy>(
       mode,
     )
   }
-
-  same_sum(
-    entries,
-    owner => before.exceptions_of(owner.key, owner.value, bundle),
-    has,
-    each => each.added.size + each.withheld.size,
-  )
 }
 
 proof fn exact_fit_has_no_exceptions<Owner: Key + Copy, Item: Key + Copy>(
@@ -125,10 +95,6 @@ proof fn exact_fit_has_no_exceptions<Owner: Key + Copy, Item: Key + Copy>(
 
   assignments = plan.assignments.values()
   if proposal.fits_exactly(owners) {
-    prove every at in 0..owners.size {
-      identical(plan.assignments.get(owners.entry_list()[at].key), some(assignments[at]))
-    }
-
     prove every at in 0..owners.size {
       assignments[at].added.size + assignments[at].withheld.size == 0
     } by {
@@ -155,9 +121,6 @@ pub proof fn beats_no_bundles<Owner: Key + Copy, Item: Key + Copy>(
 
   sets = owners.values()
   assignments = plan.assignments.values()
-  prove every at in 0..owners.size {
-    identical(plan.assignments.get(owners.entry_list()[at].key), some(assignments[at]))
-  }
 
   prove every at in 0..owners.size {
     plan.missing_for(at, 0, owners) == sets[at].size
@@ -196,9 +159,6 @@ proof fn first_bundles_pay<Owner: Key + Copy, Item: Key + Copy>(
     bundle = count - 1
     assignments = plan.assignments.values()
     first_bundles_pay(plan, bundle, owners, charges)
-    prove every at in 0..owners.size {
-      identical(plan.assignments.get(owners.entry_list()[at].key), some(assignments[at]))
-    }
 
     prove every at in 0..owners.size {
       assignments[at].saving_from(bundle, plan.bundles)
@@ -215,7 +175,6 @@ proof fn first_bundles_pay<Owner: Key + Copy, Item: Key + Copy>(
     )
     prove plan.saving_from(bundle)
       <= plan.missing_with_first(bundle, owners) - plan.missing_with_first(count, owners)
-    prove charges.per_exception * plan.saving_from(bundle) > charges.per_bundle
   }
 }
 
