@@ -10,9 +10,9 @@
 3. No bundle is kept if removing it would lower the total charge.
 4. The total charge is what the plan's bundles and exceptions come to, and nobody is charged for an exception that changes nothing.
 5. A plan never costs more than an obvious one: no bundles, a bundle for each different set, or a bundle for each item. A lenient plan never costs more than the strict one.
+6. If a bundle costs less than an exception, the plan has no exceptions, even if the search found a cheaper plan that has some.
+7. A plan lists its owners in the order they were given, including those who have nothing. Each owner's bundles are listed once each, in ascending order of position.
 
 ## Other rules
 - The same table, in the same order, always gives the same plan. Another order may give another plan.
-- A plan lists its owners in the order they were given, including those who have nothing.
-- An owner's bundles are listed in ascending order of position.
 - Bundles that save more generally come first.

@@ -49,7 +49,7 @@ demo/main.stet compares the two modes. Build and run it with `stet build demo/ma
 For fewer bundles, raise `per_bundle`. For an exact fit, make it less than `per_exception`. Giving a bundle to an owner is free, so if bundles are cheap and owners are many, expect bundles of a single item.
 
 ## How it searches
-It generates candidates by intersecting owners' sets, and chooses those that save the most (src/candidates.stet). It then trims, merges and splits them (src/reshape.stet), and repeats until nothing helps (src/search.stet). Finding the cheapest plan is NP-hard, so it may miss that one. The search only proposes: src/plan.stet works out the exceptions and removes any bundle that doesn't pay.
+It generates candidates by intersecting owners' sets, and chooses those that save the most (src/candidates.stet). It then trims, merges and splits them (src/reshape.stet), and repeats until nothing helps (src/search.stet). Finding the cheapest plan is NP-hard, so it may miss that one. The search only proposes: src/plan.stet works out the exceptions and removes any bundle that doesn't pay, and src/obvious.stet falls back on an obvious plan if that would do better.
 
 bench/main.stet times it on tables that were mixed from known packs. Noise is the share of items that went missing or astray.
 
@@ -63,16 +63,22 @@ bench/main.stet times it on tables that were mixed from known packs. Noise is th
 Time grows roughly with the square of the number of different sets. Owners with identical sets add little.
 
 ## What's proved
-These hold for every plan that `find` returns, whatever the search proposed:
-- The plan has exactly the owners that were given, and each one's bundles and exceptions reproduce their set.
+These hold for every plan that `find` returns, whatever the search proposed. The claims are in bundles.stet, and the longer proofs are in src/proofs/.
+- The plan has exactly the owners that were given, in that order, and each one's bundles and exceptions reproduce their set.
+- Each owner's bundles are listed in ascending order, and none twice.
 - In strict mode, nobody gets a bundle that holds an item they didn't have.
-- Each bundle costs less than the exceptions it saves. Those are the items that owners get from it alone, less the items that are withheld because of it alone.
+- Removing any one bundle would raise the total charge, if its owners kept their other bundles. `exceptions_saved_by` is just how many exceptions that would add.
 - The total charge is what the bundles and exceptions come to. Nothing is added that a bundle supplies, and nothing is withheld that none does.
+- A plan never costs more than using no bundles, a bundle for each different set, or a bundle for each item. A lenient plan never costs more than the strict one.
+- If `per_bundle` is less than `per_exception`, there are no exceptions.
 
-The code is generic, and the proofs are checked with Ints as owners and items, and with Texts through the demo.
+The last two points don't come from the search. `find` compares the search's plan with the obvious ones, and a lenient plan with the strict one, and returns the other plan if it has to.
+
+The proofs stop at the search, and only cover calls that return. The code is generic, and they're checked with Ints as owners and items. The demo has them checked with Texts too, apart from the comparison of the two modes.
 
 ## What's only tested
-- A bundle's saving, as counted above, is what really removing it would add. So removing any one bundle raises the total charge.
-- Each owner gets the best combination of the plan's bundles, with none to spare, and removing a bundle raises the charge even if its owners switch to others. In lenient mode, that's only promised when the search ends with at most 12 bundles.
-- A plan never costs more than using no bundles, a bundle for each different set, or a bundle for each item. A lenient plan never costs more than the strict one.
-- The search ends, doesn't panic, and finds good plans. It recovers planted packs, and on tables of four items it nearly always finds the cheapest plan.
+- Each owner gets the best combination of the plan's bundles, with none to spare, and removing a bundle raises the charge even if its owners switch to others. In lenient mode, that's only promised when the search ends with at most 12 bundles. Plans are checked against every combination.
+- The search's own plan is the one that's returned. In the tests, `find` never has to remove a bundle from it, or fall back on another.
+- The search finds good plans. It recovers planted packs, and on tables of four items it nearly always finds the cheapest plan.
+- The search puts the bundles that save the most first, and the same table in the same order gives the same plan.
+- `find` ends, and doesn't panic. The indexes and sums that the compiler couldn't prove safe are checked at run time.
