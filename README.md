@@ -72,7 +72,7 @@ These hold for every plan that `find` returns, whatever the search proposed. The
 - A plan never costs more than using no bundles, a bundle for each different set, or a bundle for each item. A lenient plan never costs more than the strict one.
 - If `per_bundle` is less than `per_exception`, there are no exceptions.
 
-The last two points don't come from the search. `find` compares the search's plan with the obvious ones, and a lenient plan with the strict one, and returns the other plan if it has to.
+The last two points rest on a comparison in every call. `find` sets the search's plan against a bundle for each set or item, and a lenient plan against the strict one, and returns the other plan if it has to.
 
 The proofs stop at the search, and only cover calls that return. The code is generic, and they're checked with Ints as owners and items. The demo has them checked with Texts too, apart from the comparison of the two modes.
 
@@ -80,5 +80,5 @@ The proofs stop at the search, and only cover calls that return. The code is gen
 - Each owner gets the best combination of the plan's bundles, with none to spare, and removing a bundle raises the charge even if its owners switch to others. In lenient mode, that's only promised when the search ends with at most 12 bundles. Plans are checked against every combination.
 - The search's own plan is the one that's returned. In the tests, `find` never has to remove a bundle from it, or fall back on another.
 - The search finds good plans. It recovers planted packs, and on tables of four items it nearly always finds the cheapest plan.
-- The search puts the bundles that save the most first, and the same table in the same order gives the same plan.
+- Bundles that save more generally come first, and the same table in the same order gives the same plan.
 - `find` ends, and doesn't panic. The indexes and sums that the compiler couldn't prove safe are checked at run time.
