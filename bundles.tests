@@ -45,3 +45,15 @@ test "only lenient mode finds a pack that nobody has all of" {
   expect lenient.assignments[0].withheld == letters("a")
   expect find(owners, per_bundle(20), :strict).bundles.is_empty()
 }
+
+// "bcegi" looks worth a bundle, but its owners do better with "degh", "abdi" and "cdfh" together.
+// Each capital letter has enough owners to add a bundle to the plan, and affects nobody else.
+test "a bundle isn't kept if its owners could switch to a combination, in a plan of any size" {
+  capitals = each(0..=20)
+  var words: List<Str> = ["degh", "bcefgi", "cdfh", "cg", "abceghi", "abdi"]
+  for at in 0..capitals { words.grow_by(4, "ABCDEFGHIJKLMNOPQRST"[at..at + 1]) }
+
+  plan = find(owners_of(words), per_bundle(3), :lenient)
+  expect not plan.bundles.has(letters("bcegi"))
+  expect plan.total_charge == 16 + 3 * capitals
+}
