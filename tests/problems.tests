@@ -50,6 +50,13 @@ pub fn crowded_problem(seed: u32, mode: Mode) -> Problem {
   }
 }
 
+// Adds owners who need `count` more bundles, and share no item with anyone else.
+pub fn Problem.with_bystanders(self, count: Size) -> Problem {
+  var owned = copy @owned
+  for at in 0..count { owned.grow_by(Size(@charges.per_bundle + 1), u64(1) << (63 - at)) }
+  Problem { ..self, owned }
+}
+
 pub fn Problem.owners(self) -> Map<Int, Set<u8>> {
   bits = List.filled_by(64, bit => u8(bit))
   var owners = Map<Int, Set<u8>>()

@@ -11,10 +11,13 @@ fn mask_of(items: Set<u8>) -> u64 {
 
 // Returns the charge for these bundles, if each owner gets the best combination that's allowed.
 fn Problem.lowest_charge(self, masks: [u64]) -> Int {
-  var unions = Set<u64>.of([0])
-  for mask in masks { unions.extend(unions.map(union => union | mask)) }
-
   exceptions = @owned.sum(owned => {
+    // A bundle that holds none of an owner's items can't help them.
+    var unions = Set<u64>.of([0])
+    for mask in masks {
+      if (mask & owned) != 0 { unions.extend(unions.map(union => union | mask)) }
+    }
+
     allowed = unions.keys().filter(union => @mode is :lenient or (union & ~owned) == 0)
     allowed.map(union => (union ^ owned).count_ones()).min() else panic("no bundles is allowed")
   })
@@ -74,6 +77,37 @@ test "hundreds of lenient plans, of up to 12 bundles, make the best use of them"
   }
 
   expect at_the_limit >= 10
+}
+
+// An owner can only use the bundles that hold some of their items, so the others mustn't matter.
+test "lenient plans make the best use of their bundles, however many only concern other owners" {
+  set_time_limit(120s)
+  var checked = 0
+  for seed in 0..150 {
+    problem = crowded_problem(u32(seed), :lenient).with_bystanders(12)
+    plan = problem.solve()
+    masks = plan.bundles.map(mask_of)
+    if problem.owned.any(owned => masks.count(mask => (mask & owned) != 0) > 12) { continue }
+    problem.expect_best_use(plan)
+    checked += 1
+  }
+
+  expect checked >= 100
+}
+
+// Past a dozen bundles for one owner, nothing is promised. This records that it still works.
+test "lenient plans of 13 to 16 overlapping bundles make the best use of them" {
+  set_time_limit(120s)
+  var checked = 0
+  for seed in 0..400 {
+    problem = crowded_problem(u32(seed), :lenient)
+    plan = problem.solve()
+    if not (13 <= plan.bundles.size <= 16) { continue }
+    problem.expect_best_use(plan)
+    checked += 1
+  }
+
+  expect checked >= 30
 }
 
 test "nobody gets a bundle that saves them nothing" (seed: u32, mode: Mode) {
