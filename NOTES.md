@@ -1,7 +1,7 @@
 # Notes
 
 ## Open questions about the spec
-- **When a bundle is removed, may its owners switch to other bundles?** The spec doesn't say. Rule 3 always holds if they just keep their other bundles. In strict mode it also holds however they switch. In lenient mode, finding an owner's best switch is NP-hard, so there that stronger reading is only promised when the search ends with at most 12 bundles.
+- **When a bundle is removed, may its owners switch to other bundles?** The spec doesn't say. Rule 3 always holds if they just keep their other bundles. In strict mode it also holds however they switch. In lenient mode, finding an owner's best switch is NP-hard, so the search for it is limited. There that stronger reading is only promised when the search ends with no owner's items in more than 12 bundles, though it's tried for every plan. Promising it always would mean dropping the limit, and then some tables would never finish.
 - **How many bundles are "too many" for an exact fit?** The two charges alone decide. There's no cap on the number of bundles.
 
 ## Rules that must always hold

@@ -77,7 +77,7 @@ The last two points rest on a comparison in every call. `find` sets the search's
 The proofs stop at the search, and only cover calls that return. The code is generic, and they're checked with Ints as owners and items. The demo has them checked with Texts too, apart from the comparison of the two modes.
 
 ## What's only tested
-- Each owner gets the best combination of the plan's bundles, with none to spare, and removing a bundle raises the charge even if its owners switch to others. In lenient mode, that's only promised when the search ends with at most 12 bundles. Plans are checked against every combination.
+- Each owner gets the best combination of the plan's bundles, with none to spare, and removing a bundle raises the charge even if its owners switch to others. In lenient mode, that's only promised when the search ends with no owner's items in more than 12 bundles, however many there are in all. Beyond that it's tried, but can miss. Plans are checked against every combination.
 - The search's own plan is the one that's returned. In the tests, `find` never has to remove a bundle from it, or fall back on another.
 - The search finds good plans. It recovers planted packs, and on tables of four items it nearly always finds the cheapest plan.
 - Bundles that save more generally come first, and the same table in the same order gives the same plan.

@@ -95,14 +95,21 @@ pub fn Choice.gain_from(self, bundle: BitSet) -> Int {
   wanted - unwanted
 }
 
-// Returns the best choice that lenient mode allows. That's NP-hard, and this can take 2^n steps for
-// n bundles.
-pub fn choose_exhaustively(items: BitSet, bundles: [BitSet]) -> Choice {
+// Finding the best choice is NP-hard, so the search for it has a limit. This is enough to try every
+// combination of 12 bundles.
+const max_steps = 1 << 12
+
+// Looks for a combination that beats the greedy choice. It finds the best that lenient mode allows
+// if at most 12 of the bundles hold any of the `items`, and usually does with many more.
+pub fn choose_thoroughly(items: BitSet, bundles: [BitSet], previous: [Size]) -> Choice {
+  greedy = choose_greedily(items, bundles, previous)
+  if greedy.exceptions == 0 { return greedy }
+
   strict = choose_strictly(items, bundles)
   start = Combination { picks: strict.picks, missing: strict.missing, accepted: items, withheld: 0 }
-  var search = Search { bundles, best: start }
+  var search = Search { bundles, best: greedy.picks, fewest_exceptions: greedy.exceptions }
   search.explore(start, List.filled_by(bundles.size, at => at))
-  Choice.of(items, bundles, search.best.picks)
+  Choice.of(items, bundles, search.best)
 }
 
 // A choice that's being explored. `accepted` has the owner's items and those that are already
@@ -123,14 +130,18 @@ fn Combination.add(edit self, pick: Size, bundle: BitSet) {
 }
 
 // A branch-and-bound search. It takes the most promising bundle first, to tighten the bound early.
-type Search { bundles: [BitSet], best: Combination }
+// A step is one look at a bundle, to see whether it could join those that were taken.
+type Search { bundles: [BitSet], best: List<Size>, fewest_exceptions: Int, steps: Int = 0 }
 
 fn Search.explore(edit self, current: Combination, options: [Size]) {
   decreases options.size
 
-  if current.exceptions() < @best.exceptions() { @best = current }
+  if current.exceptions() < @fewest_exceptions {
+    @best = current.picks
+    @fewest_exceptions = current.exceptions()
+  }
 
-  allowance = @best.exceptions() - current.withheld
+  allowance = @fewest_exceptions - current.withheld
   var ranked = List<(Int, Size)>(), out_of_reach = copy current.missing
   for option in options {
     bundle = @bundles[option]
@@ -144,12 +155,14 @@ fn Search.explore(edit self, current: Combination, options: [Size]) {
   useful = ranked.map(((_, option)) => option)
   least_possible = current.withheld + out_of_reach.count()
   for at, option in useful {
-    if least_possible >= @best.exceptions() { return }
+    if least_possible >= @fewest_exceptions or @steps >= max_steps { return }
+    rest = useful[at + 1..]
+    @steps += rest.size
     var next = copy current
     next.add(option, @bundles[option])
 
-    // allow(deep-input): Each level uses up a bundle, and this is only called with a few.
-    @explore(next, useful[at + 1..])
+    // allow(deep-input): Going n levels deep takes about n * n / 2 steps, and those are limited.
+    @explore(next, rest)
   }
 }
 

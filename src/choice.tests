@@ -9,7 +9,7 @@ test "strict mode picks what fits, and credits a bundle with what only it suppli
 }
 
 test "two bundles that overshoot in the same way can pay together, though neither does alone" {
-  choice = choose_exhaustively(bits_of("abcd"), bundles_of(["abxyz", "cdxyz"]))
+  choice = choose_thoroughly(bits_of("abcd"), bundles_of(["abxyz", "cdxyz"]), [])
   expect choice.picks == [0, 1] and choice.exceptions == 3
 }
 
@@ -29,7 +29,7 @@ test "an owner gets one large bundle in place of its parts" {
   expect needed_picks(items, bundles, [0, 1, 2]) == [1]
 }
 
-test "no combination beats the exhaustive choice" (seed: u32) {
+test "no combination beats the thorough choice" (seed: u32) {
   var rng = random.new(seed)
   wanted = rng.next() & 0xffff
   masks = List.filled_by(8, _ => rng.next() & rng.next() & 0xffff)
@@ -46,7 +46,21 @@ test "no combination beats the exhaustive choice" (seed: u32) {
 
   items = BitSet.of_words([wanted])
   bundles = masks.map(mask => BitSet.of_words([mask]))
-  choice = choose_exhaustively(items, bundles)
+  choice = choose_thoroughly(items, bundles, [])
   expect choice.exceptions == fewest
   expect Choice.of(items, bundles, needed_picks(items, bundles, choice.picks)).exceptions == fewest
+}
+
+// Every bundle overshoots by the same 11 items, so it takes all 12 to save an exception.
+test "the thorough choice finds a combination of 12 bundles, among any number of others" {
+  others = List.filled_by(each(0, 5000), _ => BitSet.of([99]))
+  bundles = List.filled_by(12, at => union(BitSet.of([at]), bits_of("mnopqrstuvw")))
+  expect choose_thoroughly(bits_of("abcdefghijkl"), others + bundles, []).exceptions == 11
+}
+
+// Each bundle supplies one item and overshoots by another, so no bound cuts the search short.
+test "the thorough choice gives up on 60 bundles that all break even" {
+  items = BitSet.of(List.filled_by(60, at => at))
+  bundles = List.filled_by(60, at => BitSet.of([at, 60 + at]))
+  expect choose_thoroughly(items, bundles, []).exceptions == 60
 }

@@ -1,14 +1,13 @@
 // The plan that the search is working on. As its bundles change, it keeps each row's choice and
 // each bundle's saving up to date.
 import bitset { BitSet }
-import ./choice { Choice, choose_exhaustively, choose_greedily, choose_strictly }
+import ./choice { Choice, choose_greedily, choose_strictly, choose_thoroughly }
 import ./grid { Row }
 import ./terms { Charges, Mode }
 
-// In lenient mode, a row tries every combination of very few bundles during the search, and of a
-// few at its end. With more than that, it chooses greedily.
-const very_few_bundles = 4
-const few_bundles = 12
+// In lenient mode, a row chooses thoroughly while there are only a few bundles, and at the end of
+// the search. In between, it chooses greedily.
+const few_bundles = 4
 
 pub type Draft {
   pub readonly rows: [Row],
@@ -21,7 +20,7 @@ pub type Draft {
   // These are shared between copies, since each change is tried on a copy of the draft.
   pub readonly choices: List<Frozen<Choice>>,
   exceptions: Int,
-  is_exhaustive: Bool = false,
+  is_finishing: Bool = false,
 }
 
 // Starts with no bundles, so that every item of every owner is an exception.
@@ -92,10 +91,10 @@ pub fn Draft.gain_for(self, row: Size, bundle: BitSet) -> Size? {
 fn Draft.choose_again(edit self, row: Size) {
   Row { items, weight } = @rows[row]
   before = @choices[row]
-  is_exhaustive = @is_exhaustive or @bundles.size <= very_few_bundles
+  is_thorough = @is_finishing or @bundles.size <= few_bundles
   after = match @mode {
     :strict => choose_strictly(items, @bundles)
-    :lenient if is_exhaustive => choose_exhaustively(items, @bundles)
+    :lenient if is_thorough => choose_thoroughly(items, @bundles, before.picks)
     :lenient => choose_greedily(items, @bundles, before.picks)
   }
 
@@ -133,16 +132,11 @@ pub fn Draft.rank(self) -> (i128, Size, Size) {
 
 // Removes any bundle that costs as much as its owners would lose by switching to others.
 pub fn Draft.finish(edit self) {
-  @remove_replaceable()
-  if @mode is :strict or @slots().size > few_bundles { return }
+  @is_finishing = true
+  loop {
+    // Each pass starts here, since with fewer bundles a row may reach a better combination.
+    for row in 0..@rows.size { @choose_again(row) }
 
-  @is_exhaustive = true
-  for row in 0..@rows.size { @choose_again(row) }
-  @remove_replaceable()
-}
-
-fn Draft.remove_replaceable(edit self) {
-  for _ in 0..@bundles.size {
     slots = @slots()
     for slot in slots { @attempt((edit trial) => trial.remove(slot)) }
     if @slots() == slots { return }

@@ -61,8 +61,8 @@ fn finished(owned: [Str], bundles: [Str], size: Size) -> (List<Size>, List<Text>
 }
 
 // "abxyz" and "cdxyz" only suit "abcd" together, which a greedy choice doesn't see.
-test "with up to 12 bundles, finishing finds a combination that the greedy choice missed" {
-  (exceptions, _) = finished(["abcd", "abxyz", "cdxyz"], ["abxyz", "cdxyz"], each(2..=12))
+test "finishing finds a combination that the greedy choice missed" {
+  (exceptions, _) = finished(["abcd", "abxyz", "cdxyz"], ["abxyz", "cdxyz"], each(2..=20))
   expect exceptions == [3, 0, 0]
 }
 
@@ -71,7 +71,7 @@ test "finishing removes a bundle whose owners can switch to another, however man
   expect bundles.size == 1
 }
 
-test "a draft that finishing brings down to 12 bundles gets the best combinations too" {
+test "a draft that loses a bundle in finishing gets the best combinations too" {
   bundles = ["abxyz", "cdxyz", "pqrs", "pqrst"]
   (exceptions, _) = finished(["abcd", "abxyz", "cdxyz", "pqrs", "pqrst"], bundles, 13)
   expect exceptions[0] == 3
@@ -79,7 +79,7 @@ test "a draft that finishing brings down to 12 bundles gets the best combination
 
 test "finishing removes a bundle whose owners can only switch to a combination" {
   owned = ["abcd", "abxyz", "abxyz", "cdxyz", "cdxyz"]
-  (_, bundles) = finished(owned, ["abcd", "abxyz", "cdxyz"], each(3..=12))
+  (_, bundles) = finished(owned, ["abcd", "abxyz", "cdxyz"], each(3..=20))
   expect bundles == ["abxyz", "cdxyz"]
 }
 
@@ -92,6 +92,6 @@ test "removing one bundle can make an earlier one replaceable" {
   for row in 0..rows.size { draft.choose_again(row) }
   expect draft.choices[0].picks == [0, 1]
 
-  draft.remove_replaceable()
+  draft.finish()
   expect words_of(draft.bundles) == ["abqxyz", "cdrxyz"]
 }

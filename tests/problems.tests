@@ -53,7 +53,10 @@ pub fn crowded_problem(seed: u32, mode: Mode) -> Problem {
 // Adds owners who need `count` more bundles, and share no item with anyone else.
 pub fn Problem.with_bystanders(self, count: Size) -> Problem {
   var owned = copy @owned
-  for at in 0..count { owned.grow_by(Size(@charges.per_bundle + 1), u64(1) << (63 - at)) }
+  for at in 0..count {
+    owned.grow_by(Size(@charges.per_bundle + 1), u64(1) << (63 - at))
+  }
+
   Problem { ..self, owned }
 }
 
