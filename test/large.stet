@@ -1,26 +1,45 @@
 // Runs the built package on hundreds of owners, in shapes that are hard on the search.
 import bundles { Charges }
 import random
+import tasks
 
 const size = 300
+const usual = Charges { per_bundle: 10, per_exception: 1 }
 
-fn check(name: Str, most: Int, has: fn(Int, Int) -> Bool) {
-  numbers = List.filled_by(size, number => Int(number))
-  owners = Map.of(numbers, owner => (owner, Set.of(numbers.filter(item => has(owner, item)))))
+// These are about ten times what the hardest table needs.
+const limits = tasks.Limits { cpu: :total(60s), memory: 256 << 20 }
 
+fn table_of(owners: Size, items: Size, has: fn(Int, Int) -> Bool) -> Map<Int, Set<Int>> {
+  all = List.filled_by(items, item => Int(item))
+  Map.of_pairs(
+    List.filled_by(owners, owner => (Int(owner), Set.of(all.filter(item => has(owner, item)))))
+  )
+}
+
+fn check(name: Str, owners: Map<Int, Set<Int>>, charges: Charges, most: Int) {
   // Lenient mode runs the strict search too.
-  plan = bundles.find(owners, Charges { per_bundle: 10, per_exception: 1 }, :lenient)
-  if plan.total_charge > most {
-    panic("{name}: the charge is {plan.total_charge}, over {most}")
+  charge = tasks.isolated(
+    limits,
+    () => bundles.find(owners, charges, :lenient).total_charge,
+  ) catch report {
+    panic("{name}: {report}")
   }
+
+  if charge > most { panic("{name}: the charge is {charge}, over {most}") }
 }
 
 fn main() {
   var rng = random.new(1)
-  check("no pattern", 10 * size, (_, _) => rng.chance(0.5))
-  check("everything but one item", 10 + size, (owner, item) => item != owner)
+  patternless = table_of(size, size, (_, _) => rng.chance(0.5))
+  check("no pattern", patternless, usual, 10 * size)
+
+  all_but_one = table_of(size, size, (owner, item) => item != owner)
+  check("everything but one item", all_but_one, usual, 10 + size)
 
   // A bundle for every sixth owner costs 10, and leaves 1 + 2 + 3 + 2 + 1 exceptions between them.
   // The plan has to come within a tenth of that.
-  check("nested sets", size / 6 * 19 * 11 / 10, (owner, item) => item <= owner)
+  nested = table_of(size, size, (owner, item) => item <= owner)
+  check("nested sets", nested, usual, size / 6 * 19 * 11 / 10)
+
+  check("two owners of very many items", table_of(2, 150_000, (_, _) => true), usual, 10)
 }
