@@ -18,10 +18,12 @@ pub fn strict_draft(rows: [Row], item_count: Size, charges: Charges) -> Draft {
   draft = search_from([], rows, charges, :strict)
 
   one_per_row = rows.map(row => row.items).filter(items => not items.is_empty())
+  if draft.charge() <= charges.total(min(one_per_row.size, item_count), 0) { return draft }
+  if one_per_row.size <= item_count { return search_from(one_per_row, rows, charges, :strict) }
+
+  // A BitSet is as long as its last item, so these are only made when the items are few.
   one_per_item = List.filled_by(item_count, item => BitSet.of([item]))
-  obvious = if one_per_row.size <= one_per_item.size { one_per_row } else { one_per_item }
-  if draft.charge() <= charges.total(obvious.size, 0) { return draft }
-  search_from(obvious, rows, charges, :strict)
+  search_from(one_per_item, rows, charges, :strict)
 }
 
 // Starts from no bundles too. Lenient mode allows every strict plan, so if that doesn't catch up
