@@ -42,4 +42,13 @@ fn main() {
   check("nested sets", nested, usual, size / 6 * 19 * 11 / 10)
 
   check("two owners of very many items", table_of(2, 150_000, (_, _) => true), usual, 10)
+
+  shared_core = table_of(1000, 5005, (owner, item) => item < 5 or item / 5 == owner + 1)
+  check("a shared core", shared_core, Charges { per_bundle: 3, per_exception: 1 }, 3 * 1000)
+
+  exact_fit = Charges { per_bundle: 1, per_exception: 2 }
+  check("everything but one item, exactly", all_but_one, exact_fit, size)
+
+  dear_bundles = Charges { per_bundle: 60, per_exception: 1 }
+  check("no pattern, and dear bundles", patternless, dear_bundles, 60 * size)
 }
