@@ -1,32 +1,10 @@
 // Runs the built package on hundreds of owners, in shapes that are hard on the search.
 import bundles { Charges }
 import random
-import tasks
+import ./tables { check, table_of }
 
 const size = 300
 const usual = Charges { per_bundle: 10, per_exception: 1 }
-
-// These are about ten times what the hardest table needs.
-const limits = tasks.Limits { cpu: :total(60s), memory: 256 << 20 }
-
-fn table_of(owners: Size, items: Size, has: fn(Int, Int) -> Bool) -> Map<Int, Set<Int>> {
-  all = List.filled_by(items, item => Int(item))
-  Map.of_pairs(
-    List.filled_by(owners, owner => (Int(owner), Set.of(all.filter(item => has(owner, item)))))
-  )
-}
-
-fn check(name: Str, owners: Map<Int, Set<Int>>, charges: Charges, most: Int) {
-  // Lenient mode runs the strict search too.
-  charge = tasks.isolated(
-    limits,
-    () => bundles.find(owners, charges, :lenient).total_charge,
-  ) catch report {
-    panic("{name}: {report}")
-  }
-
-  if charge > most { panic("{name}: the charge is {charge}, over {most}") }
-}
 
 fn main() {
   var rng = random.new(1)
