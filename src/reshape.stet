@@ -96,15 +96,23 @@ fn widened(draft: Draft, slot: Size) -> BitSet? {
 // Cuts bundles in two, where some owners want only a part, or several bundles have a part in
 // common.
 pub fn split_bundles(edit draft: Draft) {
+  var rejected = Set<List<u64>>()
   for slot in draft.slots() {
-    if most_wanted_part(draft, slot) is some(part) {
-      draft.attempt((edit trial) => split_off(edit trial, part))
-    }
+    if most_wanted_part(draft, slot) is some(part) { try_split(edit draft, part, edit rejected) }
 
     other = most_alike(draft, slot) else continue
     shared = intersection(draft.bundles[slot], draft.bundles[other])
-    draft.attempt((edit trial) => split_off(edit trial, shared))
+    try_split(edit draft, shared, edit rejected)
   }
+}
+
+// Hundreds of bundles can have the same part in common. So `rejected` has the parts that were tried
+// in vain since the draft last changed.
+fn try_split(edit draft: Draft, part: BitSet, edit rejected: Set<List<u64>>) -> ignorable Bool {
+  if not rejected.add(part.key()) { return false }
+  is_kept = draft.attempt((edit trial) => split_off(edit trial, part))
+  if is_kept { rejected.clear() }
+  is_kept
 }
 
 // Returns the part of a bundle that would save the most exceptions if owners could get it alone.
