@@ -1,4 +1,6 @@
-// Chooses the bundles that leave one owner with the fewest exceptions.
+// Chooses the bundles that leave one owner with the fewest exceptions. Each way of choosing starts
+// from some `previous` picks, which have to include every bundle that fits inside the owner's
+// items. Looking through all the bundles for those, on every change, would be too slow.
 import bitset { BitSet }
 import ./bits { difference, intersection, union }
 
@@ -36,26 +38,21 @@ pub fn Choice.of(items: BitSet, bundles: [BitSet], take picks: List<Size>) -> Ch
   Choice { picks, savings, supplied, supplied_twice, missing, exceptions }
 }
 
-// Returns the bundles that fit inside `items`. Every choice picks all of these, even those that
+// Returns the picks that fit inside `items`. Every choice keeps all of these, even those that
 // others make needless, so that a bundle's saving shows only what nothing else could supply.
-fn fitting(items: BitSet, bundles: [BitSet]) -> List<Size> {
-  var picks = List<Size>()
-  for at, bundle in bundles {
-    if items.has_all(bundle) and not bundle.is_empty() { picks.push(at) }
-  }
-
-  picks
+fn fitting(items: BitSet, bundles: [BitSet], picks: [Size]) -> List<Size> {
+  picks.filter(pick => items.has_all(bundles[pick]) and not bundles[pick].is_empty()).sorted()
 }
 
 // Returns the best choice that strict mode allows.
-pub fn choose_strictly(items: BitSet, bundles: [BitSet]) -> Choice {
-  Choice.of(items, bundles, fitting(items, bundles))
+pub fn choose_strictly(items: BitSet, bundles: [BitSet], previous: [Size]) -> Choice {
+  Choice.of(items, bundles, fitting(items, bundles, previous))
 }
 
 // Also picks bundles that overshoot. It starts both from the `previous` picks and afresh, so the
 // result is never worse than those, or than the strict choice.
 pub fn choose_greedily(items: BitSet, bundles: [BitSet], previous: [Size]) -> Choice {
-  picks = fitting(items, bundles)
+  picks = fitting(items, bundles, previous)
   afresh = descend(items, bundles, picks)
   overshooting = previous.filter(pick => not items.has_all(bundles[pick]))
   if overshooting.is_empty() { return afresh }
@@ -78,6 +75,8 @@ fn descend(items: BitSet, bundles: [BitSet], take picks: List<Size>) -> Choice {
 }
 
 fn Choice.best_addition(self, bundles: [BitSet]) -> Size? {
+  if @missing.is_empty() { return none }
+
   var best: Size? = none, best_gain = 0
   for at, bundle in bundles {
     if not bundle.has_any(@missing) { continue }
@@ -105,7 +104,7 @@ pub fn choose_thoroughly(items: BitSet, bundles: [BitSet], previous: [Size]) -> 
   greedy = choose_greedily(items, bundles, previous)
   if greedy.exceptions == 0 { return greedy }
 
-  strict = choose_strictly(items, bundles)
+  strict = choose_strictly(items, bundles, previous)
   start = Combination { picks: strict.picks, missing: strict.missing, accepted: items, withheld: 0 }
   var search = Search { bundles, best: greedy.picks, fewest_exceptions: greedy.exceptions }
   search.explore(start, List.filled_by(bundles.size, at => at))

@@ -4,7 +4,7 @@ import ./letters { bits_of }
 fn bundles_of(words: [Str]) -> List<BitSet> { words.map(word => bits_of(word)) }
 
 test "strict mode picks what fits, and credits a bundle with what only it supplies" {
-  choice = choose_strictly(bits_of("abcde"), bundles_of(["abc", "", "cd", "dez"]))
+  choice = choose_strictly(bits_of("abcde"), bundles_of(["abc", "", "cd", "dez"]), [3, 2, 1, 0])
   expect choice.picks == [0, 2] and choice.savings == [2, 1] and choice.exceptions == 1
 }
 
@@ -20,7 +20,7 @@ test "the greedy choice keeps previous picks that help, and replaces one that hu
 
 test "previous picks that only hurt together are dropped together" {
   bundles = bundles_of(["abx", "cdx", "abcd"])
-  expect choose_greedily(bits_of("abcd"), bundles, [0, 1]).picks == [2]
+  expect choose_greedily(bits_of("abcd"), bundles, [0, 1, 2]).picks == [2]
 }
 
 test "an owner gets one large bundle in place of its parts" {
@@ -46,7 +46,7 @@ test "no combination beats the thorough choice" (seed: u32) {
 
   items = BitSet.of_words([wanted])
   bundles = masks.map(mask => BitSet.of_words([mask]))
-  choice = choose_thoroughly(items, bundles, [])
+  choice = choose_thoroughly(items, bundles, fitting(items, bundles, [0, 1, 2, 3, 4, 5, 6, 7]))
   expect choice.exceptions == fewest
   expect Choice.of(items, bundles, needed_picks(items, bundles, choice.picks)).exceptions == fewest
 }

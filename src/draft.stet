@@ -64,8 +64,13 @@ pub fn Draft.put(edit self, slot: Size, take bundle: BitSet) {
   is_removal = bundle.is_empty()
   @bundles[slot] = bundle
   for row in 0..@rows.size {
-    may_want = not is_removal and @gain_for(row, @bundles[slot]) is not none
-    if may_want or @choices[row].picks.has(slot) { @choose_again(row) }
+    picks = @choices[row].picks
+    if picks.has(slot) {
+      @choose_again(row, picks)
+    } else if not is_removal and @gain_for(row, @bundles[slot]) is not none {
+      fits = @rows[row].items.has_all(@bundles[slot])
+      @choose_again(row, if fits { picks + [slot] } else { picks })
+    }
   }
 }
 
@@ -88,14 +93,15 @@ pub fn Draft.gain_for(self, row: Size, bundle: BitSet) -> Size? {
   Size.of(choice.gain_from(bundle))
 }
 
-fn Draft.choose_again(edit self, row: Size) {
+// `previous` is the row's picks, along with any new bundle that fits it.
+fn Draft.choose_again(edit self, row: Size, previous: [Size]) {
   Row { items, weight } = @rows[row]
   before = @choices[row]
   is_thorough = @is_finishing or @bundles.size <= few_bundles
   after = match @mode {
-    :strict => choose_strictly(items, @bundles)
-    :lenient if is_thorough => choose_thoroughly(items, @bundles, before.picks)
-    :lenient => choose_greedily(items, @bundles, before.picks)
+    :strict => choose_strictly(items, @bundles, previous)
+    :lenient if is_thorough => choose_thoroughly(items, @bundles, previous)
+    :lenient => choose_greedily(items, @bundles, previous)
   }
 
   for at, slot in before.picks { @savings[slot] -= weight * before.savings[at] }
@@ -135,7 +141,7 @@ pub fn Draft.finish(edit self) {
   @is_finishing = true
   loop {
     // Each pass starts here, since with fewer bundles a row may reach a better combination.
-    for row in 0..@rows.size { @choose_again(row) }
+    for row in 0..@rows.size { @choose_again(row, @choices[row].picks) }
 
     slots = @slots()
     for slot in slots { @attempt((edit trial) => trial.remove(slot)) }

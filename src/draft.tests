@@ -43,6 +43,13 @@ test "the running totals match a recount" (owned: [u8; 6], changes: List<(u8, u8
     for other, saving in draft.savings {
       expect saving == draft.count_exceptions(other) - draft.exceptions
     }
+
+    // The next choice relies on this one having every bundle that fits.
+    for at, row in rows {
+      for other in draft.slots() {
+        expect draft.choices[at].picks.has(other) or not row.items.has_all(draft.bundles[other])
+      }
+    }
   }
 }
 
@@ -89,7 +96,7 @@ test "removing one bundle can make an earlier one replaceable" {
     + ["abxyzq", "cdxyzr"].map(word => Row { items: bits_of(word), weight: 4 })
   var draft = Draft.new(rows, charges, :lenient)
   for word in ["abxyz", "cdxyz", "abxyzq", "cdxyzr"] { draft.add(bits_of(word)) }
-  for row in 0..rows.size { draft.choose_again(row) }
+  for row in 0..rows.size { draft.choose_again(row, draft.choices[row].picks) }
   expect draft.choices[0].picks == [0, 1]
 
   draft.finish()
