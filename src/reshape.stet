@@ -98,7 +98,12 @@ fn widened(draft: Draft, slot: Size) -> BitSet? {
 pub fn split_bundles(edit draft: Draft) {
   var rejected = Set<List<u64>>()
   for slot in draft.slots() {
-    if most_wanted_part(draft, slot) is some(part) { try_split(edit draft, part, edit rejected) }
+    // The part that's cut off may need cutting too, and a whole round for each cut would be slow.
+    var whole = slot
+    while most_wanted_part(draft, whole) is some(part) {
+      if not try_split(edit draft, part, edit rejected) { break }
+      whole = draft.bundles.find_where(bundle => bundle.key() == part.key()) else break
+    }
 
     other = most_alike(draft, slot) else continue
     shared = intersection(draft.bundles[slot], draft.bundles[other])

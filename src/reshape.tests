@@ -48,3 +48,8 @@ test "six combinations are split into their five parts, though no one cut pays" 
   kits = ["abwx", "abyz", "cdwx", "cdyz", "efwx", "efyz"]
   expect reshaped(kits, kits, each(Mode.all), split_bundles) == ["ab", "cd", "ef", "wx", "yz"]
 }
+
+test "a part that's split off is split again in the same step" {
+  owned = ["abcdefghi", "abcdef", "abcdef", "abcdef", "abc", "abc"]
+  expect reshaped(owned, ["abcdefghi"], :lenient, split_bundles) == ["abc", "def", "ghi"]
+}
