@@ -8,8 +8,9 @@ import ./plan { Proposal }
 import ./reshape { absorb_bundles, merge_bundles, split_bundles, trim_bundles }
 import ./terms { Charges, Mode }
 
-// On a table with no pattern, a lenient search creeps along for minutes at many times the strict
-// charge. So it's given up if it still costs over twice as much after this many rounds.
+// On a table with no pattern, a lenient search creeps along for minutes, well above the strict
+// charge. So after each stretch of this many rounds, it's given up if it still costs over twice as
+// much, or another stretch at the same pace wouldn't catch up.
 const rounds_to_catch_up = 8
 
 // Starts from no bundles. If that gets stuck above the charge of an obvious plan, it starts again
@@ -30,9 +31,14 @@ pub fn strict_draft(rows: [Row], item_count: Size, charges: Charges) -> Draft {
 // with the strict draft, it starts again from there.
 pub fn lenient_draft(strict: Draft) -> Draft {
   var draft = Draft.new(strict.rows, strict.charges, :lenient), rounds = 0
+  var earlier_charge = draft.charge()
   while improve(edit draft) {
     rounds += 1
-    if rounds >= rounds_to_catch_up and draft.charge() / 2 > strict.charge() { break }
+    if rounds % rounds_to_catch_up != 0 { continue }
+
+    behind = draft.charge() - strict.charge()
+    if behind > min(strict.charge(), earlier_charge - draft.charge()) { break }
+    earlier_charge = draft.charge()
   }
 
   if draft.charge() > strict.charge() {
