@@ -58,6 +58,18 @@ test "the thorough choice finds a combination of 12 bundles, among any number of
   expect choose_thoroughly(bits_of("abcdefghijkl"), others + bundles, []).exceptions == 11
 }
 
+fn numbers(first: Size, count: Size) -> BitSet {
+  BitSet.of(List.filled_by(count, at => first + at))
+}
+
+// Ten bundles each cost one more exception than they save, and are tried first, in nearly every
+// combination. Only the last two pay, by one exception, and only together.
+test "the thorough choice has the steps to reach the last combination of 12 bundles" {
+  decoys = List.filled_by(10, at => union(numbers(50 * at, 50), numbers(1000 + 51 * at, 51)))
+  pair = List.filled_by(2, at => union(numbers(500 + 50 * at, 50), numbers(2000, 99)))
+  expect choose_thoroughly(numbers(0, 600), decoys + pair, []).picks == [10, 11]
+}
+
 // Each bundle supplies one item and overshoots by another, so no bound cuts the search short.
 test "the thorough choice gives up on 60 bundles that all break even" {
   items = BitSet.of(List.filled_by(60, at => at))
