@@ -3,7 +3,7 @@ import bundles { Charges }
 import tasks
 
 // These leave room for a machine that's several times slower.
-const limits = tasks.Limits { cpu: :total(60s), memory: 256 << 20 }
+const limits = tasks.Limits { cpu: :total(120s), memory: 256 << 20 }
 
 pub fn table_of(owners: Size, items: Size, has: fn(Int, Int) -> Bool) -> Map<Int, Set<Int>> {
   all = List.filled_by(items, item => Int(item))
