@@ -56,11 +56,11 @@ bench/main.stet times it on tables that were mixed from known packs. Noise is th
 | Owners | Items | Packs | Noise | Strict | Lenient |
 |-:|-:|-:|-:|-:|-:|
 | 300 | 60 | 15 | none | 0.01 s | 0.02 s |
-| 500 | 200 | 20 | 2% | 0.4 s | 0.4 s |
-| 1,000 | 500 | 50 | 10% | 2 s | 12 s |
-| 5,000 | 1,000 | 50 | 1% | 16 s | 21 s |
+| 500 | 200 | 20 | 2% | 0.3 s | 0.4 s |
+| 1,000 | 500 | 50 | 10% | 1 s | 9 s |
+| 5,000 | 1,000 | 50 | 1% | 15 s | 19 s |
 
-Time grows roughly with the square of the number of different sets. Owners with identical sets add little.
+Time grows roughly with the square of the number of different sets, times the number of different items. Owners with identical sets add little. The shape matters too: 300 owners who each have nearly all of 300 items can take 9 s.
 
 ## What's proved
 These hold for every plan that `find` returns, whatever the search proposed. The claims are in bundles.stet, and the longer proofs are in src/proofs/.
@@ -81,4 +81,5 @@ The proofs stop at the search, and only cover calls that return. The code is gen
 - The search's own plan is the one that's returned. In the tests, `find` never has to remove a bundle from it, or fall back on another.
 - The search finds good plans. It recovers planted packs, and on tables of four items it nearly always finds the cheapest plan.
 - Bundles that save more generally come first, and the same table in the same order gives the same plan.
+- Time and memory stay within limits on tables that are hard on the search, and memory grows only in step with the number of items. slow/shapes.stet tries nine shapes over the range of charges. It takes minutes, so it's run by hand.
 - `find` ends, and doesn't panic. The indexes and sums that the compiler couldn't prove safe are checked at run time.
