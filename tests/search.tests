@@ -36,5 +36,5 @@ test "a hundred crowded plans cost no more than they used to" {
     total += crowded_problem(u32(seed), mode).solve().total_charge
   }
 
-  expect total <= if mode is :strict { 6382 } else { 6062 }
+  expect total <= if mode is :strict { 6379 } else { 6045 }
 }
