@@ -1,0 +1,43 @@
+// Uses the package as programs did before it had settings. They have to build unchanged, and get
+// the same plans.
+import bundles { Charges, Mode, Plan }
+import ./problems { crowded_problem, random_problem }
+
+type Solver { find: fn(Map<Int, Set<u8>>, Charges, Mode) -> Plan<Int, u8> }
+
+// A pattern has to list every field, so a new one in any of these records would break this.
+test "the records can be taken apart, and `find` can be stored" {
+  owners = Map.of_pairs([(0, Set<u8>.of([1, 2, 3]))])
+  charges = Charges { per_bundle: 2, per_exception: 1 }
+  solver = Solver { find: bundles.find }
+
+  Charges { per_bundle, per_exception } = charges
+  Plan { bundles: found, assignments, total_charge } = solver.find(owners, charges, :strict)
+  bundles.Assignment { bundles: given, added, withheld } = assignments[0]
+  expect total_charge == per_bundle * found.size + per_exception * (added.size + withheld.size)
+  expect total_charge == charges.total(given.size, 0)
+}
+
+// A caller's own claims may name any of these.
+pub fn find_as_before(owners: Map<Int, Set<u8>>, charges: Charges) -> Plan<Int, u8> {
+  claim result.is_settled(owners, charges, :strict)
+  claim result.is_charged_fairly(charges)
+  claim result.needs_every_bundle(owners, charges)
+  claim result.has_only_paying_bundles(charges)
+  claim if owners.is_empty() { result.matches_exact_fit(0, charges) }
+
+  proof bundles.lenient_costs_no_more(owners, charges)
+  bundles.find(owners, charges, :strict)
+}
+
+test "hundreds of plans are just as they were, down to their order" {
+  mode = each(Mode.all)
+  var fingerprint: u64 = 0
+  for seed in 0..150 {
+    for problem in [random_problem(u32(seed), mode, 30, 24), crowded_problem(u32(seed), mode)] {
+      for byte in "{problem.solve()}".bytes { fingerprint = fingerprint *% 31 +% u64(byte) }
+    }
+  }
+
+  expect fingerprint == if mode is :strict { 5530816387597724713 } else { 7082219661580034861 }
+}
