@@ -15,6 +15,9 @@ pub type Mode = terms.Mode
 pub type Assignment<Item: Key + Copy> = assignment.Assignment<Item>
 pub type Plan<Owner: Key + Copy, Item: Key + Copy> = plan.Plan<Owner, Item>
 
+// The rules on a plan are stated against this. A caller only needs it for claims of their own.
+pub type Policy = terms.Policy
+
 // Returns some bundles, which of them each owner gets, and the items to add or withhold so that
 // each owner has exactly their set. It looks for a low total charge, but may miss the lowest. The
 // same input, in the same order, always gives the same plan.
@@ -34,16 +37,17 @@ pub fn find<Owner: Key + Copy, Item: Key + Copy + Owned>(
   claim result.total_charge <= charges.per_bundle * all_items(owners).size
   claim if charges.per_bundle < charges.per_exception { result.exceptions() == 0 }
 
+  policy = Policy.of(charges)
   grid = grid_of(owners)
-  draft = strict_draft(grid.rows, grid.items.size, charges)
-  searched = settle(owners, proposal_of(draft, grid), charges, :strict)
-  strict = or_exact_fit(searched, owners, charges)
-  proof beats_no_bundles(strict, owners, charges)
+  draft = strict_draft(grid.rows, grid.items.size, policy)
+  searched = settle(owners, proposal_of(draft, grid), policy, :strict)
+  strict = or_exact_fit(searched, owners, policy)
+  proof beats_no_bundles(strict, owners, policy)
   if mode is :strict { return strict }
 
   // Lenient mode allows the strict plan too, so that stands unless this one is as good.
-  lenient = settle(owners, proposal_of(lenient_draft(draft), grid), charges, :lenient)
-  if is_good_enough(lenient, strict.total_charge, charges) { lenient } else { strict }
+  lenient = settle(owners, proposal_of(lenient_draft(draft), grid), policy, :lenient)
+  if is_good_enough(lenient, strict.total_charge, policy) { lenient } else { strict }
 }
 
 // Allowing items to be withheld never makes a plan cost more.

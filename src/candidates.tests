@@ -1,18 +1,18 @@
 import ./letters { rows_of, words_of }
-import ./terms { Charges }
+import ./terms { Policy }
 
-const charges = Charges { per_bundle: 7, per_exception: 1 }
+const policy = Policy { per_bundle: 7, per_exception: 1 }
 
 test "a candidate can be what many owners share, though any two of them share more" {
   rows = rows_of(["abcuvw", "abcuxy", "abcvxz", "abcwyz"])
-  candidates = generate(Draft.new(rows, charges, :strict))
+  candidates = generate(Draft.new(rows, policy, :strict))
   expect words_of(candidates.map(candidate => candidate.bundle)) == ["abc"]
   expect candidates[0].gain == 12
 }
 
 test "only the candidates that pay are added" {
   rows = rows_of(["abcd", "abcde", "wxyz", "vwxyz", "mn", "mno"])
-  var draft = Draft.new(rows, charges, :strict)
+  var draft = Draft.new(rows, policy, :strict)
   add_candidates(edit draft)
   expect words_of(draft.bundles) == ["abcd", "wxyz"]
 }

@@ -3,7 +3,7 @@
 import bitset { BitSet }
 import ./choice { Choice, choose_greedily, choose_strictly, choose_thoroughly }
 import ./grid { Row }
-import ./terms { Charges, Mode }
+import ./terms { Mode, Policy }
 
 // In lenient mode, a row chooses thoroughly while there are only a few bundles, and at the end of
 // the search. In between, it chooses greedily.
@@ -11,7 +11,7 @@ const few_bundles = 4
 
 pub type Draft {
   pub readonly rows: [Row],
-  pub readonly charges: Charges,
+  pub readonly policy: Policy,
   pub readonly mode: Mode,
   // A bundle that's removed leaves an empty slot, so that the others keep their positions.
   pub readonly bundles: List<BitSet> = [],
@@ -24,18 +24,12 @@ pub type Draft {
 }
 
 // Starts with no bundles, so that every item of every owner is an exception.
-pub fn Draft.new(rows: [Row], charges: Charges, mode: Mode) -> Draft {
+pub fn Draft.new(rows: [Row], policy: Policy, mode: Mode) -> Draft {
   choices = rows.map(row => Frozen.of(Choice.of(row.items, [], [])))
-  Draft {
-    rows,
-    charges,
-    mode,
-    choices,
-    exceptions: rows.sum(row => row.weight * row.items.count()),
-  }
+  Draft { rows, policy, mode, choices, exceptions: rows.sum(row => row.weight * row.items.count()) }
 }
 
-pub fn Draft.charge(self) -> i128 { @charges.total(@slots().size, @exceptions) }
+pub fn Draft.charge(self) -> i128 { @policy.total(@slots().size, @exceptions) }
 
 // Returns the slots that hold a bundle.
 pub fn Draft.slots(self) -> List<Size> {
@@ -115,7 +109,7 @@ fn Draft.choose_again(edit self, row: Size, previous: [Size]) {
 pub fn Draft.remove_unpaid(edit self) {
   for _ in 0..@bundles.size {
     weakest = @slots().min_by(slot => @savings[slot]) else return
-    if @charges.is_worth_a_bundle(@savings[weakest]) { return }
+    if @policy.is_worth_a_bundle(@savings[weakest]) { return }
     @remove(weakest)
   }
 }

@@ -1,10 +1,10 @@
 import ./letters { bits_of, rows_of, words_of }
 
-const charges = Charges { per_bundle: 3, per_exception: 1 }
+const policy = Policy { per_bundle: 3, per_exception: 1 }
 
 test "a change that doesn't help is undone" {
   rows = rows_of(["abc", "abcd"])
-  var draft = Draft.new(rows, charges, each(Mode.all))
+  var draft = Draft.new(rows, policy, each(Mode.all))
   expect draft.attempt((edit trial) => { trial.add(bits_of("abc")) })
   expect not draft.attempt((edit trial) => trial.put(0, bits_of("ab")))
   expect words_of(draft.bundles) == ["abc"] and draft.charge() == 4
@@ -12,7 +12,7 @@ test "a change that doesn't help is undone" {
 
 test "a better bundle pushes out the one that it makes needless" {
   rows = rows_of(["abc", "abcd"])
-  var draft = Draft.new(rows, charges, each(Mode.all))
+  var draft = Draft.new(rows, policy, each(Mode.all))
   draft.add(bits_of("ab"))
   expect draft.attempt((edit trial) => { trial.add(bits_of("abc")) })
   expect words_of(draft.bundles) == ["abc"]
@@ -34,7 +34,7 @@ fn Draft.count_exceptions(self, without: Size?) -> Int {
 
 test "the running totals match a recount" (owned: [u8; 6], changes: List<(u8, u8)>, mode: Mode) {
   rows = List.filled_by(6, at => Row { items: bits(owned[at]), weight: at + 1 })
-  var draft = Draft.new(rows, charges, mode)
+  var draft = Draft.new(rows, policy, mode)
   for (place, mask) in changes {
     slot = place % 5
     if slot < draft.bundles.size { draft.put(slot, bits(mask)) } else { draft.add(bits(mask)) }
@@ -58,7 +58,7 @@ test "the running totals match a recount" (owned: [u8; 6], changes: List<(u8, u8
 fn finished(owned: [Str], bundles: [Str], size: Size) -> (List<Size>, List<Text>) {
   padding = List.filled_by(size - bundles.size, at => BitSet.of([26 + at]))
   rows = rows_of(owned) + padding.map(items => Row { items, weight: 4 })
-  var draft = Draft.new(rows, charges, :lenient)
+  var draft = Draft.new(rows, policy, :lenient)
   for bundle in padding + bundles.map(word => bits_of(word)) { draft.add(bundle) }
   draft.finish()
   (
@@ -94,7 +94,7 @@ test "finishing removes a bundle whose owners can only switch to a combination" 
 test "removing one bundle can make an earlier one replaceable" {
   rows = rows_of(["abcd", "abcd", "abxyz", "abxyz", "cdxyz"])
     + ["abxyzq", "cdxyzr"].map(word => Row { items: bits_of(word), weight: 4 })
-  var draft = Draft.new(rows, charges, :lenient)
+  var draft = Draft.new(rows, policy, :lenient)
   for word in ["abxyz", "cdxyz", "abxyzq", "cdxyzr"] { draft.add(bits_of(word)) }
   for row in 0..rows.size { draft.choose_again(row, draft.choices[row].picks) }
   expect draft.choices[0].picks == [0, 1]

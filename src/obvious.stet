@@ -2,7 +2,7 @@
 // search aims to beat them, and falling back on one here is what guarantees it.
 import ./assignment { supplies }
 import ./plan { Plan, Proposal, is_good_enough, settle }
-import ./terms { Charges }
+import ./terms { Policy }
 
 part proofs/obvious
 
@@ -10,21 +10,21 @@ part proofs/obvious
 pub fn or_exact_fit<Owner: Key + Copy, Item: Key + Copy>(
   take plan: Plan<Owner, Item>,
   owners: Map<Owner, Set<Item>>,
-  charges: Charges,
+  policy: Policy,
 ) -> Plan<Owner, Item> {
-  proved require plan.is_settled(owners, charges, :strict)
-  claim result.is_settled(owners, charges, :strict)
-  claim result.matches_exact_fit(different_sets(owners.values()), charges)
-  claim result.matches_exact_fit(all_items(owners).size, charges)
+  proved require plan.is_valid(owners, policy, :strict)
+  claim result.is_valid(owners, policy, :strict)
+  claim result.rivals_exact_fit(different_sets(owners.values()), policy)
+  claim result.rivals_exact_fit(all_items(owners).size, policy)
 
   all = all_items(owners)
   per_set = bundle_per_set(owners, all)
   fewest = min(all.size, per_set.bundles.size)
-  if is_good_enough(plan, charges.total(fewest, 0), charges) { return plan }
+  if is_good_enough(plan, policy.total(fewest, 0), policy) { return plan }
   settle(
     owners,
     if fewest == all.size { bundle_per_item(owners, all) } else { per_set },
-    charges,
+    policy,
     :strict,
   )
 }

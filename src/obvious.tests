@@ -1,17 +1,17 @@
 import ./letters { letters, owners_of }
 
 // Returns what becomes of a proposal that gives every owner all of these bundles.
-fn checked(owned: [Str], bundles: [Str], charges: Charges) -> Plan<Int, Char> {
+fn checked(owned: [Str], bundles: [Str], policy: Policy) -> Plan<Int, Char> {
   owners = owners_of(owned)
   proposal = Proposal<Char> {
     bundles: bundles.map(word => letters(word)),
     picks: List.filled(owned.size, List.filled_by(bundles.size, at => at)),
   }
 
-  or_exact_fit(settle(owners, proposal, charges, :strict), owners, charges)
+  or_exact_fit(settle(owners, proposal, policy, :strict), owners, policy)
 }
 
-const usual = Charges { per_bundle: 2, per_exception: 1 }
+const usual = Policy { per_bundle: 2, per_exception: 1 }
 
 test "if nothing is proposed, each different set gets a bundle, whatever its order" {
   plan = checked(["abcd", "", "dcba", "abxy"], [], usual)
@@ -34,7 +34,7 @@ test "a plan that's as cheap as the obvious ones is kept" {
 }
 
 test "if a bundle costs less than an exception, a plan that has one isn't kept" {
-  cheap_bundles = Charges { per_bundle: 9, per_exception: 10 }
+  cheap_bundles = Policy { per_bundle: 9, per_exception: 10 }
   plan = checked(["ab", "cd", "abcd", "ef", "abef", "x"], ["ab", "cd", "ef"], cheap_bundles)
   expect plan.exception_count() == 0
 }

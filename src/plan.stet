@@ -1,9 +1,9 @@
 // Turns a proposal into a plan. The search only proposes, so the rules that are proved here hold
 // whatever it comes up with.
 import ./assignment { Assignment, assign, supplies }
-import ./terms { Charges, Mode }
+import ./terms { Mode, Policy }
 
-part proofs/plan
+part plain_charges, proofs/plan
 
 pub data Plan<Owner: Key + Copy, Item: Key + Copy> {
   bundles: List<Set<Item>>,
@@ -18,28 +18,26 @@ pub data Proposal<Item: Key + Copy> { bundles: List<Set<Item>>, picks: List<List
 pub fn settle<Owner: Key + Copy, Item: Key + Copy>(
   owners: Map<Owner, Set<Item>>,
   proposal: Proposal<Item>,
-  charges: Charges,
+  policy: Policy,
   mode: Mode,
 ) -> Plan<Owner, Item> {
-  claim result.is_settled(owners, charges, mode)
-  claim if proposal.fits_exactly(owners) {
-    result.matches_exact_fit(proposal.bundles.size, charges)
-  }
+  claim result.is_valid(owners, policy, mode)
+  claim if proposal.fits_exactly(owners) { result.rivals_exact_fit(proposal.bundles.size, policy) }
 
-  var plan = follow(owners, proposal, charges, mode)
-  proof exact_fit_has_no_exceptions(plan, proposal, owners, charges, mode)
+  var plan = follow(owners, proposal, policy, mode)
+  proof exact_fit_has_no_exceptions(plan, proposal, owners, policy, mode)
   loop {
     decreases plan.bundles.size
 
     // Removing a bundle that doesn't pay can't raise the charge. Where a bundle costs less than an
     // exception, it saved none, so an exact fit stays exact.
     invariant if proposal.fits_exactly(owners) {
-      plan.matches_exact_fit(proposal.bundles.size, charges)
+      plan.rivals_exact_fit(proposal.bundles.size, policy)
     }
 
-    unpaid = plan.find_unpaid_bundle(charges) else return plan
-    proof saving_is_what_removal_adds(plan, unpaid, owners, charges)
-    plan = plan.without(unpaid, owners, charges, mode)
+    unpaid = plan.find_unpaid_bundle(policy) else return plan
+    proof saving_is_what_removal_adds(plan, unpaid, owners, policy)
+    plan = plan.without(unpaid, owners, policy, mode)
   }
 }
 
@@ -48,20 +46,20 @@ pub fn settle<Owner: Key + Copy, Item: Key + Copy>(
 pub fn is_good_enough<Owner: Key + Copy, Item: Key + Copy>(
   plan: Plan<Owner, Item>,
   limit: i128,
-  charges: Charges,
+  policy: Policy,
 ) -> Bool {
   plan.total_charge <= limit
-    and (charges.per_bundle >= charges.per_exception or plan.exception_count() == 0)
+    and (policy.per_bundle >= policy.per_exception or plan.exception_count() == 0)
 }
 
 fn follow<Owner: Key + Copy, Item: Key + Copy>(
   owners: Map<Owner, Set<Item>>,
   proposal: Proposal<Item>,
-  charges: Charges,
+  policy: Policy,
   mode: Mode,
 ) -> Plan<Owner, Item> {
   claim identical(result.bundles, proposal.bundles)
-  claim result.is_sound(owners, charges, mode)
+  claim result.is_sound(owners, policy, mode)
   claim result.follows(proposal, owners, mode)
 
   var assignments = Map<Owner, Assignment<Item>>()
@@ -70,7 +68,7 @@ fn follow<Owner: Key + Copy, Item: Key + Copy>(
   }
 
   var plan = Plan { bundles: proposal.bundles, assignments, total_charge: 0 }
-  plan.total_charge = charges.total(plan.bundles.size, plan.exception_count())
+  plan.total_charge = policy.total(plan.bundles.size, plan.exception_count())
   plan
 }
 
@@ -79,12 +77,12 @@ fn Plan.without(
   self,
   bundle: Size,
   owners: Map<Owner, Set<Item>>,
-  charges: Charges,
+  policy: Policy,
   mode: Mode,
 ) -> Plan<Owner, Item> {
-  proved require bundle < @bundles.size and @is_sound(owners, charges, mode)
+  proved require bundle < @bundles.size and @is_sound(owners, policy, mode)
   claim identical(result.bundles, @bundles.without(bundle))
-  claim result.is_sound(owners, charges, mode)
+  claim result.is_sound(owners, policy, mode)
   claim result.exceptions() == @exceptions_without(bundle, owners)
 
   var proposal = Proposal<Item> {
@@ -93,19 +91,19 @@ fn Plan.without(
   }
 
   _ = proposal.bundles.remove(bundle)
-  plan = follow(owners, proposal, charges, mode)
-  proof removal_is_as_defined(self, bundle, proposal, plan, owners, charges, mode)
+  plan = follow(owners, proposal, policy, mode)
+  proof removal_is_as_defined(self, bundle, proposal, plan, owners, policy, mode)
   plan
 }
 
-fn Plan.find_unpaid_bundle(self, charges: Charges) -> Size? {
-  claim if result is none { @has_only_paying_bundles(charges) }
+fn Plan.find_unpaid_bundle(self, policy: Policy) -> Size? {
+  claim if result is none { @every_bundle_pays(policy) }
   claim if result is some(unpaid) {
-    unpaid < @bundles.size and charges.per_exception * @saving_from(unpaid) <= charges.per_bundle
+    unpaid < @bundles.size and policy.per_exception * @saving_from(unpaid) <= policy.per_bundle
   }
 
   for bundle in 0..@bundles.size {
-    if not charges.is_worth_a_bundle(@exceptions_saved_by(bundle)) { return bundle }
+    if not policy.is_worth_a_bundle(@exceptions_saved_by(bundle)) { return bundle }
   }
 
   none
@@ -133,23 +131,18 @@ pub fn Plan.exceptions_saved_by(self, bundle: Size) -> Int {
 
 // The package's claims are written in terms of these definitions.
 
-pub spec fn Plan.is_settled(
-  self,
-  owners: Map<Owner, Set<Item>>,
-  charges: Charges,
-  mode: Mode,
-) -> Bool {
-  @is_sound(owners, charges, mode)
-    and @needs_every_bundle(owners, charges)
-    and @has_only_paying_bundles(charges)
+pub spec fn Plan.is_valid(self, owners: Map<Owner, Set<Item>>, policy: Policy, mode: Mode) -> Bool {
+  @is_sound(owners, policy, mode)
+    and @loses_by_any_removal(owners, policy)
+    and @every_bundle_pays(policy)
 }
 
 // These are the rules that hold even before the bundles that don't pay are removed.
-spec fn Plan.is_sound(self, owners: Map<Owner, Set<Item>>, charges: Charges, mode: Mode) -> Bool {
+spec fn Plan.is_sound(self, owners: Map<Owner, Set<Item>>, policy: Policy, mode: Mode) -> Bool {
   @reproduces(owners)
     and (mode is :lenient or @stays_within(owners))
     and @is_in_order(owners)
-    and @is_charged_fairly(charges)
+    and @adds_up(policy)
 }
 
 // Each owner is supplied with what was picked for them, if the mode allows it.
@@ -186,8 +179,8 @@ pub spec fn Plan.stays_within(self, owners: Map<Owner, Set<Item>>) -> Bool {
 }
 
 // The total is what the bundles and exceptions come to, and each exception changes something.
-pub spec fn Plan.is_charged_fairly(self, charges: Charges) -> Bool {
-  @total_charge == charges.per_bundle * @bundles.size + charges.per_exception * @exceptions()
+pub spec fn Plan.adds_up(self, policy: Policy) -> Bool {
+  @total_charge == policy.per_bundle * @bundles.size + policy.per_exception * @exceptions()
     and every _, assignment in @assignments { assignment.has_no_idle_exception(@bundles) }
 }
 
@@ -209,14 +202,14 @@ pub spec fn Proposal.fits_exactly<Item: Key + Copy, Owner: Key + Copy>(
 
 // The plan is as cheap as an exact fit of this many bundles. If a bundle costs less than an
 // exception, it's an exact fit too.
-pub spec fn Plan.matches_exact_fit(self, bundles: Int, charges: Charges) -> Bool {
-  @total_charge <= charges.per_bundle * bundles
-    and (charges.per_bundle >= charges.per_exception or @exceptions() == 0)
+pub spec fn Plan.rivals_exact_fit(self, bundles: Int, policy: Policy) -> Bool {
+  @total_charge <= policy.per_bundle * bundles
+    and (policy.per_bundle >= policy.per_exception or @exceptions() == 0)
 }
 
 // Removing any one bundle would raise the total charge.
-pub spec fn Plan.needs_every_bundle(self, owners: Map<Owner, Set<Item>>, charges: Charges) -> Bool {
-  every bundle in 0..@bundles.size { @charge_without(bundle, owners, charges) > @total_charge }
+pub spec fn Plan.loses_by_any_removal(self, owners: Map<Owner, Set<Item>>, policy: Policy) -> Bool {
+  every bundle in 0..@bundles.size { @charge_without(bundle, owners, policy) > @total_charge }
 }
 
 // What the plan would cost without this bundle, if every owner kept their other bundles.
@@ -224,10 +217,10 @@ spec fn Plan.charge_without(
   self,
   bundle: Int,
   owners: Map<Owner, Set<Item>>,
-  charges: Charges,
+  policy: Policy,
 ) -> Int {
-  charges.per_bundle * (@bundles.size - 1)
-    + charges.per_exception * @exceptions_without(bundle, owners)
+  policy.per_bundle * (@bundles.size - 1)
+    + policy.per_exception * @exceptions_without(bundle, owners)
 }
 
 spec fn Plan.exceptions_without(self, bundle: Int, owners: Map<Owner, Set<Item>>) -> Int {
@@ -240,9 +233,9 @@ spec fn Plan.exceptions_of(self, owner: Owner, items: Set<Item>, removed: Int) -
 }
 
 // Each bundle costs less than the exceptions that it saves.
-pub spec fn Plan.has_only_paying_bundles(self, charges: Charges) -> Bool {
+pub spec fn Plan.every_bundle_pays(self, policy: Policy) -> Bool {
   every bundle in 0..@bundles.size {
-    charges.per_exception * @saving_from(bundle) > charges.per_bundle
+    policy.per_exception * @saving_from(bundle) > policy.per_bundle
   }
 }
 

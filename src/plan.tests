@@ -1,10 +1,10 @@
 import ./letters { letters, owners_of }
 
-const charges = Charges { per_bundle: 3, per_exception: 1 }
+const policy = Policy { per_bundle: 3, per_exception: 1 }
 
 test "of two bundles that each make the other needless, only one is removed" {
   proposal = Proposal<Char> { bundles: [letters("abc"), letters("abc")], picks: [[0, 1], [0, 1]] }
-  plan = settle(owners_of(["abc", "abcd"]), proposal, charges, each(Mode.all))
+  plan = settle(owners_of(["abc", "abcd"]), proposal, policy, each(Mode.all))
   expect plan.bundles == [letters("abc")]
   expect plan.assignments[1] == Assignment { bundles: [0], added: letters("d"), withheld: Set() }
   expect plan.exceptions_saved_by(0) == 6
@@ -13,14 +13,14 @@ test "of two bundles that each make the other needless, only one is removed" {
 
 test "a bundle that only breaks even is removed" {
   proposal = Proposal<Char> { bundles: [letters("abc")], picks: [[0]] }
-  plan = settle(owners_of(["abc"]), proposal, charges, :strict)
+  plan = settle(owners_of(["abc"]), proposal, policy, :strict)
   expect plan.bundles.is_empty() and plan.exception_count() == 3
 }
 
 test "what's withheld counts against a bundle" {
   proposal = Proposal<Char> { bundles: [letters("abcdef")], picks: [[0]] }
-  expect settle(owners_of(["abcde"]), proposal, charges, :lenient).exceptions_saved_by(0) == 4
-  expect settle(owners_of(["abcd"]), proposal, charges, :lenient).bundles.is_empty()
+  expect settle(owners_of(["abcde"]), proposal, policy, :lenient).exceptions_saved_by(0) == 4
+  expect settle(owners_of(["abcd"]), proposal, policy, :lenient).bundles.is_empty()
 }
 
 fn items_of(mask: u8) -> Set<Int> {
@@ -32,16 +32,16 @@ test "a bundle saves the exceptions that removing it adds" (rows: List<(u8, u8)>
   for owner, (owned, _) in rows { owners[owner] = items_of(owned) }
 
   picks = rows.map(((_, picked)) => items_of(picked).map(at => Size(at)))
-  before = follow(owners, Proposal<Int> { bundles: masks.map(items_of), picks }, charges, :lenient)
+  before = follow(owners, Proposal<Int> { bundles: masks.map(items_of), picks }, policy, :lenient)
   bundle = each(0..5)
-  after = before.without(bundle, owners, charges, :lenient)
+  after = before.without(bundle, owners, policy, :lenient)
   expect after.exception_count() - before.exception_count() == before.exceptions_saved_by(bundle)
 }
 
 test "a plan is good enough up to the limit, but not with an exception that a bundle would beat" {
   proposal = Proposal<Char> { bundles: [letters("abcd")], picks: [[0], [0]] }
-  plan = settle(owners_of(["abcd", "abc"]), proposal, charges, :lenient)
-  expect is_good_enough(plan, 4, charges) and not is_good_enough(plan, 3, charges)
-  expect is_good_enough(plan, 99, Charges { per_bundle: 2, per_exception: 2 })
-  expect not is_good_enough(plan, 99, Charges { per_bundle: 1, per_exception: 2 })
+  plan = settle(owners_of(["abcd", "abc"]), proposal, policy, :lenient)
+  expect is_good_enough(plan, 4, policy) and not is_good_enough(plan, 3, policy)
+  expect is_good_enough(plan, 99, Policy { per_bundle: 2, per_exception: 2 })
+  expect not is_good_enough(plan, 99, Policy { per_bundle: 1, per_exception: 2 })
 }

@@ -1,12 +1,12 @@
 import ./letters { bits_of, rows_of, words_of }
-import ./terms { Charges, Mode }
+import ./terms { Mode, Policy }
 
-const charges = Charges { per_bundle: 2, per_exception: 1 }
+const policy = Policy { per_bundle: 2, per_exception: 1 }
 
 // Returns what one step makes of these bundles.
 fn reshaped(owned: [Str], bundles: [Str], mode: Mode, step: fn(edit Draft)) -> List<Text> {
   rows = rows_of(owned)
-  var draft = Draft.new(rows, charges, mode)
+  var draft = Draft.new(rows, policy, mode)
   for bundle in bundles { draft.add(bits_of(bundle)) }
   step(edit draft)
   words_of(draft.bundles)

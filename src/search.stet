@@ -6,7 +6,7 @@ import ./draft { Draft }
 import ./grid { Grid, Row }
 import ./plan { Proposal }
 import ./reshape { absorb_bundles, merge_bundles, split_bundles, trim_bundles }
-import ./terms { Charges, Mode }
+import ./terms { Mode, Policy }
 
 // On a table with no pattern, a lenient search creeps along for minutes, well above the strict
 // charge. So after each stretch of this many rounds, it's given up if it still costs over twice as
@@ -15,22 +15,22 @@ const rounds_to_catch_up = 8
 
 // Starts from no bundles. If that gets stuck above the charge of an obvious plan, it starts again
 // from that plan.
-pub fn strict_draft(rows: [Row], item_count: Size, charges: Charges) -> Draft {
-  draft = search_from([], rows, charges, :strict)
+pub fn strict_draft(rows: [Row], item_count: Size, policy: Policy) -> Draft {
+  draft = search_from([], rows, policy, :strict)
 
   one_per_row = rows.map(row => row.items).filter(items => not items.is_empty())
-  if draft.charge() <= charges.total(min(one_per_row.size, item_count), 0) { return draft }
-  if one_per_row.size <= item_count { return search_from(one_per_row, rows, charges, :strict) }
+  if draft.charge() <= policy.total(min(one_per_row.size, item_count), 0) { return draft }
+  if one_per_row.size <= item_count { return search_from(one_per_row, rows, policy, :strict) }
 
   // A BitSet is as long as its last item, so these are only made when the items are few.
   one_per_item = List.filled_by(item_count, item => BitSet.of([item]))
-  search_from(one_per_item, rows, charges, :strict)
+  search_from(one_per_item, rows, policy, :strict)
 }
 
 // Starts from no bundles too. Lenient mode allows every strict plan, so if that doesn't catch up
 // with the strict draft, it starts again from there.
 pub fn lenient_draft(strict: Draft) -> Draft {
-  var draft = Draft.new(strict.rows, strict.charges, :lenient), rounds = 0
+  var draft = Draft.new(strict.rows, strict.policy, :lenient), rounds = 0
   var earlier_charge = draft.charge()
   while improve(edit draft) {
     rounds += 1
@@ -42,17 +42,17 @@ pub fn lenient_draft(strict: Draft) -> Draft {
   }
 
   if draft.charge() > strict.charge() {
-    return search_from(strict.bundles, strict.rows, strict.charges, :lenient)
+    return search_from(strict.bundles, strict.rows, strict.policy, :lenient)
   }
 
   draft.finish()
   draft
 }
 
-fn search_from(bundles: [BitSet], rows: [Row], charges: Charges, mode: Mode) -> Draft {
+fn search_from(bundles: [BitSet], rows: [Row], policy: Policy, mode: Mode) -> Draft {
   from rows
 
-  var draft = Draft.new(rows, charges, mode)
+  var draft = Draft.new(rows, policy, mode)
   for bundle in bundles { draft.add(bundle) }
   while improve(edit draft) {}
   draft.finish()

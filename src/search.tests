@@ -1,11 +1,11 @@
 import ./grid { grid_of }
 import ./letters { bits_of, letters, owners_of, rows_of, words_of }
 
-const charges = Charges { per_bundle: 2, per_exception: 2 }
+const policy = Policy { per_bundle: 2, per_exception: 2 }
 
 test "a round of the search trims the bundles" {
   rows = rows_of(["abc", "abcxyz"])
-  var draft = Draft.new(rows, charges, each(Mode.all))
+  var draft = Draft.new(rows, policy, each(Mode.all))
   for word in ["abc", "cxyz"] { draft.add(bits_of(word)) }
   expect improve(edit draft)
   expect words_of(draft.bundles) == ["abc", "xyz"]
@@ -13,13 +13,13 @@ test "a round of the search trims the bundles" {
 
 test "the bundle that saves the most is proposed first, whenever it was found" {
   grid = grid_of(owners_of(["ab", "cdefg", "hij"]))
-  var draft = Draft.new(grid.rows, charges, each(Mode.all))
+  var draft = Draft.new(grid.rows, policy, each(Mode.all))
   for row in grid.rows { draft.add(row.items) }
   expect proposal_of(draft, grid).bundles == [letters("cdefg"), letters("hij"), letters("ab")]
 }
 
 test "a search that's stuck above a bundle for each item starts again from there" {
   rows = rows_of(["ac", "ab", "ad", "abcd", "a"])
-  expect search_from([], rows, charges, :strict).charge() > 8
-  expect strict_draft(rows, 4, charges).charge() == 8
+  expect search_from([], rows, policy, :strict).charge() > 8
+  expect strict_draft(rows, 4, policy).charge() == 8
 }

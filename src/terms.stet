@@ -17,8 +17,21 @@ pub fn Charges.total(self, bundles: Size, exceptions: Size) -> i128 {
   i128(@per_bundle) * bundles + i128(@per_exception) * exceptions
 }
 
+// All that a plan is judged by. Callers take Charges apart, so that record can't gain a field.
+pub data Policy { per_bundle: Charge, per_exception: Charge }
+
+pub fn Policy.of(charges: Charges) -> Policy {
+  Policy { per_bundle: charges.per_bundle, per_exception: charges.per_exception }
+}
+
+pub fn Policy.total(self, bundles: Size, exceptions: Size) -> i128 {
+  claim result == @per_bundle * bundles + @per_exception * exceptions
+
+  i128(@per_bundle) * bundles + i128(@per_exception) * exceptions
+}
+
 // A bundle that only breaks even isn't worth having, since fewer bundles are easier to manage.
-internal fn Charges.is_worth_a_bundle(self, exceptions_saved: Int) -> Bool {
+pub fn Policy.is_worth_a_bundle(self, exceptions_saved: Int) -> Bool {
   i128(@per_exception) * exceptions_saved > @per_bundle
 }
 

@@ -4,11 +4,12 @@
 import bundles { Charges, Mode }
 import /src/grid { grid_of }
 import /src/search { lenient_draft, proposal_of, strict_draft }
+import /src/terms { Policy }
 import ./problems { Problem, crowded_problem, random_problem }
 
 fn expect_proposal_to_stand(problem: Problem) {
   grid = grid_of(problem.owners())
-  strict = strict_draft(grid.rows, grid.items.size, problem.charges)
+  strict = strict_draft(grid.rows, grid.items.size, Policy.of(problem.charges))
   draft = if problem.mode is :strict { strict } else { lenient_draft(strict) }
   plan = problem.solve()
   expect plan.bundles == proposal_of(draft, grid).bundles

@@ -11,10 +11,10 @@ pub proof fn saving_is_what_removal_adds<Owner: Key + Copy, Item: Key + Copy>(
   plan: Plan<Owner, Item>,
   bundle: Int,
   owners: Map<Owner, Set<Item>>,
-  charges: Charges,
+  policy: Policy,
 ) {
   require 0 <= bundle < plan.bundles.size
-  require plan.reproduces(owners), plan.is_in_order(owners), plan.is_charged_fairly(charges)
+  require plan.reproduces(owners), plan.is_in_order(owners), plan.adds_up(policy)
   claim plan.exceptions_without(bundle, owners) == plan.exceptions() + plan.saving_from(bundle)
 
   entries = owners.entry_list()
@@ -40,11 +40,11 @@ proof fn removal_is_as_defined<Owner: Key + Copy, Item: Key + Copy>(
   proposal: Proposal<Item>,
   after: Plan<Owner, Item>,
   owners: Map<Owner, Set<Item>>,
-  charges: Charges,
+  policy: Policy,
   mode: Mode,
 ) {
   require bundle < before.bundles.size
-  require before.is_sound(owners, charges, mode), after.is_sound(owners, charges, mode)
+  require before.is_sound(owners, policy, mode), after.is_sound(owners, policy, mode)
   require identical(proposal.bundles, before.bundles.without(bundle)),
     identical(after.bundles, proposal.bundles)
   require after.follows(proposal, owners, mode)
@@ -86,10 +86,10 @@ proof fn exact_fit_has_no_exceptions<Owner: Key + Copy, Item: Key + Copy>(
   plan: Plan<Owner, Item>,
   proposal: Proposal<Item>,
   owners: Map<Owner, Set<Item>>,
-  charges: Charges,
+  policy: Policy,
   mode: Mode,
 ) {
-  require plan.is_sound(owners, charges, mode), plan.follows(proposal, owners, mode)
+  require plan.is_sound(owners, policy, mode), plan.follows(proposal, owners, mode)
   require identical(plan.bundles, proposal.bundles)
   claim if proposal.fits_exactly(owners) { plan.exceptions() == 0 }
 
@@ -114,10 +114,10 @@ proof fn exact_fit_has_no_exceptions<Owner: Key + Copy, Item: Key + Copy>(
 pub proof fn beats_no_bundles<Owner: Key + Copy, Item: Key + Copy>(
   plan: Plan<Owner, Item>,
   owners: Map<Owner, Set<Item>>,
-  charges: Charges,
+  policy: Policy,
 ) {
-  require plan.is_settled(owners, charges, :strict)
-  claim plan.total_charge <= charges.per_exception * owners.values().sum(items => items.size)
+  require plan.is_valid(owners, policy, :strict)
+  claim plan.total_charge <= policy.per_exception * owners.values().sum(items => items.size)
 
   sets = owners.values()
   assignments = plan.assignments.values()
@@ -142,23 +142,23 @@ pub proof fn beats_no_bundles<Owner: Key + Copy, Item: Key + Copy>(
     assignments,
     each => each.added.size + each.withheld.size,
   )
-  first_bundles_pay(plan, plan.bundles.size, owners, charges)
+  first_bundles_pay(plan, plan.bundles.size, owners, policy)
 }
 
 proof fn first_bundles_pay<Owner: Key + Copy, Item: Key + Copy>(
   plan: Plan<Owner, Item>,
   count: Int,
   owners: Map<Owner, Set<Item>>,
-  charges: Charges,
+  policy: Policy,
 ) {
-  require 0 <= count <= plan.bundles.size, plan.is_settled(owners, charges, :strict)
-  claim charges.per_bundle * count + charges.per_exception * plan.missing_with_first(count, owners)
-    <= charges.per_exception * plan.missing_with_first(0, owners)
+  require 0 <= count <= plan.bundles.size, plan.is_valid(owners, policy, :strict)
+  claim policy.per_bundle * count + policy.per_exception * plan.missing_with_first(count, owners)
+    <= policy.per_exception * plan.missing_with_first(0, owners)
 
   if count > 0 {
     bundle = count - 1
     assignments = plan.assignments.values()
-    first_bundles_pay(plan, bundle, owners, charges)
+    first_bundles_pay(plan, bundle, owners, policy)
 
     prove every at in 0..owners.size {
       assignments[at].saving_from(bundle, plan.bundles)
