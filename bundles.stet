@@ -4,13 +4,14 @@ pub module
 
 import ./src/assignment
 import ./src/grid { grid_of }
-import ./src/obvious { all_items, different_sets, or_exact_fit }
+import ./src/obvious { or_exact_fit, rivals_obvious_fits }
 import ./src/plan { beats_no_bundles, is_good_enough, settle }
 import ./src/search { lenient_draft, proposal_of, strict_draft }
 import ./src/terms
 
 pub type Charge = terms.Charge
 pub type Charges = terms.Charges
+pub type Settings = terms.Settings
 pub type Mode = terms.Mode
 pub type Assignment<Item: Key + Copy> = assignment.Assignment<Item>
 pub type Plan<Owner: Key + Copy, Item: Key + Copy> = plan.Plan<Owner, Item>
@@ -25,19 +26,19 @@ pub fn find<Owner: Key + Copy, Item: Key + Copy + Owned>(
   owners: Map<Owner, Set<Item>>,
   charges: Charges,
   mode: Mode,
+  settings: Settings = Settings {},
 ) -> Plan<Owner, Item> {
   claim result.reproduces(owners)
   claim if mode is :strict { result.stays_within(owners) }
   claim result.is_in_order(owners)
-  claim result.needs_every_bundle(owners, charges)
-  claim result.has_only_paying_bundles(charges)
-  claim result.is_charged_fairly(charges)
+  claim result.loses_by_any_removal(owners, Policy.of(charges, settings))
+  claim result.every_bundle_pays(Policy.of(charges, settings))
+  claim result.every_grant_pays(Policy.of(charges, settings))
+  claim result.adds_up(Policy.of(charges, settings))
   claim result.total_charge <= charges.per_exception * owners.values().sum(items => items.size)
-  claim result.total_charge <= charges.per_bundle * different_sets(owners.values())
-  claim result.total_charge <= charges.per_bundle * all_items(owners).size
-  claim if charges.per_bundle < charges.per_exception { result.exceptions() == 0 }
+  claim rivals_obvious_fits(result, owners, Policy.of(charges, settings))
 
-  policy = Policy.of(charges)
+  policy = Policy.of(charges, settings)
   grid = grid_of(owners)
   draft = strict_draft(grid.rows, grid.items.size, policy)
   searched = settle(owners, proposal_of(draft, grid), policy, :strict)
@@ -57,5 +58,18 @@ pub proof fn lenient_costs_no_more<Owner: Key + Copy, Item: Key + Copy + Owned>(
 ) {
   claim if find(owners, charges, :lenient) returns lenient {
     if find(owners, charges, :strict) returns strict { lenient.total_charge <= strict.total_charge }
+  }
+}
+
+// Nor does it with any settings.
+pub proof fn lenient_costs_no_more_with<Owner: Key + Copy, Item: Key + Copy + Owned>(
+  owners: Map<Owner, Set<Item>>,
+  charges: Charges,
+  settings: Settings,
+) {
+  claim if find(owners, charges, :lenient, settings) returns lenient {
+    if find(owners, charges, :strict, settings) returns strict {
+      lenient.total_charge <= strict.total_charge
+    }
   }
 }

@@ -25,6 +25,7 @@ pub fn assign<Item: Key + Copy>(
   claim if mode is :strict { result.stays_within(items, bundles) }
   claim result.is_in_order()
   claim result.follows(picks, items, bundles, mode)
+  claim result.bundles.size <= picks.size
 
   var given = List<Size>(), supplied = Set<Item>()
   ascending = picks.sorted()
@@ -72,14 +73,43 @@ internal fn Assignment.exceptions_saved_by(self, bundle: Size, bundles: [Set<Ite
 // Returns the positions that the owner's other bundles will have, once this one is removed.
 pub fn Assignment.picks_without(self, bundle: Size) -> List<Size> {
   claim @leaves(result, bundle)
+  claim result.size <= @bundles.size - if @bundles.has(bundle) { 1 } else { 0 }
 
   @bundles.filter(at => at != bundle).map(at => if at < bundle { at } else { at - 1 })
+}
+
+// Returns what the owner gets if they lose one of their bundles, and keep the others.
+internal fn Assignment.without(
+  self,
+  bundle: Size,
+  items: Set<Item>,
+  bundles: [Set<Item>],
+  mode: Mode,
+) -> Assignment<Item> {
+  proved require @bundles.has(bundle) and @is_sound(items, bundles, mode)
+  claim result.is_sound(items, bundles, mode)
+  claim result.bundles.size < @bundles.size
+  claim result.added.size + result.withheld.size == @exceptions_without(bundle, items, bundles)
+
+  assign(items, bundles, @bundles.filter(at => at != bundle), mode)
 }
 
 // The package's claims are written in terms of these definitions.
 
 pub spec fn supplies<Item: Key + Copy>(bundles: [Set<Item>], given: [Size], item: Item) -> Bool {
   any at in given { at < bundles.size and bundles[at].has(item) }
+}
+
+internal spec fn Assignment.is_sound(
+  self,
+  items: Set<Item>,
+  bundles: [Set<Item>],
+  mode: Mode,
+) -> Bool {
+  @reproduces(items, bundles)
+    and @has_no_idle_exception(bundles)
+    and (mode is :lenient or @stays_within(items, bundles))
+    and @is_in_order()
 }
 
 // The owner's bundles exist, and with the exceptions they come to exactly `items`.

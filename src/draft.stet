@@ -29,7 +29,7 @@ pub fn Draft.new(rows: [Row], policy: Policy, mode: Mode) -> Draft {
   Draft { rows, policy, mode, choices, exceptions: rows.sum(row => row.weight * row.items.count()) }
 }
 
-pub fn Draft.charge(self) -> i128 { @policy.total(@slots().size, @exceptions) }
+pub fn Draft.charge(self) -> i128 { @policy.total(@slots().size, 0, @exceptions) }
 
 // Returns the slots that hold a bundle.
 pub fn Draft.slots(self) -> List<Size> {
@@ -109,7 +109,7 @@ fn Draft.choose_again(edit self, row: Size, previous: [Size]) {
 pub fn Draft.remove_unpaid(edit self) {
   for _ in 0..@bundles.size {
     weakest = @slots().min_by(slot => @savings[slot]) else return
-    if @policy.is_worth_a_bundle(@savings[weakest]) { return }
+    if @policy.is_worth_a_bundle(@savings[weakest], 0) { return }
     @remove(weakest)
   }
 }

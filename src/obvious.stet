@@ -14,19 +14,24 @@ pub fn or_exact_fit<Owner: Key + Copy, Item: Key + Copy>(
 ) -> Plan<Owner, Item> {
   proved require plan.is_valid(owners, policy, :strict)
   claim result.is_valid(owners, policy, :strict)
-  claim result.rivals_exact_fit(different_sets(owners.values()), policy)
-  claim result.rivals_exact_fit(all_items(owners).size, policy)
+  claim rivals_obvious_fits(result, owners, policy)
 
+  fit = cheapest_fit(owners, policy)
+  if is_good_enough(plan, fit.charge(policy), policy) { return plan }
+  settle(owners, fit, policy, :strict)
+}
+
+fn cheapest_fit<Owner: Key + Copy, Item: Key + Copy>(
+  owners: Map<Owner, Set<Item>>,
+  policy: Policy,
+) -> Proposal<Item> {
   all = all_items(owners)
   per_set = bundle_per_set(owners, all)
-  fewest = min(all.size, per_set.bundles.size)
-  if is_good_enough(plan, policy.total(fewest, 0), policy) { return plan }
-  settle(
-    owners,
-    if fewest == all.size { bundle_per_item(owners, all) } else { per_set },
-    policy,
-    :strict,
-  )
+
+  // A bundle for each item never takes fewer grants, so it can only win by taking fewer bundles.
+  if all.size > per_set.bundles.size { return per_set }
+  per_item = bundle_per_item(owners, all)
+  if per_item.charge(policy) <= per_set.charge(policy) { per_item } else { per_set }
 }
 
 // Returns every item that anyone has.
@@ -135,6 +140,17 @@ fn positions_in<Item: Key + Copy>(all: Set<Item>, items: Set<Item>) -> List<Size
 }
 
 // The package's claims are written in terms of these definitions.
+
+// The plan is as good as a bundle for each different set, and as a bundle for each item.
+pub spec fn rivals_obvious_fits<Owner: Key + Copy, Item: Key + Copy>(
+  plan: Plan<Owner, Item>,
+  owners: Map<Owner, Set<Item>>,
+  policy: Policy,
+) -> Bool {
+  sets = owners.values()
+  plan.rivals_exact_fit(different_sets(sets), sets.sum(items => min(items.size, 1)), policy)
+    and plan.rivals_exact_fit(all_items(owners).size, sets.sum(items => items.size), policy)
+}
 
 spec fn is_union<Item: Key + Copy>(all: Set<Item>, sets: [Set<Item>]) -> Bool {
   every item: Item {

@@ -38,3 +38,9 @@ test "if a bundle costs less than an exception, a plan that has one isn't kept" 
   plan = checked(["ab", "cd", "abcd", "ef", "abef", "x"], ["ab", "cd", "ef"], cheap_bundles)
   expect plan.exception_count() == 0
 }
+
+test "the obvious plans are charged for their grants" {
+  plan =
+    checked(["ab", "bc", "ac", "abc"], [], Policy { per_bundle: 2, per_grant: 1, per_exception: 4 })
+  expect plan.bundles.size == 4 and plan.grant_count() == 4 and plan.total_charge == 12
+}

@@ -23,6 +23,5 @@ pub spec fn Plan.has_only_paying_bundles(self, charges: Charges) -> Bool {
 }
 
 pub spec fn Plan.matches_exact_fit(self, bundles: Int, charges: Charges) -> Bool {
-  @total_charge <= charges.per_bundle * bundles
-    and (charges.per_bundle >= charges.per_exception or @exceptions() == 0)
+  @rivals_exact_fit(bundles, 0, Policy.of(charges))
 }

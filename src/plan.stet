@@ -14,7 +14,14 @@ pub data Plan<Owner: Key + Copy, Item: Key + Copy> {
 // `picks` has a list of positions in `bundles` for each owner, in the owners' order.
 pub data Proposal<Item: Key + Copy> { bundles: List<Set<Item>>, picks: List<List<Size>> }
 
-// Makes a plan of the proposed bundles, leaving out any that doesn't pay for itself.
+// Returns what the proposal's bundles and grants come to.
+pub fn Proposal.charge(self, policy: Policy) -> i128 {
+  claim result == policy.per_bundle * @bundles.size + policy.per_grant * @grants()
+
+  policy.total(@bundles.size, @picks.sum(picks => picks.size), 0)
+}
+
+// Makes a plan of the proposal, leaving out any grant or bundle that doesn't pay for itself.
 pub fn settle<Owner: Key + Copy, Item: Key + Copy>(
   owners: Map<Owner, Set<Item>>,
   proposal: Proposal<Item>,
@@ -22,34 +29,39 @@ pub fn settle<Owner: Key + Copy, Item: Key + Copy>(
   mode: Mode,
 ) -> Plan<Owner, Item> {
   claim result.is_valid(owners, policy, mode)
-  claim if proposal.fits_exactly(owners) { result.rivals_exact_fit(proposal.bundles.size, policy) }
+  claim if proposal.fits_exactly(owners) {
+    result.rivals_exact_fit(proposal.bundles.size, proposal.grants(), policy)
+  }
 
   var plan = follow(owners, proposal, policy, mode)
   proof exact_fit_has_no_exceptions(plan, proposal, owners, policy, mode)
   loop {
-    decreases plan.bundles.size
+    decreases plan.bundles.size + plan.grants()
 
-    // Removing a bundle that doesn't pay can't raise the charge. Where a bundle costs less than an
-    // exception, it saved none, so an exact fit stays exact.
+    // Removing what doesn't pay can't raise the charge. Where a bundle and a grant cost less than
+    // an exception, it saved none, so an exact fit stays exact.
     invariant if proposal.fits_exactly(owners) {
-      plan.rivals_exact_fit(proposal.bundles.size, policy)
+      plan.rivals_exact_fit(proposal.bundles.size, proposal.grants(), policy)
     }
 
-    unpaid = plan.find_unpaid_bundle(policy) else return plan
-    proof saving_is_what_removal_adds(plan, unpaid, owners, policy)
-    plan = plan.without(unpaid, owners, policy, mode)
+    match plan.find_surplus(policy) else return plan {
+      :grant(owner, bundle) => plan = plan.without_grant(owner, bundle, owners, policy, mode)
+      :bundle(bundle) => {
+        proof saving_is_what_removal_adds(plan, bundle, owners, policy)
+        plan = plan.without(bundle, owners, policy, mode)
+      }
+    }
   }
 }
 
-// Returns whether the plan costs no more than `limit`. If a bundle costs less than an exception, it
-// also has to be an exact fit.
+// Returns whether the plan costs no more than `limit`. If a bundle and a grant cost less than an
+// exception, it also has to be an exact fit.
 pub fn is_good_enough<Owner: Key + Copy, Item: Key + Copy>(
   plan: Plan<Owner, Item>,
   limit: i128,
   policy: Policy,
 ) -> Bool {
-  plan.total_charge <= limit
-    and (policy.per_bundle >= policy.per_exception or plan.exception_count() == 0)
+  plan.total_charge <= limit and (not policy.favors_exact_fit() or plan.exception_count() == 0)
 }
 
 fn follow<Owner: Key + Copy, Item: Key + Copy>(
@@ -68,7 +80,7 @@ fn follow<Owner: Key + Copy, Item: Key + Copy>(
   }
 
   var plan = Plan { bundles: proposal.bundles, assignments, total_charge: 0 }
-  plan.total_charge = policy.total(plan.bundles.size, plan.exception_count())
+  plan.total_charge = policy.total(plan.bundles.size, plan.grant_count(), plan.exception_count())
   plan
 }
 
@@ -84,6 +96,7 @@ fn Plan.without(
   claim identical(result.bundles, @bundles.without(bundle))
   claim result.is_sound(owners, policy, mode)
   claim result.exceptions() == @exceptions_without(bundle, owners)
+  claim result.grants() <= @grants() - @grants_of(bundle)
 
   var proposal = Proposal<Item> {
     bundles: copy @bundles,
@@ -96,17 +109,49 @@ fn Plan.without(
   plan
 }
 
-fn Plan.find_unpaid_bundle(self, policy: Policy) -> Size? {
-  claim if result is none { @every_bundle_pays(policy) }
-  claim if result is some(unpaid) {
-    unpaid < @bundles.size and policy.per_exception * @saving_from(unpaid) <= policy.per_bundle
-  }
+// Returns the plan without one grant. The owner keeps their other bundles.
+fn Plan.without_grant(
+  take self,
+  owner: Owner,
+  bundle: Size,
+  owners: Map<Owner, Set<Item>>,
+  policy: Policy,
+  mode: Mode,
+) -> Plan<Owner, Item> {
+  @assignments[owner] = @assignments[owner].without(bundle, owners[owner], @bundles, mode)
+  @total_charge = policy.total(@bundles.size, @grant_count(), @exception_count())
+  self
+}
+
+type Surplus<Owner> = grant(Owner, Size) | bundle(Size)
+
+// Finds something that doesn't pay. A bundle is only judged once all of its grants do.
+fn Plan.find_surplus(self, policy: Policy) -> Surplus<Owner>? {
+  claim if result is none { @every_bundle_pays(policy) and @every_grant_pays(policy) }
 
   for bundle in 0..@bundles.size {
-    if not policy.is_worth_a_bundle(@exceptions_saved_by(bundle)) { return bundle }
+    var saved = 0, grants = 0
+    for owner, assignment in @assignments {
+      if not assignment.bundles.has(bundle) { continue }
+      saving = assignment.exceptions_saved_by(bundle, @bundles)
+      if not policy.is_worth_a_grant(saving) { return :grant(owner, bundle) }
+      saved += saving
+      grants += 1
+    }
+
+    if not policy.is_worth_a_bundle(saved, grants) { return :bundle(bundle) }
   }
 
   none
+}
+
+// Counts the bundles that are given, over all owners.
+pub fn Plan.grant_count(self) -> Size {
+  claim result == @grants()
+
+  var count = 0
+  for _, assignment in @assignments { count += assignment.bundles.size }
+  count
 }
 
 // Counts the items that are added or withheld, over all owners.
@@ -135,9 +180,10 @@ pub spec fn Plan.is_valid(self, owners: Map<Owner, Set<Item>>, policy: Policy, m
   @is_sound(owners, policy, mode)
     and @loses_by_any_removal(owners, policy)
     and @every_bundle_pays(policy)
+    and @every_grant_pays(policy)
 }
 
-// These are the rules that hold even before the bundles that don't pay are removed.
+// These are the rules that hold even before what doesn't pay is removed.
 spec fn Plan.is_sound(self, owners: Map<Owner, Set<Item>>, policy: Policy, mode: Mode) -> Bool {
   @reproduces(owners)
     and (mode is :lenient or @stays_within(owners))
@@ -153,8 +199,9 @@ spec fn Plan.follows(
   mode: Mode,
 ) -> Bool {
   @assignments.size == owners.size <= proposal.picks.size and every at in 0..owners.size {
-    @assignments.values()[at]
-      .follows(proposal.picks[at], owners.values()[at], proposal.bundles, mode)
+    @assignments.values()[at].bundles.size <= proposal.picks[at].size
+      and @assignments.values()[at]
+        .follows(proposal.picks[at], owners.values()[at], proposal.bundles, mode)
   }
 }
 
@@ -178,15 +225,26 @@ pub spec fn Plan.stays_within(self, owners: Map<Owner, Set<Item>>) -> Bool {
   }
 }
 
-// The total is what the bundles and exceptions come to, and each exception changes something.
+// The total is what the bundles, grants and exceptions come to. Each exception changes something.
 pub spec fn Plan.adds_up(self, policy: Policy) -> Bool {
-  @total_charge == policy.per_bundle * @bundles.size + policy.per_exception * @exceptions()
+  @total_charge
+      == policy.per_bundle * @bundles.size
+        + policy.per_grant * @grants()
+        + policy.per_exception * @exceptions()
     and every _, assignment in @assignments { assignment.has_no_idle_exception(@bundles) }
 }
 
 pub spec fn Plan.exceptions(self) -> Int {
   @assignments.values().sum(each => each.added.size + each.withheld.size)
 }
+
+pub spec fn Plan.grants(self) -> Int { @assignments.values().sum(each => each.bundles.size) }
+
+spec fn Plan.grants_of(self, bundle: Int) -> Int {
+  @assignments.values().count(each => any at in each.bundles { at == bundle })
+}
+
+pub spec fn Proposal.grants(self) -> Int { @picks.sum(picks => picks.size) }
 
 // The bundles that are picked for each owner come to exactly their set.
 pub spec fn Proposal.fits_exactly<Item: Key + Copy, Owner: Key + Copy>(
@@ -200,11 +258,11 @@ pub spec fn Proposal.fits_exactly<Item: Key + Copy, Owner: Key + Copy>(
   }
 }
 
-// The plan is as cheap as an exact fit of this many bundles. If a bundle costs less than an
+// The plan is as cheap as an exact fit of this size. If a bundle and a grant cost less than an
 // exception, it's an exact fit too.
-pub spec fn Plan.rivals_exact_fit(self, bundles: Int, policy: Policy) -> Bool {
-  @total_charge <= policy.per_bundle * bundles
-    and (policy.per_bundle >= policy.per_exception or @exceptions() == 0)
+pub spec fn Plan.rivals_exact_fit(self, bundles: Int, grants: Int, policy: Policy) -> Bool {
+  @total_charge <= policy.per_bundle * bundles + policy.per_grant * grants
+    and (policy.per_bundle + policy.per_grant >= policy.per_exception or @exceptions() == 0)
 }
 
 // Removing any one bundle would raise the total charge.
@@ -220,6 +278,7 @@ spec fn Plan.charge_without(
   policy: Policy,
 ) -> Int {
   policy.per_bundle * (@bundles.size - 1)
+    + policy.per_grant * (@grants() - @grants_of(bundle))
     + policy.per_exception * @exceptions_without(bundle, owners)
 }
 
@@ -232,10 +291,20 @@ spec fn Plan.exceptions_of(self, owner: Owner, items: Set<Item>, removed: Int) -
   assignment.exceptions_without(removed, items, @bundles)
 }
 
-// Each bundle costs less than the exceptions that it saves.
+// Each bundle, with its grants, costs less than the exceptions that it saves.
 pub spec fn Plan.every_bundle_pays(self, policy: Policy) -> Bool {
   every bundle in 0..@bundles.size {
-    policy.per_exception * @saving_from(bundle) > policy.per_bundle
+    policy.per_exception * @saving_from(bundle)
+      > policy.per_bundle + policy.per_grant * @grants_of(bundle)
+  }
+}
+
+// Each grant costs less than the exceptions that it saves its owner.
+pub spec fn Plan.every_grant_pays(self, policy: Policy) -> Bool {
+  every _, assignment in @assignments {
+    every bundle in assignment.bundles {
+      policy.per_exception * assignment.saving_from(bundle, @bundles) > policy.per_grant
+    }
   }
 }
 

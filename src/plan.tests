@@ -45,3 +45,34 @@ test "a plan is good enough up to the limit, but not with an exception that a bu
   expect is_good_enough(plan, 99, Policy { per_bundle: 2, per_exception: 2 })
   expect not is_good_enough(plan, 99, Policy { per_bundle: 1, per_exception: 2 })
 }
+
+test "a grant that only breaks even is taken away, and the others stay" {
+  proposal = Proposal<Char> {
+    bundles: [letters("abcd"), letters("d")],
+    picks: [[0], [0], [0, 1], [0]],
+  }
+
+  owners = owners_of(["abcd", "abcd", "abcd", "abc"])
+  plan = settle(owners, proposal, Policy { ..policy, per_grant: 2 }, :lenient)
+  expect plan.bundles == [letters("abcd")] and plan.grant_count() == 3
+  expect plan.assignments[3].added == letters("abc") and plan.total_charge == 12
+}
+
+test "a bundle has to pay for its grants too" {
+  proposal = Proposal<Char> { bundles: [letters("abc")], picks: [[0], [0], [0]] }
+  owners = owners_of(["abc", "abc", "abc"])
+  expect settle(owners, proposal, Policy { ..policy, per_grant: 1 }, :strict).total_charge == 6
+  expect settle(owners, proposal, Policy { ..policy, per_grant: 2 }, :strict).bundles.is_empty()
+}
+
+// With all its grants, the bundle "c" would cost more than the one exception that it saves.
+test "an exact fit loses its needless grants, and stays exact" {
+  proposal = Proposal<Char> {
+    bundles: [letters("c"), letters("abc")],
+    picks: [[0], [0, 1], [0, 1]],
+  }
+
+  cheap = Policy { per_bundle: 0, per_grant: 1, per_exception: 2 }
+  plan = settle(owners_of(["c", "abc", "abc"]), proposal, cheap, :strict)
+  expect plan.exception_count() == 0 and plan.grant_count() == 3
+}

@@ -19,7 +19,7 @@ pub fn strict_draft(rows: [Row], item_count: Size, policy: Policy) -> Draft {
   draft = search_from([], rows, policy, :strict)
 
   one_per_row = rows.map(row => row.items).filter(items => not items.is_empty())
-  if draft.charge() <= policy.total(min(one_per_row.size, item_count), 0) { return draft }
+  if draft.charge() <= policy.total(min(one_per_row.size, item_count), 0, 0) { return draft }
   if one_per_row.size <= item_count { return search_from(one_per_row, rows, policy, :strict) }
 
   // A BitSet is as long as its last item, so these are only made when the items are few.

@@ -6,11 +6,15 @@ pub type Charge = Int where it >= 0
 // one owner, or withheld from one owner.
 pub data Charges { per_bundle: Charge, per_exception: Charge }
 
+// A grant is one bundle given to one owner.
+pub data Settings { per_grant: Charge = 0 }
+
 // In strict mode, nobody gets a bundle that holds an item they didn't have. In lenient mode they
 // may, and that item is then withheld from them.
 pub type Mode = strict | lenient
 
-// The total is wider than a charge, so that a caller can use the largest Int to mean "never".
+// The total is wider than a charge, so that a caller can use the largest Int to mean "never". It
+// leaves out any charge for grants.
 pub fn Charges.total(self, bundles: Size, exceptions: Size) -> i128 {
   claim result == @per_bundle * bundles + @per_exception * exceptions
 
@@ -18,21 +22,37 @@ pub fn Charges.total(self, bundles: Size, exceptions: Size) -> i128 {
 }
 
 // All that a plan is judged by. Callers take Charges apart, so that record can't gain a field.
-pub data Policy { per_bundle: Charge, per_exception: Charge }
+pub data Policy { per_bundle: Charge, per_grant: Charge = 0, per_exception: Charge }
 
-pub fn Policy.of(charges: Charges) -> Policy {
-  Policy { per_bundle: charges.per_bundle, per_exception: charges.per_exception }
+pub fn Policy.of(charges: Charges, settings: Settings = Settings {}) -> Policy {
+  Policy {
+    per_bundle: charges.per_bundle,
+    per_grant: settings.per_grant,
+    per_exception: charges.per_exception,
+  }
 }
 
-pub fn Policy.total(self, bundles: Size, exceptions: Size) -> i128 {
-  claim result == @per_bundle * bundles + @per_exception * exceptions
+pub fn Policy.total(self, bundles: Size, grants: Size, exceptions: Size) -> i128 {
+  claim result == @per_bundle * bundles + @per_grant * grants + @per_exception * exceptions
+  claim never panics
 
-  i128(@per_bundle) * bundles + i128(@per_exception) * exceptions
+  i128(@per_bundle) * bundles + i128(@per_grant) * grants + i128(@per_exception) * exceptions
 }
 
-// A bundle that only breaks even isn't worth having, since fewer bundles are easier to manage.
-pub fn Policy.is_worth_a_bundle(self, exceptions_saved: Int) -> Bool {
-  i128(@per_exception) * exceptions_saved > @per_bundle
+// What only breaks even isn't worth having, since fewer bundles and grants are easier to manage.
+pub fn Policy.is_worth_a_bundle(self, exceptions_saved: Int, grants: Size) -> Bool {
+  i128(@per_exception) * exceptions_saved > @total(1, grants, 0)
+}
+
+pub fn Policy.is_worth_a_grant(self, exceptions_saved: Int) -> Bool {
+  i128(@per_exception) * exceptions_saved > @per_grant
+}
+
+// Returns whether a bundle and a grant together cost less than an exception.
+pub fn Policy.favors_exact_fit(self) -> Bool {
+  claim result == (@per_bundle + @per_grant < @per_exception)
+
+  @is_worth_a_bundle(1, 1)
 }
 
 expect Charges { per_bundle: 5, per_exception: 2 }.total(3, 4) == 23
