@@ -4,13 +4,14 @@ pub module
 
 import ./src/assignment
 import ./src/grid { grid_of }
-import ./src/obvious { or_exact_fit, rivals_obvious_fits }
-import ./src/plan { beats_no_bundles, is_good_enough, settle }
+import ./src/obvious { is_good_enough, or_exact_fit, rivals_obvious_fits }
+import ./src/plan { beats_no_bundles, settle }
 import ./src/search { lenient_draft, proposal_of, strict_draft }
 import ./src/terms
 
 pub type Charge = terms.Charge
 pub type Charges = terms.Charges
+pub type Limit = terms.Limit
 pub type Settings = terms.Settings
 pub type Mode = terms.Mode
 pub type Assignment<Item: Key + Copy> = assignment.Assignment<Item>
@@ -31,6 +32,11 @@ pub fn find<Owner: Key + Copy, Item: Key + Copy + Owned>(
   claim result.reproduces(owners)
   claim if mode is :strict { result.stays_within(owners) }
   claim result.is_in_order(owners)
+  claim if settings.max_bundles is some(most) { result.bundles.size <= most }
+  claim if settings.max_per_owner is some(most) {
+    every _, assignment in result.assignments { assignment.bundles.size <= most }
+  }
+
   claim result.loses_by_any_removal(owners, Policy.of(charges, settings))
   claim result.every_bundle_pays(Policy.of(charges, settings))
   claim result.every_grant_pays(Policy.of(charges, settings))
@@ -48,7 +54,7 @@ pub fn find<Owner: Key + Copy, Item: Key + Copy + Owned>(
 
   // Lenient mode allows the strict plan too, so that stands unless this one is as good.
   lenient = settle(owners, proposal_of(lenient_draft(draft), grid), policy, :lenient)
-  if is_good_enough(lenient, strict.total_charge, policy) { lenient } else { strict }
+  if is_good_enough(lenient, strict.total_charge, owners, policy) { lenient } else { strict }
 }
 
 // Allowing items to be withheld never makes a plan cost more.

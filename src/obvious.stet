@@ -1,12 +1,12 @@
 // The exact fits that need no search: a bundle for each different set, or one for each item. The
 // search aims to beat them, and falling back on one here is what guarantees it.
 import ./assignment { supplies }
-import ./plan { Plan, Proposal, is_good_enough, settle }
+import ./plan { Plan, Proposal, settle }
 import ./terms { Policy }
 
 part proofs/obvious
 
-// Returns a strict plan, unless an obvious exact fit would do better.
+// Returns a strict plan, unless an obvious exact fit keeps the limits and would do better.
 pub fn or_exact_fit<Owner: Key + Copy, Item: Key + Copy>(
   take plan: Plan<Owner, Item>,
   owners: Map<Owner, Set<Item>>,
@@ -16,22 +16,41 @@ pub fn or_exact_fit<Owner: Key + Copy, Item: Key + Copy>(
   claim result.is_valid(owners, policy, :strict)
   claim rivals_obvious_fits(result, owners, policy)
 
-  fit = cheapest_fit(owners, policy)
-  if is_good_enough(plan, fit.charge(policy), policy) { return plan }
+  fit = cheapest_fit(owners, policy) else return plan
+  if is_good_enough(plan, fit.charge(policy), owners, policy) { return plan }
   settle(owners, fit, policy, :strict)
 }
 
+// Returns whether the plan costs no more than `ceiling`, and is an exact fit if it has to be.
+pub fn is_good_enough<Owner: Key + Copy, Item: Key + Copy>(
+  plan: Plan<Owner, Item>,
+  ceiling: i128,
+  owners: Map<Owner, Set<Item>>,
+  policy: Policy,
+) -> Bool {
+  if plan.total_charge > ceiling { return false }
+  not policy.favors_exact_fit()
+    or plan.exception_count() == 0
+    or cheapest_fit(owners, policy) is none
+}
+
+// Returns the cheaper of the obvious exact fits that keep the limits, or none if neither does.
 fn cheapest_fit<Owner: Key + Copy, Item: Key + Copy>(
   owners: Map<Owner, Set<Item>>,
   policy: Policy,
-) -> Proposal<Item> {
+) -> Proposal<Item>? {
   all = all_items(owners)
   per_set = bundle_per_set(owners, all)
 
   // A bundle for each item never takes fewer grants, so it can only win by taking fewer bundles.
-  if all.size > per_set.bundles.size { return per_set }
-  per_item = bundle_per_item(owners, all)
-  if per_item.charge(policy) <= per_set.charge(policy) { per_item } else { per_set }
+  if all.size <= per_set.bundles.size {
+    per_item = bundle_per_item(owners, all)
+    is_better =
+      per_item.charge(policy) <= per_set.charge(policy) or not per_set.keeps_limits(policy)
+    if is_better and per_item.keeps_limits(policy) { return per_item }
+  }
+
+  if per_set.keeps_limits(policy) { per_set } else { none }
 }
 
 // Returns every item that anyone has.
@@ -141,15 +160,33 @@ fn positions_in<Item: Key + Copy>(all: Set<Item>, items: Set<Item>) -> List<Size
 
 // The package's claims are written in terms of these definitions.
 
-// The plan is as good as a bundle for each different set, and as a bundle for each item.
+// The plan rivals a bundle for each different set, and a bundle for each item, where they keep the
+// limits.
 pub spec fn rivals_obvious_fits<Owner: Key + Copy, Item: Key + Copy>(
   plan: Plan<Owner, Item>,
   owners: Map<Owner, Set<Item>>,
   policy: Policy,
 ) -> Bool {
   sets = owners.values()
-  plan.rivals_exact_fit(different_sets(sets), sets.sum(items => min(items.size, 1)), policy)
-    and plan.rivals_exact_fit(all_items(owners).size, sets.sum(items => items.size), policy)
+  (if allows_bundle_per_set(sets, policy) {
+    plan.rivals_exact_fit(different_sets(sets), sets.sum(items => min(items.size, 1)), policy)
+  })
+    and if allows_bundle_per_item(owners, policy) {
+      plan.rivals_exact_fit(all_items(owners).size, sets.sum(items => items.size), policy)
+    }
+}
+
+spec fn allows_bundle_per_set<Item: Key + Copy>(sets: [Set<Item>], policy: Policy) -> Bool {
+  different_sets(sets) <= policy.max_bundles
+    and every items in sets { min(items.size, 1) <= policy.max_per_owner }
+}
+
+spec fn allows_bundle_per_item<Owner: Key, Item: Key + Copy>(
+  owners: Map<Owner, Set<Item>>,
+  policy: Policy,
+) -> Bool {
+  all_items(owners).size <= policy.max_bundles
+    and every items in owners.values() { items.size <= policy.max_per_owner }
 }
 
 spec fn is_union<Item: Key + Copy>(all: Set<Item>, sets: [Set<Item>]) -> Bool {

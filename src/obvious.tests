@@ -44,3 +44,26 @@ test "the obvious plans are charged for their grants" {
     checked(["ab", "bc", "ac", "abc"], [], Policy { per_bundle: 2, per_grant: 1, per_exception: 4 })
   expect plan.bundles.size == 4 and plan.grant_count() == 4 and plan.total_charge == 12
 }
+
+test "an obvious plan only counts if it keeps both limits" {
+  owned: List<Str> = ["ab", "bc", "ac", "abc"]
+  expect checked(owned, [], Policy { ..usual, max_per_owner: 3, max_bundles: 3 }).total_charge == 6
+  expect checked(owned, [], Policy { ..usual, max_bundles: 2 }).bundles.is_empty()
+
+  cheap_bundles = Policy { per_bundle: 1, per_exception: 2, max_per_owner: 2 }
+  expect checked(owned, [], cheap_bundles).bundles.size == 4
+  expect checked(owned, [], Policy { ..cheap_bundles, max_bundles: 3 }).bundles.is_empty()
+}
+
+test "a plan is good enough up to the ceiling, but not with an exception that a bundle would beat" {
+  proposal = Proposal<Char> { bundles: [letters("abcd")], picks: [[0], [0]] }
+  owners = owners_of(["abcd", "abc"])
+  plan = settle(owners, proposal, Policy { per_bundle: 3, per_exception: 1 }, :lenient)
+  expect is_good_enough(plan, 4, owners, usual) and not is_good_enough(plan, 3, owners, usual)
+  expect is_good_enough(plan, 99, owners, Policy { per_bundle: 2, per_exception: 2 })
+
+  cheap_bundles = Policy { per_bundle: 1, per_exception: 2 }
+  expect not is_good_enough(plan, 99, owners, cheap_bundles)
+  expect is_good_enough(plan, 99, owners, Policy { ..cheap_bundles, per_grant: 1 })
+  expect is_good_enough(plan, 99, owners, Policy { ..cheap_bundles, max_bundles: 1 })
+}

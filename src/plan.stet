@@ -21,7 +21,12 @@ pub fn Proposal.charge(self, policy: Policy) -> i128 {
   policy.total(@bundles.size, @picks.sum(picks => picks.size), 0)
 }
 
-// Makes a plan of the proposal, leaving out any grant or bundle that doesn't pay for itself.
+pub fn Proposal.keeps_limits(self, policy: Policy) -> Bool {
+  @bundles.size <= policy.max_bundles and @picks.all(picks => picks.size <= policy.max_per_owner)
+}
+
+// Makes a plan of the proposal, leaving out any grant or bundle that doesn't pay for itself, or is
+// over a limit.
 pub fn settle<Owner: Key + Copy, Item: Key + Copy>(
   owners: Map<Owner, Set<Item>>,
   proposal: Proposal<Item>,
@@ -29,7 +34,7 @@ pub fn settle<Owner: Key + Copy, Item: Key + Copy>(
   mode: Mode,
 ) -> Plan<Owner, Item> {
   claim result.is_valid(owners, policy, mode)
-  claim if proposal.fits_exactly(owners) {
+  claim if proposal.fits_exactly(owners) and proposal.keeps_limits(policy) {
     result.rivals_exact_fit(proposal.bundles.size, proposal.grants(), policy)
   }
 
@@ -40,8 +45,9 @@ pub fn settle<Owner: Key + Copy, Item: Key + Copy>(
 
     // Removing what doesn't pay can't raise the charge. Where a bundle and a grant cost less than
     // an exception, it saved none, so an exact fit stays exact.
-    invariant if proposal.fits_exactly(owners) {
-      plan.rivals_exact_fit(proposal.bundles.size, proposal.grants(), policy)
+    invariant if proposal.fits_exactly(owners) and proposal.keeps_limits(policy) {
+      plan.keeps_limits(policy)
+        and plan.rivals_exact_fit(proposal.bundles.size, proposal.grants(), policy)
     }
 
     match plan.find_surplus(policy) else return plan {
@@ -52,16 +58,6 @@ pub fn settle<Owner: Key + Copy, Item: Key + Copy>(
       }
     }
   }
-}
-
-// Returns whether the plan costs no more than `limit`. If a bundle and a grant cost less than an
-// exception, it also has to be an exact fit.
-pub fn is_good_enough<Owner: Key + Copy, Item: Key + Copy>(
-  plan: Plan<Owner, Item>,
-  limit: i128,
-  policy: Policy,
-) -> Bool {
-  plan.total_charge <= limit and (not policy.favors_exact_fit() or plan.exception_count() == 0)
 }
 
 fn follow<Owner: Key + Copy, Item: Key + Copy>(
@@ -125,9 +121,19 @@ fn Plan.without_grant(
 
 type Surplus<Owner> = grant(Owner, Size) | bundle(Size)
 
-// Finds something that doesn't pay. A bundle is only judged once all of its grants do.
+// Finds something that's over a limit, or doesn't pay. A bundle is only judged once all of its
+// grants do.
 fn Plan.find_surplus(self, policy: Policy) -> Surplus<Owner>? {
-  claim if result is none { @every_bundle_pays(policy) and @every_grant_pays(policy) }
+  claim if result is none {
+    @every_bundle_pays(policy) and @every_grant_pays(policy) and @keeps_limits(policy)
+  }
+
+  if @bundles.size > policy.max_bundles { return :bundle(@bundles.size - 1) }
+  for owner, assignment in @assignments {
+    if assignment.bundles.size > policy.max_per_owner {
+      return :grant(owner, assignment.bundles[policy.max_per_owner])
+    }
+  }
 
   for bundle in 0..@bundles.size {
     var saved = 0, grants = 0
@@ -181,6 +187,7 @@ pub spec fn Plan.is_valid(self, owners: Map<Owner, Set<Item>>, policy: Policy, m
     and @loses_by_any_removal(owners, policy)
     and @every_bundle_pays(policy)
     and @every_grant_pays(policy)
+    and @keeps_limits(policy)
 }
 
 // These are the rules that hold even before what doesn't pay is removed.
@@ -236,6 +243,11 @@ pub spec fn Plan.adds_up(self, policy: Policy) -> Bool {
 
 pub spec fn Plan.exceptions(self) -> Int {
   @assignments.values().sum(each => each.added.size + each.withheld.size)
+}
+
+pub spec fn Plan.keeps_limits(self, policy: Policy) -> Bool {
+  @bundles.size <= policy.max_bundles
+    and every _, assignment in @assignments { assignment.bundles.size <= policy.max_per_owner }
 }
 
 pub spec fn Plan.grants(self) -> Int { @assignments.values().sum(each => each.bundles.size) }

@@ -38,14 +38,6 @@ test "a bundle saves the exceptions that removing it adds" (rows: List<(u8, u8)>
   expect after.exception_count() - before.exception_count() == before.exceptions_saved_by(bundle)
 }
 
-test "a plan is good enough up to the limit, but not with an exception that a bundle would beat" {
-  proposal = Proposal<Char> { bundles: [letters("abcd")], picks: [[0], [0]] }
-  plan = settle(owners_of(["abcd", "abc"]), proposal, policy, :lenient)
-  expect is_good_enough(plan, 4, policy) and not is_good_enough(plan, 3, policy)
-  expect is_good_enough(plan, 99, Policy { per_bundle: 2, per_exception: 2 })
-  expect not is_good_enough(plan, 99, Policy { per_bundle: 1, per_exception: 2 })
-}
-
 test "a grant that only breaks even is taken away, and the others stay" {
   proposal = Proposal<Char> {
     bundles: [letters("abcd"), letters("d")],
@@ -75,4 +67,15 @@ test "an exact fit loses its needless grants, and stays exact" {
   cheap = Policy { per_bundle: 0, per_grant: 1, per_exception: 2 }
   plan = settle(owners_of(["c", "abc", "abc"]), proposal, cheap, :strict)
   expect plan.exception_count() == 0 and plan.grant_count() == 3
+}
+
+test "what's over a limit is taken from the end, and becomes exceptions" {
+  proposal = Proposal<Char> { bundles: [letters("abcd"), letters("wxyz")], picks: [[0, 1], [1]] }
+  owners = owners_of(["abcdwxyz", "wxyz"])
+  one_each = settle(owners, proposal, Policy { ..policy, max_per_owner: 1 }, each(Mode.all))
+  expect one_each.assignments.values().map(given => given.bundles) == [[0], [1]]
+  expect one_each.assignments[0].added == letters("wxyz")
+
+  one_in_all = settle(owners, proposal, Policy { ..policy, max_bundles: 1 }, each(Mode.all))
+  expect one_in_all.bundles == [letters("abcd")] and one_in_all.exception_count() == 8
 }

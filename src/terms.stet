@@ -6,8 +6,16 @@ pub type Charge = Int where it >= 0
 // one owner, or withheld from one owner.
 pub data Charges { per_bundle: Charge, per_exception: Charge }
 
-// A grant is one bundle given to one owner.
-pub data Settings { per_grant: Charge = 0 }
+pub type Limit = Int where it >= 0
+
+pub data Settings {
+  // The charge for a grant, which is one bundle given to one owner.
+  per_grant: Charge = 0,
+  // The most bundles that any one owner may get.
+  max_per_owner: Limit? = none,
+  // The most bundles in the whole plan.
+  max_bundles: Limit? = none,
+}
 
 // In strict mode, nobody gets a bundle that holds an item they didn't have. In lenient mode they
 // may, and that item is then withheld from them.
@@ -22,13 +30,24 @@ pub fn Charges.total(self, bundles: Size, exceptions: Size) -> i128 {
 }
 
 // All that a plan is judged by. Callers take Charges apart, so that record can't gain a field.
-pub data Policy { per_bundle: Charge, per_grant: Charge = 0, per_exception: Charge }
+pub data Policy {
+  per_bundle: Charge,
+  per_grant: Charge = 0,
+  per_exception: Charge,
+  max_per_owner: Limit = no_limit,
+  max_bundles: Limit = no_limit,
+}
+
+// No list is this long.
+const no_limit = Int.max_value()
 
 pub fn Policy.of(charges: Charges, settings: Settings = Settings {}) -> Policy {
   Policy {
     per_bundle: charges.per_bundle,
     per_grant: settings.per_grant,
     per_exception: charges.per_exception,
+    max_per_owner: settings.max_per_owner else no_limit,
+    max_bundles: settings.max_bundles else no_limit,
   }
 }
 

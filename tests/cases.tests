@@ -1,12 +1,23 @@
 // The cases that the settings were specified with. Each word is an owner, and each letter an item.
-import bundles { Charge, Charges, Mode, Plan, Settings }
+import bundles { Charge, Charges, Limit, Mode, Plan, Settings }
 import /src/letters { owners_of }
 
 // The charges are for a bundle, a grant and an exception.
-fn solve(words: Str, charges: [Charge; 3], mode: Mode) -> Plan<Int, Char> {
+fn solve(
+  words: Str,
+  charges: [Charge; 3],
+  mode: Mode,
+  max_per_owner: Limit? = none,
+  max_bundles: Limit? = none,
+) -> Plan<Int, Char> {
   [per_bundle, per_grant, per_exception] = charges
-  owners = owners_of(words.words().list())
-  bundles.find(owners, Charges { per_bundle, per_exception }, mode, Settings { per_grant })
+  settings = Settings { per_grant, max_per_owner, max_bundles }
+  bundles.find(
+    owners_of(words.words().list()),
+    Charges { per_bundle, per_exception },
+    mode,
+    settings,
+  )
 }
 
 fn spelled(plan: Plan<Int, Char>) -> Text {
@@ -31,4 +42,11 @@ test "the largest charges for all three don't overflow" {
   plan = solve("abc abc", [Int.max_value(); 3], each(Mode.all))
   expect spelled(plan) == "abc" and plan.grant_count() == 2 and plan.exception_count() == 0
   expect plan.total_charge == 27_670_116_110_564_327_421
+}
+
+test "either limit at 0 gives no bundles" {
+  limits: [(Limit?, Limit?); 2] = [(0, none), (none, 0)]
+  (max_per_owner, max_bundles) = each(limits)
+  plan = solve("abc abc abc de de de f", [1, 0, 2], each(Mode.all), max_per_owner, max_bundles)
+  expect plan.bundles.is_empty() and plan.exception_count() == 16 and plan.total_charge == 32
 }

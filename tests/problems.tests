@@ -1,8 +1,13 @@
 // Makes tables for the other tests. A set of items is a mask here.
-import bundles { Charges, Mode, Plan }
+import bundles { Charges, Limit, Mode, Plan, Settings }
 import random
 
-pub data Problem { owned: List<u64>, charges: Charges, mode: Mode }
+pub data Problem {
+  owned: List<u64>,
+  charges: Charges,
+  mode: Mode,
+  settings: Settings = Settings {},
+}
 
 fn random_packs(edit rng: random.Rng, count: Size, item_count: Int) -> List<u64> {
   List.filled_by(count, _ => rng.next() & rng.next() & ((u64(1) << item_count) - 1))
@@ -60,6 +65,29 @@ pub fn Problem.with_bystanders(self, count: Size) -> Problem {
   Problem { ..self, owned }
 }
 
+fn random_limit(edit rng: random.Rng, most: Int) -> Limit? {
+  if rng.chance(0.5) { none } else { rng.between(0, most) }
+}
+
+// Draws any mix of settings, and charges that favor an exact fit about a third of the time.
+pub fn Problem.with_settings(self, seed: u32) -> Problem {
+  var rng = random.new(Int(seed) + (1 << 32))
+  per_bundle = rng.below(5)
+  settings = Settings {
+    per_grant: [0, 0, 1, 1, 2, 3][rng.below(6)],
+    max_per_owner: random_limit(edit rng, 5),
+    max_bundles: random_limit(edit rng, 12),
+  }
+
+  Problem { ..self, charges: Charges { per_bundle, per_exception: rng.below(7) }, settings }
+}
+
+pub fn mask_of(items: Set<u8>) -> u64 {
+  var mask: u64 = 0
+  for item in items { mask |= u64(1) << item }
+  mask
+}
+
 pub fn Problem.owners(self) -> Map<Int, Set<u8>> {
   bits = List.filled_by(64, bit => u8(bit))
   var owners = Map<Int, Set<u8>>()
@@ -70,4 +98,4 @@ pub fn Problem.owners(self) -> Map<Int, Set<u8>> {
   owners
 }
 
-pub fn Problem.solve(self) -> Plan<Int, u8> { bundles.find(@owners(), @charges, @mode) }
+pub fn Problem.solve(self) -> Plan<Int, u8> { bundles.find(@owners(), @charges, @mode, @settings) }

@@ -1,13 +1,7 @@
 // Checks plans against the spec's words by brute force. A set of items is a mask here, and nothing
 // of the package's is called but `find`.
 import bundles { Charges, Mode, Plan }
-import ./problems { Problem, crowded_problem, random_problem }
-
-fn mask_of(items: Set<u8>) -> u64 {
-  var mask: u64 = 0
-  for item in items { mask |= u64(1) << item }
-  mask
-}
+import ./problems { Problem, crowded_problem, mask_of, random_problem }
 
 // Returns the charge for these bundles, if each owner gets the best combination that's allowed.
 fn Problem.lowest_charge(self, masks: [u64]) -> Int {
