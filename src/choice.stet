@@ -3,6 +3,7 @@
 // items. Looking through all the bundles for those, on every change, would be too slow.
 import bitset { BitSet }
 import ./bits { difference, intersection, union }
+import ./terms { Policy }
 
 pub data Choice {
   // Positions in the list of bundles.
@@ -37,6 +38,9 @@ pub fn Choice.of(items: BitSet, bundles: [BitSet], take picks: List<Size>) -> Ch
   exceptions = missing.count() + supplied.count() - supplied.count_shared(items)
   Choice { picks, savings, supplied, supplied_twice, missing, exceptions }
 }
+
+// Returns what one owner's grants and exceptions come to.
+pub fn Choice.charge(self, policy: Policy) -> i128 { policy.total(0, @picks.size, @exceptions) }
 
 // Returns the picks that fit inside `items`. Every choice keeps all of these, even those that
 // others make needless, so that a bundle's saving shows only what nothing else could supply.
@@ -106,16 +110,36 @@ pub fn choose_thoroughly(items: BitSet, bundles: [BitSet], previous: [Size]) -> 
 
   strict = choose_strictly(items, bundles, previous)
   start = Combination { picks: strict.picks, missing: strict.missing, accepted: items, withheld: 0 }
-  var search = Search { bundles, best: greedy.picks, fewest_exceptions: greedy.exceptions }
+  var search = Search {
+    bundles,
+    policy: only_exceptions,
+    best: greedy.picks,
+    lowest_charge: greedy.exceptions,
+  }
+
   search.explore(start, List.filled_by(bundles.size, at => at))
   Choice.of(items, bundles, search.best)
+}
+
+const only_exceptions = Policy { per_bundle: 0, per_exception: 1 }
+
+// Returns the combination of `options` that's cheapest within the limit, or else the picks of the
+// `known` choice. It can only miss if over 12 of the options hold any of the `items`.
+pub fn cheapest_combination(
+  items: BitSet,
+  bundles: [BitSet],
+  options: [Size],
+  known: Choice,
+  policy: Policy,
+) -> List<Size> {
+  var search = Search { bundles, policy, best: known.picks, lowest_charge: known.charge(policy) }
+  search.explore(Combination { picks: [], missing: items, accepted: items, withheld: 0 }, options)
+  search.best
 }
 
 // A choice that's being explored. `accepted` has the owner's items and those that are already
 // withheld, which another bundle can hold at no cost.
 type Combination { picks: List<Size>, missing: BitSet, accepted: BitSet, withheld: Int }
-
-fn Combination.exceptions(self) -> Int { @missing.count() + @withheld }
 
 fn Combination.overshoot(self, bundle: BitSet) -> Int {
   bundle.count() - bundle.count_shared(@accepted)
@@ -130,31 +154,38 @@ fn Combination.add(edit self, pick: Size, bundle: BitSet) {
 
 // A branch-and-bound search. It takes the most promising bundle first, to tighten the bound early.
 // A step is one look at a bundle, to see whether it could join those that were taken.
-type Search { bundles: [BitSet], best: List<Size>, fewest_exceptions: Int, steps: Int = 0 }
+type Search {
+  bundles: [BitSet],
+  policy: Policy,
+  best: List<Size>,
+  lowest_charge: i128,
+  steps: Int = 0,
+}
 
 fn Search.explore(edit self, current: Combination, options: [Size]) {
   decreases options.size
 
-  if current.exceptions() < @fewest_exceptions {
-    @best = current.picks
-    @fewest_exceptions = current.exceptions()
-  }
+  grants = current.picks.size
+  charge = @policy.total(0, grants, current.withheld + current.missing.count())
+  if charge < @lowest_charge { (@best, @lowest_charge) = (current.picks, charge) }
+  if grants >= @policy.max_per_owner { return }
 
-  allowance = @fewest_exceptions - current.withheld
+  allowance = @lowest_charge - @policy.total(0, grants + 1, current.withheld)
   var ranked = List<(Int, Size)>(), out_of_reach = copy current.missing
   for option in options {
     bundle = @bundles[option]
+    if not bundle.has_any(current.missing) { continue }
     overshoot = current.overshoot(bundle)
-    if overshoot >= allowance or not bundle.has_any(current.missing) { continue }
+    if @policy.total(0, 0, overshoot) >= allowance { continue }
     ranked.push((overshoot - bundle.count_shared(current.missing), option))
     out_of_reach.remove_all(bundle)
   }
 
   ranked.sort()
   useful = ranked.map(((_, option)) => option)
-  least_possible = current.withheld + out_of_reach.count()
+  least_possible = @policy.total(0, grants + 1, current.withheld + out_of_reach.count())
   for at, option in useful {
-    if least_possible >= @fewest_exceptions or @steps >= max_steps { return }
+    if least_possible >= @lowest_charge or @steps >= max_steps { return }
     rest = useful[at + 1..]
     @steps += rest.size
     var next = copy current

@@ -64,7 +64,12 @@ pub fn Policy.is_worth_a_bundle(self, exceptions_saved: Int, grants: Size) -> Bo
 }
 
 pub fn Policy.is_worth_a_grant(self, exceptions_saved: Int) -> Bool {
-  i128(@per_exception) * exceptions_saved > @per_grant
+  @net_saving(exceptions_saved) > 0
+}
+
+// Returns what a grant saves, less what it costs.
+pub fn Policy.net_saving(self, exceptions_saved: Int) -> i128 {
+  i128(@per_exception) * exceptions_saved - @per_grant
 }
 
 // Returns whether a bundle and a grant together cost less than an exception.
