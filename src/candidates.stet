@@ -7,14 +7,14 @@ import ./poll { Poll }
 // How many times a candidate is filled out before it's judged. Trimming carries on from there.
 const max_polls = 4
 
-// `gain` is how many exceptions the bundle would save.
-type Candidate { bundle: BitSet, gain: Int }
+// `gain` is what the bundle would save its owners.
+type Candidate { bundle: BitSet, gain: i128 }
 
 fn gains_more(a: Candidate, b: Candidate) -> Bool { a.gain > b.gain }
 
 // Adds the candidates that lower the charge, best first.
 pub fn add_candidates(edit draft: Draft) {
-  var queue = Heap.of(generate(draft), gains_more), best_gain = 0
+  var queue = Heap.of(generate(draft), gains_more), best_gain: i128 = 0
   while queue.pop(gains_more) is some(candidate) {
     // Much weaker candidates wait for the next round, which knows what's left for them to do.
     if candidate.gain * 2 <= best_gain { return }
@@ -63,9 +63,7 @@ fn filled_out(draft: Draft, take bundle: BitSet) -> Candidate {
   for _ in 0..max_polls {
     var poll = Poll.new()
     for at, row in draft.rows {
-      if draft.gain_for(at, best.bundle) is some(gain) and gain > 0 {
-        poll.ask(row, draft.choices[at].supplied)
-      }
+      if draft.gain_for(at, best.bundle) > 0 { poll.ask(row, draft.choices[at].supplied) }
     }
 
     voted = poll.best_bundle(draft.mode)

@@ -3,10 +3,11 @@
 import bitset { BitSet }
 import ./choice { Choice, choose_greedily, choose_strictly, choose_thoroughly }
 import ./grid { Row }
+import ./rationing { Chooser }
 import ./terms { Mode, Policy }
 
-// In lenient mode, a row chooses thoroughly while there are only a few bundles, and at the end of
-// the search. In between, it chooses greedily.
+// In lenient mode, or where grants are rationed, a row chooses thoroughly while there are only a
+// few bundles, and at the end of the search. In between, it chooses greedily.
 const few_bundles = 4
 
 pub type Draft {
@@ -17,6 +18,10 @@ pub type Draft {
   pub readonly bundles: List<BitSet> = [],
   // For each slot, how many more exceptions there would be without its bundle.
   pub readonly savings: List<Int> = [],
+  // For each slot, how many owners have picked its bundle.
+  grants: List<Size> = [],
+  // For each slot, the rows that could use its bundle. These are only kept if grants are rationed.
+  users: List<BitSet> = [],
   // These are shared between copies, since each change is tried on a copy of the draft.
   pub readonly choices: List<Frozen<Choice>>,
   exceptions: Int,
@@ -29,7 +34,7 @@ pub fn Draft.new(rows: [Row], policy: Policy, mode: Mode) -> Draft {
   Draft { rows, policy, mode, choices, exceptions: rows.sum(row => row.weight * row.items.count()) }
 }
 
-pub fn Draft.charge(self) -> i128 { @policy.total(@slots().size, 0, @exceptions) }
+pub fn Draft.charge(self) -> i128 { @policy.total(@slots().size, @grants.sum(), @exceptions) }
 
 // Returns the slots that hold a bundle.
 pub fn Draft.slots(self) -> List<Size> {
@@ -46,6 +51,8 @@ pub fn Draft.add(edit self, take bundle: BitSet) -> ignorable Size {
   slot = @bundles.find_where(each => each.is_empty()) else @bundles.size
   @bundles.grow_to(slot + 1, BitSet.new())
   @savings.grow_to(slot + 1, 0)
+  @grants.grow_to(slot + 1, 0)
+  @users.grow_to(slot + 1, BitSet.new())
   @put(slot, bundle)
   slot
 }
@@ -57,59 +64,114 @@ pub fn Draft.remove(edit self, slot: Size) { @put(slot, BitSet.new()) }
 pub fn Draft.put(edit self, slot: Size, take bundle: BitSet) {
   is_removal = bundle.is_empty()
   @bundles[slot] = bundle
+  if @policy.rations_grants() { return @offer(slot) }
+
   for row in 0..@rows.size {
     picks = @choices[row].picks
     if picks.has(slot) {
       @choose_again(row, picks)
-    } else if not is_removal and @gain_for(row, @bundles[slot]) is not none {
+    } else if not is_removal and @saving_for(row, @bundles[slot]) is not none {
       fits = @rows[row].items.has_all(@bundles[slot])
       @choose_again(row, if fits { picks + [slot] } else { picks })
     }
   }
 }
 
-// Returns how many exceptions a new bundle would save, if everyone kept the bundles they have.
-pub fn Draft.gain(self, bundle: BitSet) -> Int {
-  var total = 0
-  for at, row in @rows {
-    if @gain_for(at, bundle) is some(gain) { total += row.weight * gain }
-  }
+// Does the rest of `put`, where grants are rationed.
+fn Draft.offer(edit self, slot: Size) {
+  @users[slot].clear()
+  for row in 0..@rows.size {
+    if @chooser(row).could_use(@bundles[slot]) { @users[slot].add(row) }
 
+    picks = @choices[row].picks
+    is_wanted = @users[slot].has(row) and @chooser(row).gain_from(@choices[row], @bundles[slot]) > 0
+    if is_wanted or picks.has(slot) { @choose_again(row, picks) }
+  }
+}
+
+fn Draft.chooser(self, row: Size) -> Chooser {
+  Chooser { items: @rows[row].items, bundles: @bundles, policy: @policy, mode: @mode }
+}
+
+// Returns what a new bundle would save its owners, before its own charge.
+pub fn Draft.gain(self, bundle: BitSet) -> i128 {
+  var total: i128 = 0
+  for at, row in @rows { total += row.weight * @gain_for(at, bundle) }
   total
+}
+
+// Returns what a new bundle would save one of a row's owners, which is 0 if they wouldn't take it.
+pub fn Draft.gain_for(self, row: Size, bundle: BitSet) -> i128 {
+  if not @policy.rations_grants() { return @policy.net_saving(@saving_for(row, bundle) else 0) }
+
+  chooser = @chooser(row)
+  if chooser.could_use(bundle) { max(chooser.gain_from(@choices[row], bundle), 0) } else { 0 }
 }
 
 // Returns how many exceptions one of a row's owners would save by also getting this bundle. It's
 // none if the mode forbids that, or the bundle overshoots for too little in return.
-pub fn Draft.gain_for(self, row: Size, bundle: BitSet) -> Size? {
+fn Draft.saving_for(self, row: Size, bundle: BitSet) -> Size? {
   choice = @choices[row]
   if @rows[row].items.has_all(bundle) { return bundle.count_shared(choice.missing) }
   if @mode is :strict or not bundle.has_any(choice.missing) { return none }
   Size.of(choice.gain_from(bundle))
 }
 
-// `previous` is the row's picks, along with any new bundle that fits it.
+// `previous` is the row's picks. Unless grants are rationed, it also has any new bundle that fits.
 fn Draft.choose_again(edit self, row: Size, previous: [Size]) {
-  Row { items, weight } = @rows[row]
+  weight = @rows[row].weight
   before = @choices[row]
-  is_thorough = @is_finishing or @bundles.size <= few_bundles
-  after = match @mode {
-    :strict => choose_strictly(items, @bundles, previous)
-    :lenient if is_thorough => choose_thoroughly(items, @bundles, previous)
-    :lenient => choose_greedily(items, @bundles, previous)
+  after = @choose(row, previous)
+  for at, slot in before.picks {
+    @savings[slot] -= weight * before.savings[at]
+    @grants[slot] -= weight
   }
 
-  for at, slot in before.picks { @savings[slot] -= weight * before.savings[at] }
-  for at, slot in after.picks { @savings[slot] += weight * after.savings[at] }
+  for at, slot in after.picks {
+    @savings[slot] += weight * after.savings[at]
+    @grants[slot] += weight
+  }
+
   @exceptions += weight * (after.exceptions - before.exceptions)
   @choices[row] = Frozen.of(after)
 }
 
-// Removes the bundles that don't pay for themselves. They go one at a time, since removing one can
-// make another pay.
+fn Draft.choose(self, row: Size, previous: [Size]) -> Choice {
+  is_thorough = @is_finishing or @bundles.size <= few_bundles
+  if @policy.rations_grants() {
+    var options = List<Size>()
+    for slot, users in @users {
+      if users.has(row) { options.push(slot) }
+    }
+
+    chooser = @chooser(row)
+    return if is_thorough {
+      chooser.choose_thoroughly(previous, options)
+    } else {
+      chooser.choose(previous, options)
+    }
+  }
+
+  items = @rows[row].items
+  match @mode {
+    :strict => choose_strictly(items, @bundles, previous)
+    :lenient if is_thorough => choose_thoroughly(items, @bundles, previous)
+    :lenient => choose_greedily(items, @bundles, previous)
+  }
+}
+
+// Returns what a slot's bundle saves, less what its grants cost.
+pub fn Draft.worth(self, slot: Size) -> i128 {
+  i128(@policy.per_exception) * @savings[slot] - @policy.total(0, @grants[slot], 0)
+}
+
+// Removes the weakest bundle while it doesn't pay for itself, or there are too many. They go one at
+// a time, since removing one can make another pay.
 pub fn Draft.remove_unpaid(edit self) {
   for _ in 0..@bundles.size {
-    weakest = @slots().min_by(slot => @savings[slot]) else return
-    if @policy.is_worth_a_bundle(@savings[weakest], 0) { return }
+    slots = @slots()
+    weakest = slots.min_by(slot => @worth(slot)) else return
+    if @worth(weakest) > @policy.per_bundle and slots.size <= @policy.max_bundles { return }
     @remove(weakest)
   }
 }

@@ -53,6 +53,41 @@ test "the running totals match a recount" (owned: [u8; 6], changes: List<(u8, u8
   }
 }
 
+test "where grants are rationed, the charge matches a recount" (
+  owned: [u8; 6],
+  changes: List<(u8, u8)>,
+  mode: Mode,
+) {
+  rows = List.filled_by(6, at => Row { items: bits(owned[at]), weight: at + 1 })
+  rationed = Policy { ..policy, per_grant: each(0, 1), max_per_owner: each(1, 2, 9) }
+  var draft = Draft.new(rows, rationed, mode)
+  for (place, mask) in changes {
+    slot = place % 7
+    if slot < draft.bundles.size { draft.put(slot, bits(mask)) } else { draft.add(bits(mask)) }
+
+    var grants = 0
+    for at, choice in draft.choices {
+      expect choice.picks.size <= rationed.max_per_owner
+      expect mode is :lenient
+        or choice.picks.all(pick => rows[at].items.has_all(draft.bundles[pick]))
+      grants += rows[at].weight * choice.picks.size
+    }
+
+    expect draft.charge()
+      == 3 * draft.slots().size + rationed.per_grant * grants + draft.count_exceptions(none)
+  }
+}
+
+test "at the limit, a new bundle pushes out the weakest" {
+  rows = rows_of(["abcd", "stuvw", "efghij"])
+  var draft = Draft.new(rows, Policy { ..policy, max_bundles: 2 }, each(Mode.all))
+  for row in rows {
+    expect draft.attempt((edit trial) => { trial.add(row.items) })
+  }
+
+  expect words_of(draft.bundles) == ["efghij", "stuvw"]
+}
+
 // Finishes a lenient draft, and returns each row's exceptions and the bundles that remain. The
 // draft is padded to `size` bundles, with ones that other owners need.
 fn finished(owned: [Str], bundles: [Str], size: Size) -> (List<Size>, List<Text>) {

@@ -17,14 +17,38 @@ const rounds_to_catch_up = 8
 // from that plan.
 pub fn strict_draft(rows: [Row], item_count: Size, policy: Policy) -> Draft {
   draft = search_from([], rows, policy, :strict)
+  (fit, charge) = cheapest_fit(rows, item_count, policy) else return draft
+  if draft.charge() <= charge { return draft }
+  search_from(fit.bundles(rows, item_count), rows, policy, :strict)
+}
 
-  one_per_row = rows.map(row => row.items).filter(items => not items.is_empty())
-  if draft.charge() <= policy.total(min(one_per_row.size, item_count), 0, 0) { return draft }
-  if one_per_row.size <= item_count { return search_from(one_per_row, rows, policy, :strict) }
+// The exact fits that need no search.
+type Fit = one_per_row | one_per_item
 
-  // A BitSet is as long as its last item, so these are only made when the items are few.
-  one_per_item = List.filled_by(item_count, item => BitSet.of([item]))
-  search_from(one_per_item, rows, policy, :strict)
+// Returns the cheaper of those that keep the limits, with its charge.
+fn cheapest_fit(rows: [Row], item_count: Size, policy: Policy) -> (Fit, i128)? {
+  sets = rows.filter(row => not row.items.is_empty())
+  var fits = List<(Fit, i128)>()
+  if sets.size <= policy.max_bundles and policy.max_per_owner >= 1 {
+    fits.push((:one_per_row, policy.total(sets.size, sets.sum(row => row.weight), 0)))
+  }
+
+  if item_count <= policy.max_bundles
+      and sets.all(row => row.items.count() <= policy.max_per_owner) {
+    grants = sets.sum(row => row.weight * row.items.count())
+    fits.push((:one_per_item, policy.total(item_count, grants, 0)))
+  }
+
+  fits.min_by(((_, charge)) => charge)
+}
+
+// A BitSet is as long as its last item, so one for each item takes much memory unless they're few.
+// They are, whenever that fit is the cheapest.
+fn Fit.bundles(self, rows: [Row], item_count: Size) -> List<BitSet> {
+  match self {
+    :one_per_row => rows.map(row => row.items).filter(items => not items.is_empty())
+    :one_per_item => List.filled_by(item_count, item => BitSet.of([item]))
+  }
 }
 
 // Starts from no bundles too. Lenient mode allows every strict plan, so if that doesn't catch up
@@ -78,7 +102,7 @@ fn improve(edit draft: Draft) -> Bool {
 
 // Lists the bundles that save the most first.
 pub fn proposal_of<Item: Key + Copy>(draft: Draft, grid: Grid<Item>) -> Proposal<Item> {
-  slots = draft.slots().sorted_by(slot => -draft.savings[slot])
+  slots = draft.slots().sorted_by(slot => -draft.worth(slot))
   var positions = Map<Size, Size>()
   for position, slot in slots { positions[slot] = position }
 

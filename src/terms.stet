@@ -72,6 +72,9 @@ pub fn Policy.net_saving(self, exceptions_saved: Int) -> i128 {
   i128(@per_exception) * exceptions_saved - @per_grant
 }
 
+// Returns whether an owner may have to go without a bundle that would save them an exception.
+pub fn Policy.rations_grants(self) -> Bool { @per_grant > 0 or @max_per_owner < no_limit }
+
 // Returns whether a bundle and a grant together cost less than an exception.
 pub fn Policy.favors_exact_fit(self) -> Bool {
   claim result == (@per_bundle + @per_grant < @per_exception)

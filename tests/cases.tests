@@ -1,6 +1,6 @@
 // The cases that the settings were specified with. Each word is an owner, and each letter an item.
 import bundles { Charge, Charges, Limit, Mode, Plan, Settings }
-import /src/letters { owners_of }
+import /src/letters { letters, owners_of }
 
 // The charges are for a bundle, a grant and an exception.
 fn solve(
@@ -49,4 +49,53 @@ test "either limit at 0 gives no bundles" {
   (max_per_owner, max_bundles) = each(limits)
   plan = solve("abc abc abc de de de f", [1, 0, 2], each(Mode.all), max_per_owner, max_bundles)
   expect plan.bundles.is_empty() and plan.exception_count() == 16 and plan.total_charge == 32
+}
+
+test "with one bundle each, a mixture gets its own" {
+  mode = each(Mode.all)
+  unlimited = solve("abc de abcdef", [2, 0, 1], mode)
+  expect spelled(unlimited) == "abc de" and unlimited.total_charge == 5
+
+  plan = solve("abc de abcdef", [2, 0, 1], mode, max_per_owner: 1)
+  expect spelled(plan) == "abc abcdef" and plan.total_charge == 6
+  expect plan.assignments[1].added == letters("de")
+}
+
+test "a grant that would only break even isn't made" {
+  plan = solve("abc abc abc abc a a a a a", [1, 1, 1], each(Mode.all))
+  expect spelled(plan) == "abc" and plan.grant_count() == 4 and plan.exceptions_saved_by(0) == 12
+  for owner in 4..9 { expect plan.assignments[owner].added == letters("a") }
+  expect plan.total_charge == 10
+}
+
+test "a limit on the plan keeps the bundles that save the most" {
+  words = "abc abc abc de de de f"
+  mode = each(Mode.all)
+  two = solve(words, [1, 0, 2], mode, max_bundles: 2)
+  expect spelled(two) == "abc de"
+    and two.assignments[6].added == letters("f")
+    and two.total_charge == 4
+
+  one = solve(words, [1, 0, 2], mode, max_bundles: 1)
+  expect spelled(one) == "abc" and one.exception_count() == 7 and one.total_charge == 15
+}
+
+test "the limits decide which exact fit is possible, if any" {
+  words = "ab ac ad bc bd cd"
+  mode = each(Mode.all)
+  per_set = solve(words, [1, 0, 2], mode, max_per_owner: 1)
+  expect spelled(per_set) == words and per_set.exception_count() == 0 and per_set.total_charge == 6
+
+  per_item = solve(words, [1, 0, 2], mode, max_per_owner: 2, max_bundles: 4)
+  expect spelled(per_item) == "a b c d" and per_item.grant_count() == 12
+  expect per_item.exception_count() == 0 and per_item.total_charge == 4
+
+  neither = solve(words, [1, 0, 2], mode, max_per_owner: 1, max_bundles: 4)
+  expect neither.bundles.size <= 4 and neither.exception_count() > 0
+  for owner, word in words.words().list() {
+    given = neither.assignments[owner]
+    expect given.bundles.size <= 1
+    supplied = Set.of(given.bundles.flat_map(at => neither.bundles[at].keys()))
+    expect supplied.union(given.added).difference(given.withheld) == letters(word)
+  }
 }

@@ -9,7 +9,7 @@ import ./problems { Problem, crowded_problem, random_problem }
 
 fn expect_proposal_to_stand(problem: Problem) {
   grid = grid_of(problem.owners())
-  strict = strict_draft(grid.rows, grid.items.size, Policy.of(problem.charges))
+  strict = strict_draft(grid.rows, grid.items.size, Policy.of(problem.charges, problem.settings))
   draft = if problem.mode is :strict { strict } else { lenient_draft(strict) }
   plan = problem.solve()
   expect plan.bundles == proposal_of(draft, grid).bundles
