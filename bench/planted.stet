@@ -1,5 +1,5 @@
 // Makes tables from known packs, so that a plan can be judged against the one that was planted.
-import bundles { Charges, Mode }
+import bundles { Charges, Mode, Settings }
 import random
 
 // Each owner gets one to four packs. `noise` is the chance that they lose any one of those items,
@@ -33,14 +33,21 @@ pub fn plant(recipe: Recipe, seed: Int) -> Planted {
 }
 
 // Returns the charge for giving the owners the packs they were made from, where the mode allows it.
-pub fn Planted.charge(self, charges: Charges, mode: Mode) -> i128 {
-  var exceptions = 0
+pub fn Planted.charge(
+  self,
+  charges: Charges,
+  mode: Mode,
+  settings: Settings = Settings {},
+) -> i128 {
+  var grants = 0, exceptions = 0
   for owner, owned in @owners {
-    supplied = union_of(@mixtures[owner].filter(pack => mode is :lenient or owned.has_all(pack)))
+    given = @mixtures[owner].filter(pack => mode is :lenient or owned.has_all(pack))
+    supplied = union_of(given)
+    grants += given.size
     exceptions += owned.difference(supplied).size + supplied.difference(owned).size
   }
 
-  charges.total(@packs.size, exceptions)
+  charges.total(@packs.size, exceptions) + settings.per_grant * grants
 }
 
 fn union_of(packs: [Set<Int>]) -> Set<Int> { Set.of(packs.flat_map(pack => pack.keys())) }

@@ -17,3 +17,22 @@ test "lenient mode recovers the packs of hundreds of owners through noise" {
   expect plan.total_charge <= planted.charge(charges, :lenient)
   expect planted.packs.all(pack => plan.bundles.has(pack))
 }
+
+const noisy = Recipe { owners: 300, items: 120, packs: 12, noise: 0.02 }
+
+test "within limits, a lenient plan costs at most 5% more than the planted one" {
+  set_time_limit(120s)
+  planted = plant(noisy, each(0..4))
+  charges = Charges { per_bundle: 3, per_exception: 1 }
+  settings =
+    each(Settings { max_per_owner: 4 }, Settings { max_bundles: 12 }, Settings { per_grant: 1 })
+  plan = bundles.find(planted.owners, charges, :lenient, settings)
+  expect 100 * plan.total_charge <= 105 * planted.charge(charges, :lenient, settings)
+}
+
+test "with four bundles each, a strict plan costs less than the planted one" {
+  planted = plant(noisy, each(0..4))
+  charges = Charges { per_bundle: 10, per_exception: 1 }
+  plan = bundles.find(planted.owners, charges, :strict, Settings { max_per_owner: 4 })
+  expect plan.total_charge < planted.charge(charges, :strict)
+}

@@ -144,17 +144,23 @@ fn most_wanted_part(draft: Draft, slot: Size) -> BitSet? {
   BitSet.of_words(best.key)
 }
 
+// Where grants are rationed, every cut sends owners looking for other bundles. A long run of cuts
+// then takes most of the search's time, and hardly ever pays.
+const max_rationed_cuts = 12
+
 // Makes `part` a bundle, and cuts it out of each bundle that holds all of it. What's left of those
 // is cut out of others in turn, since a split often pays only when the same pieces keep turning up.
 fn split_off(edit draft: Draft, part: BitSet) {
-  var pieces: List<Size> = [draft.add(part)]
+  var pieces: List<Size> = [draft.add(part)], cuts = 0
   while pieces.pop() is some(piece) {
     if draft.bundles[piece].is_empty() { continue }
 
     for slot in draft.slots() {
       if slot == piece or not draft.bundles[slot].has_all(draft.bundles[piece]) { continue }
+      if cuts == max_rationed_cuts and draft.policy.rations_grants() { return }
       draft.put(slot, difference(draft.bundles[slot], draft.bundles[piece]))
       pieces.push(slot)
+      cuts += 1
     }
   }
 }

@@ -53,3 +53,11 @@ test "a part that's split off is split again in the same step" {
   owned = ["abcdefghi", "abcdef", "abcdef", "abcdef", "abc", "abc"]
   expect reshaped(owned, ["abcdefghi"], :lenient, split_bundles) == ["abc", "def", "ghi"]
 }
+
+test "where grants are rationed, a split stops after a dozen cuts" {
+  rows = rows_of("ab ac ad ae af ag ah ai aj ak al am an ao ap".words().list())
+  var draft = Draft.new(rows, Policy { ..policy, max_per_owner: 2 }, :strict)
+  for row in rows { draft.add(row.items) }
+  split_off(edit draft, bits_of("a"))
+  expect draft.bundles.count(bundle => bundle.count() == 2) == 3
+}
