@@ -36,3 +36,11 @@ test "with four bundles each, a strict plan costs less than the planted one" {
   plan = bundles.find(planted.owners, charges, :strict, Settings { max_per_owner: 4 })
   expect plan.total_charge < planted.charge(charges, :strict)
 }
+
+// On these tables, the plan fills up with some packs in fragments and others missing.
+test "a plan that's full too soon still recovers the packs" {
+  planted = plant(noisy, each(539, 2204))
+  charges = Charges { per_bundle: 3, per_exception: 1 }
+  plan = bundles.find(planted.owners, charges, :lenient, Settings { max_bundles: 12 })
+  expect plan.total_charge <= planted.charge(charges, :lenient)
+}

@@ -2,7 +2,9 @@
 // them.
 import bitset { BitSet }
 import ./draft { Draft }
+import ./grid { Row }
 import ./poll { Poll }
+import ./reshape { trim_bundles }
 
 // How many times a candidate is filled out before it's judged. Trimming carries on from there.
 const max_polls = 4
@@ -13,8 +15,35 @@ type Candidate { bundle: BitSet, gain: i128 }
 fn gains_more(a: Candidate, b: Candidate) -> Bool { a.gain > b.gain }
 
 // Adds the candidates that lower the charge, best first.
-pub fn add_candidates(edit draft: Draft) {
-  var queue = Heap.of(generate(draft), gains_more), best_gain: i128 = 0
+pub fn add_candidates(edit draft: Draft) { add_best(edit draft, generate(draft)) }
+
+// Adds bundles that owners would take in place of their weakest pick, or two, or all. That's the
+// only way to help those who are at their limit, and to save a grant.
+pub fn add_replacements(edit draft: Draft) {
+  if not draft.policy.rations_grants() { return }
+  cores = [1, 2, draft.bundles.size].flat_map(given_up => lacking_cores(draft, given_up))
+  add_best(edit draft, candidates_from(draft, cores))
+}
+
+// Where the plan is full, tries other bundles in place of its weakest few. One swap at a time can't
+// mend a pack that's in fragments, while another has no bundle at all.
+pub fn replace_weakest(edit draft: Draft) {
+  for count in [1, 2, 4] {
+    if draft.slots().size < draft.policy.max_bundles { return }
+    weakest = draft.slots().sorted_by(slot => draft.worth(slot))
+    draft.attempt((edit trial) => {
+      for slot in weakest.first_items(count) { trial.remove(slot) }
+      trim_bundles(edit trial)
+      for _ in 0..count {
+        add_best(edit trial, candidates_from(trial, lacking_cores(trial, 0)))
+        trim_bundles(edit trial)
+      }
+    })
+  }
+}
+
+fn add_best(edit draft: Draft, take candidates: List<Candidate>) {
+  var queue = Heap.of(candidates, gains_more), best_gain: i128 = 0
   while queue.pop(gains_more) is some(candidate) {
     // Much weaker candidates wait for the next round, which knows what's left for them to do.
     if candidate.gain * 2 <= best_gain { return }
@@ -29,16 +58,41 @@ pub fn add_candidates(edit draft: Draft) {
 }
 
 fn generate(draft: Draft) -> List<Candidate> {
-  var candidates = List<Candidate>(), seen = Set<List<u64>>()
-  for choice in draft.choices {
-    if choice.missing.is_empty() { continue }
+  candidates_from(draft, intersections(draft.rows, draft.choices.map(choice => choice.missing)))
+}
 
-    core = best_intersection(draft, choice.missing)
+// Returns intersections of what owners would lack if each gave up this many picks. All that one
+// owner would lack is there too, since they may not be able to get the rest from another bundle.
+fn lacking_cores(draft: Draft, given_up: Int) -> List<BitSet> {
+  lacking = List.filled_by(draft.rows.size, row => {
+    choice = draft.choices[row]
+    strongest = List.filled_by(choice.picks.size, at => at).sorted_by(at => -choice.savings[at])
+    var items = copy draft.rows[row].items
+    for at in strongest[..max(strongest.size - given_up, 0)] {
+      items.remove_all(draft.bundles[choice.picks[at]])
+    }
+
+    items
+  })
+
+  intersections(draft.rows, lacking) + lacking.filter(items => not items.is_empty())
+}
+
+fn candidates_from(draft: Draft, cores: [BitSet]) -> List<Candidate> {
+  var candidates = List<Candidate>(), seen = Set<List<u64>>()
+  for core in cores {
     bundle = common_items(draft, core)
     if seen.add(bundle.key()) { candidates.push(filled_out(draft, bundle)) }
   }
 
   candidates
+}
+
+// `lacking` has some items of each row. Returns an intersection for each row that lacks any.
+fn intersections(rows: [Row], lacking: [BitSet]) -> List<BitSet> {
+  lacking
+    .filter(items => not items.is_empty())
+    .map(items => best_intersection(rows, lacking, items))
 }
 
 // Returns the intersection of the rows that have all of `core`.
@@ -78,21 +132,21 @@ fn filled_out(draft: Draft, take bundle: BitSet) -> Candidate {
 // Intersects `core` with what one row after another lacks, each time taking the row that keeps the
 // most of it. Returns the intersection that would supply the most missing items. Unlike a list of
 // all pairs, this reaches a bundle that only shows in the overlap of many owners.
-fn best_intersection(draft: Draft, take core: BitSet) -> BitSet {
-  var others = List.filled_by(draft.rows.size, row => row)
+fn best_intersection(rows: [Row], lacking: [BitSet], take core: BitSet) -> BitSet {
+  var others = List.filled_by(rows.size, row => row)
   var best = core, best_supply = 0, owners = 0
   loop {
     size = core.count()
     var closest: Int? = none, most_shared = 0
     others.retain(row => {
-      shared = core.count_shared(draft.choices[row].missing)
-      if shared == size { owners += draft.rows[row].weight }
+      shared = core.count_shared(lacking[row])
+      if shared == size { owners += rows[row].weight }
       if most_shared < shared < size { (closest, most_shared) = (row, shared) }
       0 < shared < size
     })
 
     if owners * size > best_supply { (best, best_supply) = (core, owners * size) }
     next = closest else return best
-    core.retain_all(draft.choices[next].missing)
+    core.retain_all(lacking[next])
   }
 }

@@ -16,3 +16,15 @@ test "only the candidates that pay are added" {
   add_candidates(edit draft)
   expect words_of(draft.bundles) == ["abcd", "wxyz"]
 }
+
+test "owners who lack nothing get one bundle in place of two, if that saves enough on grants" {
+  rows = rows_of(["abcd", "abcdxy", "abcdxy", "ab", "cd", "xy"])
+  charged = Policy { per_bundle: 2, per_grant: 1, per_exception: 9 }
+  var draft = Draft.new(rows, charged, :strict)
+  for row in rows[3..] { draft.add(row.items) }
+  add_candidates(edit draft)
+  expect words_of(draft.bundles) == ["ab", "cd", "xy"]
+
+  add_replacements(edit draft)
+  expect words_of(draft.bundles) == ["ab", "abcdxy", "cd", "xy"]
+}

@@ -1,6 +1,6 @@
 // Looks for a cheap plan, by improving a draft until no step helps.
 import bitset { BitSet }
-import ./candidates { add_candidates }
+import ./candidates { add_candidates, add_replacements, replace_weakest }
 import ./choice { needed_picks }
 import ./draft { Draft }
 import ./grid { Grid, Row }
@@ -94,6 +94,8 @@ fn improve(edit draft: Draft) -> Bool {
 
   absorb_bundles(edit draft)
   merge_bundles(edit draft)
+  add_replacements(edit draft)
+  replace_weakest(edit draft)
   if draft.rank() < before { return true }
 
   split_bundles(edit draft)

@@ -99,3 +99,14 @@ test "the limits decide which exact fit is possible, if any" {
     expect supplied.union(given.added).difference(given.withheld) == letters(word)
   }
 }
+
+test "a lone bundle is all the items in lenient mode, and two of them in strict" {
+  lenient = solve("abc abd acd bcd", [1, 0, 1], :lenient, max_bundles: 1)
+  expect spelled(lenient) == "abcd" and lenient.total_charge == 5
+  expect lenient.assignments.all((_, given) => given.withheld.size == 1)
+
+  strict = solve("abc abd acd bcd", [1, 0, 1], :strict, max_bundles: 1)
+  expect strict.bundles.map(bundle => bundle.size) == [2] and strict.grant_count() == 2
+  expect strict.assignments.values().sum(given => given.added.size) == 8
+    and strict.total_charge == 9
+}
