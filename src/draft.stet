@@ -34,6 +34,14 @@ pub fn Draft.new(rows: [Row], policy: Policy, mode: Mode) -> Draft {
   Draft { rows, policy, mode, choices, exceptions: rows.sum(row => row.weight * row.items.count()) }
 }
 
+// Returns the draft in lenient mode, on another policy that rations grants too. Each row carries on
+// from its picks, which it might not find again by itself.
+pub fn Draft.made_lenient(self, policy: Policy) -> Draft {
+  var draft = Draft { ..self, policy, mode: :lenient, is_finishing: false }
+  for slot in @slots() { draft.offer(slot) }
+  draft
+}
+
 pub fn Draft.charge(self) -> i128 { @policy.total(@slots().size, @grants.sum(), @exceptions) }
 
 // Returns the slots that hold a bundle.
@@ -196,11 +204,23 @@ pub fn Draft.rank(self) -> (i128, Size, Size) {
 pub fn Draft.finish(edit self) {
   @is_finishing = true
   loop {
-    // Each pass starts here, since with fewer bundles a row may reach a better combination.
+    // Each pass starts here, since with other bundles a row may reach a better combination.
     for row in 0..@rows.size { @choose_again(row, @choices[row].picks) }
 
-    slots = @slots()
-    for slot in slots { @attempt((edit trial) => trial.remove(slot)) }
-    if @slots() == slots { return }
+    before = @rank()
+    for slot in @slots() { @attempt((edit trial) => trial.remove(slot)) }
+    @mend_exceptions()
+    if @rank() == before { return }
+  }
+}
+
+// An owner's cheapest combination may have an exception, though the charges favor an exact fit. A
+// bundle of their own is cheaper still, if the plan has room for it.
+fn Draft.mend_exceptions(edit self) {
+  if not (@policy.has_settings() and @policy.favors_exact_fit()) { return }
+  for at, row in @rows {
+    if @choices[at].exceptions > 0 {
+      @attempt((edit trial) => { trial.add(row.items) })
+    }
   }
 }

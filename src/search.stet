@@ -66,6 +66,7 @@ pub fn lenient_draft(strict: Draft) -> Draft {
   }
 
   if draft.charge() > strict.charge() {
+    if strict.policy.rations_grants() { return search_on(strict.made_lenient(strict.policy)) }
     return search_from(strict.bundles, strict.rows, strict.policy, :lenient)
   }
 
@@ -78,6 +79,10 @@ fn search_from(bundles: [BitSet], rows: [Row], policy: Policy, mode: Mode) -> Dr
 
   var draft = Draft.new(rows, policy, mode)
   for bundle in bundles { draft.add(bundle) }
+  search_on(draft)
+}
+
+fn search_on(take draft: Draft) -> Draft {
   while improve(edit draft) {}
   draft.finish()
   draft

@@ -1,7 +1,7 @@
 // Checks plans that have a charge per grant or a limit against the rules' words, by brute force. A
 // set of items is a mask here, and nothing of the package's is called but `find`.
 import bundles { Mode, Plan }
-import ./problems { Problem, mask_of, random_problem }
+import ./problems { Problem, crowded_problem, mask_of, random_problem }
 
 fn Problem.charge(self, bundles: Int, grants: Int, exceptions: Int) -> Int {
   @charges.per_bundle * bundles + @settings.per_grant * grants + @charges.per_exception * exceptions
@@ -72,6 +72,39 @@ fn Problem.expect_to_rival_obvious_plans(self, plan: Plan<Int, u8>) {
   }
 }
 
+// Returns the charge for these bundles, if each owner gets their cheapest combination.
+fn Problem.lowest_charge(self, masks: [u64]) -> Int {
+  @charge(masks.size, 0, 0) + @owned.sum(owned => {
+    // For each union, the fewest grants that make it.
+    var unions = Map<u64, Int>.of_pairs([(0, 0)])
+    for mask in masks {
+      if (mask & owned) == 0 or (@mode is :strict and (mask & ~owned) != 0) { continue }
+      for entry in unions.entry_list() {
+        edit fewest = unions.get_or_insert(entry.key | mask, entry.value + 1)
+        fewest = min(fewest, entry.value + 1)
+      }
+    }
+
+    unions.retain((_, grants) => @allows(0, grants))
+    charges = unions.map((union, grants) => @charge(0, grants, (union ^ owned).count_ones()))
+    charges.min() else panic("no bundles is allowed")
+  })
+}
+
+// Where it's promised, each owner has their cheapest combination, and no bundle could go even if
+// its owners switched.
+fn Problem.expect_best_use(self, plan: Plan<Int, u8>) {
+  masks = plan.bundles.map(mask_of)
+  is_small = @owned.all(owned => masks.count(mask => (mask & owned) != 0) <= 12)
+  are_grants_free = @settings.per_grant == 0 and @settings.max_per_owner is none
+  if not (is_small or (@mode is :strict and are_grants_free)) { return }
+
+  expect @lowest_charge(masks) == plan.total_charge
+  for at in 0..masks.size {
+    expect @lowest_charge(masks[..at] + masks[at + 1..]) > plan.total_charge
+  }
+}
+
 // Checks the plans of both modes.
 fn Problem.expect_every_rule(self) {
   var totals = List<i128>()
@@ -81,6 +114,7 @@ fn Problem.expect_every_rule(self) {
     problem.expect_sound(plan)
     problem.expect_everything_to_pay(plan)
     problem.expect_to_rival_obvious_plans(plan)
+    problem.expect_best_use(plan)
     totals.push(plan.total_charge)
   }
 
@@ -90,4 +124,18 @@ fn Problem.expect_every_rule(self) {
 
 test "a plan keeps every rule, whatever the settings" (seed: u32) {
   random_problem(seed, :strict, each(6, 20), each(5, 16)).with_settings(seed).expect_every_rule()
+}
+
+// Few tables need the search's last steps, so a few generated ones aren't enough.
+test "a thousand small plans keep every rule" {
+  set_time_limit(120s)
+  for seed in 0..1000 {
+    random_problem(u32(seed), :strict, 12, 5 + seed % 4)
+      .with_settings(u32(seed))
+      .expect_every_rule()
+  }
+}
+
+test "a crowded plan keeps every rule" (seed: u32) {
+  crowded_problem(seed, :strict).with_settings(seed).expect_every_rule()
 }
