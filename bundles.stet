@@ -53,7 +53,8 @@ pub fn find<Owner: Key + Copy, Item: Key + Copy + Owned>(
   if mode is :strict { return strict }
 
   // Lenient mode allows the strict plan too, so that stands unless this one is as good.
-  lenient = settle(owners, proposal_of(lenient_draft(draft), grid), policy, :lenient)
+  proposal = proposal_of(lenient_draft(draft, grid.items.size), grid)
+  lenient = settle(owners, proposal, policy, :lenient)
   if is_good_enough(lenient, strict.total_charge, owners, policy) { lenient } else { strict }
 }
 

@@ -44,3 +44,13 @@ test "a plan that's full too soon still recovers the packs" {
   plan = bundles.find(planted.owners, charges, :lenient, Settings { max_bundles: 12 })
   expect plan.total_charge <= planted.charge(charges, :lenient)
 }
+
+// There's room for a bundle for each item, but not for each set.
+test "an exact fit with little room takes a fraction of the grants of a bundle for each item" {
+  planted = plant(Recipe { owners: 100, items: 60, packs: 6, noise: 0.02 }, 1)
+  charges = Charges { per_bundle: 1, per_exception: 3 }
+  settings = Settings { per_grant: 1, max_bundles: 60 }
+  plan = bundles.find(planted.owners, charges, each(Mode.all), settings)
+  expect plan.exception_count() == 0
+  expect 4 * plan.grant_count() < planted.owners.values().sum(items => items.size)
+}

@@ -100,7 +100,8 @@ pub fn Choice.gain_from(self, bundle: BitSet) -> Int {
 
 // Finding the best choice is NP-hard, so the search for it has a limit. This is enough to try every
 // combination of 12 bundles.
-const max_steps = 1 << 12
+pub const max_combined = 12
+const max_steps = 1 << max_combined
 
 // Looks for a combination that beats the greedy choice. It finds the best that lenient mode allows
 // if at most 12 of the bundles hold any of the `items`, and usually does with many more.

@@ -1,7 +1,7 @@
 // The plan that the search is working on. As its bundles change, it keeps each row's choice and
 // each bundle's saving up to date.
 import bitset { BitSet }
-import ./choice { Choice, choose_greedily, choose_strictly, choose_thoroughly }
+import ./choice { Choice, choose_greedily, choose_strictly, choose_thoroughly, max_combined }
 import ./grid { Row }
 import ./rationing { Chooser }
 import ./terms { Mode, Policy }
@@ -36,13 +36,20 @@ pub fn Draft.new(rows: [Row], policy: Policy, mode: Mode) -> Draft {
 
 // Returns the draft in lenient mode, on another policy that rations grants too. Each row carries on
 // from its picks, which it might not find again by itself.
-pub fn Draft.made_lenient(self, policy: Policy) -> Draft {
-  var draft = Draft { ..self, policy, mode: :lenient, is_finishing: false }
-  for slot in @slots() { draft.offer(slot) }
-  draft
+pub fn Draft.made_lenient(take self, policy: Policy) -> Draft {
+  (@policy, @mode, @is_finishing) = (policy, :lenient, false)
+  for slot in @slots() { @offer(slot) }
+  self
 }
 
 pub fn Draft.charge(self) -> i128 { @policy.total(@slots().size, @grants.sum(), @exceptions) }
+
+pub fn Draft.is_exact(self) -> Bool { @exceptions == 0 }
+
+// Returns whether the draft is small enough that each owner is promised their cheapest combination.
+pub fn Draft.promises_best_use(self) -> Bool {
+  @rows.all(row => @bundles.count(bundle => bundle.has_any(row.items)) <= max_combined)
+}
 
 // Returns the slots that hold a bundle.
 pub fn Draft.slots(self) -> List<Size> {

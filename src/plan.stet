@@ -124,6 +124,10 @@ type Surplus<Owner> = grant(Owner, Size) | bundle(Size)
 // Finds something that's over a limit, or doesn't pay. A bundle is only judged once all of its
 // grants do.
 fn Plan.find_surplus(self, policy: Policy) -> Surplus<Owner>? {
+  proved require every _, assignment in @assignments {
+    assignment.is_in_order() and every at in assignment.bundles { at < @bundles.size }
+  }
+
   claim if result is none {
     @every_bundle_pays(policy) and @every_grant_pays(policy) and @keeps_limits(policy)
   }

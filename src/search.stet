@@ -18,8 +18,58 @@ const rounds_to_catch_up = 8
 pub fn strict_draft(rows: [Row], item_count: Size, policy: Policy) -> Draft {
   draft = search_from([], rows, policy, :strict)
   (fit, charge) = cheapest_fit(rows, item_count, policy) else return draft
+  if is_tight(rows, item_count, policy) {
+    return tight_draft(draft, fit.bundles(rows, item_count), charge)
+  }
+
   if draft.charge() <= charge { return draft }
   search_from(fit.bundles(rows, item_count), rows, policy, :strict)
+}
+
+// Returns whether the plan has to be exact, but may have no room to mend an exception. It always
+// has room if a bundle for each set is allowed, or grants are free, since it costs no more than a
+// fit.
+fn is_tight(rows: [Row], item_count: Size, policy: Policy) -> Bool {
+  policy.favors_exact_fit()
+    and policy.per_grant > 0
+    and rows.count(row => not row.items.is_empty()) > policy.max_bundles
+    and cheapest_fit(rows, item_count, policy) is not none
+}
+
+// Returns an exact fit that costs at most `ceiling`, the charge for the bundles `one_per_item`.
+// Both modes use it, since a lenient search could neither keep an exception nor mend it. So where
+// owners are promised their cheapest combinations, none may have a cheaper one with an exception.
+fn tight_draft(take searched: Draft, one_per_item: [BitSet], ceiling: i128) -> Draft {
+  from searched
+
+  Draft { rows, policy, .. } = searched
+  exact = if searched.is_exact() and searched.charge() <= ceiling {
+    searched
+  } else {
+    search_from(one_per_item, rows, Policy { ..policy, per_exception: Int.max_value() }, :strict)
+  }
+
+  if exact.is_exact() and not exact.promises_best_use() { return exact }
+
+  var lenient = exact.made_lenient(policy)
+  lenient.finish()
+  if lenient.is_exact() { return lenient }
+
+  // With a bundle for each item and no others, no exception could tempt anyone. So that's the
+  // start.
+  var plain = Draft.new(rows, policy, :lenient)
+  for bundle in one_per_item { plain.add(bundle) }
+  plain.finish()
+
+  var rebuilt = plain
+  for slot in exact.slots().sorted_by(slot => -exact.worth(slot)) {
+    var trial = rebuilt
+    trial.attempt((edit changed) => { changed.add(exact.bundles[slot]) })
+    if trial.is_exact() { rebuilt = trial }
+  }
+
+  rebuilt.finish()
+  if rebuilt.is_exact() { rebuilt } else { plain }
 }
 
 // The exact fits that need no search.
@@ -53,7 +103,9 @@ fn Fit.bundles(self, rows: [Row], item_count: Size) -> List<BitSet> {
 
 // Starts from no bundles too. Lenient mode allows every strict plan, so if that doesn't catch up
 // with the strict draft, it starts again from there.
-pub fn lenient_draft(strict: Draft) -> Draft {
+pub fn lenient_draft(strict: Draft, item_count: Size) -> Draft {
+  if is_tight(strict.rows, item_count, strict.policy) { return strict }
+
   var draft = Draft.new(strict.rows, strict.policy, :lenient), rounds = 0
   var earlier_charge = draft.charge()
   while improve(edit draft) {

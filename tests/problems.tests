@@ -82,6 +82,20 @@ pub fn Problem.with_settings(self, seed: u32) -> Problem {
   Problem { ..self, charges: Charges { per_bundle, per_exception: rng.below(7) }, settings }
 }
 
+// Returns a problem that needs an exact fit, pays for grants, and has room for a bundle for each
+// item but seldom one for each set.
+pub fn tight_problem(seed: u32, mode: Mode) -> Problem {
+  var rng = random.new(Int(seed) + (1 << 32))
+  item_count = rng.between(4, 10)
+  per_bundle = rng.below(4)
+  per_grant = rng.between(1, 3)
+  Problem {
+    ..random_problem(seed, mode, 60, item_count),
+    charges: Charges { per_bundle, per_exception: per_bundle + per_grant + rng.between(1, 2) },
+    settings: Settings { per_grant, max_bundles: item_count + rng.below(8) },
+  }
+}
+
 pub fn mask_of(items: Set<u8>) -> u64 {
   var mask: u64 = 0
   for item in items { mask |= u64(1) << item }

@@ -1,7 +1,7 @@
 // Checks plans that have a charge per grant or a limit against the rules' words, by brute force. A
 // set of items is a mask here, and nothing of the package's is called but `find`.
 import bundles { Mode, Plan }
-import ./problems { Problem, crowded_problem, mask_of, random_problem }
+import ./problems { Problem, crowded_problem, mask_of, random_problem, tight_problem }
 
 fn Problem.charge(self, bundles: Int, grants: Int, exceptions: Int) -> Int {
   @charges.per_bundle * bundles + @settings.per_grant * grants + @charges.per_exception * exceptions
@@ -138,4 +138,9 @@ test "a thousand small plans keep every rule" {
 
 test "a crowded plan keeps every rule" (seed: u32) {
   crowded_problem(seed, :strict).with_settings(seed).expect_every_rule()
+}
+
+test "hundreds of exact fits with little room keep every rule" {
+  set_time_limit(120s)
+  for seed in 0..200 { tight_problem(u32(seed), :strict).expect_every_rule() }
 }
