@@ -29,7 +29,7 @@ pub fn add_replacements(edit draft: Draft) {
 // mend a pack that's in fragments, while another has no bundle at all.
 pub fn replace_weakest(edit draft: Draft) {
   for count in [1, 2, 4] {
-    if draft.slots().size < draft.policy.max_bundles { return }
+    if not draft.is_full() { return }
     weakest = draft.slots().sorted_by(slot => draft.worth(slot))
     draft.attempt((edit trial) => {
       for slot in weakest.first_items(count) { trial.remove(slot) }
@@ -43,10 +43,14 @@ pub fn replace_weakest(edit draft: Draft) {
 }
 
 fn add_best(edit draft: Draft, take candidates: List<Candidate>) {
+  before = draft.rank()
   var queue = Heap.of(candidates, gains_more), best_gain: i128 = 0
   while queue.pop(gains_more) is some(candidate) {
     // Much weaker candidates wait for the next round, which knows what's left for them to do.
-    if candidate.gain * 2 <= best_gain { return }
+    // That's unless too little has been gained for there to be one.
+    if candidate.gain == 0 or (candidate.gain * 2 <= best_gain and draft.has_gained(before)) {
+      return
+    }
 
     gain = draft.gain(candidate.bundle)
     if gain < candidate.gain {

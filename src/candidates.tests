@@ -1,4 +1,4 @@
-import ./letters { rows_of, words_of }
+import ./letters { bits_of, rows_of, words_of }
 import ./terms { Policy }
 
 const policy = Policy { per_bundle: 7, per_exception: 1 }
@@ -27,4 +27,14 @@ test "owners who lack nothing get one bundle in place of two, if that saves enou
 
   add_replacements(edit draft)
   expect words_of(draft.bundles) == ["ab", "abcdxy", "cd", "xy"]
+}
+
+// The many owners of "z" make the total so large that neither bundle gains much beside it.
+test "a weaker candidate doesn't wait for a next round that may never come" {
+  rows = rows_of(["abcdefghijklmnopqrst", "uvwxy"]) + [Row { items: bits_of("z"), weight: 9000 }]
+  var draft = Draft.new(rows, Policy { per_bundle: 1, per_grant: 1, per_exception: 1 }, :strict)
+  before = draft.rank()
+  add_candidates(edit draft)
+  expect words_of(draft.bundles) == ["abcdefghijklmnopqrst", "uvwxy"]
+  expect not draft.has_gained(before)
 }

@@ -10,6 +10,12 @@ import ./terms { Mode, Policy }
 // few bundles, and at the end of the search. In between, it chooses greedily.
 const few_bundles = 4
 
+// Under a charge per grant or a limit, the search's steps take longer, and can go on finding tiny
+// savings for minutes. So there a gain only counts if it's at least one part in this many.
+const least_gain = 200
+
+pub type Rank = (i128, Size, Size)
+
 pub type Draft {
   pub readonly rows: [Row],
   pub readonly policy: Policy,
@@ -43,6 +49,8 @@ pub fn Draft.made_lenient(take self, policy: Policy) -> Draft {
 }
 
 pub fn Draft.charge(self) -> i128 { @policy.total(@slots().size, @grants.sum(), @exceptions) }
+
+pub fn Draft.is_full(self) -> Bool { @slots().size >= @policy.max_bundles }
 
 pub fn Draft.is_exact(self) -> Bool { @exceptions == 0 }
 
@@ -203,8 +211,14 @@ pub fn Draft.attempt(edit self, change: fn(edit Draft)) -> ignorable Bool {
 }
 
 // A lower rank is better. Between equal charges, it prefers fewer bundles and then smaller ones.
-pub fn Draft.rank(self) -> (i128, Size, Size) {
+pub fn Draft.rank(self) -> Rank {
   (@charge(), @slots().size, @bundles.sum(bundle => bundle.count()))
+}
+
+// Returns whether the draft has improved on an earlier rank by enough to keep searching.
+pub fn Draft.has_gained(self, before: Rank) -> Bool {
+  if @rank() >= before { return false }
+  not (@policy.rations_grants() or @is_full()) or before.0 - @charge() >= before.0 / least_gain
 }
 
 // Removes any bundle that costs as much as its owners would lose by switching to others.

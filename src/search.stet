@@ -140,23 +140,25 @@ fn search_on(take draft: Draft) -> Draft {
   draft
 }
 
-// Runs one round of the search, and returns whether it lowered the draft's rank. A later step waits
+// Runs one round of the search, and returns whether it's worth running another. A later step waits
 // until the earlier ones have nothing left to do. Splitting too soon breaks real packs into
 // fragments, to mend exceptions that a new bundle would have mended better.
 fn improve(edit draft: Draft) -> Bool {
   before = draft.rank()
   add_candidates(edit draft)
   trim_bundles(edit draft)
-  if draft.rank() < before { return true }
+  if draft.has_gained(before) { return true }
+
+  add_replacements(edit draft)
+  if draft.has_gained(before) { return true }
 
   absorb_bundles(edit draft)
   merge_bundles(edit draft)
-  add_replacements(edit draft)
   replace_weakest(edit draft)
-  if draft.rank() < before { return true }
+  if draft.has_gained(before) { return true }
 
   split_bundles(edit draft)
-  draft.rank() < before
+  draft.has_gained(before)
 }
 
 // Lists the bundles that save the most first.
