@@ -71,6 +71,10 @@ fn Chooser.improved(self, choice: Choice, options: [Size]) -> Choice? {
 // Returns how much less the owner would be charged with this bundle, and without the picks that
 // would then have to go. It's too hopeful if several would go, and they overlap.
 pub fn Chooser.gain_from(self, choice: Choice, bundle: BitSet) -> i128 {
+  // It has to supply something, stand in for a pick that overshoots, or save a grant.
+  could_help = bundle.has_any(choice.missing) or not @items.has_all(choice.supplied) or (@policy.per_grant > 0 and choice.picks.size > 1)
+  if not could_help { return 0 }
+
   var gain = @policy.net_saving(choice.gain_from(bundle))
   savings = @savings_beside(choice, bundle)
   for saving in savings { gain -= min(@policy.net_saving(saving), 0) }
