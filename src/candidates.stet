@@ -9,6 +9,9 @@ import ./reshape { trim_bundles }
 // How many times a candidate is filled out before it's judged. Trimming carries on from there.
 const max_polls = 4
 
+// A full plan refuses nearly every candidate, so a round ends once it has refused this many.
+const max_refusals = 32
+
 // `gain` is what the bundle would save its owners.
 type Candidate { bundle: BitSet, gain: i128 }
 
@@ -43,26 +46,34 @@ pub fn replace_weakest(edit draft: Draft) {
 }
 
 fn add_best(edit draft: Draft, take candidates: List<Candidate>) {
+  // Where grants are rationed, a round takes longer to prepare, so it uses more of its candidates.
+  weakness = if draft.policy.rations_grants() { 8 } else { 2 }
   before = draft.rank()
-  var queue = Heap.of(candidates, gains_more), best_gain: i128 = 0
+  var queue = Heap.of(candidates, gains_more), best_gain: i128 = 0, refused = 0
   while queue.pop(gains_more) is some(candidate) {
     // Much weaker candidates wait for the next round, which knows what's left for them to do.
     // That's unless too little has been gained for there to be one.
-    if candidate.gain == 0 or (candidate.gain * 2 <= best_gain and draft.has_gained(before)) {
-      return
-    }
+    is_weak = candidate.gain * weakness <= best_gain
+    if candidate.gain == 0 or (is_weak and draft.has_gained(before)) { return }
 
     gain = draft.gain(candidate.bundle)
     if gain < candidate.gain {
       queue.push(Candidate { ..candidate, gain }, gains_more)
     } else if draft.attempt((edit trial) => { trial.add(candidate.bundle) }) {
       best_gain = max(best_gain, gain)
+    } else if draft.is_full() {
+      refused += 1
+      if refused == max_refusals { return }
     }
   }
 }
 
 fn generate(draft: Draft) -> List<Candidate> {
-  candidates_from(draft, intersections(draft.rows, draft.choices.map(choice => choice.missing)))
+  lacking = draft.choices.map(choice => choice.missing)
+  candidates_from(
+    draft,
+    seeds_of(draft, lacking).map(seed => best_intersection(draft.rows, lacking, seed)),
+  )
 }
 
 // Returns intersections of what owners would lack if each gave up this many picks. All that one
@@ -79,7 +90,8 @@ fn lacking_cores(draft: Draft, given_up: Int) -> List<BitSet> {
     items
   })
 
-  intersections(draft.rows, lacking) + lacking.filter(items => not items.is_empty())
+  seeds = seeds_of(draft, lacking)
+  seeds.map(seed => best_intersection(draft.rows, lacking, seed)) + seeds
 }
 
 fn candidates_from(draft: Draft, cores: [BitSet]) -> List<Candidate> {
@@ -92,11 +104,9 @@ fn candidates_from(draft: Draft, cores: [BitSet]) -> List<Candidate> {
   candidates
 }
 
-// `lacking` has some items of each row. Returns an intersection for each row that lacks any.
-fn intersections(rows: [Row], lacking: [BitSet]) -> List<BitSet> {
-  lacking
-    .filter(items => not items.is_empty())
-    .map(items => best_intersection(rows, lacking, items))
+// `lacking` has some items of each row. Returns those to make candidates from.
+fn seeds_of(draft: Draft, lacking: [BitSet]) -> List<BitSet> {
+  draft.sample_of(lacking.filter(items => not items.is_empty()))
 }
 
 // Returns the intersection of the rows that have all of `core`.

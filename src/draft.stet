@@ -1,6 +1,7 @@
 // The plan that the search is working on. As its bundles change, it keeps each row's choice and
 // each bundle's saving up to date.
 import bitset { BitSet }
+import random
 import ./choice { Choice, choose_greedily, choose_strictly, choose_thoroughly, max_combined }
 import ./grid { Row }
 import ./rationing { Chooser }
@@ -13,6 +14,9 @@ const few_bundles = 4
 // Under a charge per grant or a limit, the search's steps take longer, and can go on finding tiny
 // savings for minutes. So there a gain only counts if it's at least one part in this many.
 const least_gain = 200
+
+// For the same reason, a step there tries at most this many rows or bundles.
+const max_sample = 400
 
 pub type Rank = (i128, Size, Size)
 
@@ -51,6 +55,10 @@ pub fn Draft.made_lenient(take self, policy: Policy) -> Draft {
 pub fn Draft.charge(self) -> i128 { @policy.total(@slots().size, @grants.sum(), @exceptions) }
 
 pub fn Draft.is_full(self) -> Bool { @slots().size >= @policy.max_bundles }
+
+// Returns whether the settings are holding the search back. Until they do, it runs as it would
+// without them.
+pub fn Draft.is_constrained(self) -> Bool { @policy.rations_grants() or @is_full() }
 
 pub fn Draft.is_exact(self) -> Bool { @exceptions == 0 }
 
@@ -218,7 +226,15 @@ pub fn Draft.rank(self) -> Rank {
 // Returns whether the draft has improved on an earlier rank by enough to keep searching.
 pub fn Draft.has_gained(self, before: Rank) -> Bool {
   if @rank() >= before { return false }
-  not (@policy.rations_grants() or @is_full()) or before.0 - @charge() >= before.0 / least_gain
+  not @is_constrained() or before.0 - @charge() >= before.0 / least_gain
+}
+
+// Returns the rows or bundles that a step should try. A sample changes with the draft, but is the
+// same whenever the search is repeated.
+pub fn Draft.sample_of<T: Copy>(self, take all: List<T>) -> List<T> {
+  if all.size <= max_sample or not @is_constrained() { return all }
+  var rng = random.new(u64.wrap(@charge()))
+  rng.sample(all, max_sample)
 }
 
 // Removes any bundle that costs as much as its owners would lose by switching to others.

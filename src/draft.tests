@@ -88,6 +88,18 @@ test "at the limit, a new bundle pushes out the weakest" {
   expect words_of(draft.bundles) == ["efghij", "stuvw"]
 }
 
+test "only a constrained search takes a sample, and it takes the same one each time" {
+  all = List.filled_by(1000, at => at)
+  expect Draft.new([], Policy { ..policy, max_bundles: 1 }, :strict).sample_of(all) == all
+
+  draft = Draft.new(
+    [],
+    each(Policy { ..policy, per_grant: 1 }, Policy { ..policy, max_bundles: 0 }),
+    :strict,
+  )
+  expect Set.of(draft.sample_of(all)).size == 400 and draft.sample_of(all) == draft.sample_of(all)
+}
+
 // Finishes a lenient draft, and returns each row's exceptions and the bundles that remain. The
 // draft is padded to `size` bundles, with ones that other owners need.
 fn finished(owned: [Str], bundles: [Str], size: Size) -> (List<Size>, List<Text>) {

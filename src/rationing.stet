@@ -72,7 +72,9 @@ fn Chooser.improved(self, choice: Choice, options: [Size]) -> Choice? {
 // would then have to go. It's too hopeful if several would go, and they overlap.
 pub fn Chooser.gain_from(self, choice: Choice, bundle: BitSet) -> i128 {
   // It has to supply something, stand in for a pick that overshoots, or save a grant.
-  could_help = bundle.has_any(choice.missing) or not @items.has_all(choice.supplied) or (@policy.per_grant > 0 and choice.picks.size > 1)
+  could_help = bundle.has_any(choice.missing)
+    or not @items.has_all(choice.supplied)
+    or (@policy.per_grant > 0 and choice.picks.size > 1)
   if not could_help { return 0 }
 
   var gain = @policy.net_saving(choice.gain_from(bundle))

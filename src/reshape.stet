@@ -27,7 +27,7 @@ fn best_fit(draft: Draft, slot: Size) -> BitSet? {
 
 // Replaces two bundles with one, where they have much the same owners or much the same items.
 pub fn merge_bundles(edit draft: Draft) {
-  for slot in draft.slots() {
+  for slot in draft.sample_of(draft.slots()) {
     if usual_companion(draft, slot) is some(other) {
       merge(edit draft, slot, other, union(draft.bundles[slot], draft.bundles[other]))
     }
@@ -97,7 +97,7 @@ fn widened(draft: Draft, slot: Size) -> BitSet? {
 // common.
 pub fn split_bundles(edit draft: Draft) {
   var rejected = Set<List<u64>>()
-  for slot in draft.slots() {
+  for slot in draft.sample_of(draft.slots()) {
     // The part that's cut off may need cutting too, and a whole round for each cut would be slow.
     var whole = slot
     while most_wanted_part(draft, whole) is some(part) {
