@@ -6,6 +6,7 @@ import ./draft { Draft }
 import ./grid { Grid, Row }
 import ./plan { Proposal }
 import ./reshape { absorb_bundles, merge_bundles, split_bundles, trim_bundles }
+import ./starts { Start, one_per_item, one_per_row }
 import ./terms { Mode, Policy }
 
 // On a table with no pattern, a lenient search creeps along for minutes, well above the strict
@@ -17,36 +18,37 @@ const rounds_to_catch_up = 8
 // from that plan.
 pub fn strict_draft(rows: [Row], item_count: Size, policy: Policy) -> Draft {
   draft = search_from([], rows, policy, :strict)
-  (fit, charge) = cheapest_fit(rows, item_count, policy) else return draft
-  if is_tight(rows, item_count, policy) {
-    return tight_draft(draft, fit.bundles(rows, item_count), charge)
-  }
+  if tight_start(rows, item_count, policy) is some(start) { return tight_draft(draft, start) }
 
-  if draft.charge() <= charge { return draft }
-  search_from(fit.bundles(rows, item_count), rows, policy, :strict)
+  starts =
+    [one_per_row(rows, policy), one_per_item(rows, item_count, policy)].filter_map(start => start)
+  cheapest = starts.min_by(start => start.charge) else return draft
+  if draft.charge() <= cheapest.charge { return draft }
+  search_from(cheapest.bundles(rows), rows, policy, :strict)
 }
 
-// Returns whether the plan has to be exact, but may have no room to mend an exception. It always
-// has room if a bundle for each set is allowed, or grants are free, since it costs no more than a
-// fit.
-fn is_tight(rows: [Row], item_count: Size, policy: Policy) -> Bool {
-  policy.favors_exact_fit()
-    and policy.per_grant > 0
-    and rows.count(row => not row.items.is_empty()) > policy.max_bundles
-    and cheapest_fit(rows, item_count, policy) is not none
+// Returns a bundle for each item, if the plan has to be exact but may have no room to mend an
+// exception. If a bundle for each set is allowed, or grants are free, a draft with an exception
+// that costs no more than the obvious fits always has room.
+fn tight_start(rows: [Row], item_count: Size, policy: Policy) -> Start? {
+  if not policy.favors_exact_fit() or policy.per_grant == 0 { return none }
+  if one_per_row(rows, policy) is some(start) and start.is_exact { return none }
+  start = try one_per_item(rows, item_count, policy)
+  if start.is_exact { start } else { none }
 }
 
-// Returns an exact fit that costs at most `ceiling`, the charge for the bundles `one_per_item`.
-// Both modes use it, since a lenient search could neither keep an exception nor mend it. So where
-// owners are promised their cheapest combinations, none may have a cheaper one with an exception.
-fn tight_draft(take searched: Draft, one_per_item: [BitSet], ceiling: i128) -> Draft {
+// Returns an exact fit that costs no more than a bundle for each item. Both modes use it, since a
+// lenient search could neither keep an exception nor mend it. So where owners are promised their
+// cheapest combinations, none may have a cheaper one with an exception.
+fn tight_draft(take searched: Draft, start: Start) -> Draft {
   from searched
 
   Draft { rows, policy, .. } = searched
-  exact = if searched.is_exact() and searched.charge() <= ceiling {
+  singles = start.bundles(rows)
+  exact = if searched.is_exact() and searched.charge() <= start.charge {
     searched
   } else {
-    search_from(one_per_item, rows, Policy { ..policy, per_exception: Int.max_value() }, :strict)
+    search_from(singles, rows, Policy { ..policy, per_exception: Int.max_value() }, :strict)
   }
 
   if exact.is_exact() and not exact.promises_best_use() { return exact }
@@ -58,7 +60,7 @@ fn tight_draft(take searched: Draft, one_per_item: [BitSet], ceiling: i128) -> D
   // With a bundle for each item and no others, no exception could tempt anyone. So that's the
   // start.
   var plain = Draft.new(rows, policy, :lenient)
-  for bundle in one_per_item { plain.add(bundle) }
+  for bundle in singles { plain.add(bundle) }
   plain.finish()
 
   var rebuilt = plain
@@ -72,39 +74,10 @@ fn tight_draft(take searched: Draft, one_per_item: [BitSet], ceiling: i128) -> D
   if rebuilt.is_exact() { rebuilt } else { plain }
 }
 
-// The exact fits that need no search.
-type Fit = one_per_row | one_per_item
-
-// Returns the cheaper of those that keep the limits, with its charge.
-fn cheapest_fit(rows: [Row], item_count: Size, policy: Policy) -> (Fit, i128)? {
-  sets = rows.filter(row => not row.items.is_empty())
-  var fits = List<(Fit, i128)>()
-  if sets.size <= policy.max_bundles and policy.max_per_owner >= 1 {
-    fits.push((:one_per_row, policy.total(sets.size, sets.sum(row => row.weight), 0)))
-  }
-
-  if item_count <= policy.max_bundles
-      and sets.all(row => row.items.count() <= policy.max_per_owner) {
-    grants = sets.sum(row => row.weight * row.items.count())
-    fits.push((:one_per_item, policy.total(item_count, grants, 0)))
-  }
-
-  fits.min_by(((_, charge)) => charge)
-}
-
-// A BitSet is as long as its last item, so one for each item takes much memory unless they're few.
-// They are, whenever that fit is the cheapest.
-fn Fit.bundles(self, rows: [Row], item_count: Size) -> List<BitSet> {
-  match self {
-    :one_per_row => rows.map(row => row.items).filter(items => not items.is_empty())
-    :one_per_item => List.filled_by(item_count, item => BitSet.of([item]))
-  }
-}
-
 // Starts from no bundles too. Lenient mode allows every strict plan, so if that doesn't catch up
 // with the strict draft, it starts again from there.
 pub fn lenient_draft(strict: Draft, item_count: Size) -> Draft {
-  if is_tight(strict.rows, item_count, strict.policy) { return strict }
+  if tight_start(strict.rows, item_count, strict.policy) is not none { return strict }
 
   var draft = Draft.new(strict.rows, strict.policy, :lenient), rounds = 0
   var earlier_charge = draft.charge()

@@ -1,3 +1,4 @@
+import random
 import ./grid { grid_of }
 import ./letters { bits_of, letters, owners_of, rows_of, words_of }
 
@@ -22,4 +23,12 @@ test "a search that's stuck above a bundle for each item starts again from there
   rows = rows_of(["ac", "ab", "ad", "abcd", "a"])
   expect search_from([], rows, policy, :strict).charge() > 8
   expect strict_draft(rows, 4, policy).charge() == 8
+}
+
+test "a search with room for nearly every row does no worse than a bundle for each of those" {
+  var rng = random.new(1)
+  rows = List.filled_by(40, _ => Row { items: BitSet.of_words([rng.next()]), weight: 1 })
+  smallest = rows.map(row => row.items.count()).sorted()[..2]
+  draft = strict_draft(rows, 64, Policy { per_bundle: 3, per_exception: 1, max_bundles: 38 })
+  expect draft.charge() <= 3 * 38 + smallest.sum()
 }
