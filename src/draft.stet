@@ -232,9 +232,14 @@ pub fn Draft.has_gained(self, before: Rank) -> Bool {
 // Returns the rows or bundles that a step should try. A sample changes with the draft, but is the
 // same whenever the search is repeated.
 pub fn Draft.sample_of<T: Copy>(self, take all: List<T>) -> List<T> {
-  if all.size <= max_sample or not @is_constrained() { return all }
+  if not @is_constrained() { return all }
+
+  // A try takes longer when rows have many picks to choose again, so there are fewer.
+  picks_per_row = @choices.sum(choice => choice.picks.size) / max(@rows.size, 1)
+  size = max_sample / (picks_per_row / 4).clamp(1, 8)
+  if all.size <= size { return all }
   var rng = random.new(u64.wrap(@charge()))
-  rng.sample(all, max_sample)
+  rng.sample(all, size)
 }
 
 // Removes any bundle that costs as much as its owners would lose by switching to others.
