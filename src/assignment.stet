@@ -1,5 +1,5 @@
 // What one owner gets.
-import ./terms { Mode }
+import ./terms { Mode, Policy }
 
 part proofs/assignment
 
@@ -73,7 +73,7 @@ internal fn Assignment.exceptions_saved_by(self, bundle: Size, bundles: [Set<Ite
 // Returns the positions that the owner's other bundles will have, once this one is removed.
 pub fn Assignment.picks_without(self, bundle: Size) -> List<Size> {
   claim @leaves(result, bundle)
-  claim result.size <= @bundles.size - if @bundles.has(bundle) { 1 } else { 0 }
+  claim result.size == @bundles.size - @grants_of(bundle)
 
   @bundles.filter(at => at != bundle).map(at => if at < bundle { at } else { at - 1 })
 }
@@ -89,9 +89,13 @@ internal fn Assignment.without(
   proved require @bundles.has(bundle) and @is_sound(items, bundles, mode)
   claim result.is_sound(items, bundles, mode)
   claim result.bundles.size < @bundles.size
-  claim result.added.size + result.withheld.size == @exceptions_without(bundle, items, bundles)
+  claim result.added.size + result.withheld.size
+    == @added.size + @withheld.size + @saving_from(bundle, bundles)
 
-  assign(items, bundles, @bundles.filter(at => at != bundle), mode)
+  others = @bundles.filter(at => at != bundle)
+  after = assign(items, bundles, others, mode)
+  proof only_one_is_lost(self, bundle, others, after, items, bundles, mode)
+  after
 }
 
 // The package's claims are written in terms of these definitions.
@@ -117,6 +121,22 @@ pub spec fn Assignment.reproduces(self, items: Set<Item>, bundles: [Set<Item>]) 
   (every at in @bundles { at < bundles.size }) and every item: Item {
     items.has(item)
       == ((supplies(bundles, @bundles, item) or @added.has(item)) and not @withheld.has(item))
+  }
+}
+
+internal spec fn Assignment.grants_of(self, bundle: Int) -> Int {
+  @bundles.count(at => at == bundle)
+}
+
+// If the owner gets this bundle, that grant costs less than the exceptions that it saves.
+internal spec fn Assignment.pays_for(
+  self,
+  bundle: Int,
+  bundles: [Set<Item>],
+  policy: Policy,
+) -> Bool {
+  if (any at in @bundles { at == bundle }) {
+    policy.per_exception * @saving_from(bundle, bundles) > policy.per_grant
   }
 }
 

@@ -28,6 +28,14 @@ pub fn is_good_enough<Owner: Key + Copy, Item: Key + Copy>(
   owners: Map<Owner, Set<Item>>,
   policy: Policy,
 ) -> Bool {
+  claim if result { plan.total_charge <= ceiling }
+  claim if result
+      and policy.per_bundle + policy.per_grant < policy.per_exception
+      and (allows_bundle_per_set(owners.values(), policy)
+        or allows_bundle_per_item(owners, policy)) {
+    plan.exceptions() == 0
+  }
+
   if plan.total_charge > ceiling { return false }
   not policy.favors_exact_fit()
     or plan.exception_count() == 0
@@ -39,12 +47,31 @@ fn cheapest_fit<Owner: Key + Copy, Item: Key + Copy>(
   owners: Map<Owner, Set<Item>>,
   policy: Policy,
 ) -> Proposal<Item>? {
+  claim if result is some(fit) { fit.fits_exactly(owners) and fit.is_within_limits(policy) }
+  claim if allows_bundle_per_set(owners.values(), policy) {
+    result is some(fit)
+      and is_as_cheap(
+        fit,
+        different_sets(owners.values()),
+        owners.values().sum(items => min(items.size, 1)),
+        policy,
+      )
+  }
+
+  claim if allows_bundle_per_item(owners, policy) {
+    result is some(fit)
+      and is_as_cheap(fit, all_items(owners).size, owners.values().sum(items => items.size), policy)
+  }
+
   all = all_items(owners)
   per_set = bundle_per_set(owners, all)
+  proof same_sum(per_set.picks, picks => picks.size, owners.values(), items => min(items.size, 1))
+  prove per_set.grants() <= owners.values().sum(items => items.size)
 
   // A bundle for each item never takes fewer grants, so it can only win by taking fewer bundles.
   if all.size <= per_set.bundles.size {
     per_item = bundle_per_item(owners, all)
+    proof same_sum(per_item.picks, picks => picks.size, owners.values(), items => items.size)
     is_better =
       per_item.charge(policy) <= per_set.charge(policy) or not per_set.keeps_limits(policy)
     if is_better and per_item.keeps_limits(policy) { return per_item }
@@ -76,6 +103,7 @@ fn bundle_per_item<Owner: Key + Copy, Item: Key + Copy>(
   proved require is_union(all, owners.values())
   claim result.fits_exactly(owners)
   claim result.bundles.size == all.size
+  claim every at in 0..owners.size { result.picks[at].size == owners.values()[at].size }
 
   bundles = all.map(item => Set.of([item]))
   prove every at in 0..all.size {
@@ -85,6 +113,7 @@ fn bundle_per_item<Owner: Key + Copy, Item: Key + Copy>(
   var picks = List<List<Size>>()
   for at in 0..owners.size {
     invariant picks.size == at
+    invariant every earlier in 0..at { picks[earlier].size == owners.values()[earlier].size }
     invariant every earlier in 0..at {
       every item: Item {
         supplies(bundles, picks[earlier], item) == owners.values()[earlier].has(item)
@@ -107,6 +136,7 @@ fn bundle_per_set<Owner: Key + Copy, Item: Key + Copy>(
   proved require is_union(all, owners.values())
   claim result.fits_exactly(owners)
   claim result.bundles.size <= different_sets(owners.values())
+  claim every at in 0..owners.size { result.picks[at].size == min(owners.values()[at].size, 1) }
 
   // A Set can't be a key, so `seen` has the positions of each bundle's items.
   var bundles = List<Set<Item>>(), picks = List<List<Size>>(), seen = Set<List<Size>>()
@@ -152,7 +182,7 @@ fn bundle_per_set<Owner: Key + Copy, Item: Key + Copy>(
 // Returns where the items are in `all`. Equal sets give the same list, whatever their order.
 fn positions_in<Item: Key + Copy>(all: Set<Item>, items: Set<Item>) -> List<Size> {
   proved require all.has_all(items)
-  claim are_positions(result, all, items)
+  claim are_positions(result, all, items) and result.size == items.size
 
   positions = items.map(item => Size(all.position(item) else panic("`all` has every item")))
   positions.sorted()

@@ -1,6 +1,6 @@
 // Turns a proposal into a plan. The search only proposes, so the rules that are proved here hold
 // whatever it comes up with.
-import ./assignment { Assignment, assign, supplies }
+import ./assignment { Assignment, assign, granted_at_most_once, supplies }
 import ./terms { Mode, Policy }
 
 part plain_charges, proofs/plan
@@ -22,6 +22,8 @@ pub fn Proposal.charge(self, policy: Policy) -> i128 {
 }
 
 pub fn Proposal.keeps_limits(self, policy: Policy) -> Bool {
+  claim result == @is_within_limits(policy)
+
   @bundles.size <= policy.max_bundles and @picks.all(picks => picks.size <= policy.max_per_owner)
 }
 
@@ -34,29 +36,27 @@ pub fn settle<Owner: Key + Copy, Item: Key + Copy>(
   mode: Mode,
 ) -> Plan<Owner, Item> {
   claim result.is_valid(owners, policy, mode)
-  claim if proposal.fits_exactly(owners) and proposal.keeps_limits(policy) {
+  claim if proposal.fits_exactly(owners) and proposal.is_within_limits(policy) {
     result.rivals_exact_fit(proposal.bundles.size, proposal.grants(), policy)
   }
 
   var plan = follow(owners, proposal, policy, mode)
   proof exact_fit_has_no_exceptions(plan, proposal, owners, policy, mode)
+  proof no_more_than_proposed(plan, proposal, owners, policy, mode)
   loop {
     decreases plan.bundles.size + plan.grants()
 
-    // Removing what doesn't pay can't raise the charge. Where a bundle and a grant cost less than
-    // an exception, it saved none, so an exact fit stays exact.
-    invariant if proposal.fits_exactly(owners) and proposal.keeps_limits(policy) {
+    invariant if proposal.fits_exactly(owners) and proposal.is_within_limits(policy) {
       plan.keeps_limits(policy)
         and plan.rivals_exact_fit(proposal.bundles.size, proposal.grants(), policy)
     }
 
-    match plan.find_surplus(policy) else return plan {
-      :grant(owner, bundle) => plan = plan.without_grant(owner, bundle, owners, policy, mode)
-      :bundle(bundle) => {
-        proof saving_is_what_removal_adds(plan, bundle, owners, policy)
-        plan = plan.without(bundle, owners, policy, mode)
-      }
+    surplus = plan.find_over_limit(policy) else plan.find_unpaid(policy) else {
+      proof paying_bundles_are_needed(plan, owners, policy)
+      return plan
     }
+
+    plan = plan.without_surplus(surplus, owners, policy, mode)
   }
 }
 
@@ -93,6 +93,7 @@ fn Plan.without(
   claim result.is_sound(owners, policy, mode)
   claim result.exceptions() == @exceptions_without(bundle, owners)
   claim result.grants() <= @grants() - @grants_of(bundle)
+  claim if @keeps_limits(policy) { result.keeps_limits(policy) }
 
   var proposal = Proposal<Item> {
     bundles: copy @bundles,
@@ -102,6 +103,8 @@ fn Plan.without(
   _ = proposal.bundles.remove(bundle)
   plan = follow(owners, proposal, policy, mode)
   proof removal_is_as_defined(self, bundle, proposal, plan, owners, policy, mode)
+  proof no_more_than_proposed(plan, proposal, owners, policy, mode)
+  proof others_are_proposed(self, bundle, proposal, policy)
   plan
 }
 
@@ -114,6 +117,14 @@ fn Plan.without_grant(
   policy: Policy,
   mode: Mode,
 ) -> Plan<Owner, Item> {
+  proved require @is_sound(owners, policy, mode)
+  proved require @assignments.has(owner) and @assignments[owner].bundles.has(bundle)
+  claim identical(result.bundles, old @bundles)
+  claim result.is_sound(owners, policy, mode)
+  claim result.grants() < (old self).grants()
+  claim result.exceptions() == (old self).exceptions() + (old self).saving_for(owner, bundle)
+  claim if (old self).keeps_limits(policy) { result.keeps_limits(policy) }
+
   @assignments[owner] = @assignments[owner].without(bundle, owners[owner], @bundles, mode)
   @total_charge = policy.total(@bundles.size, @grant_count(), @exception_count())
   self
@@ -121,16 +132,38 @@ fn Plan.without_grant(
 
 type Surplus<Owner> = grant(Owner, Size) | bundle(Size)
 
-// Finds something that's over a limit, or doesn't pay. A bundle is only judged once all of its
-// grants do.
-fn Plan.find_surplus(self, policy: Policy) -> Surplus<Owner>? {
-  proved require every _, assignment in @assignments {
-    assignment.is_in_order() and every at in assignment.bundles { at < @bundles.size }
+fn Plan.without_surplus(
+  take self,
+  surplus: Surplus<Owner>,
+  owners: Map<Owner, Set<Item>>,
+  policy: Policy,
+  mode: Mode,
+) -> Plan<Owner, Item> {
+  proved require @is_sound(owners, policy, mode) and @has(surplus)
+  claim result.is_sound(owners, policy, mode)
+  claim result.bundles.size + result.grants() < old @bundles.size + (old self).grants()
+  claim if (old self).keeps_limits(policy) { result.keeps_limits(policy) }
+  claim if (old self).is_unpaid(surplus, policy) { result.total_charge <= old @total_charge }
+
+  // Where a bundle and a grant cost less than an exception, what doesn't pay saved none.
+  claim if (old self).is_unpaid(surplus, policy)
+      and policy.per_bundle + policy.per_grant < policy.per_exception {
+    result.exceptions() <= (old self).exceptions()
   }
 
-  claim if result is none {
-    @every_bundle_pays(policy) and @every_grant_pays(policy) and @keeps_limits(policy)
+  match surplus {
+    :grant(owner, bundle) => @without_grant(owner, bundle, owners, policy, mode)
+    :bundle(bundle) => {
+      proof saving_is_what_removal_adds(self, bundle, owners, policy)
+      proof unpaid_saves_nothing(@saving_from(bundle), @grants_of(bundle), policy)
+      @without(bundle, owners, policy, mode)
+    }
   }
+}
+
+fn Plan.find_over_limit(self, policy: Policy) -> Surplus<Owner>? {
+  claim (result is none) == @keeps_limits(policy)
+  claim if result is some(surplus) { @has(surplus) }
 
   if @bundles.size > policy.max_bundles { return :bundle(@bundles.size - 1) }
   for owner, assignment in @assignments {
@@ -139,20 +172,52 @@ fn Plan.find_surplus(self, policy: Policy) -> Surplus<Owner>? {
     }
   }
 
-  for bundle in 0..@bundles.size {
-    var saved = 0, grants = 0
-    for owner, assignment in @assignments {
-      if not assignment.bundles.has(bundle) { continue }
-      saving = assignment.exceptions_saved_by(bundle, @bundles)
-      if not policy.is_worth_a_grant(saving) { return :grant(owner, bundle) }
-      saved += saving
-      grants += 1
-    }
+  none
+}
 
-    if not policy.is_worth_a_bundle(saved, grants) { return :bundle(bundle) }
+fn Plan.find_unpaid(self, policy: Policy) -> Surplus<Owner>? {
+  proved require every _, assignment in @assignments {
+    assignment.is_in_order() and every at in assignment.bundles { at < @bundles.size }
+  }
+
+  claim if result is none { @every_bundle_pays(policy) and @every_grant_pays(policy) }
+  claim if result is some(surplus) { @has(surplus) and @is_unpaid(surplus, policy) }
+
+  for bundle in 0..@bundles.size {
+    invariant every earlier in 0..bundle { @pays_throughout(earlier, policy) }
+
+    if @find_unpaid_in(bundle, policy) is some(surplus) { return surplus }
   }
 
   none
+}
+
+// A bundle is only judged once all of its grants pay.
+fn Plan.find_unpaid_in(self, bundle: Size, policy: Policy) -> Surplus<Owner>? {
+  proved require bundle < @bundles.size
+  proved require every _, assignment in @assignments { assignment.is_in_order() }
+  claim if result is none { @pays_throughout(bundle, policy) }
+  claim if result is some(surplus) { @has(surplus) and @is_unpaid(surplus, policy) }
+
+  var saved = 0, grants: Size = 0
+  for at in 0..@assignments.size {
+    invariant saved == @assignments.values()[..at].sum(each => each.saving_from(bundle, @bundles))
+    invariant grants == @assignments.values()[..at].sum(each => each.grants_of(bundle))
+    invariant grants <= saved
+    invariant every earlier in 0..at {
+      @assignments.values()[earlier].pays_for(bundle, @bundles, policy)
+    }
+
+    assignment = @assignments.value_at(at)
+    proof granted_at_most_once(assignment, bundle)
+    if not assignment.bundles.has(bundle) { continue }
+    saving = assignment.exceptions_saved_by(bundle, @bundles)
+    if not policy.is_worth_a_grant(saving) { return :grant(@assignments.key_at(at), bundle) }
+    saved += saving
+    grants += 1
+  }
+
+  if policy.is_worth_a_bundle(saved, grants) { none } else { :bundle(bundle) }
 }
 
 // Counts the bundles that are given, over all owners.
@@ -257,7 +322,12 @@ pub spec fn Plan.keeps_limits(self, policy: Policy) -> Bool {
 pub spec fn Plan.grants(self) -> Int { @assignments.values().sum(each => each.bundles.size) }
 
 spec fn Plan.grants_of(self, bundle: Int) -> Int {
-  @assignments.values().count(each => any at in each.bundles { at == bundle })
+  @assignments.values().sum(each => each.grants_of(bundle))
+}
+
+pub spec fn Proposal.is_within_limits(self, policy: Policy) -> Bool {
+  @bundles.size <= policy.max_bundles
+    and every picks in @picks { picks.size <= policy.max_per_owner }
 }
 
 pub spec fn Proposal.grants(self) -> Int { @picks.sum(picks => picks.size) }
@@ -322,6 +392,11 @@ pub spec fn Plan.every_grant_pays(self, policy: Policy) -> Bool {
       policy.per_exception * assignment.saving_from(bundle, @bundles) > policy.per_grant
     }
   }
+}
+
+spec fn Plan.saving_for(self, owner: Owner, bundle: Int) -> Int {
+  assignment = @assignments.get(owner) else return 0
+  assignment.saving_from(bundle, @bundles)
 }
 
 spec fn Plan.saving_from(self, bundle: Int) -> Int {

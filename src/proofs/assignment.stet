@@ -145,3 +145,60 @@ pub proof fn saves_more_beside_fewer<Item: Key + Copy>(
     <= items.keys().count(item => not assignment.first_supply(bundle, item, bundles))
       + items.keys().count(item => not supplies(bundles, assignment.bundles, item))
 }
+
+// An owner who loses one grant has just the extra exceptions that it saved.
+proof fn only_one_is_lost<Item: Key + Copy>(
+  before: Assignment<Item>,
+  bundle: Size,
+  others: [Size],
+  after: Assignment<Item>,
+  items: Set<Item>,
+  bundles: [Set<Item>],
+  mode: Mode,
+) {
+  require bundle < bundles.size, before.is_sound(items, bundles, mode)
+  require every at in others { at != bundle and before.bundles.has(at) }
+  require every at in before.bundles { at == bundle or others.has(at) }
+  require after.follows(others, items, bundles, mode), after.is_sound(items, bundles, mode)
+  claim after.added.size + after.withheld.size
+    == before.added.size + before.withheld.size + before.saving_from(bundle, bundles)
+
+  prove every item: Item {
+    supplies(bundles, others, item) == before.others_supply(item, bundle, bundles)
+  }
+
+  prove every item: Item {
+    supplies(bundles, after.bundles, item) == before.others_supply(item, bundle, bundles)
+  }
+
+  same_count(after.added, _ => true, items, item => not before.others_supply(item, bundle, bundles))
+  same_count(
+    after.withheld,
+    _ => true,
+    before.withheld,
+    item => before.others_supply(item, bundle, bundles),
+  )
+  saving_is_what_is_lost(before, bundle, items, bundles)
+}
+
+pub proof fn granted_at_most_once<Item: Key + Copy>(assignment: Assignment<Item>, bundle: Size) {
+  require assignment.is_in_order()
+  claim assignment.grants_of(bundle) == if assignment.bundles.has(bundle) { 1 } else { 0 }
+
+  listed_at_most_once(assignment.bundles, bundle)
+}
+
+proof fn listed_at_most_once(list: [Size], wanted: Size) {
+  require every later in 0..list.size {
+    every earlier in 0..later { list[earlier] < list[later] }
+  }
+
+  claim list.count(at => at == wanted) == if list.has(wanted) { 1 } else { 0 }
+
+  if list.size > 0 { listed_at_most_once(list[..list.size - 1], wanted) }
+}
+
+// How many grants the owner would have if only the first `count` of the bundles existed.
+pub spec fn Assignment.grants_among_first(self, count: Int) -> Int {
+  @bundles.count(at => at < count)
+}

@@ -1,5 +1,17 @@
 part of obvious
 
+import ./sums { same_sum }
+
+spec fn is_as_cheap<Item: Key + Copy>(
+  fit: Proposal<Item>,
+  bundles: Int,
+  grants: Int,
+  policy: Policy,
+) -> Bool {
+  policy.per_bundle * fit.bundles.size + policy.per_grant * fit.grants()
+    <= policy.per_bundle * bundles + policy.per_grant * grants
+}
+
 // These are the positions in `all` of just these items, in ascending order.
 spec fn are_positions<Item: Key + Copy>(
   positions: [Size],

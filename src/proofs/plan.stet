@@ -6,6 +6,84 @@ import ../assignment {
 }
 import ./sums { no_greater_sum, same_sum }
 
+spec fn Plan.has(self, surplus: Surplus<Owner>) -> Bool {
+  match surplus {
+    :grant(owner, bundle) => @assignments.get(owner) is some(given) and given.bundles.has(bundle)
+    :bundle(bundle) => bundle < @bundles.size
+  }
+}
+
+// Each of an unpaid bundle's grants pays, and so saves at least one exception.
+spec fn Plan.is_unpaid(self, surplus: Surplus<Owner>, policy: Policy) -> Bool {
+  match surplus {
+    :grant(owner, bundle) => policy.per_exception * @saving_for(owner, bundle) <= policy.per_grant
+    :bundle(bundle) => @grants_of(bundle) <= @saving_from(bundle)
+      and policy.per_exception * @saving_from(bundle)
+        <= policy.per_bundle + policy.per_grant * @grants_of(bundle)
+  }
+}
+
+// The bundle pays, and so does each of its grants.
+spec fn Plan.pays_throughout(self, bundle: Int, policy: Policy) -> Bool {
+  policy.per_exception * @saving_from(bundle)
+      > policy.per_bundle + policy.per_grant * @grants_of(bundle)
+    and every _, assignment in @assignments { assignment.pays_for(bundle, @bundles, policy) }
+}
+
+proof fn unpaid_saves_nothing(saving: Int, grants: Int, policy: Policy) {
+  claim if grants <= saving
+      and policy.per_exception * saving <= policy.per_bundle + policy.per_grant * grants
+      and policy.per_bundle + policy.per_grant < policy.per_exception {
+    saving <= 0
+  }
+}
+
+proof fn no_more_than_proposed<Owner: Key + Copy, Item: Key + Copy>(
+  plan: Plan<Owner, Item>,
+  proposal: Proposal<Item>,
+  owners: Map<Owner, Set<Item>>,
+  policy: Policy,
+  mode: Mode,
+) {
+  require plan.follows(proposal, owners, mode), identical(plan.bundles, proposal.bundles)
+  claim if proposal.picks.size == owners.size { plan.grants() <= proposal.grants() }
+  claim if proposal.is_within_limits(policy) { plan.keeps_limits(policy) }
+
+  if proposal.picks.size == owners.size {
+    no_greater_sum(
+      plan.assignments.values(),
+      each => each.bundles.size,
+      proposal.picks,
+      picks => picks.size,
+    )
+  }
+}
+
+// Proposing each owner's other bundles again leaves out just this one's grants.
+proof fn others_are_proposed<Owner: Key + Copy, Item: Key + Copy>(
+  plan: Plan<Owner, Item>,
+  bundle: Size,
+  proposal: Proposal<Item>,
+  policy: Policy,
+) {
+  require proposal.picks.size == plan.assignments.size, proposal.bundles.size <= plan.bundles.size
+  require every at in 0..proposal.picks.size {
+    proposal.picks[at].size
+      == plan.assignments.values()[at].bundles.size
+        - plan.assignments.values()[at].grants_of(bundle)
+  }
+
+  claim proposal.grants() == plan.grants() - plan.grants_of(bundle)
+  claim if plan.keeps_limits(policy) { proposal.is_within_limits(policy) }
+
+  same_sum(
+    proposal.picks,
+    picks => picks.size,
+    plan.assignments.values(),
+    each => each.bundles.size - each.grants_of(bundle),
+  )
+}
+
 // What `exceptions_saved_by` counts is what removing the bundle would add.
 pub proof fn saving_is_what_removal_adds<Owner: Key + Copy, Item: Key + Copy>(
   plan: Plan<Owner, Item>,
@@ -30,6 +108,22 @@ pub proof fn saving_is_what_removal_adds<Owner: Key + Copy, Item: Key + Copy>(
         + assignments[at].saving_from(bundle, plan.bundles)
   } by {
     saving_is_what_is_lost(assignments[at], bundle, entries[at].value, plan.bundles)
+  }
+}
+
+proof fn paying_bundles_are_needed<Owner: Key + Copy, Item: Key + Copy>(
+  plan: Plan<Owner, Item>,
+  owners: Map<Owner, Set<Item>>,
+  policy: Policy,
+) {
+  require plan.reproduces(owners), plan.is_in_order(owners), plan.adds_up(policy)
+  require plan.every_bundle_pays(policy)
+  claim plan.loses_by_any_removal(owners, policy)
+
+  prove every bundle in 0..plan.bundles.size {
+    plan.charge_without(bundle, owners, policy) > plan.total_charge
+  } by {
+    saving_is_what_removal_adds(plan, bundle, owners, policy)
   }
 }
 
@@ -142,6 +236,11 @@ pub proof fn beats_no_bundles<Owner: Key + Copy, Item: Key + Copy>(
     assignments,
     each => each.added.size + each.withheld.size,
   )
+  prove every each in assignments {
+    each.grants_among_first(plan.bundles.size) == each.bundles.size
+  }
+
+  prove plan.grants_among_first(plan.bundles.size) == plan.grants()
   first_bundles_pay(plan, plan.bundles.size, owners, policy)
 }
 
@@ -152,13 +251,20 @@ proof fn first_bundles_pay<Owner: Key + Copy, Item: Key + Copy>(
   policy: Policy,
 ) {
   require 0 <= count <= plan.bundles.size, plan.is_valid(owners, policy, :strict)
-  claim policy.per_bundle * count + policy.per_exception * plan.missing_with_first(count, owners)
+  claim policy.per_bundle * count
+      + policy.per_grant * plan.grants_among_first(count)
+      + policy.per_exception * plan.missing_with_first(count, owners)
     <= policy.per_exception * plan.missing_with_first(0, owners)
 
   if count > 0 {
     bundle = count - 1
     assignments = plan.assignments.values()
     first_bundles_pay(plan, bundle, owners, policy)
+    prove every each in assignments {
+      each.grants_among_first(count) == each.grants_among_first(bundle) + each.grants_of(bundle)
+    }
+
+    prove plan.grants_among_first(count) == plan.grants_among_first(bundle) + plan.grants_of(bundle)
 
     prove every at in 0..owners.size {
       assignments[at].saving_from(bundle, plan.bundles)
@@ -176,6 +282,10 @@ proof fn first_bundles_pay<Owner: Key + Copy, Item: Key + Copy>(
     prove plan.saving_from(bundle)
       <= plan.missing_with_first(bundle, owners) - plan.missing_with_first(count, owners)
   }
+}
+
+spec fn Plan.grants_among_first(self, count: Int) -> Int {
+  @assignments.values().sum(each => each.grants_among_first(count))
 }
 
 // How many items would be missing, over all owners, if only the first `count` bundles existed.
