@@ -66,12 +66,10 @@ fn cheapest_fit<Owner: Key + Copy, Item: Key + Copy>(
   all = all_items(owners)
   per_set = bundle_per_set(owners, all)
   proof same_sum(per_set.picks, picks => picks.size, owners.values(), items => min(items.size, 1))
-  prove per_set.grants() <= owners.values().sum(items => items.size)
 
   // A bundle for each item never takes fewer grants, so it can only win by taking fewer bundles.
   if all.size <= per_set.bundles.size {
     per_item = bundle_per_item(owners, all)
-    proof same_sum(per_item.picks, picks => picks.size, owners.values(), items => items.size)
     is_better =
       per_item.charge(policy) <= per_set.charge(policy) or not per_set.keeps_limits(policy)
     if is_better and per_item.keeps_limits(policy) { return per_item }

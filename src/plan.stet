@@ -103,7 +103,6 @@ fn Plan.without(
   _ = proposal.bundles.remove(bundle)
   plan = follow(owners, proposal, policy, mode)
   proof removal_is_as_defined(self, bundle, proposal, plan, owners, policy, mode)
-  proof no_more_than_proposed(plan, proposal, owners, policy, mode)
   proof others_are_proposed(self, bundle, proposal, policy)
   plan
 }
@@ -155,7 +154,6 @@ fn Plan.without_surplus(
     :grant(owner, bundle) => @without_grant(owner, bundle, owners, policy, mode)
     :bundle(bundle) => {
       proof saving_is_what_removal_adds(self, bundle, owners, policy)
-      proof unpaid_saves_nothing(@saving_from(bundle), @grants_of(bundle), policy)
       @without(bundle, owners, policy, mode)
     }
   }

@@ -184,18 +184,6 @@ proof fn only_one_is_lost<Item: Key + Copy>(
 pub proof fn granted_at_most_once<Item: Key + Copy>(assignment: Assignment<Item>, bundle: Size) {
   require assignment.is_in_order()
   claim assignment.grants_of(bundle) == if assignment.bundles.has(bundle) { 1 } else { 0 }
-
-  listed_at_most_once(assignment.bundles, bundle)
-}
-
-proof fn listed_at_most_once(list: [Size], wanted: Size) {
-  require every later in 0..list.size {
-    every earlier in 0..later { list[earlier] < list[later] }
-  }
-
-  claim list.count(at => at == wanted) == if list.has(wanted) { 1 } else { 0 }
-
-  if list.size > 0 { listed_at_most_once(list[..list.size - 1], wanted) }
 }
 
 // How many grants the owner would have if only the first `count` of the bundles existed.

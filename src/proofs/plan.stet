@@ -30,14 +30,6 @@ spec fn Plan.pays_throughout(self, bundle: Int, policy: Policy) -> Bool {
     and every _, assignment in @assignments { assignment.pays_for(bundle, @bundles, policy) }
 }
 
-proof fn unpaid_saves_nothing(saving: Int, grants: Int, policy: Policy) {
-  claim if grants <= saving
-      and policy.per_exception * saving <= policy.per_bundle + policy.per_grant * grants
-      and policy.per_bundle + policy.per_grant < policy.per_exception {
-    saving <= 0
-  }
-}
-
 proof fn no_more_than_proposed<Owner: Key + Copy, Item: Key + Copy>(
   plan: Plan<Owner, Item>,
   proposal: Proposal<Item>,
@@ -48,15 +40,6 @@ proof fn no_more_than_proposed<Owner: Key + Copy, Item: Key + Copy>(
   require plan.follows(proposal, owners, mode), identical(plan.bundles, proposal.bundles)
   claim if proposal.picks.size == owners.size { plan.grants() <= proposal.grants() }
   claim if proposal.is_within_limits(policy) { plan.keeps_limits(policy) }
-
-  if proposal.picks.size == owners.size {
-    no_greater_sum(
-      plan.assignments.values(),
-      each => each.bundles.size,
-      proposal.picks,
-      picks => picks.size,
-    )
-  }
 }
 
 // Proposing each owner's other bundles again leaves out just this one's grants.
@@ -75,13 +58,6 @@ proof fn others_are_proposed<Owner: Key + Copy, Item: Key + Copy>(
 
   claim proposal.grants() == plan.grants() - plan.grants_of(bundle)
   claim if plan.keeps_limits(policy) { proposal.is_within_limits(policy) }
-
-  same_sum(
-    proposal.picks,
-    picks => picks.size,
-    plan.assignments.values(),
-    each => each.bundles.size - each.grants_of(bundle),
-  )
 }
 
 // What `exceptions_saved_by` counts is what removing the bundle would add.
