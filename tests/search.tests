@@ -47,3 +47,14 @@ test "a hundred crowded plans cost no more than they used to" {
 
   expect total <= if mode is :strict { 6379 } else { 6045 }
 }
+
+test "a hundred crowded plans with settings cost no more than they used to" {
+  set_time_limit(120s)
+  mode = each(Mode.all)
+  var total: i128 = 0
+  for seed in 0..100 {
+    total += crowded_problem(u32(seed), mode).with_settings(u32(seed)).solve().total_charge
+  }
+
+  expect total <= if mode is :strict { 27911 } else { 22443 }
+}

@@ -1,10 +1,12 @@
 // Checks plans that have a charge per grant or a limit against the rules' words, by brute force. A
 // set of items is a mask here, and nothing of the package's is called but `find`.
-import bundles { Mode, Plan }
+import bundles { Charge, Charges, Limit, Mode, Plan, Settings }
 import ./problems { Problem, crowded_problem, mask_of, random_problem, tight_problem }
 
-fn Problem.charge(self, bundles: Int, grants: Int, exceptions: Int) -> Int {
-  @charges.per_bundle * bundles + @settings.per_grant * grants + @charges.per_exception * exceptions
+fn Problem.charge(self, bundles: Int, grants: Int, exceptions: Int) -> i128 {
+  i128(@charges.per_bundle) * bundles
+    + i128(@settings.per_grant) * grants
+    + i128(@charges.per_exception) * exceptions
 }
 
 fn Problem.allows(self, bundles: Int, per_owner: Int) -> Bool {
@@ -73,7 +75,7 @@ fn Problem.expect_to_rival_obvious_plans(self, plan: Plan<Int, u8>) {
 }
 
 // Returns the charge for these bundles, if each owner gets their cheapest combination.
-fn Problem.lowest_charge(self, masks: [u64]) -> Int {
+fn Problem.lowest_charge(self, masks: [u64]) -> i128 {
   @charge(masks.size, 0, 0) + @owned.sum(owned => {
     // For each union, the fewest grants that make it.
     var unions = Map<u64, Int>.of_pairs([(0, 0)])
@@ -143,4 +145,17 @@ test "a crowded plan keeps every rule" (seed: u32) {
 test "hundreds of exact fits with little room keep every rule" {
   set_time_limit(120s)
   for seed in 0..200 { tight_problem(u32(seed), :strict).expect_every_rule() }
+}
+
+test "a plan keeps every rule, with the largest charges and limits too" {
+  set_time_limit(120s)
+  most = Int.max_value()
+  amounts: List<Charge> = [0, 1, most / 3, most - 1, most]
+  charges = Charges { per_bundle: each(amounts), per_exception: each(amounts) }
+  per_grant = each(amounts)
+  limits: List<Limit> = [2, 6, most - 1, most]
+  for seed in 0..4 {
+    settings = Settings { per_grant, max_per_owner: limits[3 - seed], max_bundles: limits[seed] }
+    Problem { ..random_problem(u32(seed), :strict, 20, 6), charges, settings }.expect_every_rule()
+  }
 }
