@@ -42,6 +42,14 @@ pub data Policy {
 const no_limit = Int.max_value()
 
 pub fn Policy.of(charges: Charges, settings: Settings = Settings {}) -> Policy {
+  // The claims on `find` call this too, so a slip here wouldn't show in them.
+  claim result.per_bundle == charges.per_bundle and result.per_exception == charges.per_exception
+  claim result.per_grant == settings.per_grant
+  claim every count: Size {
+    (count > result.max_per_owner) == (settings.max_per_owner is some(most) and count > most)
+      and (count > result.max_bundles) == (settings.max_bundles is some(most) and count > most)
+  }
+
   Policy {
     per_bundle: charges.per_bundle,
     per_grant: settings.per_grant,
