@@ -1,6 +1,6 @@
-// Checks that no shape of table takes too much time or memory, whatever a bundle costs. It takes a
-// few minutes: `stet build slow/shapes.stet -o tmp/shapes && tmp/shapes`.
-import bundles { Charges }
+// Checks that no shape of table takes too much time or memory, whatever the charges and limits.
+// It takes about ten minutes: `stet build slow/shapes.stet -o tmp/shapes && tmp/shapes`.
+import bundles { Charges, Settings }
 import random
 import /test/tables { check, table_of }
 
@@ -18,7 +18,40 @@ fn sweep(name: Str, items: Size, has: fn(Int, Int) -> Bool) {
     per_bundle += 1 + per_bundle / 4
   }
 
-  Console.print("{name}: at most {slowest.ms()} ms")
+  Console.print(
+    "{name}: at most {slowest.ms()} ms, or {slowest_with_settings(name, owners).ms()} ms with settings"
+  )
+}
+
+const all_settings: List<Settings> = [
+  Settings { per_grant: 1 },
+  Settings { max_per_owner: 1 },
+  Settings { max_per_owner: 4 },
+  Settings { max_per_owner: 60 },
+  Settings { max_bundles: 12 },
+  Settings { max_bundles: 200 },
+  Settings { per_grant: 1, max_per_owner: 8, max_bundles: 100 },
+]
+
+fn slowest_with_settings(name: Str, owners: Map<Int, Set<Int>>) -> Duration {
+  no_bundles = 3 * owners.values().sum(items => items.size)
+  var slowest = 0s
+  for settings in all_settings {
+    for per_bundle in [1, 9, 60, 300] {
+      start = Clock.monotonic()
+      charges = Charges { per_bundle: Size(per_bundle), per_exception: 3 }
+      check(
+        "{name}, at {per_bundle} a bundle, with {settings}",
+        owners,
+        charges,
+        no_bundles,
+        settings,
+      )
+      slowest = max(slowest, Clock.monotonic() - start)
+    }
+  }
+
+  slowest
 }
 
 fn main() {

@@ -1,5 +1,5 @@
 // Makes and solves large tables, for the scripts here and in slow/.
-import bundles { Charges }
+import bundles { Charges, Settings }
 import tasks
 
 // These leave room for a machine that's several times slower.
@@ -15,9 +15,18 @@ pub fn table_of(owners: Size, items: Size, has: fn(Int, Int) -> Bool) -> Map<Int
 pub data Failed { name: Text, problem: Text }
 
 // Fails if the plan costs over `most`, or finding it goes over the limits.
-pub fn check(name: Str, owners: Map<Int, Set<Int>>, charges: Charges, most: Int) {
+pub fn check(
+  name: Str,
+  owners: Map<Int, Set<Int>>,
+  charges: Charges,
+  most: Int,
+  settings: Settings = Settings {},
+) {
   // Lenient mode runs the strict search too.
-  plan = tasks.isolated(limits, () => bundles.find(owners, charges, :lenient)) catch report {
+  plan = tasks.isolated(
+    limits,
+    () => bundles.find(owners, charges, :lenient, settings),
+  ) catch report {
     fail Failed { name, problem: "{report}" }
   }
 
