@@ -125,14 +125,14 @@ fn improve(edit draft: Draft) -> Bool {
   add_replacements(edit draft)
   if draft.has_gained(before) { return true }
 
-  replace_weakest(edit draft)
-  if draft.has_gained(before) { return true }
-
   absorb_bundles(edit draft)
   merge_bundles(edit draft)
   if draft.has_gained(before) { return true }
 
   split_bundles(edit draft)
+  if draft.has_gained(before) { return true }
+
+  replace_weakest(edit draft)
   draft.has_gained(before)
 }
 

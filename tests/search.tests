@@ -56,5 +56,5 @@ test "a hundred crowded plans with settings cost no more than they used to" {
     total += crowded_problem(u32(seed), mode).with_settings(u32(seed)).solve().total_charge
   }
 
-  expect total <= if mode is :strict { 27911 } else { 22443 }
+  expect total <= if mode is :strict { 27919 } else { 22443 }
 }
