@@ -17,4 +17,6 @@ None.
 
 ## Other rules
 - The same table, in the same order, always gives the same plan. Another order may give another plan.
-- Bundles that save more generally come first.
+- Bundles that save more, after the charge for their grants, generally come first.
+- A limit may change the plan even if the plan without it would have kept it.
+- Where rule 7 applies only because of a bundle for each item, and grants are charged for, both modes give the same plan. To keep rule 8 as well, it may go without a bundle that would tempt an owner into an exception, and so cost more than another exact fit.

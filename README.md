@@ -29,27 +29,67 @@ total charge: 5
 
 demo/main.stet compares the two modes. Build and run it with `stet build demo/main.stet -o tmp/demo && tmp/demo`.
 
+## Keeping a plan small
+A *grant* is one bundle given to one owner. Grants are free and unlimited by default, so a little noise can shatter real packs into fragments, and leave one owner with dozens. Pass `Settings` to prevent that. Set any of these, alone or together, in either mode. Each is a whole number from 0 up.
+
+| Setting | What it is | If it's left out |
+|-|-|-|
+| `per_grant` | The charge for each grant. | 0 |
+| `max_per_owner` | The most bundles that any one owner may get. | No limit |
+| `max_bundles` | The most bundles in the whole plan. | No limit |
+
+```stet
+import local/bundles { Charges, Settings }
+
+fn main() {
+  var kits = Map<Text, Set<Text>>()
+  kits["camper"] = Set.of(["tent", "stove", "mat"])
+  kits["climber"] = Set.of(["rope", "helmet"])
+  kits["guide"] = Set.of(["tent", "stove", "mat", "rope", "helmet", "radio"])
+
+  charges = Charges { per_bundle: 2, per_exception: 1 }
+  plan = bundles.find(kits, charges, :strict, Settings { max_per_owner: 1 })
+  for bundle in plan.bundles { Console.print(bundle.keys().join(", ")) }
+
+  climber = plan.assignments["climber"]
+  Console.print("the climber gets {climber.bundles}, plus {climber.added.keys().join(", ")}")
+  Console.print("{plan.grant_count()} grants, total charge: {plan.total_charge}")
+}
+```
+```text
+tent, stove, mat, rope, helmet, radio
+tent, stove, mat
+the climber gets [], plus rope, helmet
+2 grants, total charge: 6
+```
+
+**Use the charge when each grant is work for you,** and you'd accept one more if it saved enough. It's weighed against bundles and exceptions, so it favors fewer and larger grants, but caps nothing, and may take more bundles to get there. Start at the charge for one exception, so that a grant has to save at least two.
+
+**Use a limit when a number mustn't be passed,** such as the roles that an account can hold, or the kits that you can stock. It's kept whatever that costs, and what doesn't fit becomes exceptions. Either limit at 0 gives no bundles. Set a limit here and don't cut a plan down afterward, since the search then picks bundles that suit it.
+
 ## The interface
-`find(owners, charges, mode)` returns a `Plan`, and refuses no table.
+`find(owners, charges, mode, settings)` returns a `Plan`, and refuses no table.
 
 | Argument | What it is |
 |-|-|
 | `owners` | A Map from each owner to their Set of items. Both can be texts, numbers or your own key types. |
 | `charges` | `per_bundle` is paid once for each bundle, however many owners get it. `per_exception` is paid for each item that's added to one owner, or withheld from one. Both are whole numbers from 0 up, and `Charge.of(n)` checks one that comes from outside. |
 | `mode` | With `:strict`, nobody gets a bundle that holds an item they didn't have. With `:lenient` they may, and the item is withheld. |
+| `settings` | The charge per grant and the limits, as above. It can be left out. `Limit.of(n)` checks a limit that comes from outside. |
 
 | In the plan | What it is |
 |-|-|
 | `bundles` | A List of Sets of items. |
 | `assignments[owner]` | The owner's `bundles`, as positions in that list, and the Sets `added` and `withheld`. |
-| `total_charge` | What the bundles and exceptions come to. It's an i128, so no charge can overflow it. |
+| `total_charge` | What the bundles, grants and exceptions come to. It's an i128, so no charge can overflow it. |
+| `grant_count()` | How many grants there are in all. |
 | `exception_count()` | How many exceptions there are in all. |
-| `exceptions_saved_by(position)` | How many more there would be without that bundle. |
+| `exceptions_saved_by(position)` | How many more there would be without that bundle, if its owners kept their others. |
 
-For fewer bundles, raise `per_bundle`. For an exact fit, make it less than `per_exception`. Giving a bundle to an owner is free, so if bundles are cheap and owners are many, expect bundles of a single item.
+The charges decide how many bundles are too many, unless you set a limit. For fewer, raise `per_bundle`. For an exact fit, make `per_bundle` and `per_grant` together less than `per_exception`, and leave room for a bundle for each different set, or one for each item. If grants are free, bundles are cheap and owners are many, expect bundles of a single item.
 
 ## How it searches
-It generates candidates by intersecting owners' sets, and chooses those that save the most (src/candidates.stet). It then trims, merges and splits them (src/reshape.stet), and repeats until nothing helps (src/search.stet). Finding the cheapest plan is NP-hard, so it may miss that one. The search only proposes: src/plan.stet works out the exceptions and removes any bundle that doesn't pay, and src/obvious.stet falls back on an obvious plan if that would do better.
+It generates candidates by intersecting owners' sets, and chooses those that save the most (src/candidates.stet). It then trims, merges and splits them (src/reshape.stet), and repeats until nothing helps (src/search.stet). With a charge per grant or a limit per owner, each owner picks among the bundles (src/rationing.stet). Finding the cheapest plan is NP-hard, so it may miss that one. The search only proposes: src/plan.stet works out the exceptions and removes any grant or bundle that doesn't pay or is over a limit, and src/obvious.stet falls back on an obvious plan if that would do better.
 
 bench/main.stet times it on tables that were mixed from known packs. Noise is the share of items that went missing or astray.
 
@@ -62,24 +102,29 @@ bench/main.stet times it on tables that were mixed from known packs. Noise is th
 
 Time grows roughly with the square of the number of different sets, times the number of different items. Owners with identical sets add little. The shape matters too: 300 owners who each have nearly all of 300 items can take 9 s.
 
+Settings can make it slower. With them, the 5,000 owners take up to 45 s, and 300 owners with no pattern up to 40 s. To keep to that, a search that the settings hold back stops once a round saves under half a percent.
+
 ## What's proved
 These hold for every plan that `find` returns, whatever the search proposed. The claims are in bundles.stet, and the longer proofs are in src/proofs/.
 - The plan has exactly the owners that were given, in that order, and each one's bundles and exceptions reproduce their set.
 - Each owner's bundles are listed in ascending order, and none twice.
 - In strict mode, nobody gets a bundle that holds an item they didn't have.
-- Removing any one bundle would raise the total charge, if its owners kept their other bundles. `exceptions_saved_by` is just how many exceptions that would add.
-- The total charge is what the bundles and exceptions come to. Nothing is added that a bundle supplies, and nothing is withheld that none does.
-- A plan never costs more than using no bundles, a bundle for each different set, or a bundle for each item. A lenient plan never costs more than the strict one.
-- If `per_bundle` is less than `per_exception`, there are no exceptions.
+- No plan goes over a limit that was set.
+- Every grant pays: taking it away would add exceptions that cost more than the grant.
+- Every bundle pays: removing it would add exceptions that cost more than it and its grants together, if its owners kept their other bundles. `exceptions_saved_by` is just how many exceptions that would add.
+- The total charge is what the bundles, grants and exceptions come to, and working it out can't overflow. Nothing is added that a bundle supplies, and nothing is withheld that none does.
+- A plan never costs more than using no bundles. Nor does it cost more than a bundle for each different set, or a bundle for each item, with their grants, if that would keep both limits. A lenient plan never costs more than the strict one with the same settings.
+- There are no exceptions if `per_bundle` and `per_grant` together are less than `per_exception`, and a bundle for each set or for each item would keep both limits.
 
 The last two points rest on a comparison in every call. `find` sets the search's plan against a bundle for each set or item, and a lenient plan against the strict one, and returns the other plan if it has to.
 
 The proofs stop at the search, and only cover calls that return. The code is generic, and they're checked with Ints as owners and items. The demo has them checked with Texts too, apart from the comparison of the two modes.
 
 ## What's only tested
-- Each owner gets the best combination of the plan's bundles, with none to spare, and removing a bundle raises the charge even if its owners switch to others. In lenient mode, that's only promised when the search ends with no owner's items in more than 12 bundles, however many there are in all. Beyond that it's tried, but can miss. Plans are checked against every combination.
-- The search's own plan is the one that's returned. In the tests, `find` never has to remove a bundle from it, or fall back on another.
-- The search finds good plans. It recovers planted packs, and on tables of four items it nearly always finds the cheapest plan.
+- If no owner's items are in over 12 of the returned plan's bundles, each owner gets their cheapest combination within the limit, and no removal lowers the total even if owners switch. Strict mode keeps that promise at any size, if there's no charge per grant and no limit per owner. Otherwise it's tried, but can miss. Plans are checked against every combination.
+- The search's own plan is the one that's returned. In the tests, `find` never has to remove anything from it, or fall back on another.
+- The search finds good plans, though the cheapest isn't promised. It recovers planted packs, and on tables of four items it nearly always finds the cheapest plan. On 300 noisy owners of 12 packs, a lenient plan costs at most 5% more than the planted one, with a charge per grant or either limit.
+- A program from before there were settings still builds, and gets the same plans.
 - Bundles that save more generally come first, and the same table in the same order gives the same plan.
-- Time and memory stay within limits on tables that are hard on the search, and memory grows only in step with the number of items. slow/shapes.stet tries nine shapes over the range of charges. It takes minutes, so it's run by hand.
+- Time and memory stay within limits on tables that are hard on the search, and memory grows only in step with the number of items. slow/shapes.stet tries nine shapes over the range of charges, with and without settings. It takes about ten minutes, so it's run by hand.
 - `find` ends, and doesn't panic. The indexes and sums that the compiler couldn't prove safe are checked at run time.

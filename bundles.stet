@@ -21,8 +21,8 @@ pub type Plan<Owner: Key + Copy, Item: Key + Copy> = plan.Plan<Owner, Item>
 pub type Policy = terms.Policy
 
 // Returns some bundles, which of them each owner gets, and the items to add or withhold so that
-// each owner has exactly their set. It looks for a low total charge, but may miss the lowest. The
-// same input, in the same order, always gives the same plan.
+// each owner has exactly their set. It keeps any limits in the settings, and looks for a low total
+// charge, but may miss the lowest. The same input, in the same order, always gives the same plan.
 pub fn find<Owner: Key + Copy, Item: Key + Copy + Owned>(
   owners: Map<Owner, Set<Item>>,
   charges: Charges,
