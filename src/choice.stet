@@ -153,6 +153,32 @@ fn Combination.add(edit self, pick: Size, bundle: BitSet) {
   @accepted.add_all(bundle)
 }
 
+fn Combination.gain_from(self, bundle: BitSet) -> Int {
+  bundle.count_shared(@missing) - @overshoot(bundle)
+}
+
+// Adds the option that saves the most to the picks, while one pays and there's room. Each pass
+// takes all that tie, so it's quick even for an owner who needs thousands.
+pub fn topped_up(
+  items: BitSet,
+  bundles: [BitSet],
+  picks: [Size],
+  options: [Size],
+  policy: Policy,
+) -> List<Size> {
+  var current = Combination { picks: [], missing: items, accepted: items, withheld: 0 }
+  for pick in picks { current.add(pick, bundles[pick]) }
+  while options.map(option => current.gain_from(bundles[option])).max() is some(most)
+      and policy.is_worth_a_grant(most) {
+    for option in options {
+      if current.picks.size >= policy.max_per_owner { return current.picks }
+      if current.gain_from(bundles[option]) >= most { current.add(option, bundles[option]) }
+    }
+  }
+
+  current.picks
+}
+
 // A branch-and-bound search. It takes the most promising bundle first, to tighten the bound early.
 // A step is one look at a bundle, to see whether it could join those that were taken.
 type Search {
