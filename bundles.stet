@@ -5,7 +5,7 @@ pub module
 import ./src/assignment
 import ./src/grid { grid_of }
 import ./src/obvious { is_good_enough, or_exact_fit, rivals_obvious_fits }
-import ./src/plan { beats_no_bundles, settle }
+import ./src/plan { beats_no_bundles, revise, settle }
 import ./src/search { lenient_draft, proposal_of, strict_draft }
 import ./src/terms
 
@@ -56,6 +56,20 @@ pub fn find<Owner: Key + Copy, Item: Key + Copy + Owned>(
   proposal = proposal_of(lenient_draft(draft, grid.items.size), grid)
   lenient = settle(owners, proposal, policy, :lenient)
   if is_good_enough(lenient, strict.total_charge, owners, policy) { lenient } else { strict }
+}
+
+// Returns the plan with this as the owner's whole set, and a new owner listed last. Pass the
+// charges, mode and settings that the plan was made with. The owner gets their cheapest combination
+// of its bundles, and nobody else switches, so it may cost more than a fresh search would.
+pub fn update<Owner: Key + Copy, Item: Key + Copy + Owned>(
+  take plan: Plan<Owner, Item>,
+  owner: Owner,
+  items: Set<Item>,
+  charges: Charges,
+  mode: Mode,
+  settings: Settings = Settings {},
+) -> Plan<Owner, Item> {
+  revise(plan, owner, items, Policy.of(charges, settings), mode)
 }
 
 // Allowing items to be withheld never makes a plan cost more.

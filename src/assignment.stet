@@ -98,6 +98,36 @@ internal fn Assignment.without(
   after
 }
 
+// Returns the items that the owner ends up with.
+internal fn Assignment.items(self, bundles: [Set<Item>]) -> Set<Item> {
+  var items = copy @added
+  for at in @bundles { items.add_all(bundles[at]) }
+  items.difference(@withheld)
+}
+
+// Takes one of the owner's bundles away, and makes up for it with exceptions. Unlike `without`, it
+// only looks at that bundle's items.
+internal fn Assignment.revoke(edit self, bundle: Size, bundles: [Set<Item>]) {
+  from bundles
+
+  @bundles.retain(at => at != bundle)
+  lost = bundles[bundle].filter(item => not @bundles.any(at => bundles[at].has(item)))
+  @added.add_all(lost.difference(@withheld))
+  @withheld.remove_all(lost)
+}
+
+// Grants go one at a time, since losing one changes what the others save.
+internal fn Assignment.revoke_unpaid(edit self, bundles: [Set<Item>], policy: Policy) {
+  from bundles
+
+  loop {
+    unpaid = @bundles.find_where(
+      at => not policy.is_worth_a_grant(@exceptions_saved_by(at, bundles))
+    ) else return
+    @revoke(@bundles[unpaid], bundles)
+  }
+}
+
 // The package's claims are written in terms of these definitions.
 
 pub spec fn supplies<Item: Key + Copy>(bundles: [Set<Item>], given: [Size], item: Item) -> Bool {

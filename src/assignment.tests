@@ -15,3 +15,18 @@ test "picks that are out of order, or repeated, are listed once each in ascendin
   bundles = [letters("a"), letters("b"), letters("c")]
   expect assign(letters("abc"), bundles, [2, 0, 2, 1, 0], each(Mode.all)).bundles == [0, 1, 2]
 }
+
+test "revoking a bundle leaves the owner with the same items" {
+  bundles = [letters("abxy"), letters("bcy")]
+  var assignment = assign(letters("abcd"), bundles, [0, 1], :lenient)
+  assignment.revoke(0, bundles)
+  expect assignment == Assignment { bundles: [1], added: letters("ad"), withheld: letters("y") }
+  expect assignment.items(bundles) == letters("abcd")
+}
+
+test "of two grants that make each other needless, only one is revoked" {
+  bundles = [letters("abc"), letters("abcd")]
+  var assignment = assign(letters("abcd"), bundles, [0, 1], :strict)
+  assignment.revoke_unpaid(bundles, Policy { per_bundle: 0, per_grant: 1, per_exception: 1 })
+  expect assignment == Assignment { bundles: [1], added: Set(), withheld: Set() }
+}

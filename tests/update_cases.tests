@@ -1,0 +1,129 @@
+// The cases that updates were specified with. Each word is an owner, and each letter an item.
+import bundles { Charge, Charges, Mode, Plan, Settings }
+import /src/letters { letters, owners_of }
+
+type Terms { charges: Charges, mode: Mode, settings: Settings }
+
+// The charges are for a bundle, a grant and an exception.
+fn terms_of(charges: [Charge; 3], mode: Mode, limits: Settings = Settings {}) -> Terms {
+  [per_bundle, per_grant, per_exception] = charges
+  settings = Settings { ..limits, per_grant }
+  Terms { charges: Charges { per_bundle, per_exception }, mode, settings }
+}
+
+fn Terms.find(self, words: Str) -> Plan<Int, Char> {
+  bundles.find(owners_of(words.words().list()), @charges, @mode, @settings)
+}
+
+fn Terms.update(self, plan: Plan<Int, Char>, owner: Int, word: Str) -> Plan<Int, Char> {
+  bundles.update(plan, owner, letters(word), @charges, @mode, @settings)
+}
+
+fn word_of(items: Set<Char>) -> Text { items.keys().sorted().map(letter => "{letter}").join("") }
+
+fn spelled(plan: Plan<Int, Char>) -> Text { plan.bundles.map(word_of).sorted().join(" ") }
+
+// Spells out an owner's bundles, then what's added and what's withheld, as in "ab cd +e -b".
+fn given(plan: Plan<Int, Char>, owner: Int) -> Text {
+  assignment = plan.assignments[owner]
+  var words = assignment.bundles.map(at => word_of(plan.bundles[at])).sorted()
+  if not assignment.added.is_empty() { words.push("+{word_of(assignment.added)}") }
+  if not assignment.withheld.is_empty() { words.push("-{word_of(assignment.withheld)}") }
+  words.join(" ")
+}
+
+const mixtures = "ab ab ab cd cd cd abcd abcd abcd"
+const two_packs = "abc abc abc de de de"
+
+test "a new owner is listed last, and gets the bundles that fit" {
+  terms = terms_of([2, 0, 4], each(Mode.all))
+  plan = terms.find(mixtures)
+  expect spelled(plan) == "ab cd" and plan.grant_count() == 12 and plan.total_charge == 4
+
+  joined = terms.update(plan, -1, "abcde")
+  expect joined.assignments.position(-1) == 9 and given(joined, -1) == "ab cd +e"
+  expect joined.grant_count() == 14 and joined.total_charge == 8
+
+  empty = terms.update(plan, -1, "")
+  expect empty.assignments.position(-1) == 9 and given(empty, -1) == "" and empty.total_charge == 4
+}
+
+test "an owner keeps their place through one change after another" {
+  terms = terms_of([2, 0, 4], each(Mode.all))
+  plan = terms.find(mixtures)
+  moved = terms.update(plan, 0, "cd")
+  expect moved.assignments.keys() == plan.assignments.keys() and given(moved, 0) == "cd"
+  expect moved.grant_count() == 12 and moved.total_charge == 4
+
+  emptied = terms.update(moved, 0, "")
+  expect emptied.assignments.keys() == plan.assignments.keys() and given(emptied, 0) == ""
+  expect emptied.grant_count() == 11 and emptied.total_charge == 4
+
+  restored = terms.update(emptied, 0, "ab")
+  expect "{restored}" == "{plan}"
+  expect "{terms.update(restored, 0, "ba")}" == "{plan}"
+}
+
+test "only in lenient mode does a new owner get a bundle that overshoots" {
+  terms = terms_of([1, 0, 2], each(Mode.all))
+  plan = terms.find(two_packs)
+  expect spelled(plan) == "abc de" and plan.total_charge == 2
+
+  joined = terms.update(plan, 6, "ab")
+  match terms.mode {
+    :strict => expect given(joined, 6) == "+ab" and joined.total_charge == 6
+    :lenient => expect given(joined, 6) == "abc -c" and joined.total_charge == 4
+  }
+}
+
+test "a new owner gets no more bundles than the limit" {
+  mode = each(Mode.all)
+  free = terms_of([1, 0, 2], mode)
+  both = free.update(free.find(two_packs), 6, "abcde")
+  expect given(both, 6) == "abc de" and both.total_charge == 2
+
+  limited = terms_of([1, 0, 2], mode, Settings { max_per_owner: 1 })
+  one = limited.update(limited.find(two_packs), 6, "abcde")
+  expect given(one, 6) == "abc +de" and one.total_charge == 6
+}
+
+test "a new owner only gets the grants that pay" {
+  terms = terms_of([1, 3, 2], each(Mode.all))
+  plan = terms.find(two_packs)
+  expect spelled(plan) == "abc de" and plan.total_charge == 20
+
+  few = terms.update(plan, 6, "ab")
+  expect given(few, 6) == "+ab" and few.total_charge == 24
+
+  all = terms.update(plan, 6, "abcde")
+  expect given(all, 6) == "abc de" and all.total_charge == 26
+}
+
+test "an owner's old exceptions go, and the plan that was passed keeps them" {
+  terms = terms_of([1, 0, 2], each(Mode.all), Settings { max_bundles: 2 })
+  plan = terms.find("{two_packs} f")
+  moved = bundles.update(plan, 6, letters("de"), terms.charges, terms.mode, terms.settings)
+  expect given(moved, 6) == "de" and moved.exception_count() == 0 and moved.total_charge == 2
+  expect spelled(plan) == "abc de" and given(plan, 6) == "+f" and plan.total_charge == 4
+}
+
+test "a new owner gets the cheapest combination, though it leaves out the largest bundle" {
+  terms = terms_of([1, 0, 2], each(Mode.all), Settings { max_per_owner: 2 })
+  plan = terms.find("abcd abcd abcd abe abe abe cdf cdf cdf")
+  expect spelled(plan) == "abcd abe cdf" and plan.total_charge == 3
+
+  joined = terms.update(plan, 9, "abcdef")
+  expect given(joined, 9) == "abe cdf" and joined.total_charge == 3
+}
+
+test "a plan with no owners can be given one" {
+  terms = terms_of([1, 0, 2], each(Mode.all))
+  joined = terms.update(terms.find(""), 0, "ab")
+  expect joined.bundles.is_empty() and given(joined, 0) == "+ab" and joined.total_charge == 4
+}
+
+test "the largest charges don't overflow in an update" {
+  terms = terms_of([Int.max_value(); 3], each(Mode.all))
+  joined = terms.update(terms.find("abc abc"), 2, "abcde")
+  expect given(joined, 2) == "abc +de" and joined.total_charge == i128(Int.max_value()) * 6
+}
