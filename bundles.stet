@@ -60,7 +60,8 @@ pub fn find<Owner: Key + Copy, Item: Key + Copy + Owned>(
 
 // Returns the plan with this as the owner's whole set, and a new owner listed last. Pass the
 // charges, mode and settings that the plan was made with. The owner gets their cheapest combination
-// of its bundles, and nobody else switches, so it may cost more than a fresh search would.
+// of its bundles, and nobody else switches, so it may cost more than a fresh search would. A bundle
+// that stops paying is dropped, and the later ones move down.
 pub fn update<Owner: Key + Copy, Item: Key + Copy + Owned>(
   take plan: Plan<Owner, Item>,
   owner: Owner,

@@ -128,6 +128,11 @@ internal fn Assignment.revoke_unpaid(edit self, bundles: [Set<Item>], policy: Po
   }
 }
 
+// Moves the owner's bundles to their positions in `kept`, which lists those that stay in the plan.
+internal fn Assignment.renumber(edit self, kept: [Size]) {
+  @bundles = @bundles.map(bundle => Size(kept.partition_point(at => at < bundle)))
+}
+
 // The package's claims are written in terms of these definitions.
 
 pub spec fn supplies<Item: Key + Copy>(bundles: [Set<Item>], given: [Size], item: Item) -> Bool {

@@ -127,3 +127,31 @@ test "the largest charges don't overflow in an update" {
   joined = terms.update(terms.find("abc abc"), 2, "abcde")
   expect given(joined, 2) == "abc +de" and joined.total_charge == i128(Int.max_value()) * 6
 }
+
+test "a bundle goes when its last owner leaves it, and the later ones move down" {
+  terms = terms_of([1, 0, 2], each(Mode.all))
+  plan = terms.find("abcdef xy xy")
+  expect plan.bundles == [letters("abcdef"), letters("xy")]
+
+  moved = terms.update(plan, 0, "xyz")
+  expect moved.bundles == [letters("xy")] and moved.assignments[1].bundles == [0]
+  expect given(moved, 0) == "xy +z" and moved.total_charge == 3
+}
+
+test "a bundle that only breaks even goes, and its other owners get exceptions" {
+  terms = terms_of([4, 0, 1], each(Mode.all))
+  plan = terms.find("ab ab ab")
+  expect spelled(plan) == "ab"
+
+  left = terms.update(plan, 0, "")
+  expect left.bundles.is_empty() and given(left, 1) == "+ab" and left.total_charge == 4
+}
+
+test "a bundle can stop paying though the owner would keep it" {
+  terms = terms_of([7, 0, 1], :lenient)
+  plan = terms.find("abcd abcd")
+  expect spelled(plan) == "abcd"
+
+  changed = terms.update(plan, 0, "abc")
+  expect changed.bundles.is_empty() and given(changed, 0) == "+abc" and changed.total_charge == 7
+}
