@@ -1,4 +1,5 @@
-// Makes tables for the other tests. A set of items is a mask here.
+// Makes tables for the other tests, and checks plans for them by brute force. A set of items is a
+// mask here.
 import bundles { Charges, Limit, Mode, Plan, Settings }
 import random
 
@@ -113,3 +114,76 @@ pub fn Problem.owners(self) -> Map<Int, Set<u8>> {
 }
 
 pub fn Problem.solve(self) -> Plan<Int, u8> { bundles.find(@owners(), @charges, @mode, @settings) }
+
+pub fn Problem.charge(self, bundles: Int, grants: Int, exceptions: Int) -> i128 {
+  i128(@charges.per_bundle) * bundles
+    + i128(@settings.per_grant) * grants
+    + i128(@charges.per_exception) * exceptions
+}
+
+pub fn Problem.allows(self, bundles: Int, per_owner: Int) -> Bool {
+  bundles <= (@settings.max_bundles else bundles)
+    and per_owner <= (@settings.max_per_owner else per_owner)
+}
+
+pub fn union_of(masks: [u64], picks: [Size]) -> u64 {
+  var union: u64 = 0
+  for pick in picks { union |= masks[pick] }
+  union
+}
+
+pub fn Problem.expect_sound(self, plan: Plan<Int, u8>) {
+  masks = plan.bundles.map(mask_of)
+  var grants = 0, exceptions = 0
+  for owner, owned in @owned {
+    given = plan.assignments[owner]
+    supplied = union_of(masks, given.bundles)
+    expect mask_of(given.added) == (owned & ~supplied)
+    expect mask_of(given.withheld) == (supplied & ~owned)
+    expect @mode is :lenient or given.withheld.is_empty()
+    expect @allows(masks.size, given.bundles.size)
+    grants += given.bundles.size
+    exceptions += (supplied ^ owned).count_ones()
+  }
+
+  expect plan.grant_count() == grants and plan.exception_count() == exceptions
+  expect plan.total_charge == @charge(masks.size, grants, exceptions)
+}
+
+pub fn Problem.expect_everything_to_pay(self, plan: Plan<Int, u8>) {
+  masks = plan.bundles.map(mask_of)
+  for bundle in 0..masks.size {
+    var grants = 0, saved = 0
+    for owner, owned in @owned {
+      picks = plan.assignments[owner].bundles
+      if not picks.has(bundle) { continue }
+      others = union_of(masks, picks.filter(pick => pick != bundle))
+      saving = (others ^ owned).count_ones() - (union_of(masks, picks) ^ owned).count_ones()
+      expect @charge(0, 0, saving) > @charge(0, 1, 0)
+      grants += 1
+      saved += saving
+    }
+
+    expect @charge(0, 0, saved) > @charge(1, grants, 0)
+    expect plan.exceptions_saved_by(bundle) == saved
+  }
+}
+
+// Returns the charge for these bundles, if each owner gets their cheapest combination.
+pub fn Problem.cheapest_charge(self, masks: [u64]) -> i128 {
+  @charge(masks.size, 0, 0) + @owned.sum(owned => {
+    // For each union, the fewest grants that make it.
+    var unions = Map<u64, Int>.of_pairs([(0, 0)])
+    for mask in masks {
+      if (mask & owned) == 0 or (@mode is :strict and (mask & ~owned) != 0) { continue }
+      for entry in unions.entry_list() {
+        edit fewest = unions.get_or_insert(entry.key | mask, entry.value + 1)
+        fewest = min(fewest, entry.value + 1)
+      }
+    }
+
+    unions.retain((_, grants) => @allows(0, grants))
+    charges = unions.map((union, grants) => @charge(0, grants, (union ^ owned).count_ones()))
+    charges.min() else panic("no bundles is allowed")
+  })
+}

@@ -1,61 +1,7 @@
 // Checks plans that have a charge per grant or a limit against the rules' words, by brute force. A
 // set of items is a mask here, and nothing of the package's is called but `find`.
 import bundles { Charge, Charges, Limit, Mode, Plan, Settings }
-import ./problems { Problem, crowded_problem, mask_of, random_problem, tight_problem }
-
-fn Problem.charge(self, bundles: Int, grants: Int, exceptions: Int) -> i128 {
-  i128(@charges.per_bundle) * bundles
-    + i128(@settings.per_grant) * grants
-    + i128(@charges.per_exception) * exceptions
-}
-
-fn Problem.allows(self, bundles: Int, per_owner: Int) -> Bool {
-  bundles <= (@settings.max_bundles else bundles)
-    and per_owner <= (@settings.max_per_owner else per_owner)
-}
-
-fn union_of(masks: [u64], picks: [Size]) -> u64 {
-  var union: u64 = 0
-  for pick in picks { union |= masks[pick] }
-  union
-}
-
-fn Problem.expect_sound(self, plan: Plan<Int, u8>) {
-  masks = plan.bundles.map(mask_of)
-  var grants = 0, exceptions = 0
-  for owner, owned in @owned {
-    given = plan.assignments[owner]
-    supplied = union_of(masks, given.bundles)
-    expect mask_of(given.added) == (owned & ~supplied)
-    expect mask_of(given.withheld) == (supplied & ~owned)
-    expect @mode is :lenient or given.withheld.is_empty()
-    expect @allows(masks.size, given.bundles.size)
-    grants += given.bundles.size
-    exceptions += (supplied ^ owned).count_ones()
-  }
-
-  expect plan.grant_count() == grants and plan.exception_count() == exceptions
-  expect plan.total_charge == @charge(masks.size, grants, exceptions)
-}
-
-fn Problem.expect_everything_to_pay(self, plan: Plan<Int, u8>) {
-  masks = plan.bundles.map(mask_of)
-  for bundle in 0..masks.size {
-    var grants = 0, saved = 0
-    for owner, owned in @owned {
-      picks = plan.assignments[owner].bundles
-      if not picks.has(bundle) { continue }
-      others = union_of(masks, picks.filter(pick => pick != bundle))
-      saving = (others ^ owned).count_ones() - (union_of(masks, picks) ^ owned).count_ones()
-      expect @charge(0, 0, saving) > @charge(0, 1, 0)
-      grants += 1
-      saved += saving
-    }
-
-    expect @charge(0, 0, saved) > @charge(1, grants, 0)
-    expect plan.exceptions_saved_by(bundle) == saved
-  }
-}
+import ./problems { Problem, crowded_problem, mask_of, random_problem, tight_problem, union_of }
 
 fn Problem.expect_to_rival_obvious_plans(self, plan: Plan<Int, u8>) {
   sets = @owned.filter(owned => owned != 0)
@@ -74,25 +20,6 @@ fn Problem.expect_to_rival_obvious_plans(self, plan: Plan<Int, u8>) {
   }
 }
 
-// Returns the charge for these bundles, if each owner gets their cheapest combination.
-fn Problem.lowest_charge(self, masks: [u64]) -> i128 {
-  @charge(masks.size, 0, 0) + @owned.sum(owned => {
-    // For each union, the fewest grants that make it.
-    var unions = Map<u64, Int>.of_pairs([(0, 0)])
-    for mask in masks {
-      if (mask & owned) == 0 or (@mode is :strict and (mask & ~owned) != 0) { continue }
-      for entry in unions.entry_list() {
-        edit fewest = unions.get_or_insert(entry.key | mask, entry.value + 1)
-        fewest = min(fewest, entry.value + 1)
-      }
-    }
-
-    unions.retain((_, grants) => @allows(0, grants))
-    charges = unions.map((union, grants) => @charge(0, grants, (union ^ owned).count_ones()))
-    charges.min() else panic("no bundles is allowed")
-  })
-}
-
 // Where it's promised, each owner has their cheapest combination, and no bundle could go even if
 // its owners switched.
 fn Problem.expect_best_use(self, plan: Plan<Int, u8>) {
@@ -101,9 +28,9 @@ fn Problem.expect_best_use(self, plan: Plan<Int, u8>) {
   are_grants_free = @settings.per_grant == 0 and @settings.max_per_owner is none
   if not (is_small or (@mode is :strict and are_grants_free)) { return }
 
-  expect @lowest_charge(masks) == plan.total_charge
+  expect @cheapest_charge(masks) == plan.total_charge
   for at in 0..masks.size {
-    expect @lowest_charge(masks[..at] + masks[at + 1..]) > plan.total_charge
+    expect @cheapest_charge(masks[..at] + masks[at + 1..]) > plan.total_charge
   }
 }
 
