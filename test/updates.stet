@@ -1,0 +1,77 @@
+// Times updates to plans for thousands of owners, in the built package.
+import bundles { Assignment, Charges, Mode, Plan, Settings }
+import /bench/planted { Recipe, plant }
+import ./tables { Failed }
+
+fn check(name: Str, problem: Str, is_fine: Bool) {
+  if not is_fine { fail Failed { name, problem } }
+}
+
+fn timed(name: Str, limit: Duration, work: fn() -> Plan<Int, Int>) -> Plan<Int, Int> {
+  start = Clock.monotonic()
+  plan = work()
+  elapsed = Clock.monotonic() - start
+  Console.print("{name}: {elapsed.ms()} ms")
+  check(name, "it took {elapsed}", elapsed < limit)
+  plan
+}
+
+fn add_a_hundred(owners: Size, mode: Mode) {
+  name = "100 more on top of {owners}, {mode.name}"
+  table = plant(Recipe { owners: owners + 100, items: 500, packs: 40, noise: 0.03 }, 1).owners
+  charges = Charges { per_bundle: 20, per_exception: 1 }
+  settings = Settings { max_per_owner: 4 }
+  first = bundles.find(table.filter((owner, _) => owner < owners), charges, mode, settings)
+  last = timed(name, 10s, () => {
+    var plan = first
+    for owner in owners..table.size {
+      plan = bundles.update(plan, owner, table[owner], charges, mode, settings)
+    }
+
+    plan
+  })
+
+  check(name, "an owner is missing", last.assignments.keys() == table.keys())
+  check(name, "the bundles changed", last.bundles == first.bundles)
+  check(
+    name,
+    "an owner changed",
+    first.assignments.all((owner, given) => last.assignments[owner] == given),
+  )
+}
+
+// Each team has a bundle of three items, and the first two owners have every bundle. The bundles
+// only just pay, so they all go when one of those two leaves.
+fn drop_every_bundle(teams: Size, mode: Mode) {
+  name = "dropping {teams} bundles, {mode.name}"
+  all = List.filled_by(teams, team => Size(team))
+  charges = Charges { per_bundle: Size(3 * (5000 / teams + 1) + 1), per_exception: 1 }
+  var plan = Plan<Int, Int> {
+    bundles: all.map(team => Set.of(List.filled_by(3, item => 3 * team + item))),
+    assignments: Map(),
+    total_charge: charges.total(teams, 0),
+  }
+
+  for owner in 0..5002 {
+    picks = all.filter(team => owner < 2 or team == owner % teams)
+    plan.assignments[owner] = Assignment { bundles: picks, added: Set(), withheld: Set() }
+  }
+
+  left = timed(name, 1s, () => bundles.update(plan, 0, Set(), charges, mode))
+  check(name, "a bundle was kept", left.bundles.is_empty())
+  check(name, "the total is wrong", left.total_charge == 3 * (teams + 5000))
+
+  // Here the owner would keep every bundle, in lenient mode, but each saves too little.
+  fewer = Set.of(all.flat_map(team => plan.bundles[team].keys()[1..]))
+  changed = timed("{name}, less a third", 1s, () => bundles.update(plan, 0, fewer, charges, mode))
+  check(name, "a bundle was kept", changed.bundles.is_empty())
+}
+
+fn main() {
+  for mode in Mode.all {
+    add_a_hundred(2000, mode)
+    drop_every_bundle(1000, mode)
+  }
+
+  add_a_hundred(5000, :strict)
+}
