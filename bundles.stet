@@ -5,7 +5,7 @@ pub module
 import ./src/assignment
 import ./src/grid { grid_of }
 import ./src/obvious { is_good_enough, or_exact_fit, rivals_obvious_fits }
-import ./src/plan { beats_no_bundles, revise, settle }
+import ./src/plan { beats_no_bundles, revise, settle, valid_plan_is_updatable }
 import ./src/search { lenient_draft, proposal_of, strict_draft }
 import ./src/terms
 
@@ -43,6 +43,7 @@ pub fn find<Owner: Key + Copy, Item: Key + Copy + Owned>(
   claim result.adds_up(Policy.of(charges, settings))
   claim result.total_charge <= charges.per_exception * owners.values().sum(items => items.size)
   claim rivals_obvious_fits(result, owners, Policy.of(charges, settings))
+  claim result.is_updatable(Policy.of(charges, settings), mode)
 
   policy = Policy.of(charges, settings)
   grid = grid_of(owners)
@@ -50,11 +51,13 @@ pub fn find<Owner: Key + Copy, Item: Key + Copy + Owned>(
   searched = settle(owners, proposal_of(draft, grid), policy, :strict)
   strict = or_exact_fit(searched, owners, policy)
   proof beats_no_bundles(strict, owners, policy)
+  proof valid_plan_is_updatable(strict, owners, policy, :strict)
   if mode is :strict { return strict }
 
   // Lenient mode allows the strict plan too, so that stands unless this one is as good.
   proposal = proposal_of(lenient_draft(draft, grid.items.size), grid)
   lenient = settle(owners, proposal, policy, :lenient)
+  proof valid_plan_is_updatable(lenient, owners, policy, :lenient)
   if is_good_enough(lenient, strict.total_charge, owners, policy) { lenient } else { strict }
 }
 
@@ -70,6 +73,22 @@ pub fn update<Owner: Key + Copy, Item: Key + Copy + Owned>(
   mode: Mode,
   settings: Settings = Settings {},
 ) -> Plan<Owner, Item> {
+  // This is true of a plan from `find` or `update`, with the same charges, mode and settings.
+  spec was_updatable = (old plan).is_updatable(Policy.of(charges, settings), mode)
+
+  claim if was_updatable { result.gives_exactly(owner, items) }
+  claim if was_updatable { result.spares_others(old plan, owner) }
+  claim if was_updatable {
+    any kept: List<Size> { result.is_cut_from(old plan, kept, owner) }
+  }
+
+  claim if was_updatable { result.adds_up(Policy.of(charges, settings)) }
+  claim if was_updatable { result.is_updatable(Policy.of(charges, settings), mode) }
+
+  claim result.lists_owners_of(old plan, owner)
+  claim if (old plan).gives_exactly(owner, items) { identical(result, old plan) }
+  claim if not (old plan).assignments.has(owner) { result.changes_only(owner, old plan) }
+
   revise(plan, owner, items, Policy.of(charges, settings), mode)
 }
 

@@ -1,7 +1,7 @@
 // What one owner gets.
 import ./terms { Mode, Policy }
 
-part proofs/assignment
+part proofs/assignment, proofs/revoking
 
 pub data Assignment<Item: Key + Copy> {
   // The positions of the owner's bundles in the plan's list, in ascending order.
@@ -25,7 +25,7 @@ pub fn assign<Item: Key + Copy>(
   claim if mode is :strict { result.stays_within(items, bundles) }
   claim result.is_in_order()
   claim result.follows(picks, items, bundles, mode)
-  claim result.bundles.size <= picks.size
+  claim result.bundles.size <= picks.size and result.picks_from(picks)
 
   var given = List<Size>(), supplied = Set<Item>()
   ascending = picks.sorted()
@@ -98,29 +98,53 @@ internal fn Assignment.without(
   after
 }
 
-// Returns the items that the owner ends up with.
-internal fn Assignment.items(self, bundles: [Set<Item>]) -> Set<Item> {
-  var items = copy @added
-  for at in @bundles { items.add_all(bundles[at]) }
-  items.difference(@withheld)
+// Returns whether the owner ends up with exactly these items.
+internal fn Assignment.has_just(self, items: Set<Item>, bundles: [Set<Item>]) -> Bool {
+  claim result == every item: Item { @gives(item, bundles) == items.has(item) }
+
+  var had = copy @added
+  for at, bundle in @bundles {
+    invariant every item: Item {
+      had.has(item) == (@added.has(item) or supplies(bundles, @bundles[..at], item))
+    }
+
+    had.add_all(bundles[bundle])
+  }
+
+  had.remove_all(@withheld)
+  prove every item: Item { had.has(item) == @gives(item, bundles) }
+  had.has_all(items) and items.has_all(had)
 }
 
 // Takes one of the owner's bundles away, and makes up for it with exceptions. Unlike `without`, it
 // only looks at that bundle's items.
 internal fn Assignment.revoke(edit self, bundle: Size, bundles: [Set<Item>]) {
   from bundles
+  proved require @bundles.has(bundle)
+  claim not @bundles.has(bundle) and @bundles.size < old @bundles.size
+  claim if (old self).is_tidy(bundles) { @narrows(old self, bundles) }
 
-  @bundles.retain(at => at != bundle)
+  spec before = self
+  @bundles = @bundles.filter(at => at != bundle)
   lost = bundles[bundle].filter(item => not @bundles.any(at => bundles[at].has(item)))
   @added.add_all(lost.difference(@withheld))
   @withheld.remove_all(lost)
+  prove if before.is_tidy(bundles) { @narrows(before, bundles) } by {
+    exceptions_make_up_for_it(before, self, bundle, lost, bundles)
+  }
 }
 
 // Grants go one at a time, since losing one changes what the others save.
 internal fn Assignment.revoke_unpaid(edit self, bundles: [Set<Item>], policy: Policy) {
   from bundles
+  claim @has_only_paying_grants(bundles, policy)
+  claim if (old self).is_tidy(bundles) { @narrows(old self, bundles) }
 
   loop {
+    decreases @bundles.size
+
+    invariant if (old self).is_tidy(bundles) { @narrows(old self, bundles) }
+
     unpaid = @bundles.find_where(
       at => not policy.is_worth_a_grant(@exceptions_saved_by(at, bundles))
     ) else return
@@ -130,6 +154,8 @@ internal fn Assignment.revoke_unpaid(edit self, bundles: [Set<Item>], policy: Po
 
 // Moves the owner's bundles to their positions in `kept`, which lists those that stay in the plan.
 internal fn Assignment.renumber(edit self, kept: [Size]) {
+  claim if is_ascending(kept) and (old self).picks_from(kept) { @renumbers(old self, kept) }
+
   @bundles = @bundles.map(bundle => Size(kept.partition_point(at => at < bundle)))
 }
 
@@ -156,6 +182,24 @@ pub spec fn Assignment.reproduces(self, items: Set<Item>, bundles: [Set<Item>]) 
   (every at in @bundles { at < bundles.size }) and every item: Item {
     items.has(item)
       == ((supplies(bundles, @bundles, item) or @added.has(item)) and not @withheld.has(item))
+  }
+}
+
+// The owner ends up with this item.
+pub spec fn Assignment.gives(self, item: Item, bundles: [Set<Item>]) -> Bool {
+  (supplies(bundles, @bundles, item) or @added.has(item)) and not @withheld.has(item)
+}
+
+// The owner's bundles exist and are in order, and each exception changes something.
+pub spec fn Assignment.is_tidy(self, bundles: [Set<Item>]) -> Bool {
+  (every at in @bundles { at < bundles.size })
+    and @is_in_order()
+    and @has_no_idle_exception(bundles)
+}
+
+pub spec fn Assignment.has_only_paying_grants(self, bundles: [Set<Item>], policy: Policy) -> Bool {
+  every bundle in @bundles {
+    policy.per_exception * @saving_from(bundle, bundles) > policy.per_grant
   }
 }
 

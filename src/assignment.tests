@@ -21,7 +21,8 @@ test "revoking a bundle leaves the owner with the same items" {
   var assignment = assign(letters("abcd"), bundles, [0, 1], :lenient)
   assignment.revoke(0, bundles)
   expect assignment == Assignment { bundles: [1], added: letters("ad"), withheld: letters("y") }
-  expect assignment.items(bundles) == letters("abcd")
+  expect assignment.has_just(letters("abcd"), bundles)
+  expect not assignment.has_just(letters(each("abc", "abcdy")), bundles)
 }
 
 test "of two grants that make each other needless, only one is revoked" {

@@ -15,19 +15,23 @@ pub fn cheapest_picks<Item: Key + Copy + Owned>(
   policy: Policy,
   mode: Mode,
 ) -> List<Size> {
-  // A bundle that can't help is left as an empty slot, so that the others keep their positions.
-  var numbers = copy items, slots = List.filled(bundles.size, BitSet.new())
-  for at in offered {
-    if bundles[at].has_any(items) and (mode is :lenient or items.has_all(bundles[at])) {
-      slots[at] = bits_of(bundles[at], edit numbers)
-    }
-  }
+  claim result.size <= policy.max_per_owner and every pick in result { offered.has(pick) }
 
+  // The chooser only sees the bundles that could help, and picks by position among those.
+  allowed = offered.filter(at => {
+    bundles[at].has_any(items) and (mode is :lenient or items.has_all(bundles[at]))
+  })
+
+  var numbers = Set<Item>()
   wanted = bits_of(items, edit numbers)
-  chooser = Chooser { items: wanted, bundles: slots, policy, mode }
-  options = offered.filter(at => chooser.could_use(slots[at]))
-  start = topped_up(wanted, slots, chooser.choose(previous, []).picks, options, policy)
-  chooser.choose_thoroughly(start, options).picks
+  bits = allowed.map(at => bits_of(bundles[at], edit numbers))
+  chooser = Chooser { items: wanted, bundles: bits, policy, mode }
+
+  all = List.filled_by(allowed.size, at => Size(at))
+  options = all.filter(at => chooser.could_use(bits[at]))
+  standing = chooser.choose(all.filter(at => previous.has(allowed[at])), [])
+  start = topped_up(wanted, bits, standing.picks, options, policy)
+  chooser.choose_thoroughly(start, options).picks.map(pick => allowed[pick])
 }
 
 // An item's bit is its position in `numbers`, where it's added if it's new.

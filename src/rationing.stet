@@ -33,6 +33,8 @@ pub fn Chooser.choose(self, previous: [Size], options: [Size]) -> Choice {
 
 // Finds the cheapest choice, if at most 12 of the bundles hold any of the owner's items.
 pub fn Chooser.choose_thoroughly(self, previous: [Size], options: [Size]) -> Choice {
+  claim result.picks.size <= @policy.max_per_owner
+
   greedy = @choose(previous, options)
   allowed = List.filled_by(@bundles.size, at => Size(at)).filter(at => @may_get(@bundles[at]))
   @pruned(cheapest_combination(@items, @bundles, allowed, greedy, @policy))
@@ -40,6 +42,8 @@ pub fn Chooser.choose_thoroughly(self, previous: [Size], options: [Size]) -> Cho
 
 // Drops the weakest pick while it doesn't pay, or there are too many.
 fn Chooser.pruned(self, take picks: List<Size>) -> Choice {
+  claim result.picks.size <= @policy.max_per_owner
+
   loop {
     decreases picks.size
 

@@ -1,6 +1,7 @@
 // Changes one owner's set in a finished plan, without a search.
 part of plan
 
+import ./assignment { is_ascending, is_cut }
 import ./cheapest { cheapest_picks }
 
 pub fn revise<Owner: Key + Copy, Item: Key + Copy + Owned>(
@@ -10,23 +11,44 @@ pub fn revise<Owner: Key + Copy, Item: Key + Copy + Owned>(
   policy: Policy,
   mode: Mode,
 ) -> Plan<Owner, Item> {
-  if plan.assignments.get(owner) is some(given) and given.items(plan.bundles) == items {
+  claim result.lists_owners_of(old plan, owner)
+  claim if (old plan).is_updatable(policy, mode) {
+    result.is_updatable(policy, mode)
+      and result.gives_exactly(owner, items)
+      and result.spares_others(old plan, owner)
+      and any kept: List<Size> { result.is_cut_from(old plan, kept, owner) }
+  }
+
+  claim if (old plan).gives_exactly(owner, items) { identical(result, old plan) }
+  claim if not (old plan).assignments.has(owner) { result.changes_only(owner, old plan) }
+
+  spec before = plan
+  var kept = List.filled_by(plan.bundles.size, at => Size(at))
+  proof nothing_is_cut(before, before, kept, owner)
+  if plan.assignments.get(owner) is some(given) and given.has_just(items, plan.bundles) {
     return plan
   }
 
   previous = plan.bundles_of(owner)
-  plan.reassign(owner, items, plan.positions(), policy, mode)
+  prove if before.is_updatable(policy, mode) { before.is_orderly(kept, policy, mode) }
+  plan.reassign(owner, items, kept, policy, mode)
 
   // Any other bundle saves at least as much as it did.
-  if not previous.all(bundle => plan.pays(bundle, policy)) {
-    plan.drop_unpaid(owner, items, policy, mode)
+  if previous.all(bundle => plan.pays(bundle, policy)) {
+    proof nothing_is_cut(before, plan, kept, owner)
+    prove if before.is_updatable(policy, mode) { plan.every_bundle_pays(policy) } by {
+      other_bundles_still_pay(before, plan, owner, policy)
+    }
+  } else {
+    plan.drop_unpaid(owner, items, edit kept, policy, mode)
   }
 
+  prove if before.is_updatable(policy, mode) { plan.is_lean(policy, mode) }
+  prove if before.is_updatable(policy, mode) { plan.carries_out(before, kept, owner, items) }
   plan.total_charge = policy.total(plan.bundles.size, plan.grant_count(), plan.exception_count())
+  prove if before.is_updatable(policy, mode) { plan.is_cut_from(before, kept, owner) }
   plan
 }
-
-fn Plan.positions(self) -> List<Size> { List.filled_by(@bundles.size, at => Size(at)) }
 
 fn Plan.bundles_of(self, owner: Owner) -> List<Size> {
   given = @assignments.get(owner) else return []
@@ -44,6 +66,9 @@ fn Plan.reassign<Owner: Key + Copy, Item: Key + Copy + Owned>(
   mode: Mode,
 ) {
   from owner
+  claim @lists_owners_of(old self, owner) and @changes_only(owner, old self)
+  claim @gives_exactly(owner, items)
+  claim if (old self).is_orderly(offered, policy, mode) { @is_orderly(offered, policy, mode) }
 
   picks = cheapest_picks(items, @bundles, offered, @bundles_of(owner), policy, mode)
   var given = assign(items, @bundles, picks, mode)
@@ -54,36 +79,74 @@ fn Plan.reassign<Owner: Key + Copy, Item: Key + Copy + Owned>(
 // Returns whether the bundle's paying grants save more than it costs. It stops as soon as they do,
 // which for most bundles is after a few owners.
 fn Plan.pays(self, bundle: Size, policy: Policy) -> Bool {
+  claim if result and @has_sound_grants(policy) { @worth_of(bundle, policy) > policy.per_bundle }
+
   var worth: i128 = 0
-  for _, assignment in @assignments {
+  for at in 0..@assignments.size {
+    invariant if @has_sound_grants(policy) {
+      worth == @assignments.values()[..at].sum(each => each.worth_of(bundle, @bundles, policy))
+    }
+
+    assignment = @assignments.value_at(at)
+    proof worth_of_a_grant(assignment, bundle, @bundles, policy)
     if not assignment.bundles.has(bundle) { continue }
     worth += max(policy.net_saving(assignment.exceptions_saved_by(bundle, @bundles)), 0)
-    if worth > policy.per_bundle { return true }
+    if worth > policy.per_bundle {
+      proof later_owners_only_add(self, at + 1, bundle, policy)
+      return true
+    }
   }
 
   false
 }
 
-// Removes bundles until all that are left pay. Only this owner gets to choose again.
+// Removes bundles until all that are left pay, and leaves their old positions in `kept`. Only this
+// owner gets to choose again.
 fn Plan.drop_unpaid<Owner: Key + Copy, Item: Key + Copy + Owned>(
   edit self,
   owner: Owner,
   items: Set<Item>,
+  edit kept: List<Size>,
   policy: Policy,
   mode: Mode,
 ) {
   from owner
-
-  var kept = @positions()
-
-  // The owner's picks go first, since the owner may then take up one that would have gone too.
-  while @withdraw_unpaid(@bundles_of(owner), edit kept, policy)
-      or @withdraw_unpaid(copy kept, edit kept, policy) {
-    @reassign(owner, items, kept, policy, mode)
+  proved require @gives_exactly(owner, items)
+  claim @assignments.keys() == old @assignments.keys()
+  claim if (old self).is_orderly(old kept, policy, mode) {
+    @is_lean(policy, mode) and @carries_out(old self, kept, owner, items)
   }
 
-  for _, edit assignment in @assignments { assignment.renumber(kept) }
-  @bundles = kept.map(at => @bundles[at])
+  loop {
+    invariant @assignments.keys() == old @assignments.keys()
+    invariant if (old self).is_orderly(old kept, policy, mode) {
+      @is_orderly(kept, policy, mode)
+        and @gives_exactly(owner, items)
+        and @narrows_others(old self, owner)
+    }
+
+    spec before = self
+
+    // The owner's picks go first, since the owner may then take up one that would have gone too.
+    has_withdrawn = @withdraw_unpaid(@bundles_of(owner), edit kept, policy, mode)
+      or @withdraw_unpaid(copy kept, edit kept, policy, mode)
+    if not has_withdrawn { break }
+
+    spec withdrawn = self
+    @reassign(owner, items, kept, policy, mode)
+    prove if (old self).is_orderly(old kept, policy, mode) { @narrows_others(old self, owner) } by {
+      others_stay_narrowed(old self, before, withdrawn, self, owner)
+    }
+  }
+
+  spec uncut = self
+  @keep_only(kept)
+  prove if (old self).is_orderly(old kept, policy, mode) {
+    @is_lean(policy, mode) and @carries_out(old self, kept, owner, items)
+  } by {
+    cut_keeps_the_rules(uncut, self, kept, policy, mode)
+    cut_spares_others(old self, uncut, self, kept, owner, items)
+  }
 }
 
 // Takes each of the `suspects` that doesn't pay from its owners and out of `kept`, and returns
@@ -93,20 +156,167 @@ fn Plan.withdraw_unpaid(
   suspects: [Size],
   edit kept: List<Size>,
   policy: Policy,
+  mode: Mode,
 ) -> Bool {
-  var losers = Set<Size>(), is_any_unpaid = false
-  for bundle in reverse suspects {
-    if @pays(bundle, policy) { continue }
-    is_any_unpaid = true
-    kept.retain(at => at != bundle)
-    for at in 0..@assignments.size {
-      if not @assignments.value_at(at).bundles.has(bundle) { continue }
-      @assignments.value_at(at).revoke(bundle, @bundles)
-      losers.add(at)
-    }
+  spec was_orderly = (old self).is_orderly(old kept, policy, mode)
+
+  claim @assignments.keys() == old @assignments.keys()
+  claim if was_orderly { @is_orderly(kept, policy, mode) and @narrows(old self) }
+  claim if not result { identical(self, old self) and kept == old kept }
+  claim if was_orderly and not result {
+    every bundle in suspects { @worth_of(bundle, policy) > policy.per_bundle }
   }
 
+  var losers = Set<Size>(), is_any_unpaid = false
+  for at, bundle in reverse suspects {
+    invariant @assignments.keys() == old @assignments.keys()
+    invariant if was_orderly {
+      @uses_only(kept) and @narrows(old self) and @pays_except_for(losers, policy)
+    }
+
+    invariant if not is_any_unpaid { identical(self, old self) and kept == old kept }
+    invariant if was_orderly and not is_any_unpaid {
+      every later in suspects[at..] { @worth_of(later, policy) > policy.per_bundle }
+    }
+
+    if @pays(bundle, policy) { continue }
+    is_any_unpaid = true
+    kept.retain(each => each != bundle)
+    @revoke_everywhere(bundle, edit losers)
+  }
+
+  if not is_any_unpaid { return false }
+
   // Two bundles that overshoot in the same way may only have paid together.
-  for at in losers { @assignments.value_at(at).revoke_unpaid(@bundles, policy) }
-  is_any_unpaid
+  @revoke_unpaid(losers, policy)
+  true
+}
+
+// Takes a bundle from all of its owners, and adds their positions to `losers`.
+fn Plan.revoke_everywhere(edit self, bundle: Size, edit losers: Set<Size>) {
+  claim @assignments.keys() == old @assignments.keys() and identical(@bundles, old @bundles)
+  claim losers.has_all(old losers)
+  claim every at in 0..@assignments.size {
+    @assignments.values()[at].has_lost(bundle, (old @assignments).values()[at], @bundles)
+      and (losers.has(Size(at))
+        or identical(@assignments.values()[at], (old @assignments).values()[at]))
+  }
+
+  for at in 0..@assignments.size {
+    invariant @assignments.keys() == old @assignments.keys() and identical(@bundles, old @bundles)
+    invariant losers.has_all(old losers)
+    invariant every each in 0..@assignments.size {
+      (each >= at
+          or @assignments.values()[each]
+            .has_lost(bundle, (old @assignments).values()[each], @bundles))
+        and ((each < at and losers.has(Size(each)))
+          or identical(@assignments.values()[each], (old @assignments).values()[each]))
+    }
+
+    if not @assignments.value_at(at).bundles.has(bundle) { continue }
+    @assignments.value_at(at).revoke(bundle, @bundles)
+    losers.add(at)
+  }
+}
+
+fn Plan.revoke_unpaid(edit self, losers: Set<Size>, policy: Policy) {
+  spec was_ready = (old self).is_tidy() and (old self).pays_except_for(losers, policy)
+
+  claim @assignments.keys() == old @assignments.keys()
+  claim if was_ready { @narrows(old self) and @has_sound_grants(policy) }
+
+  for at in 0..@assignments.size {
+    invariant @assignments.keys() == old @assignments.keys()
+    invariant if was_ready {
+      @narrows(old self) and @pays_except_for(losers, policy) and every earlier in 0..at {
+        @assignments.values()[earlier].has_only_paying_grants(@bundles, policy)
+      }
+    }
+
+    if losers.has(at) { @assignments.value_at(at).revoke_unpaid(@bundles, policy) }
+  }
+}
+
+// Removes the bundles that aren't in `kept`, which nobody has by now.
+fn Plan.keep_only(edit self, kept: [Size]) {
+  claim @assignments.keys() == old @assignments.keys()
+  claim if (old self).uses_only(kept) { @renumbers(old self, kept) }
+
+  for at in 0..@assignments.size {
+    invariant @assignments.keys() == old @assignments.keys() and identical(@bundles, old @bundles)
+    invariant if (old self).uses_only(kept) {
+      every each in 0..@assignments.size {
+        if each < at {
+          @assignments.values()[each].renumbers((old @assignments).values()[each], kept)
+        } else {
+          identical(@assignments.values()[each], (old @assignments).values()[each])
+        }
+      }
+    }
+
+    @assignments.value_at(at).renumber(kept)
+  }
+
+  @bundles = kept.map(at => @bundles[at])
+}
+
+// The claims on `update` are written in terms of these definitions.
+
+// These are the rules that a plan from `find` keeps, and that an update needs and keeps too.
+pub spec fn Plan.is_updatable(self, policy: Policy, mode: Mode) -> Bool {
+  @is_tidy()
+    and (mode is :lenient or @withholds_nothing())
+    and @keeps_limits(policy)
+    and @every_bundle_pays(policy)
+    and @every_grant_pays(policy)
+    and @adds_up(policy)
+}
+
+spec fn Plan.is_tidy(self) -> Bool {
+  every _, assignment in @assignments { assignment.is_tidy(@bundles) }
+}
+
+// So nobody has a bundle that holds an item they don't end up with.
+spec fn Plan.withholds_nothing(self) -> Bool {
+  every _, assignment in @assignments {
+    every item: Item { not assignment.withheld.has(item) }
+  }
+}
+
+// The owners are in the same order as before, and this one is last if they're new.
+pub spec fn Plan.lists_owners_of(self, before: Plan<Owner, Item>, owner: Owner) -> Bool {
+  owners = before.assignments.keys()
+  @assignments.keys() == if before.assignments.has(owner) { owners } else { owners + [owner] }
+}
+
+pub spec fn Plan.gives_exactly(self, owner: Owner, items: Set<Item>) -> Bool {
+  @assignments.get(owner) is some(assignment)
+    and every item: Item { assignment.gives(item, @bundles) == items.has(item) }
+}
+
+// Everyone but this owner ends up with exactly the items that they had before.
+pub spec fn Plan.spares_others(self, before: Plan<Owner, Item>, owner: Owner) -> Bool {
+  every other, had in before.assignments {
+    other == owner
+      or (@assignments.get(other) is some(has)
+        and every item: Item { has.gives(item, @bundles) == had.gives(item, before.bundles) })
+  }
+}
+
+// The bundles are those that were at the positions in `kept`, in the same order. Nobody but this
+// owner has one that they didn't have before.
+pub spec fn Plan.is_cut_from(self, before: Plan<Owner, Item>, kept: [Size], owner: Owner) -> Bool {
+  is_cut(@bundles, before.bundles, kept) and every other, had in before.assignments {
+    other == owner
+      or (@assignments.get(other) is some(has) and every at in has.bundles {
+        at < kept.size and any position in had.bundles { position == kept[at] }
+      })
+  }
+}
+
+// The bundles, and what everyone but this owner gets, are just as they were.
+pub spec fn Plan.changes_only(self, owner: Owner, before: Plan<Owner, Item>) -> Bool {
+  identical(@bundles, before.bundles) and every other: Owner {
+    other == owner or identical(@assignments.get(other), before.assignments.get(other))
+  }
 }
