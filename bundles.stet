@@ -5,7 +5,7 @@ pub module
 import ./src/assignment
 import ./src/grid { grid_of }
 import ./src/obvious { is_good_enough, or_exact_fit, rivals_obvious_fits }
-import ./src/plan { beats_no_bundles, revise, settle, valid_plan_is_updatable }
+import ./src/plan { beats_no_bundles, settle, valid_plan_is_updatable }
 import ./src/search { lenient_draft, proposal_of, strict_draft }
 import ./src/terms
 
@@ -15,6 +15,8 @@ pub type Limit = terms.Limit
 pub type Settings = terms.Settings
 pub type Mode = terms.Mode
 pub type Assignment<Item: Key + Copy> = assignment.Assignment<Item>
+
+// To change one owner without a new search, see `Plan.updated` in src/update.stet.
 pub type Plan<Owner: Key + Copy, Item: Key + Copy> = plan.Plan<Owner, Item>
 
 // The rules on a plan are stated against this. A caller only needs it for claims of their own.
@@ -59,37 +61,6 @@ pub fn find<Owner: Key + Copy, Item: Key + Copy + Owned>(
   lenient = settle(owners, proposal, policy, :lenient)
   proof valid_plan_is_updatable(lenient, owners, policy, :lenient)
   if is_good_enough(lenient, strict.total_charge, owners, policy) { lenient } else { strict }
-}
-
-// Returns the plan with this as the owner's whole set, and a new owner listed last. Pass the
-// charges, mode and settings that the plan was made with. The owner gets their cheapest combination
-// of its bundles, and nobody else switches, so it may cost more than a fresh search would. A bundle
-// that stops paying is dropped, and the later ones move down.
-pub fn update<Owner: Key + Copy, Item: Key + Copy + Owned>(
-  take plan: Plan<Owner, Item>,
-  owner: Owner,
-  items: Set<Item>,
-  charges: Charges,
-  mode: Mode,
-  settings: Settings = Settings {},
-) -> Plan<Owner, Item> {
-  // This is true of a plan from `find` or `update`, with the same charges, mode and settings.
-  spec was_updatable = (old plan).is_updatable(Policy.of(charges, settings), mode)
-
-  claim if was_updatable { result.gives_exactly(owner, items) }
-  claim if was_updatable { result.spares_others(old plan, owner) }
-  claim if was_updatable {
-    any kept: List<Size> { result.is_cut_from(old plan, kept, owner) }
-  }
-
-  claim if was_updatable { result.adds_up(Policy.of(charges, settings)) }
-  claim if was_updatable { result.is_updatable(Policy.of(charges, settings), mode) }
-
-  claim result.lists_owners_of(old plan, owner)
-  claim if (old plan).gives_exactly(owner, items) { identical(result, old plan) }
-  claim if not (old plan).assignments.has(owner) { result.changes_only(owner, old plan) }
-
-  revise(plan, owner, items, Policy.of(charges, settings), mode)
 }
 
 // Allowing items to be withheld never makes a plan cost more.

@@ -25,9 +25,13 @@ fn print_plan(plan: Plan<Text, Text>) {
 }
 
 fn main() {
+  charges = Charges { per_bundle: 3, per_exception: 1 }
   for mode in Mode.all {
-    plan = bundles.find(staff_access(), Charges { per_bundle: 3, per_exception: 1 }, mode)
+    plan = bundles.find(staff_access(), charges, mode)
     Console.print("The {mode.name} plan costs {plan.total_charge}.")
     print_plan(plan)
+
+    joined = plan.updated("Hal", Set.of(["mail", "chat", "wiki", "pager"]), charges, mode)
+    Console.print("Once Hal joins, it costs {joined.total_charge}.")
   }
 }

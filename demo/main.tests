@@ -6,4 +6,5 @@ test "the demo shows a strict plan, and a cheaper one that withholds an item" {
   output = stdout.out.utf8_lossy()
   expect output.contains("The strict plan costs 13.") and output.contains("lenient plan costs 11.")
   expect output.contains("Dev: role 0, role 1, without staging\n")
+  expect output.contains("Hal joins, it costs 14.") and output.contains("Hal joins, it costs 12.")
 }

@@ -126,12 +126,21 @@ internal fn Assignment.revoke(edit self, bundle: Size, bundles: [Set<Item>]) {
 
   spec before = self
   @bundles = @bundles.filter(at => at != bundle)
-  lost = bundles[bundle].filter(item => not @bundles.any(at => bundles[at].has(item)))
+  lost = @lacking(bundles[bundle], bundles)
   @added.add_all(lost.difference(@withheld))
   @withheld.remove_all(lost)
   prove if before.is_tidy(bundles) { @narrows(before, bundles) } by {
     exceptions_make_up_for_it(before, self, bundle, lost, bundles)
   }
+}
+
+// Returns those of the items that none of the owner's bundles holds.
+fn Assignment.lacking(self, items: Set<Item>, bundles: [Set<Item>]) -> Set<Item> {
+  claim every item: Item {
+    result.has(item) == (items.has(item) and not supplies(bundles, @bundles, item))
+  }
+
+  items.filter(item => not @bundles.any(at => bundles[at].has(item)))
 }
 
 // Grants go one at a time, since losing one changes what the others save.

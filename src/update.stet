@@ -3,51 +3,60 @@ part of plan
 
 import ./assignment { is_ascending, is_cut }
 import ./cheapest { cheapest_picks }
+import ./terms { Settings }
 
-pub fn revise<Owner: Key + Copy, Item: Key + Copy + Owned>(
-  take plan: Plan<Owner, Item>,
+// Returns the plan with this as the owner's whole set, and a new owner listed last. Pass the
+// charges, mode and settings that the plan was made with. The owner gets their cheapest combination
+// of its bundles, and nobody else switches, so it may cost more than a fresh search would. A bundle
+// that stops paying is dropped, and the later ones move down.
+pub fn Plan.updated<Owner: Key + Copy, Item: Key + Copy + Owned>(
+  take self,
   owner: Owner,
   items: Set<Item>,
-  policy: Policy,
+  charges: Charges,
   mode: Mode,
+  settings: Settings = Settings {},
 ) -> Plan<Owner, Item> {
-  claim result.lists_owners_of(old plan, owner)
-  claim if (old plan).is_updatable(policy, mode) {
-    result.is_updatable(policy, mode)
-      and result.gives_exactly(owner, items)
-      and result.spares_others(old plan, owner)
-      and any kept: List<Size> { result.is_cut_from(old plan, kept, owner) }
+  // This is true of a plan from `find` or `updated`, with the same charges, mode and settings.
+  spec was_updatable = (old self).is_updatable(Policy.of(charges, settings), mode)
+
+  claim if was_updatable { result.gives_exactly(owner, items) }
+  claim if was_updatable { result.spares_others(old self, owner) }
+  claim if was_updatable {
+    any kept: List<Size> { result.is_cut_from(old self, kept, owner) }
   }
 
-  claim if (old plan).gives_exactly(owner, items) { identical(result, old plan) }
-  claim if not (old plan).assignments.has(owner) { result.changes_only(owner, old plan) }
+  claim if was_updatable { result.adds_up(Policy.of(charges, settings)) }
+  claim if was_updatable { result.is_updatable(Policy.of(charges, settings), mode) }
 
-  spec before = plan
-  var kept = List.filled_by(plan.bundles.size, at => Size(at))
-  proof nothing_is_cut(before, before, kept, owner)
-  if plan.assignments.get(owner) is some(given) and given.has_just(items, plan.bundles) {
-    return plan
-  }
+  claim result.lists_owners_of(old self, owner)
+  claim if (old self).gives_exactly(owner, items) { identical(result, old self) }
+  claim if not (old self).assignments.has(owner) { result.changes_only(owner, old self) }
 
-  previous = plan.bundles_of(owner)
-  prove if before.is_updatable(policy, mode) { before.is_orderly(kept, policy, mode) }
-  plan.reassign(owner, items, kept, policy, mode)
+  var kept = List.filled_by(@bundles.size, at => Size(at))
+  proof nothing_is_cut(self, self, kept, owner)
+  if @assignments.get(owner) is some(given) and given.has_just(items, @bundles) { return self }
+
+  policy = Policy.of(charges, settings)
+  previous = @bundles_of(owner)
+  prove if was_updatable { @is_orderly(kept, policy, mode) }
+  @reassign(owner, items, kept, policy, mode)
 
   // Any other bundle saves at least as much as it did.
-  if previous.all(bundle => plan.pays(bundle, policy)) {
-    proof nothing_is_cut(before, plan, kept, owner)
-    prove if before.is_updatable(policy, mode) { plan.every_bundle_pays(policy) } by {
-      other_bundles_still_pay(before, plan, owner, policy)
+  if previous.all(bundle => @pays(bundle, policy)) {
+    proof nothing_is_cut(old self, self, kept, owner)
+    prove if was_updatable { @every_bundle_pays(policy) } by {
+      other_bundles_still_pay(old self, self, owner, policy)
     }
   } else {
-    plan.drop_unpaid(owner, items, edit kept, policy, mode)
+    @drop_unpaid(owner, items, edit kept, policy, mode)
   }
 
-  prove if before.is_updatable(policy, mode) { plan.is_lean(policy, mode) }
-  prove if before.is_updatable(policy, mode) { plan.carries_out(before, kept, owner, items) }
-  plan.total_charge = policy.total(plan.bundles.size, plan.grant_count(), plan.exception_count())
-  prove if before.is_updatable(policy, mode) { plan.is_cut_from(before, kept, owner) }
-  plan
+  prove if was_updatable { @is_lean(policy, mode) }
+  prove if was_updatable { @carries_out(old self, kept, owner, items) }
+  @total_charge = policy.total(@bundles.size, @grant_count(), @exception_count())
+  prove if was_updatable { @is_cut_from(old self, kept, owner) }
+  self
 }
 
 fn Plan.bundles_of(self, owner: Owner) -> List<Size> {
@@ -181,8 +190,13 @@ fn Plan.withdraw_unpaid(
 
     if @pays(bundle, policy) { continue }
     is_any_unpaid = true
-    kept.retain(each => each != bundle)
+    spec before = self
+    spec were_kept = kept
+    kept = kept.filter(each => each != bundle)
     @revoke_everywhere(bundle, edit losers)
+    prove if was_orderly { @uses_only(kept) } by {
+      nobody_has_it(before, self, bundle, were_kept, kept)
+    }
   }
 
   if not is_any_unpaid { return false }
@@ -260,7 +274,7 @@ fn Plan.keep_only(edit self, kept: [Size]) {
   @bundles = kept.map(at => @bundles[at])
 }
 
-// The claims on `update` are written in terms of these definitions.
+// The claims on `updated` are written in terms of these definitions.
 
 // These are the rules that a plan from `find` keeps, and that an update needs and keeps too.
 pub spec fn Plan.is_updatable(self, policy: Policy, mode: Mode) -> Bool {

@@ -8,11 +8,11 @@ fn updated(
   per_bundle: Size,
   new_set: Str,
 ) -> Plan<Int, Char> {
-  policy = Policy { per_bundle, per_exception: 1 }
+  charges = Charges { per_bundle, per_exception: 1 }
   proposal = Proposal<Char> { bundles: bundles.map(word => letters(word)), picks }
-  plan = settle(owners_of(words), proposal, policy, :lenient)
+  plan = settle(owners_of(words), proposal, Policy.of(charges), :lenient)
   expect plan.assignments.map((_, given) => given.bundles) == picks
-  revise(plan, 0, letters(new_set), policy, :lenient)
+  plan.updated(0, letters(new_set), charges, :lenient)
 }
 
 test "another owner doesn't switch to a bundle that could replace a dropped one" {

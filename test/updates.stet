@@ -25,7 +25,7 @@ fn add_a_hundred(owners: Size, mode: Mode) {
   last = timed(name, 10s, () => {
     var plan = first
     for owner in owners..table.size {
-      plan = bundles.update(plan, owner, table[owner], charges, mode, settings)
+      plan = plan.updated(owner, table[owner], charges, mode, settings)
     }
 
     plan
@@ -57,13 +57,13 @@ fn drop_every_bundle(teams: Size, mode: Mode) {
     plan.assignments[owner] = Assignment { bundles: picks, added: Set(), withheld: Set() }
   }
 
-  left = timed(name, 1s, () => bundles.update(plan, 0, Set(), charges, mode))
+  left = timed(name, 1s, () => plan.updated(0, Set(), charges, mode))
   check(name, "a bundle was kept", left.bundles.is_empty())
   check(name, "the total is wrong", left.total_charge == 3 * (teams + 5000))
 
   // Here the owner would keep every bundle, in lenient mode, but each saves too little.
   fewer = Set.of(all.flat_map(team => plan.bundles[team].keys()[1..]))
-  changed = timed("{name}, less a third", 1s, () => bundles.update(plan, 0, fewer, charges, mode))
+  changed = timed("{name}, less a third", 1s, () => plan.updated(0, fewer, charges, mode))
   check(name, "a bundle was kept", changed.bundles.is_empty())
 }
 

@@ -16,7 +16,7 @@ fn Terms.find(self, words: Str) -> Plan<Int, Char> {
 }
 
 fn Terms.update(self, plan: Plan<Int, Char>, owner: Int, word: Str) -> Plan<Int, Char> {
-  bundles.update(plan, owner, letters(word), @charges, @mode, @settings)
+  plan.updated(owner, letters(word), @charges, @mode, @settings)
 }
 
 fn word_of(items: Set<Char>) -> Text { items.keys().sorted().map(letter => "{letter}").join("") }
@@ -102,7 +102,7 @@ test "a new owner only gets the grants that pay" {
 test "an owner's old exceptions go, and the plan that was passed keeps them" {
   terms = terms_of([1, 0, 2], each(Mode.all), Settings { max_bundles: 2 })
   plan = terms.find("{two_packs} f")
-  moved = bundles.update(plan, 6, letters("de"), terms.charges, terms.mode, terms.settings)
+  moved = plan.updated(6, letters("de"), terms.charges, terms.mode, terms.settings)
   expect given(moved, 6) == "de" and moved.exception_count() == 0 and moved.total_charge == 2
   expect spelled(plan) == "abc de" and given(plan, 6) == "+f" and plan.total_charge == 4
 }

@@ -68,7 +68,7 @@ fn Problem.charge_for(self, plan: Plan<Int, u8>, owner: Int) -> i128 {
 }
 
 fn Problem.update(self, plan: Plan<Int, u8>, owner: Int) -> Plan<Int, u8> {
-  bundles.update(plan, owner, @owners()[owner], @charges, @mode, @settings)
+  plan.updated(owner, @owners()[owner], @charges, @mode, @settings)
 }
 
 // Makes a plan, and checks one update after another. Returns how many of them dropped a bundle.

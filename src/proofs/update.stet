@@ -250,6 +250,35 @@ proof fn nothing_is_cut<Owner: Key + Copy, Item: Key + Copy>(
   }
 }
 
+// Once a bundle is revoked everywhere, it needn't be kept.
+proof fn nobody_has_it<Owner: Key + Copy, Item: Key + Copy>(
+  before: Plan<Owner, Item>,
+  after: Plan<Owner, Item>,
+  bundle: Size,
+  were_kept: [Size],
+  kept: [Size],
+) {
+  require before.uses_only(were_kept),
+    before.is_tidy(),
+    kept == were_kept.filter(at => at != bundle)
+  require identical(after.bundles, before.bundles),
+    after.assignments.size == before.assignments.size
+  require every at in 0..after.assignments.size {
+    after.assignments.values()[at].has_lost(bundle, before.assignments.values()[at], after.bundles)
+  }
+
+  claim after.uses_only(kept)
+
+  prove is_ascending(kept)
+  prove every position in were_kept {
+    position == bundle or any each in kept { each == position }
+  }
+
+  prove every at in 0..after.assignments.size {
+    after.assignments.values()[at].picks_from(were_kept)
+  }
+}
+
 // Other owners only lose grants in a round, and keep what's left when this owner chooses again.
 proof fn others_stay_narrowed<Owner: Key + Copy, Item: Key + Copy>(
   first: Plan<Owner, Item>,
