@@ -71,8 +71,18 @@ fn follow<Owner: Key + Copy, Item: Key + Copy>(
   claim result.follows(proposal, owners, mode)
 
   var assignments = Map<Owner, Assignment<Item>>()
-  for owner, items in owners {
-    assignments[owner] = assign(items, proposal.bundles, proposal.picks[assignments.size], mode)
+  for at in 0..owners.size {
+    invariant assignments.keys() == owners.keys()[..at] and at <= proposal.picks.size
+    invariant every earlier in 0..at {
+      given = assignments.values()[earlier]
+      items = owners.values()[earlier]
+      given.is_sound(items, proposal.bundles, mode)
+        and given.follows(proposal.picks[earlier], items, proposal.bundles, mode)
+        and given.bundles.size <= proposal.picks[earlier].size
+    }
+
+    assignments[owners.key_at(at)] =
+      assign(owners.value_at(at), proposal.bundles, proposal.picks[at], mode)
   }
 
   var plan = Plan { bundles: proposal.bundles, assignments, total_charge: 0 }
