@@ -59,6 +59,8 @@ pub fn find<Owner: Key + Copy, Item: Key + Copy + Owned>(
   // Lenient mode allows the strict plan too, so that stands unless this one is as good.
   proposal = proposal_of(lenient_draft(draft, grid.items.size), grid)
   lenient = settle(owners, proposal, policy, :lenient)
+
+  // The prover can find this by itself, but slowly, and each caller's program proves it again.
   proof valid_plan_is_updatable(lenient, owners, policy, :lenient)
   if is_good_enough(lenient, strict.total_charge, owners, policy) { lenient } else { strict }
 }

@@ -112,7 +112,6 @@ internal fn Assignment.has_just(self, items: Set<Item>, bundles: [Set<Item>]) ->
   }
 
   had.remove_all(@withheld)
-  prove every item: Item { had.has(item) == @gives(item, bundles) }
   had.has_all(items) and items.has_all(had)
 }
 
@@ -151,8 +150,6 @@ internal fn Assignment.revoke_unpaid(edit self, bundles: [Set<Item>], policy: Po
 
   loop {
     decreases @bundles.size
-
-    invariant if (old self).is_tidy(bundles) { @narrows(old self, bundles) }
 
     unpaid = @bundles.find_where(
       at => not policy.is_worth_a_grant(@exceptions_saved_by(at, bundles))

@@ -58,20 +58,11 @@ pub proof fn renumbering_is_harmless<Item: Key + Copy>(
       and after.grants_of(at) == before.grants_of(kept[at])
   }
 
-  prove every item: Item {
-    supplies(remaining, after.bundles, item) == supplies(bundles, before.bundles, item)
-  }
-
-  prove after.is_in_order()
   prove every at in 0..kept.size {
     after.saving_from(at, remaining) == before.saving_from(kept[at], bundles)
       and after.grants_of(at) == before.grants_of(kept[at])
   } by {
-    granted_at_most_once(after, Size(at))
     granted_at_most_once(before, kept[at])
-    prove every item: Item {
-      after.others_supply(item, at, remaining) == before.others_supply(item, kept[at], bundles)
-    }
 
     sum_same(
       remaining[at].keys(),
@@ -111,8 +102,6 @@ pub proof fn worth_of_a_grant<Item: Key + Copy>(
       worth == 0
     }
   }
-
-  if assignment.is_in_order() { granted_at_most_once(assignment, bundle) }
 }
 
 // What only the revoked bundle supplied is now added, or no longer withheld.
@@ -137,7 +126,6 @@ proof fn exceptions_make_up_for_it<Item: Key + Copy>(
 
   claim after.narrows(before, bundles)
 
-  prove after.is_in_order()
   prove every item: Item {
     supplies(bundles, before.bundles, item)
       == (supplies(bundles, after.bundles, item) or lost.has(item))

@@ -176,7 +176,6 @@ proof fn other_bundles_still_pay<Owner: Key + Copy, Item: Key + Copy>(
         had[at].worth_of(bundle, before.bundles, policy)
           <= has[at].worth_of(bundle, after.bundles, policy)
       } by {
-        worth_of_a_grant(had[at], Size(bundle), before.bundles, policy)
         worth_of_a_grant(has[at], Size(bundle), after.bundles, policy)
       }
 
@@ -269,13 +268,8 @@ proof fn nobody_has_it<Owner: Key + Copy, Item: Key + Copy>(
 
   claim after.uses_only(kept)
 
-  prove is_ascending(kept)
   prove every position in were_kept {
     position == bundle or any each in kept { each == position }
-  }
-
-  prove every at in 0..after.assignments.size {
-    after.assignments.values()[at].picks_from(were_kept)
   }
 }
 
@@ -293,15 +287,6 @@ proof fn others_stay_narrowed<Owner: Key + Copy, Item: Key + Copy>(
   require withdrawn.assignments.keys() == first.assignments.keys()
   require after.assignments.keys() == first.assignments.keys()
   claim after.narrows_others(first, owner)
-
-  prove every at in 0..after.assignments.size {
-    after.assignments.keys()[at] == owner
-      or identical(after.assignments.values()[at], withdrawn.assignments.values()[at])
-  } by {
-    key = after.assignments.keys()[at]
-    prove identical(after.assignments.get(key), some(after.assignments.values()[at]))
-    prove identical(withdrawn.assignments.get(key), some(withdrawn.assignments.values()[at]))
-  }
 }
 
 proof fn cut_spares_others<Owner: Key + Copy, Item: Key + Copy>(
@@ -323,9 +308,6 @@ proof fn cut_spares_others<Owner: Key + Copy, Item: Key + Copy>(
   narrowed = uncut.assignments.values()
   has = after.assignments.values()
   prove every at in 0..keys.size { identical(after.assignments.get(keys[at]), some(has[at])) }
-  prove every at in 0..keys.size {
-    identical(uncut.assignments.get(keys[at]), some(narrowed[at]))
-  }
 
   prove every at in 0..keys.size {
     every item: Item {
