@@ -18,7 +18,7 @@ Rules 6 to 8 are about a fresh search. The others hold for an updated plan too, 
 11. After an update, that owner has exactly the new set, and everyone else has exactly what they had. A new owner is listed last, and the others keep their places. The plan that was passed is unchanged.
 12. An update makes and reshapes no bundle, keeps the bundles in order, and gives no other owner a bundle that they didn't have. It takes a bundle or a grant away from them only to keep rule 4.
 13. The updated owner has their cheapest combination of the updated plan's bundles, if their items are in at most 12 of those. In strict mode that holds at any size, if there's no charge per grant and no limit per owner.
-14. Giving an owner the set that they already have returns the same plan.
+14. Giving an owner the set that they already have returns the same plan, even if they have a cheaper combination by then.
 
 ## Other rules
 - The same table, in the same order, always gives the same plan. Another order may give another plan.
@@ -27,5 +27,5 @@ Rules 6 to 8 are about a fresh search. The others hold for an updated plan too, 
 - Where rule 7 applies only because of a bundle for each item, and grants are charged for, both modes give the same plan. To keep rule 8 as well, it may go without a bundle that would tempt an owner into an exception, and so cost more than another exact fit.
 - An update judges a bundle as rule 4 does, with everyone keeping their other bundles. So it may keep one that a fresh search would drop by having its owners switch.
 - Where an update leaves several bundles that don't pay, they go one at a time, since dropping one can make another pay. Those that the updated owner picked go first, and then the last in the list.
-- An updated owner keeps the bundles that they had, unless one stops paying or another combination is cheaper.
+- An updated owner keeps the bundles that they had, if those are still allowed, still pay, and no other combination is cheaper.
 - An updated lenient plan may cost more than a strict plan that had the same updates.

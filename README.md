@@ -67,6 +67,45 @@ the climber gets [], plus rope, helmet
 
 **Use a limit when a number mustn't be passed,** such as the roles that an account can hold, or the kits that you can stock. It's kept whatever that costs, and what doesn't fit becomes exceptions. Either limit at 0 gives no bundles. Set a limit here and don't cut a plan down afterward, since the search then picks bundles that suit it.
 
+## Updating one owner
+A fresh search may rearrange everyone. When someone joins or changes jobs, give the plan that owner and their whole set instead, with the charges, mode and settings that it was made with. You get a new plan, which can be updated again, and the old one stays as it was.
+
+**An updated plan may cost more than a fresh search or an obvious plan would, and may have exceptions where those have none.** No bundle is made or reshaped, and other owners don't switch, even where that would be cheaper. Search again when the difference is worth the upheaval.
+
+```stet
+import local/bundles { Charges }
+
+fn main() {
+  var kits = Map<Text, Set<Text>>()
+  kits["camper"] = Set.of(["tent", "stove", "mat"])
+  kits["climber"] = Set.of(["rope", "helmet"])
+
+  charges = Charges { per_bundle: 1, per_exception: 2 }
+  plan = bundles.find(kits, charges, :strict)
+
+  kits["caver"] = Set.of(["rope", "helmet", "lamp", "boots"])
+  updated = plan.updated("caver", kits["caver"], charges, :strict)
+  caver = updated.assignments["caver"]
+  Console.print("the caver gets {caver.bundles}, plus {caver.added.keys().join(", ")}")
+  Console.print("updated: {updated.exception_count()} exceptions, charge {updated.total_charge}")
+
+  fresh = bundles.find(kits, charges, :strict)
+  Console.print("fresh: {fresh.exception_count()} exceptions, charge {fresh.total_charge}")
+}
+```
+```text
+the caver gets [1], plus lamp, boots
+updated: 2 exceptions, charge 6
+fresh: 0 exceptions, charge 3
+```
+
+- A new owner is listed last, and one who's already there keeps their place. An empty set leaves them listed. The set that they already have changes nothing.
+- The owner gets their cheapest combination of the bundles, and the rest becomes exceptions.
+- **A bundle that stops paying is dropped,** and the later ones move down, so read positions from the updated plan. Its other owners get exceptions in its place. In lenient mode they also lose any grant that only paid beside it. Adding a new owner never drops a bundle.
+- A plan doesn't record its charges, mode or settings, so `updated` can't tell if you pass others. Its promises only hold if you pass the same.
+
+With 5,000 owners, an update usually takes about a millisecond, and took at most 60 ms on plans that a search had found. On a plan built to be hard, where one change drops 5,000 bundles, it takes half a second.
+
 ## The interface
 `find(owners, charges, mode, settings)` returns a `Plan`, and refuses no table.
 
@@ -85,11 +124,12 @@ the climber gets [], plus rope, helmet
 | `grant_count()` | How many grants there are in all. |
 | `exception_count()` | How many exceptions there are in all. |
 | `exceptions_saved_by(position)` | How many more there would be without that bundle, if its owners kept their others. |
+| `updated(owner, items, charges, mode, settings)` | The plan with that as the owner's whole set, as above. `settings` can be left out. |
 
 The charges decide how many bundles are too many, unless you set a limit. For fewer, raise `per_bundle`. For an exact fit, make `per_bundle` and `per_grant` together less than `per_exception`, and leave room for a bundle for each different set, or one for each item. If grants are free, bundles are cheap and owners are many, expect bundles of a single item.
 
 ## How it searches
-It generates candidates by intersecting owners' sets, and chooses those that save the most (src/candidates.stet). It then trims, merges and splits them (src/reshape.stet), and repeats until nothing helps (src/search.stet). With a charge per grant or a limit per owner, each owner picks among the bundles (src/rationing.stet). Finding the cheapest plan is NP-hard, so it may miss that one. The search only proposes: src/plan.stet works out the exceptions and removes any grant or bundle that doesn't pay or is over a limit, and src/obvious.stet falls back on an obvious plan if that would do better.
+It generates candidates by intersecting owners' sets, and chooses those that save the most (src/candidates.stet). It then trims, merges and splits them (src/reshape.stet), and repeats until nothing helps (src/search.stet). With a charge per grant or a limit per owner, each owner picks among the bundles (src/rationing.stet). Finding the cheapest plan is NP-hard, so it may miss that one. The search only proposes: src/plan.stet works out the exceptions and removes any grant or bundle that doesn't pay or is over a limit, and src/obvious.stet falls back on an obvious plan if that would do better. An update runs no search: src/cheapest.stet chooses the one owner's bundles, and src/update.stet drops any that stop paying.
 
 bench/main.stet times it on tables that were mixed from known packs. Noise is the share of items that went missing or astray.
 
@@ -118,13 +158,23 @@ These hold for every plan that `find` returns, whatever the search proposed. The
 
 The last two points rest on a comparison in every call. `find` sets the search's plan against a bundle for each set or item, and a lenient plan against the strict one, and returns the other plan if it has to.
 
-The proofs stop at the search, and only cover calls that return. The code is generic, and they're checked with Ints as owners and items. The demo has them checked with Texts too, apart from the comparison of the two modes.
+These hold for every update of a plan from `find` or `updated`, given the same charges, mode and settings. The claims are in src/update.stet.
+- The updated owner ends up with exactly the new set, and everyone else with exactly what they had. Owners keep their places, and a new one is last.
+- The bundles are all from the old plan, unchanged and in the same order. No other owner has one that they didn't have.
+- The total charge is what the updated plan's bundles, grants and exceptions come to, and each exception changes something.
+- Every grant and bundle still pays, both limits are kept, and each owner's bundles ascend. In strict mode, nobody gets a bundle that holds an item they don't have.
+- Adding a new owner leaves the bundles, and what everyone else gets, just as they were. Giving an owner the set that they have returns the same plan.
+
+The proofs stop at the search and at an updated owner's choice of bundles, and only cover calls that return. The code is generic, and they're checked with Ints as owners and items. The demo has them checked with Texts too, apart from the comparison of the two modes.
 
 ## What's only tested
-- If no owner's items are in over 12 of the returned plan's bundles, each owner gets their cheapest combination within the limit, and no removal lowers the total even if owners switch. Strict mode keeps that promise at any size, if there's no charge per grant and no limit per owner. Otherwise it's tried, but can miss. Plans are checked against every combination.
+- After a search, if no owner's items are in over 12 of the returned plan's bundles, each owner gets their cheapest combination within the limit, and no removal lowers the total even if owners switch. Strict mode keeps that promise at any size, if there's no charge per grant and no limit per owner. Otherwise it's tried, but can miss. Plans are checked against every combination.
+- An owner whose set changes gets their cheapest combination of the updated plan's bundles, if their items are in at most 12 of those. Strict mode keeps that promise at any size, if there's no charge per grant and no limit per owner.
+- An update only takes a bundle or a grant from other owners if it has stopped paying, and doing so never raises the total.
 - The search's own plan is the one that's returned. In the tests, `find` never has to remove anything from it, or fall back on another.
 - The search finds good plans, though the cheapest isn't promised. It recovers planted packs, and on tables of four items it nearly always finds the cheapest plan. On 300 noisy owners of 12 packs, a lenient plan costs at most 5% more than the planted one, with a charge per grant or either limit.
 - A program from before there were settings still builds, and gets the same plans.
 - Bundles that save more generally come first, and the same table in the same order gives the same plan.
 - Time and memory stay within limits on tables that are hard on the search, and memory grows only in step with the number of items. slow/shapes.stet tries nine shapes over the range of charges, with and without settings. It takes about ten minutes, so it's run by hand.
-- `find` ends, and doesn't panic. The indexes and sums that the compiler couldn't prove safe are checked at run time.
+- A hundred owners are added to a plan for 2,000 or 5,000 in under ten seconds, and an update that drops 1,000 bundles takes under a second.
+- `find` and `updated` end, and don't panic. The indexes and sums that the compiler couldn't prove safe are checked at run time.
