@@ -1,6 +1,6 @@
 // Chooses one owner's bundles from those of a finished plan, without a search.
 import bitset { BitSet }
-import ./choice { topped_up }
+import ./choice { Choice, topped_up }
 import ./rationing { Chooser }
 import ./terms { Mode, Policy }
 
@@ -29,9 +29,20 @@ pub fn cheapest_picks<Item: Key + Copy + Owned>(
 
   all = List.filled_by(allowed.size, at => Size(at))
   options = all.filter(at => chooser.could_use(bits[at]))
-  standing = chooser.choose(all.filter(at => previous.has(allowed[at])), [])
+  had = Choice.of(wanted, bits, all.filter(at => previous.has(allowed[at])))
+  standing = chooser.choose(paying_picks(had, policy), [])
   start = topped_up(wanted, bits, standing.picks, options, policy)
   chooser.choose_thoroughly(start, options).picks.map(pick => allowed[pick])
+}
+
+// The chooser would drop the others one at a time, which is too slow for thousands.
+fn paying_picks(choice: Choice, policy: Policy) -> List<Size> {
+  var picks = List<Size>()
+  for at, pick in choice.picks {
+    if policy.is_worth_a_grant(choice.savings[at]) { picks.push(pick) }
+  }
+
+  picks
 }
 
 // An item's bit is its position in `numbers`, where it's added if it's new.

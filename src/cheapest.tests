@@ -71,3 +71,10 @@ test "an owner can pick thousands of bundles" {
   bundles = all.map(item => Set.of([item]))
   expect cheapest_picks(Set.of(all), bundles, all, [], free_grants, each(Mode.all)) == all
 }
+
+// Dropping these one at a time took seconds.
+test "an owner can give up thousands of bundles" {
+  all = positions(5000)
+  bundles = all.map(item => Set<Size>.of([item, 5000 + item, 10_000 + item]))
+  expect cheapest_picks(Set.of(all), bundles, all, all, free_grants, :lenient).is_empty()
+}
