@@ -156,16 +156,21 @@ These hold for every plan that `find` returns, whatever the search proposed. The
 - A plan never costs more than using no bundles. Nor does it cost more than a bundle for each different set, or a bundle for each item, with their grants, if that would keep both limits. A lenient plan never costs more than the strict one with the same settings.
 - There are no exceptions if `per_bundle` and `per_grant` together are less than `per_exception`, and a bundle for each set or for each item would keep both limits.
 
-The last two points rest on a comparison in every call. `find` sets the search's plan against a bundle for each set or item, and a lenient plan against the strict one, and returns the other plan if it has to.
+The last two points are checked on every call. `find` compares the search's plan with those others, and returns one of them if it has to.
 
 These hold for every update of a plan from `find` or `updated`, given the same charges, mode and settings. The claims are in src/update.stet.
 - The updated owner ends up with exactly the new set, and everyone else with exactly what they had. Owners keep their places, and a new one is last.
 - The bundles are all from the old plan, unchanged and in the same order. No other owner has one that they didn't have.
-- The total charge is what the updated plan's bundles, grants and exceptions come to, and each exception changes something.
-- Every grant and bundle still pays, both limits are kept, and each owner's bundles ascend. In strict mode, nobody gets a bundle that holds an item they don't have.
+- The total charge is what the updated plan's bundles, grants and exceptions come to, and as above, nothing is added or withheld needlessly.
+- Every grant and bundle still pays, as above, and both limits are kept.
+- Each owner's bundles are still listed in ascending order. In strict mode, nobody gets a bundle that holds an item they don't have.
 - Adding a new owner leaves the bundles, and what everyone else gets, just as they were. Giving an owner the set that they have returns the same plan.
 
-The proofs stop at the search and at an updated owner's choice of bundles, and only cover calls that return. The code is generic, and they're checked with Ints as owners and items. The demo has them checked with Texts too, apart from the comparison of the two modes.
+The proofs leave these out:
+- **Switching.** A bundle "pays" with everyone keeping their other bundles. Removing it might still lower the total if an owner switched to others, and after an update that can be the updated owner.
+- **Good choices.** It's only tested that an owner gets their cheapest combination, and that changing one owner's set takes no bundle from others without cause.
+- **Time.** They cover calls that return, and don't say how long a call takes.
+- **Other types.** They're checked with Ints as owners and items. All but "lenient never costs more than strict" are checked with Texts too.
 
 ## What's only tested
 - After a search, if no owner's items are in over 12 of the returned plan's bundles, each owner gets their cheapest combination within the limit, and no removal lowers the total even if owners switch. Strict mode keeps that promise at any size, if there's no charge per grant and no limit per owner. Otherwise it's tried, but can miss. Plans are checked against every combination.
