@@ -110,3 +110,23 @@ test "a lone bundle is all the items in lenient mode, and two of them in strict"
   expect strict.assignments.values().sum(given => given.added.size) == 8
     and strict.total_charge == 9
 }
+
+test "a limit on the plan doesn't lose an exact fit that keeps it" {
+  words = "abcd abcd abcd acd bcd "
+  mode = each(Mode.all)
+  two = solve(words.repeat(each(1, 100)), [1, 0, 10], mode, max_bundles: 2)
+  expect spelled(two) == "acd bcd" and two.exception_count() == 0 and two.total_charge == 2
+
+  one = solve(words, [1, 0, 10], mode, max_bundles: 1)
+  expect one.total_charge == if mode is :strict { 61 } else { 21 }
+}
+
+test "a limit on the plan doesn't lose an exact fit of four bundles" {
+  plan = solve("abcfg abcef abdeg abceg bcdefg acdeg", [1, 0, 10], each(Mode.all), max_bundles: 4)
+  expect plan.bundles.size == 4 and plan.exception_count() == 0 and plan.total_charge == 4
+}
+
+test "a limit per owner doesn't lose an exact fit that keeps it" {
+  plan = solve("bcd abd c acd abd", [3, 0, 2], each(Mode.all), max_per_owner: 2)
+  expect spelled(plan) == "ad bd c" and plan.exception_count() == 0 and plan.total_charge == 9
+}
