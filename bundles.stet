@@ -87,3 +87,21 @@ pub proof fn lenient_costs_no_more_with<Owner: Key + Copy, Item: Key + Copy + Ow
     }
   }
 }
+
+// Setting limits never raises the total, if the plan without them keeps them anyway.
+pub proof fn kept_limits_cost_nothing<Owner: Key + Copy, Item: Key + Copy + Owned>(
+  owners: Map<Owner, Set<Item>>,
+  charges: Charges,
+  mode: Mode,
+  settings: Settings,
+) {
+  claim if find(owners, charges, mode, Settings {
+    per_grant: settings.per_grant,
+  }) returns unlimited {
+    if find(owners, charges, mode, settings) returns limited {
+      if unlimited.keeps_limits(Policy.of(charges, settings)) {
+        limited.total_charge <= unlimited.total_charge
+      }
+    }
+  }
+}

@@ -86,3 +86,41 @@ test "a plan keeps every rule, with the largest charges and limits too" {
     Problem { ..random_problem(u32(seed), :strict, 20, 6), charges, settings }.expect_every_rule()
   }
 }
+
+// Sets limits that the plan without any only just keeps, alone and together.
+fn Problem.expect_kept_limits_to_cost_nothing(self) {
+  per_grant = @settings.per_grant
+  unlimited = Problem { ..self, settings: Settings { per_grant } }.solve()
+  max_bundles = unlimited.bundles.size
+  max_per_owner = unlimited.assignments.map((_, given) => given.bundles.size).max() else 0
+  for settings in [
+    Settings { per_grant, max_bundles },
+    Settings { per_grant, max_per_owner },
+    Settings { per_grant, max_per_owner, max_bundles },
+  ] {
+    limited = Problem { ..self, settings }
+    expect limited.solve().total_charge <= unlimited.total_charge
+    limited.expect_every_rule()
+  }
+}
+
+test "limits that a plan already keeps don't raise its total" (seed: u32, mode: Mode) {
+  random_problem(seed, mode, 12, each(5, 12))
+    .with_settings(seed)
+    .expect_kept_limits_to_cost_nothing()
+}
+
+// The search seldom needs to pass a limit on its way, so a few generated tables aren't enough.
+test "limits that hundreds of plans already keep don't raise their totals" {
+  set_time_limit(120s)
+  mode = each(Mode.all)
+  for seed in 0..150 {
+    random_problem(u32(seed), mode, 12, 5 + seed % 6)
+      .with_settings(u32(seed))
+      .expect_kept_limits_to_cost_nothing()
+  }
+
+  for seed in 0..30 {
+    tight_problem(u32(seed), mode).expect_kept_limits_to_cost_nothing()
+  }
+}
