@@ -1,10 +1,10 @@
 # Notes
 
 ## Open questions about the spec
-- Should an update keep a bundle that no longer pays? The ticket for updates doesn't say, and SPEC.md and rule 4 say that no such bundle is kept. So it's dropped, its remaining owners get exceptions in its place, and later bundles move down. Keeping it would spare those owners any change, but would need the owner to relax rule 4.
+- Which gives way, if rule 15 ever clashes with rules 6 to 8? It would take a lenient search with a charge per grant, where rule 7 applies only because of a bundle for each item. The strict plan for no limits would have to fill `max_bundles`, and leave an owner a cheaper combination that has an exception. No such table is known. On one, the strict plan is returned, which keeps all but rule 8.
 
 ## Rules that must always hold
-Rules 6 to 8 are about a fresh search. The others hold for an updated plan too, given the charges, mode and settings that it was made with.
+Rules 6 to 8 and 15 are about a fresh search. The others hold for an updated plan too, given the charges, mode and settings that it was made with.
 1. Every owner ends up with exactly what they had: their bundles, plus what's added, less what's withheld. No table is refused, so what doesn't fit within the limits becomes exceptions.
 2. In strict mode, nobody gets a bundle that holds an item they didn't have.
 3. No plan goes over a limit that the caller set, on one owner's bundles or on the whole plan's.
@@ -19,12 +19,13 @@ Rules 6 to 8 are about a fresh search. The others hold for an updated plan too, 
 12. An update makes and reshapes no bundle, keeps the bundles in order, and gives no other owner a bundle that they didn't have. It takes a bundle or a grant away from them only to keep rule 4.
 13. The updated owner has their cheapest combination of the updated plan's bundles, if their items are in at most 12 of those. In strict mode that holds at any size, if there's no charge per grant and no limit per owner.
 14. Giving an owner the set that they already have returns the same plan, even if they have a cheaper combination by then.
+15. If the plan with no limits, on otherwise the same terms, keeps the limits that are set, then a search with them costs no more.
 
 ## Other rules
 - The same table, in the same order, always gives the same plan. Another order may give another plan.
 - After a fresh search, bundles that save more, after the charge for their grants, generally come first.
-- A limit may change the plan even if the plan without it would have kept it.
-- Where rule 7 applies only because of a bundle for each item, and grants are charged for, both modes give the same plan. To keep rule 8 as well, it may go without a bundle that would tempt an owner into an exception, and so cost more than another exact fit.
+- Limits that the plan without any would keep can still change the plan, to one that costs the same or less.
+- Where rule 7 applies only because of a bundle for each item, and grants are charged for, both modes give the same plan, unless one that was found with no limits fits and is cheaper. To keep rule 8 as well, the plan may go without a bundle that would tempt an owner into an exception, and so cost more than another exact fit.
 - An update judges a bundle as rule 4 does, with everyone keeping their other bundles. So it may keep one that a fresh search would drop by having its owners switch.
 - Where an update leaves several bundles that don't pay, they go one at a time, since dropping one can make another pay. Those that the updated owner picked go first, and then the last in the list.
 - An updated owner keeps the bundles that they had, if those are still allowed, still pay, and no other combination is cheaper.

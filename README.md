@@ -67,6 +67,8 @@ the climber gets [], plus rope, helmet
 
 **Use a limit when a number mustn't be passed,** such as the roles that an account can hold, or the kits that you can stock. It's kept whatever that costs, and what doesn't fit becomes exceptions. Either limit at 0 gives no bundles. Set a limit here and don't cut a plan down afterward, since the search then picks bundles that suit it.
 
+If the plan that you'd get with no limits keeps the ones that you set, setting them never raises the total. For that, `find` also searches with no limits, which adds that search's time. **A tighter limit can still miss a much cheaper plan,** even one that keeps it.
+
 ## Updating one owner
 A fresh search may rearrange everyone. When someone joins or changes jobs, give the plan that owner and their whole set instead, with the charges, mode and settings that it was made with. You get a new plan, which can be updated again, and the old one stays as it was.
 
@@ -150,6 +152,7 @@ These hold for every plan that `find` returns, whatever the search proposed. The
 - Each owner's bundles are listed in ascending order, and none twice.
 - In strict mode, nobody gets a bundle that holds an item they didn't have.
 - No plan goes over a limit that was set.
+- If the plan with no limits keeps the limits that are set, setting them doesn't raise the total.
 - Every grant pays: taking it away would add exceptions that cost more than the grant.
 - Every bundle pays: removing it would add exceptions that cost more than it and its grants together, if its owners kept their other bundles. `exceptions_saved_by` is just how many exceptions that would add.
 - The total charge is what the bundles, grants and exceptions come to, and working it out can't overflow. Nothing is added that a bundle supplies, and nothing is withheld that none does.

@@ -3,10 +3,11 @@
 pub module
 
 import ./src/assignment
+import ./src/found { found_from }
 import ./src/grid { grid_of }
-import ./src/obvious { is_good_enough, or_exact_fit, rivals_obvious_fits }
-import ./src/plan { beats_no_bundles, settle, valid_plan_is_updatable }
-import ./src/search { lenient_draft, proposal_of, strict_draft }
+import ./src/obvious { rivals_obvious_fits }
+import ./src/plan { valid_plan_is_updatable }
+import ./src/search { strict_draft }
 import ./src/terms
 
 pub type Charge = terms.Charge
@@ -24,7 +25,8 @@ pub type Policy = terms.Policy
 
 // Returns some bundles, which of them each owner gets, and the items to add or withhold so that
 // each owner has exactly their set. It keeps any limits in the settings, and looks for a low total
-// charge, but may miss the lowest. The same input, in the same order, always gives the same plan.
+// charge, but may miss the lowest. Limits that the plan without them would keep never raise the
+// total. The same input, in the same order, always gives the same plan.
 pub fn find<Owner: Key + Copy, Item: Key + Copy + Owned>(
   owners: Map<Owner, Set<Item>>,
   charges: Charges,
@@ -49,20 +51,20 @@ pub fn find<Owner: Key + Copy, Item: Key + Copy + Owned>(
 
   policy = Policy.of(charges, settings)
   grid = grid_of(owners)
-  draft = strict_draft(grid.rows, grid.items.size, policy)
-  searched = settle(owners, proposal_of(draft, grid), policy, :strict)
-  strict = or_exact_fit(searched, owners, policy)
-  proof beats_no_bundles(strict, owners, policy)
-  proof valid_plan_is_updatable(strict, owners, policy, :strict)
-  if mode is :strict { return strict }
-
-  // Lenient mode allows the strict plan too, so that stands unless this one is as good.
-  proposal = proposal_of(lenient_draft(draft, grid.items.size), grid)
-  lenient = settle(owners, proposal, policy, :lenient)
+  found = found_from(strict_draft(grid.rows, grid.items.size, policy), owners, grid, policy, mode)
+  best = if policy.has_limits() {
+    // A search may pass through larger plans on its way to a small one, and a limit blocks that.
+    unlimited_policy = policy.without_limits()
+    draft = strict_draft(grid.rows, grid.items.size, unlimited_policy)
+    unlimited = found_from(draft, owners, grid, unlimited_policy, mode)
+    found.or_unlimited(draft, unlimited, owners, grid, policy, mode)
+  } else {
+    found.plan
+  }
 
   // The prover can find this by itself, but slowly, and each caller's program proves it again.
-  proof valid_plan_is_updatable(lenient, owners, policy, :lenient)
-  if is_good_enough(lenient, strict.total_charge, owners, policy) { lenient } else { strict }
+  proof valid_plan_is_updatable(best, owners, policy, mode)
+  best
 }
 
 // Allowing items to be withheld never makes a plan cost more.

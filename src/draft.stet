@@ -2,7 +2,9 @@
 // each bundle's saving up to date.
 import bitset { BitSet }
 import random
-import ./choice { Choice, choose_greedily, choose_strictly, choose_thoroughly, max_combined }
+import ./choice {
+  Choice, choose_greedily, choose_strictly, choose_thoroughly, max_combined, needed_picks,
+}
 import ./grid { Row }
 import ./rationing { Chooser }
 import ./terms { Mode, Policy }
@@ -44,10 +46,17 @@ pub fn Draft.new(rows: [Row], policy: Policy, mode: Mode) -> Draft {
   Draft { rows, policy, mode, choices, exceptions: rows.sum(row => row.weight * row.items.count()) }
 }
 
-// Returns the draft in lenient mode, on another policy that rations grants too. Each row carries on
-// from its picks, which it might not find again by itself.
+// Returns the draft in lenient mode, on a policy that rations grants if its own does. Each row
+// carries on from its picks, which it might not find again by itself.
 pub fn Draft.made_lenient(take self, policy: Policy) -> Draft {
+  has_spare_picks = policy.rations_grants() and not @policy.rations_grants()
   (@policy, @mode, @is_finishing) = (policy, :lenient, false)
+  if has_spare_picks {
+    for at in 0..@rows.size {
+      @choose_again(at, needed_picks(@rows[at].items, @bundles, @choices[at].picks))
+    }
+  }
+
   for slot in @slots() { @offer(slot) }
   self
 }

@@ -169,6 +169,12 @@ fn Plan.without_surplus(
   }
 }
 
+pub fn Plan.is_within_limits(self, policy: Policy) -> Bool {
+  claim result == @keeps_limits(policy)
+
+  @find_over_limit(policy) is none
+}
+
 fn Plan.find_over_limit(self, policy: Policy) -> Surplus<Owner>? {
   claim (result is none) == @keeps_limits(policy)
   claim if result is some(surplus) { @has(surplus) }

@@ -53,8 +53,7 @@ fn tight_draft(take searched: Draft, start: Start) -> Draft {
 
   if exact.is_exact() and not exact.promises_best_use() { return exact }
 
-  var lenient = exact.made_lenient(policy)
-  lenient.finish()
+  lenient = used_leniently(exact, policy)
   if lenient.is_exact() { return lenient }
 
   // With a bundle for each item and no others, no exception could tempt anyone. So that's the
@@ -72,6 +71,13 @@ fn tight_draft(take searched: Draft, start: Start) -> Draft {
 
   rebuilt.finish()
   if rebuilt.is_exact() { rebuilt } else { plain }
+}
+
+// Lets a strict draft's owners take any cheaper combinations that lenient mode allows.
+pub fn used_leniently(take strict: Draft, policy: Policy) -> Draft {
+  var draft = strict.made_lenient(policy)
+  draft.finish()
+  draft
 }
 
 // Starts from no bundles too. Lenient mode allows every strict plan, so if that doesn't catch up

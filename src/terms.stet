@@ -83,7 +83,13 @@ pub fn Policy.net_saving(self, exceptions_saved: Int) -> i128 {
 // Returns whether an owner may have to go without a bundle that would save them an exception.
 pub fn Policy.rations_grants(self) -> Bool { @per_grant > 0 or @max_per_owner < no_limit }
 
-pub fn Policy.has_settings(self) -> Bool { @rations_grants() or @max_bundles < no_limit }
+pub fn Policy.has_limits(self) -> Bool { @max_per_owner < no_limit or @max_bundles < no_limit }
+
+pub fn Policy.without_limits(self) -> Policy {
+  Policy { ..self, max_per_owner: no_limit, max_bundles: no_limit }
+}
+
+pub fn Policy.has_settings(self) -> Bool { @per_grant > 0 or @has_limits() }
 
 // Returns whether a bundle and a grant together cost less than an exception.
 pub fn Policy.favors_exact_fit(self) -> Bool {

@@ -1,19 +1,43 @@
 // `find` mends or replaces a poor proposal, which would hide a fault in the search. It would also
 // void the promises about combinations, which only the search keeps. So these tests look at the
 // proposal itself.
-import bundles { Charges, Mode }
-import /src/grid { grid_of }
-import /src/search { lenient_draft, proposal_of, strict_draft }
+import bundles { Charges, Mode, Plan, Settings }
+import /src/draft { Draft }
+import /src/found { found_from }
+import /src/grid { Grid, grid_of }
+import /src/search { lenient_draft, proposal_of, strict_draft, used_leniently }
 import /src/terms { Policy }
 import ./problems { Problem, crowded_problem, random_problem, tight_problem }
 
-fn expect_proposal_to_stand(problem: Problem) {
-  grid = grid_of(problem.owners())
-  strict = strict_draft(grid.rows, grid.items.size, Policy.of(problem.charges, problem.settings))
-  draft = if problem.mode is :strict { strict } else { lenient_draft(strict, grid.items.size) }
-  plan = problem.solve()
+fn expect_to_stand(draft: Draft, grid: Grid<u8>, plan: Plan<Int, u8>) {
   expect plan.bundles == proposal_of(draft, grid).bundles
   expect plan.total_charge <= draft.charge()
+}
+
+// With limits there are two searches. Each one's proposal has to stand, and `find` returns one of
+// them, or in lenient mode what it makes of the strict one that had no limits.
+fn expect_proposal_to_stand(problem: Problem) {
+  Problem { charges, mode, settings, .. } = problem
+  owners = problem.owners()
+  grid = grid_of(owners)
+  policy = Policy.of(charges, settings)
+  strict = strict_draft(grid.rows, grid.items.size, policy)
+  draft = if mode is :strict { strict } else { lenient_draft(strict, grid.items.size) }
+  plan = problem.solve()
+  if not policy.has_limits() { return expect_to_stand(draft, grid, plan) }
+
+  own = found_from(strict, owners, grid, policy, mode).plan
+  expect_to_stand(draft, grid, own)
+  if plan == own { return }
+
+  expect plan.total_charge < own.total_charge
+  unlimited = Problem { ..problem, settings: Settings { per_grant: settings.per_grant } }
+  expect_proposal_to_stand(unlimited)
+  if plan == unlimited.solve() { return }
+
+  expect mode is :lenient
+  start = strict_draft(grid.rows, grid.items.size, Policy.of(charges, unlimited.settings))
+  expect_to_stand(used_leniently(start, policy), grid, plan)
 }
 
 test "the search's proposal stands" (seed: u32, mode: Mode) {

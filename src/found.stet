@@ -1,0 +1,107 @@
+// Makes plans of the search's drafts, and chooses among them.
+import ./draft { Draft }
+import ./grid { Grid }
+import ./obvious { is_good_enough, or_exact_fit, rivals_obvious_fits }
+import ./plan { Plan, beats_no_bundles, settle }
+import ./search { lenient_draft, proposal_of, used_leniently }
+import ./terms { Mode, Policy }
+
+// `plan` is for the mode that was asked for. A lenient search finds the strict one on its way.
+pub data Found<Owner: Key + Copy, Item: Key + Copy> {
+  plan: Plan<Owner, Item>,
+  strict: Plan<Owner, Item>,
+}
+
+// Carries on from a strict draft.
+pub fn found_from<Owner: Key + Copy, Item: Key + Copy + Owned>(
+  draft: Draft,
+  owners: Map<Owner, Set<Item>>,
+  grid: Grid<Item>,
+  policy: Policy,
+  mode: Mode,
+) -> Found<Owner, Item> {
+  from owners
+  claim is_finished(result.plan, owners, policy, mode)
+  claim is_finished(result.strict, owners, policy, :strict)
+
+  searched = settle(owners, proposal_of(draft, grid), policy, :strict)
+  strict = or_exact_fit(searched, owners, policy)
+  proof beats_no_bundles(strict, owners, policy)
+  plan = match mode {
+    :strict => strict
+    :lenient => lenient_plan(lenient_draft(draft, grid.items.size), strict, owners, grid, policy)
+  }
+
+  Found { plan, strict }
+}
+
+// Lenient mode allows the strict plan too, so that stands unless the draft is as good.
+fn lenient_plan<Owner: Key + Copy, Item: Key + Copy + Owned>(
+  draft: Draft,
+  strict: Plan<Owner, Item>,
+  owners: Map<Owner, Set<Item>>,
+  grid: Grid<Item>,
+  policy: Policy,
+) -> Plan<Owner, Item> {
+  from strict, owners
+  proved require is_finished(strict, owners, policy, :strict)
+  claim is_finished(result, owners, policy, :lenient) and result.total_charge <= strict.total_charge
+
+  lenient = settle(owners, proposal_of(draft, grid), policy, :lenient)
+  if is_good_enough(lenient, strict.total_charge, owners, policy) { lenient } else { strict }
+}
+
+// Returns the plan, unless a search with no limits found a cheaper one that keeps them anyway.
+pub fn Found.or_unlimited<Owner: Key + Copy, Item: Key + Copy + Owned>(
+  self,
+  take unlimited_draft: Draft,
+  unlimited: Found<Owner, Item>,
+  owners: Map<Owner, Set<Item>>,
+  grid: Grid<Item>,
+  policy: Policy,
+  mode: Mode,
+) -> Plan<Owner, Item> {
+  from self, unlimited, owners
+  proved require is_finished(@plan, owners, policy, mode)
+  proved require is_finished(unlimited.plan, owners, policy.without_limits(), mode)
+  proved require is_finished(unlimited.strict, owners, policy.without_limits(), :strict)
+  claim is_finished(result, owners, policy, mode)
+
+  proof limits_only_ask_to_be_kept(unlimited.plan, owners, policy, mode)
+  proof limits_only_ask_to_be_kept(unlimited.strict, owners, policy, :strict)
+  if beats(unlimited.plan, @plan, policy) { return unlimited.plan }
+  if mode is :strict or not beats(unlimited.strict, @plan, policy) { return @plan }
+
+  // Strict mode would return that plan, so lenient mode has to match it.
+  lenient_plan(used_leniently(unlimited_draft, policy), unlimited.strict, owners, grid, policy)
+}
+
+fn beats<Owner: Key + Copy, Item: Key + Copy>(
+  plan: Plan<Owner, Item>,
+  other: Plan<Owner, Item>,
+  policy: Policy,
+) -> Bool {
+  plan.total_charge < other.total_charge and plan.is_within_limits(policy)
+}
+
+// The plan keeps every rule on a fresh search that can be judged by itself.
+pub spec fn is_finished<Owner: Key + Copy, Item: Key + Copy>(
+  plan: Plan<Owner, Item>,
+  owners: Map<Owner, Set<Item>>,
+  policy: Policy,
+  mode: Mode,
+) -> Bool {
+  plan.is_valid(owners, policy, mode)
+    and plan.total_charge <= policy.per_exception * owners.values().sum(items => items.size)
+    and rivals_obvious_fits(plan, owners, policy)
+}
+
+proof fn limits_only_ask_to_be_kept<Owner: Key + Copy, Item: Key + Copy>(
+  plan: Plan<Owner, Item>,
+  owners: Map<Owner, Set<Item>>,
+  policy: Policy,
+  mode: Mode,
+) {
+  require is_finished(plan, owners, policy.without_limits(), mode)
+  claim if plan.keeps_limits(policy) { is_finished(plan, owners, policy, mode) }
+}
