@@ -6,7 +6,7 @@ import ./choice {
   Choice, choose_greedily, choose_strictly, choose_thoroughly, max_combined, needed_picks,
 }
 import ./grid { Row }
-import ./rationing { Chooser }
+import ./rationing { Chooser, step_size }
 import ./terms { Mode, Policy }
 
 // In lenient mode, or where grants are rationed, a row chooses thoroughly while there are only a
@@ -19,6 +19,10 @@ const least_gain = 200
 
 // For the same reason, a step there tries at most this many rows or bundles.
 const max_sample = 400
+
+// Where grants are rationed, a bundle is slow to change if its owners would compare this many words
+// of bits between them, at each step of choosing again.
+const slow_step = 200_000
 
 pub type Rank = (i128, Size, Size)
 
@@ -236,6 +240,23 @@ pub fn Draft.rank(self) -> Rank {
 pub fn Draft.has_gained(self, before: Rank) -> Bool {
   if @rank() >= before { return false }
   not @is_constrained() or before.0 - @charge() >= before.0 / least_gain
+}
+
+// Returns the slots whose bundles are slow to change. Without one, a row may need a pick for each
+// item.
+pub fn Draft.slow_slots(self) -> BitSet {
+  var option_counts = List.filled(@rows.size, 0), steps = List.filled(@bundles.size, i128(0))
+  for users in @users {
+    for row in users.iter() { option_counts[row] += 1 }
+  }
+
+  for at, choice in @choices {
+    (items, options) = (@rows[at].items, option_counts[at])
+    step = step_size(min(min(options, items.count()), @policy.max_per_owner), options, items)
+    for pick in choice.picks { steps[pick] += step }
+  }
+
+  BitSet.of(@slots().filter(slot => steps[slot] > slow_step))
 }
 
 // Returns the rows or bundles that a step should try. A sample changes with the draft, but is the

@@ -149,3 +149,13 @@ test "removing one bundle can make an earlier one replaceable" {
   draft.finish()
   expect words_of(draft.bundles) == ["abqxyz", "cdrxyz"]
 }
+
+test "a bundle is slow to change if one of its owners could use hundreds of others" {
+  own = List.filled_by(300, at => BitSet.of([2 * at, 2 * at + 1]))
+  everything = BitSet.of(List.filled_by(600, at => at))
+  rows = (own + [everything]).map(items => Row { items, weight: 1 })
+  per_grant = each(0, 1)
+  var draft = Draft.new(rows, Policy { ..policy, per_grant }, :strict)
+  for bundle in [everything] + own { draft.add(bundle) }
+  expect draft.slow_slots().list() == if per_grant == 0 { List<Size>() } else { [0] }
+}

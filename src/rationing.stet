@@ -3,7 +3,13 @@
 import bitset { BitSet }
 import ./bits { difference, intersection }
 import ./choice { Choice, cheapest_combination }
+import ./picker { Picker }
 import ./terms { Mode, Policy }
+
+// A Picker takes over from an owner who has more than a few picks, if a step would compare more
+// words of bits than this.
+const max_step = 50_000
+const few_picks = 8
 
 // An owner of `items`, who's choosing among `bundles`.
 pub data Chooser { items: read BitSet, bundles: [BitSet], policy: Policy, mode: Mode }
@@ -26,9 +32,37 @@ fn Chooser.may_get(self, bundle: BitSet) -> Bool {
 // Starts from the `previous` picks, and takes one option after another while that's cheaper, in
 // place of any picks that it makes needless. The choice is within the limit, and each pick pays.
 pub fn Chooser.choose(self, previous: [Size], options: [Size]) -> Choice {
-  var choice = @pruned(previous.filter(pick => @may_get(@bundles[pick])))
-  while @improved(choice, options) is some(better) { choice = better }
+  picks = previous.filter(pick => @may_get(@bundles[pick]))
+  if is_too_wide(picks.size, options.size, @items) { return @choose_widely(picks, options) }
+
+  var choice = @pruned(picks)
+  while @improved(choice, options) is some(better) {
+    if is_too_wide(better.picks.size, options.size, @items) {
+      return @choose_widely(better.picks, options)
+    }
+
+    choice = better
+  }
+
   choice
+}
+
+fn is_too_wide(picks: Size, options: Size, items: BitSet) -> Bool {
+  picks > few_picks and step_size(picks, options, items) > max_step
+}
+
+// Returns about how many words of bits a step compares.
+pub fn step_size(picks: Size, options: Size, items: BitSet) -> i128 {
+  i128(picks) * options * items.key().size
+}
+
+fn Chooser.choose_widely(self, picks: [Size], options: [Size]) -> Choice {
+  picked = BitSet.of(picks)
+  all = picks + options.filter(option => not picked.has(option))
+  lists = all.map(at => @bundles[at].list())
+  var picker = Picker.new(@items, lists, List.filled_by(picks.size, at => at), @policy)
+  picker.improve()
+  Choice.of(@items, @bundles, picker.picks.map(pick => all[pick]))
 }
 
 // Finds the cheapest choice, if at most 12 of the bundles hold any of the owner's items.

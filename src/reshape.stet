@@ -26,16 +26,30 @@ fn best_fit(draft: Draft, slot: Size) -> BitSet? {
 }
 
 // Replaces two bundles with one, where they have much the same owners or much the same items.
+// Others are tried too, as long shots, unless either is slow to change.
 pub fn merge_bundles(edit draft: Draft) {
+  slow = draft.slow_slots()
   for slot in draft.sample_of(draft.slots()) {
-    if usual_companion(draft, slot) is some(other) {
+    if usual_companion(draft, slot) is some(other)
+        and (not (slow.has(slot) or slow.has(other)) or share_most_owners(draft, slot, other)) {
       merge(edit draft, slot, other, union(draft.bundles[slot], draft.bundles[other]))
     }
 
-    if most_alike(draft, slot) is some(other) {
+    if most_alike(draft, slot) is some(other)
+        and (not (slow.has(slot) or slow.has(other)) or share_most_items(draft, slot, other)) {
       merge(edit draft, slot, other, intersection(draft.bundles[slot], draft.bundles[other]))
     }
   }
+}
+
+fn share_most_owners(draft: Draft, slot: Size, other: Size) -> Bool {
+  both = draft.choices.count(choice => choice.picks.has(slot) and choice.picks.has(other))
+  2 * both > draft.choices.count(choice => choice.picks.has(slot) or choice.picks.has(other))
+}
+
+fn share_most_items(draft: Draft, slot: Size, other: Size) -> Bool {
+  (one, another) = (draft.bundles[slot], draft.bundles[other])
+  2 * one.count_shared(another) > union(one, another).count()
 }
 
 fn merge(edit draft: Draft, slot: Size, other: Size, merged: BitSet) {

@@ -1,0 +1,133 @@
+// Chooses for an owner who has very many picks, such as an administrator. A Chooser compares every
+// option with every pick, at each step. Here a step only looks at the items of the bundles that
+// come and go, and takes any option that helps instead of the best one.
+import bitset { BitSet }
+import ./terms { Policy }
+
+// How many picks hold an item, and the sum of their positions. If there's one, that's its position.
+type Suppliers { count: Int = 0, sum: Int = 0 }
+
+pub type Picker {
+  wanted: BitSet,
+  // The items of each bundle that the owner may get.
+  options: List<List<Size>>,
+  policy: Policy,
+  // Positions in `options`.
+  pub readonly picks: List<Size> = [],
+  is_picked: List<Bool>,
+  // For each option that's picked, how many more exceptions there would be without it.
+  savings: List<Int>,
+  suppliers: List<Suppliers>,
+  // How many more exceptions there would be with no picks.
+  saved: Int = 0,
+}
+
+pub fn Picker.new(
+  take wanted: BitSet,
+  take options: List<List<Size>>,
+  picks: [Size],
+  policy: Policy,
+) -> Picker {
+  last_item = options.filter_map(items => items.max()).max() else 0
+  var picker = Picker {
+    wanted,
+    policy,
+    is_picked: List.filled(options.size, false),
+    savings: List.filled(options.size, 0),
+    suppliers: List.filled(last_item + 1, Suppliers {}),
+    options,
+  }
+
+  for pick in picks { picker.add(pick) }
+  picker
+}
+
+// Returns what the owner's grants cost, less the exceptions that they save.
+fn Picker.charge(self) -> i128 {
+  @policy.total(0, @picks.size, 0) - i128(@policy.per_exception) * @saved
+}
+
+// Supplying an item saves an exception if the owner has it, and otherwise makes one.
+fn Picker.value_of(self, item: Size) -> Int {
+  if @wanted.has(item) { 1 } else { -1 }
+}
+
+fn Picker.add(edit self, option: Size) {
+  for item in @options[option] {
+    Suppliers { count, sum } = @suppliers[item]
+    if count == 0 { @savings[option] += @value_of(item) }
+    if count == 1 { @savings[sum] -= @value_of(item) }
+    @suppliers[item] = Suppliers { count: count + 1, sum: sum + option }
+  }
+
+  @saved += @savings[option]
+  @is_picked[option] = true
+  @picks.push(option)
+}
+
+fn Picker.remove(edit self, pick: Size) {
+  for item in @options[pick] {
+    Suppliers { count, sum } = @suppliers[item]
+    if count == 2 { @savings[sum - pick] += @value_of(item) }
+    @suppliers[item] = Suppliers { count: count - 1, sum: sum - pick }
+  }
+
+  @saved -= replace(edit @savings[pick], 0)
+  @is_picked[pick] = false
+  _ = @picks.swap_remove(@picks.find_last_where(each => each == pick) else panic("it's picked"))
+}
+
+fn Picker.pays(self, pick: Size) -> Bool { @policy.is_worth_a_grant(@savings[pick]) }
+
+// Drops the weakest pick while it doesn't pay, or there are too many.
+fn Picker.prune(edit self) {
+  claim @picks.size <= @policy.max_per_owner
+
+  while @picks.min_by(pick => @savings[pick]) is some(weakest) {
+    if @pays(weakest) and @picks.size <= @policy.max_per_owner { return }
+    @remove(weakest)
+  }
+}
+
+// Takes an option in place of any picks that then have to go, if that's cheaper.
+fn Picker.try_adding(edit self, option: Size) {
+  var rivals = List<Size>(), dropped = List<Size>()
+  for item in @options[option] {
+    if @suppliers[item].count == 1 { rivals.push(@suppliers[item].sum) }
+  }
+
+  before = @charge()
+  @add(option)
+  for rival in rivals {
+    if @is_picked[rival] and not @pays(rival) {
+      @remove(rival)
+      dropped.push(rival)
+    }
+  }
+
+  if @picks.size > @policy.max_per_owner {
+    weakest = @picks.min_by(pick => @savings[pick]) else panic("there's a new pick")
+    @remove(weakest)
+    dropped.push(weakest)
+  }
+
+  if @charge() < before { return }
+  for pick in dropped { @add(pick) }
+  @remove(option)
+}
+
+// Tries each option in turn, until none helps. Then each pick pays, and they're within the limit.
+pub fn Picker.improve(edit self) {
+  claim @picks.size <= @policy.max_per_owner
+
+  @prune()
+  loop {
+    before = @charge()
+    for option in 0..@options.size {
+      if not @is_picked[option] { @try_adding(option) }
+    }
+
+    @prune()
+    if @charge() == before { return }
+  }
+}

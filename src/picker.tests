@@ -1,0 +1,52 @@
+import random
+import ./choice { Choice }
+import ./letters { bits_of, words_of }
+
+// Returns the bundles that an owner ends up with, who starts from these picks.
+fn improved(items: Str, words: [Str], picks: [Size], policy: Policy) -> List<Text> {
+  bundles = words.map(word => bits_of(word))
+  var picker = Picker.new(bits_of(items), bundles.map(bundle => bundle.list()), picks, policy)
+  picker.improve()
+  words_of(picker.picks.map(pick => bundles[pick]))
+}
+
+const charged = Policy { per_bundle: 0, per_grant: 1, per_exception: 1 }
+
+test "one bundle takes the place of two, to save a grant" {
+  expect improved("abcd", ["ab", "cd", "abcd"], [0, 1], charged) == ["abcd"]
+}
+
+test "picks stand if another combination only ties with them" {
+  expect improved("abcd", ["ab", "cd", "ac", "bd"], [2, 3], charged) == ["ac", "bd"]
+}
+
+test "an owner at the limit swaps their weakest pick for a better one" {
+  two_each = Policy { per_bundle: 0, per_exception: 1, max_per_owner: 2 }
+  expect improved("abcdefghi", ["abc", "de", "fghiz"], [0, 1], two_each) == ["abc", "fghiz"]
+}
+
+test "every pick pays, no other would, and the savings match a recount" (seed: u32) {
+  var rng = random.new(seed)
+  wanted = BitSet.of_words([rng.next() | rng.next()])
+  bundles = List.filled_by(40, _ => BitSet.of_words([rng.next() & rng.next() & rng.next()]))
+  policy = Policy {
+    per_bundle: 0,
+    per_grant: each(0, 3),
+    per_exception: 2,
+    max_per_owner: each(0, 3, 40),
+  }
+
+  start = List.filled_by(40, at => Size(at)).filter(_ => rng.chance(0.1))
+  var picker = Picker.new(wanted, bundles.map(bundle => bundle.list()), start, policy)
+  picker.improve()
+
+  choice = Choice.of(wanted, bundles, picker.picks)
+  expect choice.savings == picker.picks.map(pick => picker.savings[pick])
+  expect choice.exceptions == wanted.count() - picker.saved
+  expect choice.savings.all(saving => 2 * saving > policy.per_grant)
+  expect choice.picks.size == policy.max_per_owner
+    or bundles.all(bundle => 2 * choice.gain_from(bundle) <= policy.per_grant)
+  expect choice.picks.size <= policy.max_per_owner
+  expect start.size > policy.max_per_owner
+    or choice.charge(policy) <= Choice.of(wanted, bundles, start).charge(policy)
+}
