@@ -1,7 +1,7 @@
 // Times updates to plans for thousands of owners, in the built package.
 import bundles { Assignment, Charges, Mode, Plan, Settings }
 import /bench/planted { Recipe, plant }
-import ./tables { Failed }
+import ./tables { Failed, share_of, sparse_table }
 
 fn check(name: Str, problem: Str, is_fine: Bool) {
   if not is_fine { fail Failed { name, problem } }
@@ -32,12 +32,60 @@ fn add_a_hundred(owners: Size, mode: Mode) {
   })
 
   check(name, "an owner is missing", last.assignments.keys() == table.keys())
+  check_that_others_stay(name, first, last)
+}
+
+fn check_that_others_stay(name: Str, first: Plan<Int, Int>, last: Plan<Int, Int>) {
   check(name, "the bundles changed", last.bundles == first.bundles)
   check(
     name,
     "an owner changed",
     first.assignments.all((owner, given) => last.assignments[owner] == given),
   )
+}
+
+const usual = Charges { per_bundle: 3, per_exception: 1 }
+const charged = Settings { per_grant: 1 }
+
+// A search takes minutes to find this plan for 5,000 owners who have little in common.
+fn bundle_each(table: Map<Int, Set<Int>>, charges: Charges, settings: Settings) -> Plan<Int, Int> {
+  assignments = Map.of_pairs(table.map((owner, _) => {
+    (owner, Assignment<Int> { bundles: [Size(owner)], added: Set(), withheld: Set() })
+  }))
+
+  total_charge = charges.total(table.size, 0) + settings.per_grant * table.size
+  Plan { bundles: table.values(), assignments, total_charge }
+}
+
+// `totals` has what it came to for all of the items and for 80%, when the choice took far longer.
+fn add_an_administrator(
+  table: Map<Int, Set<Int>>,
+  plan: Plan<Int, Int>,
+  mode: Mode,
+  totals: [Int; 2],
+) {
+  for at, percent in [100, 80] {
+    name = "an owner of {percent}% on top of {table.size}, {mode.name}"
+    items = share_of(table, percent)
+    joined = timed(name, 1s, () => plan.updated(-1, items, usual, mode, charged))
+    check(name, "the total is {joined.total_charge}", 100 * joined.total_charge <= 105 * totals[at])
+    check_that_others_stay(name, plan, joined)
+  }
+}
+
+fn add_administrators() {
+  table = sparse_table(3000, 7000)
+  plan = bundles.find(table, usual, :strict, charged)
+  check(
+    "3000 owners",
+    "the plan isn't a bundle each",
+    plan.bundles.size == 3000 and plan.total_charge == 12_000,
+  )
+  add_an_administrator(table, plan, :strict, [13_395, 15_368])
+
+  larger = sparse_table(5000, 10_000)
+  add_an_administrator(larger, bundle_each(larger, usual, charged), :strict, [21_976, 24_726])
+  add_an_administrator(larger, bundle_each(larger, usual, charged), :lenient, [21_976, 22_772])
 }
 
 // Each team has a bundle of three items, and the first two owners have every bundle. The bundles
@@ -74,4 +122,5 @@ fn main() {
   }
 
   add_a_hundred(5000, :strict)
+  add_administrators()
 }
