@@ -1,20 +1,8 @@
 // Times updates to plans for thousands of owners, in the built package.
 import bundles { Assignment, Charges, Mode, Plan, Settings }
 import /bench/planted { Recipe, plant }
-import ./tables { Failed, share_of, sparse_table }
-
-fn check(name: Str, problem: Str, is_fine: Bool) {
-  if not is_fine { fail Failed { name, problem } }
-}
-
-fn timed(name: Str, limit: Duration, work: fn() -> Plan<Int, Int>) -> Plan<Int, Int> {
-  start = Clock.monotonic()
-  plan = work()
-  elapsed = Clock.monotonic() - start
-  Console.print("{name}: {elapsed.ms()} ms")
-  check(name, "it took {elapsed}", elapsed < limit)
-  plan
-}
+import ./plans { bundle_each, check, timed }
+import ./tables { share_of, sparse_table }
 
 fn add_a_hundred(owners: Size, mode: Mode) {
   name = "100 more on top of {owners}, {mode.name}"
@@ -46,16 +34,6 @@ fn check_that_others_stay(name: Str, first: Plan<Int, Int>, last: Plan<Int, Int>
 
 const usual = Charges { per_bundle: 3, per_exception: 1 }
 const charged = Settings { per_grant: 1 }
-
-// A search takes minutes to find this plan for 5,000 owners who have little in common.
-fn bundle_each(table: Map<Int, Set<Int>>, charges: Charges, settings: Settings) -> Plan<Int, Int> {
-  assignments = Map.of_pairs(table.map((owner, _) => {
-    (owner, Assignment<Int> { bundles: [Size(owner)], added: Set(), withheld: Set() })
-  }))
-
-  total_charge = charges.total(table.size, 0) + settings.per_grant * table.size
-  Plan { bundles: table.values(), assignments, total_charge }
-}
 
 // `totals` has what it came to for all of the items and for 80%, when the choice took far longer.
 fn add_an_administrator(
