@@ -1,4 +1,5 @@
 // What one owner gets.
+import ./catalog { Catalog }
 import ./terms { Mode, Policy }
 
 part proofs/assignment, proofs/revoking
@@ -56,14 +57,20 @@ pub fn assign<Item: Key + Copy>(
 pub fn Assignment.exception_count(self) -> Size { @added.size + @withheld.size }
 
 // Returns how many more exceptions this owner would need without one of the plan's bundles.
-internal fn Assignment.exceptions_saved_by(self, bundle: Size, bundles: [Set<Item>]) -> Int {
-  claim result == @saving_from(bundle, bundles)
+internal fn Assignment.exceptions_saved_by(
+  self,
+  bundle: Size,
+  bundles: [Set<Item>],
+  catalog: Catalog<Item> = Catalog.empty(),
+) -> Int {
+  proved require catalog.describes(bundles)
+  claim if catalog.is_empty() or @is_in_order() { result == @saving_from(bundle, bundles) }
 
   if not @bundles.has(bundle) { return 0 }
 
   var saved = 0
   for item in bundles[bundle] {
-    if @bundles.any(other => other != bundle and bundles[other].has(item)) { continue }
+    if catalog.others_hold(item, @bundles, bundle, bundles) { continue }
     saved += if @withheld.has(item) { -1 } else { 1 }
   }
 
@@ -117,15 +124,20 @@ internal fn Assignment.has_just(self, items: Set<Item>, bundles: [Set<Item>]) ->
 
 // Takes one of the owner's bundles away, and makes up for it with exceptions. Unlike `without`, it
 // only looks at that bundle's items.
-internal fn Assignment.revoke(edit self, bundle: Size, bundles: [Set<Item>]) {
+internal fn Assignment.revoke(
+  edit self,
+  bundle: Size,
+  bundles: [Set<Item>],
+  catalog: Catalog<Item>,
+) {
   from bundles
-  proved require @bundles.has(bundle)
+  proved require @bundles.has(bundle) and catalog.describes(bundles)
   claim not @bundles.has(bundle) and @bundles.size < old @bundles.size
   claim if (old self).is_tidy(bundles) { @narrows(old self, bundles) }
 
   spec before = self
   @bundles = @bundles.filter(at => at != bundle)
-  lost = @lacking(bundles[bundle], bundles)
+  lost = @lacking(bundle, bundles, catalog)
   @added.add_all(lost.difference(@withheld))
   @withheld.remove_all(lost)
   prove if before.is_tidy(bundles) { @narrows(before, bundles) } by {
@@ -133,29 +145,63 @@ internal fn Assignment.revoke(edit self, bundle: Size, bundles: [Set<Item>]) {
   }
 }
 
-// Returns those of the items that none of the owner's bundles holds.
-fn Assignment.lacking(self, items: Set<Item>, bundles: [Set<Item>]) -> Set<Item> {
-  claim every item: Item {
-    result.has(item) == (items.has(item) and not supplies(bundles, @bundles, item))
+// Returns those of a bundle's items that none of the owner's bundles holds.
+fn Assignment.lacking(
+  self,
+  bundle: Size,
+  bundles: [Set<Item>],
+  catalog: Catalog<Item>,
+) -> Set<Item> {
+  from bundles
+  proved require not @bundles.has(bundle) and catalog.describes(bundles)
+  claim if @is_in_order() {
+    every item: Item {
+      result.has(item) == (bundles[bundle].has(item) and not supplies(bundles, @bundles, item))
+    }
   }
 
-  items.filter(item => not @bundles.any(at => bundles[at].has(item)))
+  bundles[bundle].filter(item => not catalog.others_hold(item, @bundles, bundle, bundles))
 }
 
 // Grants go one at a time, since losing one changes what the others save.
-internal fn Assignment.revoke_unpaid(edit self, bundles: [Set<Item>], policy: Policy) {
+internal fn Assignment.revoke_unpaid(
+  edit self,
+  bundles: [Set<Item>],
+  catalog: Catalog<Item>,
+  policy: Policy,
+) {
   from bundles
-  claim @has_only_paying_grants(bundles, policy)
-  claim if (old self).is_tidy(bundles) { @narrows(old self, bundles) }
+  proved require catalog.describes(bundles)
+  claim if (old self).is_tidy(bundles) {
+    @narrows(old self, bundles) and @has_only_paying_grants(bundles, policy)
+  }
 
   loop {
     decreases @bundles.size
 
-    unpaid = @bundles.find_where(
-      at => not policy.is_worth_a_grant(@exceptions_saved_by(at, bundles))
-    ) else return
-    @revoke(@bundles[unpaid], bundles)
+    first = @bundles.find_where(at => not @gains_by(at, bundles, catalog, policy)) else return
+    later = copy @bundles[first + 1..]
+    @revoke(@bundles[first], bundles, catalog)
+
+    // Starting again after each one would be too slow for thousands.
+    for at in later {
+      if @bundles.has(at) and not @gains_by(at, bundles, catalog, policy) {
+        @revoke(at, bundles, catalog)
+      }
+    }
   }
+}
+
+fn Assignment.gains_by(
+  self,
+  bundle: Size,
+  bundles: [Set<Item>],
+  catalog: Catalog<Item>,
+  policy: Policy,
+) -> Bool {
+  proved require catalog.describes(bundles)
+
+  policy.is_worth_a_grant(@exceptions_saved_by(bundle, bundles, catalog))
 }
 
 // Moves the owner's bundles to their positions in `kept`, which lists those that stay in the plan.

@@ -1,6 +1,7 @@
 // Chooses one owner's bundles from those of a finished plan, without a search.
 import bitset { BitSet }
-import ./choice { Choice, topped_up }
+import ./choice { Choice, max_combined, topped_up }
+import ./picker { Picker }
 import ./rationing { Chooser }
 import ./terms { Mode, Policy }
 
@@ -17,22 +18,69 @@ pub fn cheapest_picks<Item: Key + Copy + Owned>(
 ) -> List<Size> {
   claim result.size <= policy.max_per_owner and every pick in result { offered.has(pick) }
 
-  // The chooser only sees the bundles that could help, and picks by position among those.
-  allowed = offered.filter(at => {
+  menu = Menu.of(items, bundles, offered, policy, mode)
+  menu.cheapest(menu.options_among(previous)).map(pick => menu.positions[pick])
+}
+
+// A Picker chooses alone if a Chooser's step could compare more words of bits than this.
+const max_step = 2_000_000
+
+// The bundles that could help an owner. Their items are numbered, and picks are by position here.
+type Menu {
+  // Where each option is in the plan.
+  positions: List<Size>,
+  options: List<List<Size>>,
+  wanted: BitSet,
+  item_count: Size,
+  policy: Policy,
+  mode: Mode,
+}
+
+fn Menu.of<Item: Key + Copy + Owned>(
+  items: Set<Item>,
+  bundles: [Set<Item>],
+  offered: [Size],
+  policy: Policy,
+  mode: Mode,
+) -> Menu {
+  positions = offered.filter(at => {
     bundles[at].has_any(items) and (mode is :lenient or items.has_all(bundles[at]))
   })
 
   var numbers = Set<Item>()
-  wanted = bits_of(items, edit numbers)
-  bits = allowed.map(at => bits_of(bundles[at], edit numbers))
-  chooser = Chooser { items: wanted, bundles: bits, policy, mode }
+  wanted = BitSet.of(numbers_of(items, edit numbers))
+  options = positions.map(at => numbers_of(bundles[at], edit numbers))
+  Menu { positions, options, wanted, item_count: numbers.size, policy, mode }
+}
 
-  all = List.filled_by(allowed.size, at => Size(at))
-  options = all.filter(at => chooser.could_use(bits[at]))
-  had = Choice.of(wanted, bits, all.filter(at => previous.has(allowed[at])))
-  standing = chooser.choose(paying_picks(had, policy), [])
-  start = topped_up(wanted, bits, standing.picks, options, policy)
-  chooser.choose_thoroughly(start, options).picks.map(pick => allowed[pick])
+fn Menu.all(self) -> List<Size> { List.filled_by(@options.size, at => Size(at)) }
+
+// Returns the options that are at these positions in the plan.
+fn Menu.options_among(self, positions: [Size]) -> List<Size> {
+  among = BitSet.of(positions)
+  @all().filter(option => among.has(@positions[option]))
+}
+
+fn Menu.is_long(self) -> Bool {
+  picks = min(min(@options.size, @wanted.count()), @policy.max_per_owner)
+  @options.size > max_combined and i128(picks) * @options.size * @item_count.ceil_div(64) > max_step
+}
+
+fn Menu.cheapest(self, previous: [Size]) -> List<Size> {
+  claim result.size <= @policy.max_per_owner
+
+  if @is_long() {
+    var picker = Picker.new(@wanted, @options, previous, @policy)
+    picker.top_up()
+    picker.improve()
+    return picker.picks
+  }
+
+  bits = @options.map(option => BitSet.of(option))
+  chooser = Chooser { items: @wanted, bundles: bits, policy: @policy, mode: @mode }
+  useful = @all().filter(at => chooser.could_use(bits[at]))
+  standing = chooser.choose(paying_picks(Choice.of(@wanted, bits, previous), @policy), [])
+  chooser.choose_thoroughly(topped_up(@wanted, bits, standing.picks, useful, @policy), useful).picks
 }
 
 // The chooser would drop the others one at a time, which is too slow for thousands.
@@ -45,8 +93,8 @@ fn paying_picks(choice: Choice, policy: Policy) -> List<Size> {
   picks
 }
 
-// An item's bit is its position in `numbers`, where it's added if it's new.
-fn bits_of<Item: Key + Copy + Owned>(items: Set<Item>, edit numbers: Set<Item>) -> BitSet {
+// An item's number is its position in `numbers`, where it's added if it's new.
+fn numbers_of<Item: Key + Copy + Owned>(items: Set<Item>, edit numbers: Set<Item>) -> List<Size> {
   numbers.add_all(items)
-  BitSet.of(items.map(item => Size(numbers.position(item) else panic("it was just added"))))
+  items.map(item => Size(numbers.position(item) else panic("it was just added")))
 }

@@ -89,6 +89,24 @@ fn Picker.prune(edit self) {
   }
 }
 
+// Returns how many fewer exceptions there would be with this option too.
+fn Picker.gain_from(self, option: Size) -> Int {
+  @options[option].sum(item => if @suppliers[item].count == 0 { @value_of(item) } else { 0 })
+}
+
+// Adds the option that saves the most, while one pays and there's room.
+pub fn Picker.top_up(edit self) {
+  @prune()
+  var queue = Heap.of(List.filled_by(@options.size, at => (-@gain_from(at), Size(at))), comes_first)
+  while @picks.size < @policy.max_per_owner and queue.pop(comes_first) is some((loss, option)) {
+    gain = @gain_from(option)
+    if not @policy.is_worth_a_grant(gain) { continue }
+    if gain >= -loss { @add(option) } else { queue.push((-gain, option), comes_first) }
+  }
+}
+
+fn comes_first(a: (Int, Size), b: (Int, Size)) -> Bool { a < b }
+
 // Takes an option in place of any picks that then have to go, if that's cheaper.
 fn Picker.try_adding(edit self, option: Size) {
   var rivals = List<Size>(), dropped = List<Size>()

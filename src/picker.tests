@@ -50,3 +50,13 @@ test "every pick pays, no other would, and the savings match a recount" (seed: u
   expect start.size > policy.max_per_owner
     or choice.charge(policy) <= Choice.of(wanted, bundles, start).charge(policy)
 }
+
+test "topping up takes what saves the most first, until nothing pays or there's no room" {
+  words: List<Str> = ["ab", "bcde", "efg", "hi"]
+  bundles = words.map(word => bits_of(word).list())
+  max_per_owner = each(0..=4)
+  var picker = Picker.new(bits_of("abcdefghi"), bundles, [], Policy { ..charged, max_per_owner })
+  picker.top_up()
+  best_first: List<Size> = [1, 2, 3]
+  expect picker.picks == best_first.first_items(max_per_owner)
+}

@@ -2,6 +2,7 @@
 part of plan
 
 import ./assignment { is_ascending, is_cut }
+import ./catalog { Catalog }
 import ./cheapest { cheapest_picks }
 import ./terms { Settings }
 
@@ -40,16 +41,17 @@ pub fn Plan.updated<Owner: Key + Copy, Item: Key + Copy + Owned>(
   policy = Policy.of(charges, settings)
   previous = @bundles_of(owner)
   prove if was_updatable { @is_orderly(kept, policy, mode) }
-  @reassign(owner, items, kept, policy, mode)
+  catalog = @catalog_for(items)
+  @reassign(owner, items, kept, catalog, policy, mode)
 
   // Any other bundle saves at least as much as it did.
-  if previous.all(bundle => @pays(bundle, policy)) {
+  if previous.all(bundle => @pays(bundle, catalog, policy)) {
     proof nothing_is_cut(old self, self, kept, owner)
     prove if was_updatable { @every_bundle_pays(policy) } by {
       other_bundles_still_pay(old self, self, owner, policy)
     }
   } else {
-    @drop_unpaid(owner, items, edit kept, policy, mode)
+    @drop_unpaid(owner, items, edit kept, catalog, policy, mode)
   }
 
   prove if was_updatable { @is_lean(policy, mode) }
@@ -57,6 +59,21 @@ pub fn Plan.updated<Owner: Key + Copy, Item: Key + Copy + Owned>(
   @total_charge = policy.total(@bundles.size, @grant_count(), @exception_count())
   prove if was_updatable { @is_cut_from(old self, kept, owner) }
   self
+}
+
+// Looking through up to this many of an owner's bundles is quicker than making a catalog.
+const few_grants = 64
+
+// An owner gets no more bundles than they have items.
+fn Plan.catalog_for<Owner: Key + Copy, Item: Key + Copy + Owned>(
+  self,
+  items: Set<Item>,
+) -> Catalog<Item> {
+  claim result.describes(@bundles)
+
+  is_needed =
+    items.size > few_grants or @assignments.any((_, given) => given.bundles.size > few_grants)
+  if is_needed { Catalog.of(@bundles) } else { Catalog.empty() }
 }
 
 fn Plan.bundles_of(self, owner: Owner) -> List<Size> {
@@ -71,23 +88,26 @@ fn Plan.reassign<Owner: Key + Copy, Item: Key + Copy + Owned>(
   owner: Owner,
   items: Set<Item>,
   offered: [Size],
+  catalog: Catalog<Item>,
   policy: Policy,
   mode: Mode,
 ) {
   from owner
+  proved require catalog.describes(@bundles)
   claim @lists_owners_of(old self, owner) and @changes_only(owner, old self)
   claim @gives_exactly(owner, items)
   claim if (old self).is_orderly(offered, policy, mode) { @is_orderly(offered, policy, mode) }
 
   picks = cheapest_picks(items, @bundles, offered, @bundles_of(owner), policy, mode)
   var given = assign(items, @bundles, picks, mode)
-  given.revoke_unpaid(@bundles, policy)
+  given.revoke_unpaid(@bundles, catalog, policy)
   @assignments[owner] = given
 }
 
 // Returns whether the bundle's paying grants save more than it costs. It stops as soon as they do,
 // which for most bundles is after a few owners.
-fn Plan.pays(self, bundle: Size, policy: Policy) -> Bool {
+fn Plan.pays(self, bundle: Size, catalog: Catalog<Item>, policy: Policy) -> Bool {
+  proved require catalog.describes(@bundles)
   claim if result and @has_sound_grants(policy) { @worth_of(bundle, policy) > policy.per_bundle }
 
   var worth: i128 = 0
@@ -99,7 +119,7 @@ fn Plan.pays(self, bundle: Size, policy: Policy) -> Bool {
     assignment = @assignments.value_at(at)
     proof worth_of_a_grant(assignment, bundle, @bundles, policy)
     if not assignment.bundles.has(bundle) { continue }
-    worth += max(policy.net_saving(assignment.exceptions_saved_by(bundle, @bundles)), 0)
+    worth += max(policy.net_saving(assignment.exceptions_saved_by(bundle, @bundles, catalog)), 0)
     if worth > policy.per_bundle {
       proof later_owners_only_add(self, at + 1, bundle, policy)
       return true
@@ -116,10 +136,12 @@ fn Plan.drop_unpaid<Owner: Key + Copy, Item: Key + Copy + Owned>(
   owner: Owner,
   items: Set<Item>,
   edit kept: List<Size>,
+  catalog: Catalog<Item>,
   policy: Policy,
   mode: Mode,
 ) {
   from owner
+  proved require catalog.describes(@bundles)
   proved require @gives_exactly(owner, items)
   claim @assignments.keys() == old @assignments.keys()
   claim if (old self).is_orderly(old kept, policy, mode) {
@@ -137,12 +159,12 @@ fn Plan.drop_unpaid<Owner: Key + Copy, Item: Key + Copy + Owned>(
     spec before = self
 
     // The owner's picks go first, since the owner may then take up one that would have gone too.
-    has_withdrawn = @withdraw_unpaid(@bundles_of(owner), edit kept, policy, mode)
-      or @withdraw_unpaid(copy kept, edit kept, policy, mode)
+    has_withdrawn = @withdraw_unpaid(@bundles_of(owner), edit kept, catalog, policy, mode)
+      or @withdraw_unpaid(copy kept, edit kept, catalog, policy, mode)
     if not has_withdrawn { break }
 
     spec withdrawn = self
-    @reassign(owner, items, kept, policy, mode)
+    @reassign(owner, items, kept, catalog, policy, mode)
     prove if (old self).is_orderly(old kept, policy, mode) { @narrows_others(old self, owner) } by {
       others_stay_narrowed(old self, before, withdrawn, self, owner)
     }
@@ -164,9 +186,11 @@ fn Plan.withdraw_unpaid(
   edit self,
   suspects: [Size],
   edit kept: List<Size>,
+  catalog: Catalog<Item>,
   policy: Policy,
   mode: Mode,
 ) -> Bool {
+  proved require catalog.describes(@bundles)
   spec was_orderly = (old self).is_orderly(old kept, policy, mode)
 
   claim @assignments.keys() == old @assignments.keys()
@@ -188,12 +212,12 @@ fn Plan.withdraw_unpaid(
       every later in suspects[at..] { @worth_of(later, policy) > policy.per_bundle }
     }
 
-    if @pays(bundle, policy) { continue }
+    if @pays(bundle, catalog, policy) { continue }
     is_any_unpaid = true
     spec before = self
     spec were_kept = kept
     kept = kept.filter(each => each != bundle)
-    @revoke_everywhere(bundle, edit losers)
+    @revoke_everywhere(bundle, catalog, edit losers)
     prove if was_orderly { @uses_only(kept) } by {
       nobody_has_it(before, self, bundle, were_kept, kept)
     }
@@ -202,12 +226,13 @@ fn Plan.withdraw_unpaid(
   if not is_any_unpaid { return false }
 
   // Two bundles that overshoot in the same way may only have paid together.
-  @revoke_unpaid(losers, policy)
+  @revoke_unpaid(losers, catalog, policy)
   true
 }
 
 // Takes a bundle from all of its owners, and adds their positions to `losers`.
-fn Plan.revoke_everywhere(edit self, bundle: Size, edit losers: Set<Size>) {
+fn Plan.revoke_everywhere(edit self, bundle: Size, catalog: Catalog<Item>, edit losers: Set<Size>) {
+  proved require catalog.describes(@bundles)
   claim @assignments.keys() == old @assignments.keys() and identical(@bundles, old @bundles)
   claim losers.has_all(old losers)
   claim every at in 0..@assignments.size {
@@ -228,12 +253,13 @@ fn Plan.revoke_everywhere(edit self, bundle: Size, edit losers: Set<Size>) {
     }
 
     if not @assignments.value_at(at).bundles.has(bundle) { continue }
-    @assignments.value_at(at).revoke(bundle, @bundles)
+    @assignments.value_at(at).revoke(bundle, @bundles, catalog)
     losers.add(at)
   }
 }
 
-fn Plan.revoke_unpaid(edit self, losers: Set<Size>, policy: Policy) {
+fn Plan.revoke_unpaid(edit self, losers: Set<Size>, catalog: Catalog<Item>, policy: Policy) {
+  proved require catalog.describes(@bundles)
   spec was_ready = (old self).is_tidy() and (old self).pays_except_for(losers, policy)
 
   claim @assignments.keys() == old @assignments.keys()
@@ -247,7 +273,9 @@ fn Plan.revoke_unpaid(edit self, losers: Set<Size>, policy: Policy) {
       }
     }
 
-    if losers.has(at) { @assignments.value_at(at).revoke_unpaid(@bundles, policy) }
+    if losers.has(at) {
+      @assignments.value_at(at).revoke_unpaid(@bundles, catalog, policy)
+    }
   }
 }
 
