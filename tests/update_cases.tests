@@ -155,3 +155,32 @@ test "a bundle can stop paying though the owner would keep it" {
   changed = terms.update(plan, 0, "abc")
   expect changed.bundles.is_empty() and given(changed, 0) == "+abc" and changed.total_charge == 7
 }
+
+test "an owner gives up a bundle that nobody else has, if another does as well" {
+  terms = terms_of([2, 1, 4], each(Mode.all))
+  plan = terms.find("bd ab ade")
+  expect spelled(plan) == "ab ade bd" and plan.total_charge == 9
+
+  changed = terms.update(plan, 0, "abde")
+  expect spelled(changed) == "ab ade"
+    and given(changed, 0) == "ab ade"
+    and changed.total_charge == 8
+
+  shared = terms.find("bd ab ade bd")
+  kept = terms.update(shared, 0, "abde")
+  expect shared.total_charge == 10 and spelled(kept) == "ab ade bd" and kept.total_charge == 11
+}
+
+test "an owner gives up a bundle that costs more than the exception they get instead" {
+  terms = terms_of([3, 0, 2], each(Mode.all))
+  plan = terms.find("ac ae be")
+  expect spelled(plan) == "ac ae be" and plan.total_charge == 9
+
+  changed = terms.update(plan, 0, "abce")
+  expect spelled(changed) == "ae be"
+    and given(changed, 0) == "ae be +c"
+    and changed.total_charge == 8
+
+  joined = terms.update(plan, 3, "abce")
+  expect spelled(joined) == "ac ae be" and joined.total_charge == 9
+}
