@@ -1,7 +1,7 @@
 // Checks runs of updates against the rules' words, by brute force. A set of items is a mask here.
-import bundles { Charge, Charges, Mode, Plan, Settings }
+import bundles { Charge, Charges, Limit, Mode, Plan, Settings }
 import random
-import ./problems { Problem, crowded_problem, mask_of, random_problem, tight_problem }
+import ./problems { Problem, crowded_problem, mask_of, random_problem, tight_problem, union_of }
 
 fn masks_given(plan: Plan<Int, u8>, owner: Int) -> List<u64> {
   plan.assignments[owner].bundles.map(at => mask_of(plan.bundles[at]))
@@ -67,6 +67,21 @@ fn Problem.charge_for(self, plan: Plan<Int, u8>, owner: Int) -> i128 {
   @charge(0, given.bundles.size, given.added.size + given.withheld.size)
 }
 
+// Returns the total without one bundle, if this owner chose again and the others kept what's left.
+fn Problem.charge_without(self, plan: Plan<Int, u8>, removed: Size, changed: Int) -> i128 {
+  masks = plan.bundles.map(mask_of)
+  var total = Problem { ..self, owned: [@owned[changed]] }.cheapest_charge(
+    masks[..removed] + masks[removed + 1..]
+  )
+  for owner, owned in @owned {
+    if owner == changed { continue }
+    left = plan.assignments[owner].bundles.filter(at => at != removed)
+    total += @charge(0, left.size, (union_of(masks, left) ^ owned).count_ones())
+  }
+
+  total
+}
+
 fn Problem.update(self, plan: Plan<Int, u8>, owner: Int) -> Plan<Int, u8> {
   plan.updated(owner, @owners()[owner], @charges, @mode, @settings)
 }
@@ -94,6 +109,11 @@ fn expect_updates_to_keep_every_rule(take problem: Problem, seed: u32) -> ignora
     // An owner who's given the set that they had keeps their bundles, even if others are cheaper.
     if updated != plan and problem.promised_charge(updated, owner) is some(lowest) {
       expect problem.charge_for(updated, owner) == lowest
+
+      // No removal lowers the total. For a bundle that the owner doesn't have, paying says so.
+      for bundle in updated.assignments[owner].bundles {
+        expect problem.charge_without(updated, bundle, owner) >= updated.total_charge
+      }
     }
 
     // Dropping bundles never costs more than keeping them would have.
@@ -127,6 +147,23 @@ test "thousands of updates keep every rule, and hundreds of them drop a bundle" 
   }
 
   expect drops >= 200
+}
+
+// In plans of about a bundle for each owner, most bundles hang on one owner's choice.
+test "thousands of updates to small plans keep every rule" {
+  set_time_limit(120s)
+  mode = each(Mode.all)
+  for seed in 0..300 {
+    var rng = random.new(seed)
+    problem = Problem {
+      owned: List.filled_by(Size(rng.between(3, 14)), _ => rng.next() & rng.next() & 0x3ff),
+      charges: Charges { per_bundle: rng.between(2, 8), per_exception: rng.between(2, 4) },
+      mode,
+      settings: Settings { per_grant: rng.below(2), max_per_owner: Limit.of(rng.between(-3, 3)) },
+    }
+
+    expect_updates_to_keep_every_rule(problem, u32(seed))
+  }
 }
 
 test "updates keep every rule, with the largest charges and limits too" {
