@@ -16,17 +16,18 @@ Rules 6 to 8 and 15 are about a fresh search. The others hold for an updated pla
 9. A plan lists its owners in the order they were given, including those who have nothing. Each owner's bundles are listed once each, in ascending order of position.
 10. A program that was written before there were settings still builds, and gets the same plans, as fast.
 11. After an update, that owner has exactly the new set, and everyone else has exactly what they had. A new owner is listed last, and the others keep their places. The plan that was passed is unchanged.
-12. An update makes and reshapes no bundle, keeps the bundles in order, and gives no other owner a bundle that they didn't have. It takes a bundle or a grant away from them only to keep rule 4.
+12. An update makes and reshapes no bundle, keeps the bundles in order, and gives no other owner a bundle that they didn't have. It takes a bundle or a grant away from them only to keep rule 4 or rule 16.
 13. The updated owner has their cheapest combination of the updated plan's bundles, if their items are in at most 12 of those. In strict mode that holds at any size, if there's no charge per grant and no limit per owner.
 14. Giving an owner the set that they already have returns the same plan, even if they have a cheaper combination by then.
 15. If the plan with no limits, on otherwise the same terms, keeps the limits that are set, then a search with them costs no more.
+16. When an owner's set changes, no bundle stays whose removal would lower the total, with that owner choosing again and everyone else keeping their other bundles. That's certain wherever rule 13 is, and otherwise it's tried.
 
 ## Other rules
 - The same table, in the same order, always gives the same plan. Another order may give another plan.
 - After a fresh search, bundles that save more, after the charge for their grants, generally come first.
 - Limits that the plan without any would keep can still change the plan, to one that costs the same or less.
 - Where rule 7 applies only because of a bundle for each item, and grants are charged for, both modes give the same plan, unless one that was found with no limits fits and is cheaper. To keep rule 8 as well, the plan may go without a bundle that would tempt an owner into an exception, and so cost more than another exact fit.
-- An update judges a bundle as rule 4 does, with everyone keeping their other bundles. So it may keep one that a fresh search would drop by having its owners switch.
-- Where an update leaves several bundles that don't pay, they go one at a time, since dropping one can make another pay. Those that the updated owner picked go first, and then the last in the list.
-- An updated owner keeps the bundles that they had, if those are still allowed, still pay, and no other combination is cheaper.
+- In an update, only the updated owner switches. So it may keep a bundle that a fresh search would drop by having others switch. It also keeps one whose removal under rule 16 would only break even.
+- Where an update leaves several bundles that don't pay, they go one at a time, since dropping one can make another pay. Those that the updated owner picked go first, and then the last in the list. Rule 16 is applied after that, to the last in the list first.
+- An updated owner keeps the bundles that they had, if those are still allowed, still pay, and no other combination is cheaper. Rule 16 comes before that.
 - An updated lenient plan may cost more than a strict plan that had the same updates.

@@ -104,6 +104,7 @@ fresh: 0 exceptions, charge 3
 - A new owner is listed last, and one who's already there keeps their place. An empty set leaves them listed. The set that they already have changes nothing.
 - The owner gets their cheapest combination of the bundles, and the rest becomes exceptions.
 - **A bundle that stops paying is dropped,** and the later ones move down, so read positions from the updated plan. Its other owners get exceptions in its place. In lenient mode they also lose any grant that only paid beside it. Adding a new owner never drops a bundle.
+- **A bundle is also dropped if the total is lower with this owner choosing again without it,** and everyone else keeping their other bundles.
 - A plan doesn't record its charges, mode or settings, so `updated` can't tell if you pass others. Its promises only hold if you pass the same.
 
 With 5,000 owners, an update usually takes about a millisecond, and took at most 60 ms on plans that a search had found. On a plan built to be hard, where one change drops 5,000 bundles, it takes half a second.
@@ -131,7 +132,7 @@ With 5,000 owners, an update usually takes about a millisecond, and took at most
 The charges decide how many bundles are too many, unless you set a limit. For fewer, raise `per_bundle`. For an exact fit, make `per_bundle` and `per_grant` together less than `per_exception`, and leave room for a bundle for each different set, or one for each item. If grants are free, bundles are cheap and owners are many, expect bundles of a single item.
 
 ## How it searches
-It generates candidates by intersecting owners' sets, and chooses those that save the most (src/candidates.stet). It then trims, merges and splits them (src/reshape.stet), and repeats until nothing helps (src/search.stet). With a charge per grant or a limit per owner, each owner picks among the bundles (src/rationing.stet). Finding the cheapest plan is NP-hard, so it may miss that one. The search only proposes: src/plan.stet works out the exceptions and removes any grant or bundle that doesn't pay or is over a limit, and src/obvious.stet falls back on an obvious plan if that would do better. An update runs no search: src/cheapest.stet chooses the one owner's bundles, and src/update.stet drops any that stop paying.
+It generates candidates by intersecting owners' sets, and chooses those that save the most (src/candidates.stet). It then trims, merges and splits them (src/reshape.stet), and repeats until nothing helps (src/search.stet). With a charge per grant or a limit per owner, each owner picks among the bundles (src/rationing.stet). Finding the cheapest plan is NP-hard, so it may miss that one. The search only proposes: src/plan.stet works out the exceptions and removes any grant or bundle that doesn't pay or is over a limit, and src/obvious.stet falls back on an obvious plan if that would do better. An update runs no search: src/cheapest.stet chooses the one owner's bundles, and src/update.stet drops any that aren't worth having. For an owner with hundreds of bundles, both use a quicker way to choose (src/picker.stet).
 
 bench/main.stet times it on tables that were mixed from known packs. Noise is the share of items that went missing or astray.
 
@@ -170,7 +171,7 @@ These hold for every update of a plan from `find` or `updated`, given the same c
 - Adding a new owner leaves the bundles, and what everyone else gets, just as they were. Giving an owner the set that they have returns the same plan.
 
 The proofs leave these out:
-- **Switching.** A bundle "pays" with everyone keeping their other bundles. Removing it might still lower the total if an owner switched to others, and after an update that can be the updated owner.
+- **Switching.** A bundle "pays" with everyone keeping their other bundles. Removing it might still lower the total if an owner switched to others. It's only tested that the updated owner can't lower it that way.
 - **Good choices.** It's only tested that an owner gets their cheapest combination, and that changing one owner's set takes no bundle from others without cause.
 - **Time.** They cover calls that return, and don't say how long a call takes.
 - **Other types.** They're checked with Ints as owners and items. All but "lenient never costs more than strict" are checked with Texts too.
@@ -178,7 +179,8 @@ The proofs leave these out:
 ## What's only tested
 - After a search, if no owner's items are in over 12 of the returned plan's bundles, each owner gets their cheapest combination within the limit, and no removal lowers the total even if owners switch. Strict mode keeps that promise at any size, if there's no charge per grant and no limit per owner. Otherwise it's tried, but can miss. Plans are checked against every combination.
 - An owner whose set changes gets their cheapest combination of the updated plan's bundles, if their items are in at most 12 of those. Strict mode keeps that promise at any size, if there's no charge per grant and no limit per owner.
-- An update only takes a bundle or a grant from other owners if it has stopped paying, and doing so never raises the total.
+- On those same terms, no bundle stays whose removal would lower the total, with that owner choosing again and everyone else keeping their other bundles. Otherwise it's tried, but can miss.
+- An update only takes a bundle or a grant from other owners for that reason, or if it has stopped paying. Doing so never raises the total.
 - The search's own plan is the one that's returned. In the tests, `find` never has to remove anything from it, or fall back on another.
 - The search finds good plans, though the cheapest isn't promised. It recovers planted packs, and on tables of four items it nearly always finds the cheapest plan. On 300 noisy owners of 12 packs, a lenient plan costs at most 5% more than the planted one, with a charge per grant or either limit.
 - A program from before there were settings still builds, and gets the same plans.

@@ -61,16 +61,20 @@ fn Menu.options_among(self, positions: [Size]) -> List<Size> {
   @all().filter(option => among.has(@positions[option]))
 }
 
-fn Menu.is_long(self) -> Bool {
+// Returns whether a Chooser would take too long, to choose this many times.
+fn Menu.is_long(self, choices: Size = 1) -> Bool {
   picks = min(min(@options.size, @wanted.count()), @policy.max_per_owner)
-  @options.size > max_combined and i128(picks) * @options.size * @item_count.ceil_div(64) > max_step
+  step = i128(picks) * @options.size * @item_count.ceil_div(64)
+  @options.size > max_combined and step > max_step / max(choices, 1)
 }
+
+fn Menu.picker(self, picks: [Size]) -> Picker { Picker.new(@wanted, @options, picks, @policy) }
 
 fn Menu.cheapest(self, previous: [Size]) -> List<Size> {
   claim result.size <= @policy.max_per_owner
 
   if @is_long() {
-    var picker = Picker.new(@wanted, @options, previous, @policy)
+    var picker = @picker(previous)
     picker.top_up()
     picker.improve()
     return picker.picks
@@ -81,6 +85,40 @@ fn Menu.cheapest(self, previous: [Size]) -> List<Size> {
   useful = @all().filter(at => chooser.could_use(bits[at]))
   standing = chooser.choose(paying_picks(Choice.of(@wanted, bits, previous), @policy), [])
   chooser.choose_thoroughly(topped_up(@wanted, bits, standing.picks, useful, @policy), useful).picks
+}
+
+// An owner who's being asked to do without one of their bundles after another.
+pub type Switcher { menu: Menu, picker: Picker, is_thorough: Bool }
+
+pub fn Switcher.new<Item: Key + Copy + Owned>(
+  items: Set<Item>,
+  bundles: [Set<Item>],
+  offered: [Size],
+  picks: [Size],
+  policy: Policy,
+  mode: Mode,
+) -> Switcher {
+  menu = Menu.of(items, bundles, offered, policy, mode)
+  picker = menu.picker(menu.options_among(picks))
+  Switcher { is_thorough: not menu.is_long(picks.size), picker, menu }
+}
+
+pub fn Switcher.picks(self) -> List<Size> { @picker.picks.map(pick => @menu.positions[pick]) }
+
+// Has the owner choose again without one of their picks, from now on, if that costs them less than
+// the `allowance`. It can only miss where `cheapest_picks` can.
+pub fn Switcher.gives_up(edit self, bundle: Size, allowance: i128) -> Bool {
+  pick = @menu.positions.find(bundle) else return false
+  if not @picker.picks.has(pick) { return false }
+  if not @is_thorough { return @picker.try_without(pick, allowance) }
+
+  // An option with no items is never picked.
+  var menu = @menu
+  menu.options[pick].clear()
+  picker = menu.picker(menu.cheapest(@picker.picks.filter(other => other != pick)))
+  if picker.charge() - @picker.charge() >= allowance { return false }
+  (@menu, @picker) = (menu, picker)
+  true
 }
 
 // The chooser would drop the others one at a time, which is too slow for thousands.

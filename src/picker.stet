@@ -20,6 +20,10 @@ pub type Picker {
   suppliers: List<Suppliers>,
   // How many more exceptions there would be with no picks.
   saved: Int = 0,
+  // The options that have been added or removed, so that a step can be undone.
+  changes: List<Size> = [],
+  // For each item, the options that hold it. These are only listed once they're needed.
+  holders: List<List<Size>> = [],
 }
 
 pub fn Picker.new(
@@ -43,7 +47,7 @@ pub fn Picker.new(
 }
 
 // Returns what the owner's grants cost, less the exceptions that they save.
-fn Picker.charge(self) -> i128 {
+pub fn Picker.charge(self) -> i128 {
   @policy.total(0, @picks.size, 0) - i128(@policy.per_exception) * @saved
 }
 
@@ -63,6 +67,7 @@ fn Picker.add(edit self, option: Size) {
   @saved += @savings[option]
   @is_picked[option] = true
   @picks.push(option)
+  @changes.push(option)
 }
 
 fn Picker.remove(edit self, pick: Size) {
@@ -75,6 +80,17 @@ fn Picker.remove(edit self, pick: Size) {
   @saved -= replace(edit @savings[pick], 0)
   @is_picked[pick] = false
   _ = @picks.swap_remove(@picks.find_last_where(each => each == pick) else panic("it's picked"))
+  @changes.push(pick)
+}
+
+// Undoes all but this many of the changes.
+fn Picker.undo(edit self, kept: Size) {
+  for at in reverse kept..@changes.size {
+    option = @changes[at]
+    if @is_picked[option] { @remove(option) } else { @add(option) }
+  }
+
+  @changes.truncate(kept)
 }
 
 fn Picker.pays(self, pick: Size) -> Bool { @policy.is_worth_a_grant(@savings[pick]) }
@@ -109,29 +125,22 @@ fn comes_first(a: (Int, Size), b: (Int, Size)) -> Bool { a < b }
 
 // Takes an option in place of any picks that then have to go, if that's cheaper.
 fn Picker.try_adding(edit self, option: Size) {
-  var rivals = List<Size>(), dropped = List<Size>()
+  var rivals = List<Size>()
   for item in @options[option] {
     if @suppliers[item].count == 1 { rivals.push(@suppliers[item].sum) }
   }
 
-  before = @charge()
+  (before, earlier_changes) = (@charge(), @changes.size)
   @add(option)
   for rival in rivals {
-    if @is_picked[rival] and not @pays(rival) {
-      @remove(rival)
-      dropped.push(rival)
-    }
+    if @is_picked[rival] and not @pays(rival) { @remove(rival) }
   }
 
   if @picks.size > @policy.max_per_owner {
-    weakest = @picks.min_by(pick => @savings[pick]) else panic("there's a new pick")
-    @remove(weakest)
-    dropped.push(weakest)
+    @remove(@picks.min_by(pick => @savings[pick]) else panic("there's a new pick"))
   }
 
-  if @charge() < before { return }
-  for pick in dropped { @add(pick) }
-  @remove(option)
+  if @charge() >= before { @undo(earlier_changes) }
 }
 
 // Tries each option in turn, until none helps. Then each pick pays, and they're within the limit.
@@ -147,5 +156,34 @@ pub fn Picker.improve(edit self) {
 
     @prune()
     if @charge() == before { return }
+  }
+}
+
+// Gives up a pick for good, if that raises the charge by less than the `allowance`. In its place it
+// only tries the options that hold an item that would go missing.
+pub fn Picker.try_without(edit self, pick: Size, allowance: i128) -> Bool {
+  if @holders.is_empty() { @list_holders() }
+
+  (before, earlier_changes) = (@charge(), @changes.size)
+  @remove(pick)
+  missing = @options[pick].filter(item => @wanted.has(item) and @suppliers[item].count == 0)
+  stand_ins = Set.of(missing.flat_map(item => @holders[item])).keys().filter(each => each != pick)
+  for option in stand_ins.sorted_by(each => -@gain_from(each)) { @try_adding(option) }
+  @prune()
+
+  if @charge() - before >= allowance {
+    @undo(earlier_changes)
+    return false
+  }
+
+  // An option with no items is never picked.
+  @options[pick].clear()
+  true
+}
+
+fn Picker.list_holders(edit self) {
+  @holders.grow_to(@suppliers.size, [])
+  for option, items in @options {
+    for item in items { @holders[item].push(option) }
   }
 }

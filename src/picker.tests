@@ -60,3 +60,30 @@ test "topping up takes what saves the most first, until nothing pays or there's 
   best_first: List<Size> = [1, 2, 3]
   expect picker.picks == best_first.first_items(max_per_owner)
 }
+
+test "where grants are free and all options fit, a pick goes just if that costs little enough" (
+  seed: u32,
+) {
+  var rng = random.new(seed)
+  masks = List.filled_by(30, _ => rng.next() & rng.next() & rng.next() & rng.next())
+  options = masks.map(mask => BitSet.of_words([mask]).list())
+  var picker =
+    Picker.new(BitSet.of_words([~u64(0)]), options, [], Policy { per_bundle: 0, per_exception: 1 })
+  picker.improve()
+  for pick in 0..masks.size {
+    if not picker.picks.has(pick) { continue }
+    var others: u64 = 0
+    for at, items in picker.options {
+      if at != pick and not items.is_empty() { others |= masks[at] }
+    }
+
+    (lost, allowance) = ((masks[pick] & ~others).count_ones(), rng.between(1, 3))
+    (charge, picks) = (picker.charge(), picker.picks.sorted())
+    expect picker.try_without(pick, allowance) == (lost < allowance)
+    if lost < allowance {
+      expect picker.charge() == charge + lost and not picker.picks.has(pick)
+    } else {
+      expect picker.charge() == charge and picker.picks.sorted() == picks
+    }
+  }
+}

@@ -3,13 +3,14 @@ part of plan
 
 import ./assignment { is_ascending, is_cut }
 import ./catalog { Catalog }
-import ./cheapest { cheapest_picks }
+import ./cheapest { Switcher, cheapest_picks }
 import ./terms { Settings }
 
 // Returns the plan with this as the owner's whole set, and a new owner listed last. Pass the
 // charges, mode and settings that the plan was made with. The owner gets their cheapest combination
 // of its bundles, and nobody else switches, so it may cost more than a fresh search would. A bundle
-// that stops paying is dropped, and the later ones move down.
+// is dropped if it stops paying, or if the total is lower with this owner choosing again without
+// it. The later ones then move down.
 pub fn Plan.updated<Owner: Key + Copy, Item: Key + Copy + Owned>(
   take self,
   owner: Owner,
@@ -42,10 +43,11 @@ pub fn Plan.updated<Owner: Key + Copy, Item: Key + Copy + Owned>(
   previous = @bundles_of(owner)
   prove if was_updatable { @is_orderly(kept, policy, mode) }
   catalog = @catalog_for(items)
-  @reassign(owner, items, kept, catalog, policy, mode)
+  @reassign(owner, items, kept, previous, catalog, policy, mode)
 
-  // Any other bundle saves at least as much as it did.
-  if previous.all(bundle => @pays(bundle, catalog, policy)) {
+  // Every other bundle was paying without this owner already.
+  position = @assignments.position(owner)
+  if previous.all(bundle => @shortfall(bundle, position, catalog, policy) < 0) {
     proof nothing_is_cut(old self, self, kept, owner)
     prove if was_updatable { @every_bundle_pays(policy) } by {
       other_bundles_still_pay(old self, self, owner, policy)
@@ -88,6 +90,7 @@ fn Plan.reassign<Owner: Key + Copy, Item: Key + Copy + Owned>(
   owner: Owner,
   items: Set<Item>,
   offered: [Size],
+  previous: [Size],
   catalog: Catalog<Item>,
   policy: Policy,
   mode: Mode,
@@ -98,39 +101,49 @@ fn Plan.reassign<Owner: Key + Copy, Item: Key + Copy + Owned>(
   claim @gives_exactly(owner, items)
   claim if (old self).is_orderly(offered, policy, mode) { @is_orderly(offered, policy, mode) }
 
-  picks = cheapest_picks(items, @bundles, offered, @bundles_of(owner), policy, mode)
+  picks = cheapest_picks(items, @bundles, offered, previous, policy, mode)
   var given = assign(items, @bundles, picks, mode)
   given.revoke_unpaid(@bundles, catalog, policy)
   @assignments[owner] = given
 }
 
-// Returns whether the bundle's paying grants save more than it costs. It stops as soon as they do,
-// which for most bundles is after a few owners.
-fn Plan.pays(self, bundle: Size, catalog: Catalog<Item>, policy: Policy) -> Bool {
+// Returns the charge for a bundle, less what its paying grants save, apart from any to the
+// `ignored` owner. It stops as soon as that's negative, which for most bundles is after a few
+// owners.
+fn Plan.shortfall(
+  self,
+  bundle: Size,
+  ignored: Int?,
+  catalog: Catalog<Item>,
+  policy: Policy,
+) -> i128 {
   proved require catalog.describes(@bundles)
-  claim if result and @has_sound_grants(policy) { @worth_of(bundle, policy) > policy.per_bundle }
+  claim if result < 0 and @has_sound_grants(policy) {
+    @worth_of(bundle, policy) > policy.per_bundle
+  }
 
   var worth: i128 = 0
   for at in 0..@assignments.size {
+    invariant 0 <= worth <= policy.per_bundle
     invariant if @has_sound_grants(policy) {
-      worth == @assignments.values()[..at].sum(each => each.worth_of(bundle, @bundles, policy))
+      worth <= @assignments.values()[..at].sum(each => each.worth_of(bundle, @bundles, policy))
     }
 
     assignment = @assignments.value_at(at)
     proof worth_of_a_grant(assignment, bundle, @bundles, policy)
-    if not assignment.bundles.has(bundle) { continue }
+    if not assignment.bundles.has(bundle) or at == ignored { continue }
     worth += max(policy.net_saving(assignment.exceptions_saved_by(bundle, @bundles, catalog)), 0)
     if worth > policy.per_bundle {
       proof later_owners_only_add(self, at + 1, bundle, policy)
-      return true
+      break
     }
   }
 
-  false
+  policy.per_bundle - worth
 }
 
-// Removes bundles until all that are left pay, and leaves their old positions in `kept`. Only this
-// owner gets to choose again.
+// Removes bundles until all that are left are worth having, and leaves their old positions in
+// `kept`. Only this owner gets to choose again.
 fn Plan.drop_unpaid<Owner: Key + Copy, Item: Key + Copy + Owned>(
   edit self,
   owner: Owner,
@@ -161,10 +174,14 @@ fn Plan.drop_unpaid<Owner: Key + Copy, Item: Key + Copy + Owned>(
     // The owner's picks go first, since the owner may then take up one that would have gone too.
     has_withdrawn = @withdraw_unpaid(@bundles_of(owner), edit kept, catalog, policy, mode)
       or @withdraw_unpaid(copy kept, edit kept, catalog, policy, mode)
-    if not has_withdrawn { break }
+    picks = if has_withdrawn {
+      @bundles_of(owner)
+    } else {
+      @withdraw_replaceable(owner, items, edit kept, catalog, policy, mode) else break
+    }
 
     spec withdrawn = self
-    @reassign(owner, items, kept, catalog, policy, mode)
+    @reassign(owner, items, kept, picks, catalog, policy, mode)
     prove if (old self).is_orderly(old kept, policy, mode) { @narrows_others(old self, owner) } by {
       others_stay_narrowed(old self, before, withdrawn, self, owner)
     }
@@ -212,15 +229,9 @@ fn Plan.withdraw_unpaid(
       every later in suspects[at..] { @worth_of(later, policy) > policy.per_bundle }
     }
 
-    if @pays(bundle, catalog, policy) { continue }
+    if @shortfall(bundle, none, catalog, policy) < 0 { continue }
     is_any_unpaid = true
-    spec before = self
-    spec were_kept = kept
-    kept = kept.filter(each => each != bundle)
-    @revoke_everywhere(bundle, catalog, edit losers)
-    prove if was_orderly { @uses_only(kept) } by {
-      nobody_has_it(before, self, bundle, were_kept, kept)
-    }
+    @withdraw(bundle, edit kept, edit losers, catalog, policy)
   }
 
   if not is_any_unpaid { return false }
@@ -228,6 +239,71 @@ fn Plan.withdraw_unpaid(
   // Two bundles that overshoot in the same way may only have paid together.
   @revoke_unpaid(losers, catalog, policy)
   true
+}
+
+// Withdraws each of the owner's bundles whose removal lowers the total, if they choose again.
+// Returns what they'd choose, or none if there was no such bundle.
+fn Plan.withdraw_replaceable<Owner: Key + Copy, Item: Key + Copy + Owned>(
+  edit self,
+  owner: Owner,
+  items: Set<Item>,
+  edit kept: List<Size>,
+  catalog: Catalog<Item>,
+  policy: Policy,
+  mode: Mode,
+) -> List<Size>? {
+  proved require catalog.describes(@bundles)
+  spec was_orderly = (old self).is_orderly(old kept, policy, mode)
+
+  claim @assignments.keys() == old @assignments.keys()
+  claim if was_orderly { @is_orderly(kept, policy, mode) and @narrows(old self) }
+  claim if result is none { identical(self, old self) and kept == old kept }
+
+  picks = @bundles_of(owner)
+  position = @assignments.position(owner)
+  var switcher = Switcher.new(items, @bundles, kept, picks, policy, mode)
+  var losers = Set<Size>(), is_any_replaced = false
+  for bundle in reverse picks {
+    invariant @assignments.keys() == old @assignments.keys()
+    invariant if was_orderly {
+      @uses_only(kept) and @narrows(old self) and @pays_except_for(losers, policy)
+    }
+
+    invariant if not is_any_replaced { identical(self, old self) and kept == old kept }
+
+    allowance = @shortfall(bundle, position, catalog, policy)
+    if allowance <= 0 or not switcher.gives_up(bundle, allowance) { continue }
+    is_any_replaced = true
+    @withdraw(bundle, edit kept, edit losers, catalog, policy)
+  }
+
+  if not is_any_replaced { return none }
+  @revoke_unpaid(losers, catalog, policy)
+  switcher.picks()
+}
+
+// Takes a bundle from all of its owners and out of `kept`.
+fn Plan.withdraw(
+  edit self,
+  bundle: Size,
+  edit kept: List<Size>,
+  edit losers: Set<Size>,
+  catalog: Catalog<Item>,
+  policy: Policy,
+) {
+  proved require catalog.describes(@bundles)
+  claim @assignments.keys() == old @assignments.keys() and identical(@bundles, old @bundles)
+  claim if (old self).uses_only(old kept)
+      and (old self).is_tidy()
+      and (old self).pays_except_for(old losers, policy) {
+    @uses_only(kept) and @narrows(old self) and @pays_except_for(losers, policy)
+  }
+
+  kept = kept.filter(each => each != bundle)
+  @revoke_everywhere(bundle, catalog, edit losers)
+  prove if (old self).uses_only(old kept) and (old self).is_tidy() { @uses_only(kept) } by {
+    nobody_has_it(old self, self, bundle, old kept, kept)
+  }
 }
 
 // Takes a bundle from all of its owners, and adds their positions to `losers`.

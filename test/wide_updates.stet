@@ -1,7 +1,7 @@
 // Times updates in which the owner has very many items, to plans of several shapes for 5,000
 // owners.
 import bundles { Charges, Mode, Plan, Settings }
-import ./plans { bundle_each, exact_plan, timed }
+import ./plans { bundle_each, check, exact_plan, timed }
 import ./tables { share_of, sparse_table }
 
 const owners = 5000
@@ -54,6 +54,30 @@ fn with_bundles_that_need_them(settings: Settings, mode: Mode) {
   change_about("bundles that need the owner", plan, table, charges, settings, mode)
 }
 
+// Each group of five items, abcde, has the bundles ab, ace and bd. The first owner is alone in
+// having every bd, until they're given everything. Then ab does nearly as well.
+fn with_bundles_to_replace(settings: Settings, mode: Mode) {
+  groups = owners / 2
+  var bundles = List<Set<Int>>(), picks: List<List<Size>> = [[]]
+  for group in 0..groups {
+    for items in [[0, 1][..], [0, 2, 4][..], [1, 3][..]] {
+      if items[1] == 3 { picks[0].push(bundles.size) } else { picks.push([bundles.size]) }
+      bundles.push(Set.of(items.map(item => 5 * group + item)))
+    }
+  }
+
+  charges = Charges { per_bundle: 5, per_exception: 4 }
+  plan = exact_plan(bundles, picks, charges, settings)
+  everything = Set.of(List.filled_by(5 * groups, item => Int(item)))
+  name = "bundles to replace, {mode.name}, with {settings}"
+  changed = timed(name, 1s, () => plan.updated(0, everything, charges, mode, settings))
+  check(
+    name,
+    "the total is {changed.total_charge}",
+    changed.total_charge == groups * (14 + 4 * settings.per_grant),
+  )
+}
+
 const all_settings: List<Settings> = [
   Settings {},
   Settings { per_grant: 1 },
@@ -66,7 +90,9 @@ fn main() {
     for settings in all_settings {
       with_a_bundle_each(10_000, 10, settings, mode)
       with_a_bundle_each(100_000, 40, settings, mode)
-      if settings.max_per_owner is none { with_bundles_that_need_them(settings, mode) }
+      if settings.max_per_owner is not none { continue }
+      with_bundles_that_need_them(settings, mode)
+      with_bundles_to_replace(settings, mode)
     }
 
     with_a_bundle_per_item(mode)
