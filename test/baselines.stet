@@ -1,0 +1,48 @@
+// Times searches of tables with a baseline, which is a pack that nearly everyone has, against the
+// same tables without it.
+import bundles { Charges, Mode, Settings }
+import random
+import /bench/planted { Recipe, plant }
+import ./plans { check }
+
+pub data Terms { per_bundle: Size, mode: Mode, settings: Settings = Settings {} }
+
+pub data Baseline { items: Size = 100, chance: F64 = 0.99 }
+
+fn Terms.search(self, table: Map<Int, Set<Int>>) -> (Duration, i128) {
+  start = Clock.monotonic()
+  plan =
+    bundles.find(table, Charges { per_bundle: @per_bundle, per_exception: 1 }, @mode, @settings)
+  (Clock.monotonic() - start, plan.total_charge)
+}
+
+// `earlier_total` is what the plan came to when the search took far longer.
+pub fn check_baseline(
+  owners: Size,
+  seed: Int,
+  baseline: Baseline,
+  terms: Terms,
+  earlier_total: Int,
+) {
+  var table = copy plant(Recipe { owners, items: 1000, packs: 50, noise: 0.01 }, seed).owners
+  (without, _) = terms.search(table)
+
+  var rng = random.new(seed + 1)
+  for _, edit items in table {
+    for item in 1000..1000 + baseline.items {
+      if not rng.chance(1.0 - baseline.chance) { items.add(item) }
+    }
+  }
+
+  (elapsed, total) = terms.search(table)
+  name = "{owners} owners, {baseline}, {terms}"
+  Console.print("{name}: {without.ms()} ms without, and {elapsed.ms()} ms with, for {total}")
+  check(name, "it took {elapsed}, against {without}", elapsed <= without * 3)
+  check(name, "the total is {total}", 100 * total <= 105 * earlier_total)
+}
+
+// slow/baselines.stet has the cases that take longer.
+fn main() {
+  check_baseline(2000, 1, Baseline {}, Terms { per_bundle: 10, mode: :strict }, 3406)
+  check_baseline(2000, 1, Baseline {}, Terms { per_bundle: 10, mode: :lenient }, 2130)
+}
