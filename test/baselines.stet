@@ -41,8 +41,25 @@ pub fn check_baseline(
   check(name, "the total is {total}", 100 * total <= 105 * earlier_total)
 }
 
+// Draws the size of the baseline, the charge and the mode, with more or less noise.
+pub fn check_drawn_baseline(seed: Size) {
+  var rng = random.new(seed)
+  baseline = Baseline {
+    items: Size(rng.between(40, 120)),
+    chance: [0.985, 0.99, 0.995, 0.998][seed],
+  }
+
+  terms = Terms {
+    per_bundle: Size(rng.between(3, 20)),
+    mode: if rng.chance(0.5) { :strict } else { :lenient },
+  }
+
+  check_baseline(2000, seed, baseline, terms, [4019, 2210, 3995, 3787][seed])
+}
+
 // slow/baselines.stet has the cases that take longer.
 fn main() {
+  for seed in 2..4 { check_drawn_baseline(seed) }
   check_baseline(2000, 1, Baseline {}, Terms { per_bundle: 10, mode: :strict }, 3406)
   check_baseline(2000, 1, Baseline {}, Terms { per_bundle: 10, mode: :lenient }, 2130)
 }
