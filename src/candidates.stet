@@ -147,20 +147,26 @@ fn filled_out(draft: Draft, take bundle: BitSet) -> Candidate {
 // most of it. Returns the intersection that would supply the most missing items. Unlike a list of
 // all pairs, this reaches a bundle that only shows in the overlap of many owners.
 fn best_intersection(rows: [Row], lacking: [BitSet], take core: BitSet) -> BitSet {
-  var others = List.filled_by(rows.size, row => row)
+  var others = List.filled_by(rows.size, row => Overlap { row, shared: Int.max_value() })
   var best = core, best_supply = 0, owners = 0
   loop {
     size = core.count()
     var closest: Int? = none, most_shared = 0
-    others.retain(row => {
-      shared = core.count_shared(lacking[row])
-      if shared == size { owners += rows[row].weight }
-      if most_shared < shared < size { (closest, most_shared) = (row, shared) }
-      0 < shared < size
-    })
+    for edit other in others {
+      // The core only shrinks, so a row that shared no more than the closest one still doesn't.
+      if other.shared <= most_shared { continue }
 
+      other.shared = core.count_shared(lacking[other.row])
+      if other.shared == size { owners += rows[other.row].weight }
+      if most_shared < other.shared < size { (closest, most_shared) = (other.row, other.shared) }
+    }
+
+    others.retain(other => 0 < other.shared < size)
     if owners * size > best_supply { (best, best_supply) = (core, owners * size) }
     next = closest else return best
     core.retain_all(lacking[next])
   }
 }
+
+// `shared` is how much of the core a row lacked, when that was last counted.
+type Overlap { row: Size, shared: Int }

@@ -13,6 +13,7 @@ pub data Choice {
   supplied: BitSet,
   supplied_twice: BitSet,
   missing: BitSet,
+  withheld: Size,
   exceptions: Size,
 }
 
@@ -35,8 +36,9 @@ pub fn Choice.of(items: BitSet, bundles: [BitSet], take picks: List<Size>) -> Ch
   })
 
   missing = difference(items, supplied)
-  exceptions = missing.count() + supplied.count() - supplied.count_shared(items)
-  Choice { picks, savings, supplied, supplied_twice, missing, exceptions }
+  withheld = supplied.count() - supplied.count_shared(items)
+  exceptions = missing.count() + withheld
+  Choice { picks, savings, supplied, supplied_twice, missing, withheld, exceptions }
 }
 
 // Returns what one owner's grants and exceptions come to.

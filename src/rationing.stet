@@ -109,11 +109,15 @@ fn Chooser.improved(self, choice: Choice, options: [Size]) -> Choice? {
 // Returns how much less the owner would be charged with this bundle, and without the picks that
 // would then have to go. It's too hopeful if several would go, and they overlap.
 pub fn Chooser.gain_from(self, choice: Choice, bundle: BitSet) -> i128 {
-  // It has to supply something, stand in for a pick that overshoots, or save a grant.
-  could_help = bundle.has_any(choice.missing)
-    or not @items.has_all(choice.supplied)
-    or (@policy.per_grant > 0 and choice.picks.size > 1)
+  // At best it mends what it supplies and all that's withheld, and stands in for every pick.
+  most_saved = bundle.count_shared(choice.missing) + choice.withheld
+  could_help = most_saved > 0 or (@policy.per_grant > 0 and choice.picks.size > 1)
   if not could_help { return 0 }
+
+  overshoot = if @mode is :strict { 0 } else { bundle.count() - bundle.count_shared(@items) }
+  if @policy.net_saving(most_saved - overshoot) + @policy.total(0, choice.picks.size, 0) <= 0 {
+    return 0
+  }
 
   var gain = @policy.net_saving(choice.gain_from(bundle))
   savings = @savings_beside(choice, bundle)
