@@ -24,12 +24,19 @@ const max_sample = 400
 // of bits between them, at each step of choosing again.
 const slow_step = 200_000
 
+// A baseline makes each round long, so a search of a table that has one may be hurried.
+pub type Pace = patient | hurried
+
+// In a hurry, a gain has to be more than one part in this many.
+const least_hurried_gain = 100
+
 pub type Rank = (i128, Size, Size)
 
 pub type Draft {
   pub readonly rows: [Row],
   pub readonly policy: Policy,
   pub readonly mode: Mode,
+  pub readonly pace: Pace,
   // A bundle that's removed leaves an empty slot, so that the others keep their positions.
   pub readonly bundles: List<BitSet> = [],
   // For each slot, how many more exceptions there would be without its bundle.
@@ -45,9 +52,30 @@ pub type Draft {
 }
 
 // Starts with no bundles, so that every item of every owner is an exception.
-pub fn Draft.new(rows: [Row], policy: Policy, mode: Mode) -> Draft {
+pub fn Draft.new(rows: [Row], policy: Policy, mode: Mode, pace: Pace = :patient) -> Draft {
   choices = rows.map(row => Frozen.of(Choice.of(row.items, [], [])))
-  Draft { rows, policy, mode, choices, exceptions: rows.sum(row => row.weight * row.items.count()) }
+  Draft {
+    rows,
+    policy,
+    mode,
+    pace,
+    choices,
+    exceptions: rows.sum(row => row.weight * row.items.count()),
+  }
+}
+
+pub fn Draft.of(
+  bundles: [BitSet],
+  rows: [Row],
+  policy: Policy,
+  mode: Mode,
+  pace: Pace = :patient,
+) -> Draft {
+  from rows
+
+  var draft = Draft.new(rows, policy, mode, pace)
+  for bundle in bundles { draft.add(bundle) }
+  draft
 }
 
 // Returns the draft in lenient mode, on a policy that rations grants if its own does. Each row
@@ -89,6 +117,8 @@ pub fn Draft.slots(self) -> List<Size> {
 
   slots
 }
+
+pub fn Draft.held_bundles(self) -> List<BitSet> { @bundles.filter(bundle => not bundle.is_empty()) }
 
 // Returns the new bundle's slot.
 pub fn Draft.add(edit self, take bundle: BitSet) -> ignorable Size {
@@ -239,6 +269,7 @@ pub fn Draft.rank(self) -> Rank {
 // Returns whether the draft has improved on an earlier rank by enough to keep searching.
 pub fn Draft.has_gained(self, before: Rank) -> Bool {
   if @rank() >= before { return false }
+  if @pace is :hurried { return before.0 - @charge() > before.0 / least_hurried_gain }
   not @is_constrained() or before.0 - @charge() >= before.0 / least_gain
 }
 
@@ -286,10 +317,11 @@ pub fn Draft.finish(edit self) {
   }
 }
 
-// An owner's cheapest combination may have an exception, though the charges favor an exact fit. A
-// bundle of their own is cheaper still, if the plan has room for it.
+// Though the charges favor an exact fit, an owner's cheapest combination may have an exception, or
+// a hurried search may leave one. A bundle of their own is cheaper still, if the plan has room for
+// it.
 fn Draft.mend_exceptions(edit self) {
-  if not (@policy.has_settings() and @policy.favors_exact_fit()) { return }
+  if not @policy.favors_exact_fit() { return }
   for at, row in @rows {
     if @choices[at].exceptions > 0 {
       @attempt((edit trial) => { trial.add(row.items) })

@@ -25,20 +25,45 @@ fn best_fit(draft: Draft, slot: Size) -> BitSet? {
   if fitted.key() == bundle.key() { none } else { fitted }
 }
 
+// A step gives up on its slow tries once this many in a row have saved nothing.
+const max_vain_tries = 48
+
 // Replaces two bundles with one, where they have much the same owners or much the same items.
-// Others are tried too, as long shots, unless either is slow to change.
+// Others are tried too, as long shots, which are costly if either bundle is slow to change.
 pub fn merge_bundles(edit draft: Draft) {
   slow = draft.slow_slots()
+  var vain_tries = 0
   for slot in draft.sample_of(draft.slots()) {
-    if usual_companion(draft, slot) is some(other)
-        and (not (slow.has(slot) or slow.has(other)) or share_most_owners(draft, slot, other)) {
-      merge(edit draft, slot, other, union(draft.bundles[slot], draft.bundles[other]))
-    }
+    for likeness in Likeness.all {
+      other = likeness.partner(draft, slot) else continue
+      is_costly = (slow.has(slot) or slow.has(other)) and not likeness.is_close(draft, slot, other)
+      if is_costly and vain_tries == max_vain_tries { continue }
 
-    if most_alike(draft, slot) is some(other)
-        and (not (slow.has(slot) or slow.has(other)) or share_most_items(draft, slot, other)) {
-      merge(edit draft, slot, other, intersection(draft.bundles[slot], draft.bundles[other]))
+      before = draft.charge()
+      merge(edit draft, slot, other, likeness.merged(draft.bundles[slot], draft.bundles[other]))
+      if is_costly {
+        vain_tries = if draft.charge() < before { 0 } else { vain_tries + 1 }
+      }
     }
+  }
+}
+
+// What two bundles have in common.
+type Likeness = owners | items
+
+fn Likeness.partner(self, draft: Draft, slot: Size) -> Size? {
+  if self is :owners { usual_companion(draft, slot) } else { most_alike(draft, slot) }
+}
+
+fn Likeness.merged(self, one: BitSet, other: BitSet) -> BitSet {
+  if self is :owners { union(one, other) } else { intersection(one, other) }
+}
+
+fn Likeness.is_close(self, draft: Draft, slot: Size, other: Size) -> Bool {
+  if self is :owners {
+    share_most_owners(draft, slot, other)
+  } else {
+    share_most_items(draft, slot, other)
   }
 }
 
@@ -110,19 +135,28 @@ fn widened(draft: Draft, slot: Size) -> BitSet? {
 // Cuts bundles in two, where some owners want only a part, or several bundles have a part in
 // common.
 pub fn split_bundles(edit draft: Draft) {
-  var rejected = Set<List<u64>>()
+  // With a baseline, each cut has most owners look through hundreds of bundles.
+  is_slow = draft.pace is :hurried and draft.policy.rations_grants()
+  var rejected = Set<List<u64>>(), vain_splits = 0
   for slot in draft.sample_of(draft.slots()) {
-    // The part that's cut off may need cutting too, and a whole round for each cut would be slow.
-    var whole = slot
-    while most_wanted_part(draft, whole) is some(part) {
-      if not try_split(edit draft, part, edit rejected) { break }
-      whole = draft.bundles.find_where(bundle => bundle.key() == part.key()) else break
-    }
-
-    other = most_alike(draft, slot) else continue
-    shared = intersection(draft.bundles[slot], draft.bundles[other])
-    try_split(edit draft, shared, edit rejected)
+    before = draft.charge()
+    split(edit draft, slot, edit rejected)
+    vain_splits = if draft.charge() < before { 0 } else { vain_splits + 1 }
+    if is_slow and vain_splits == max_vain_tries { return }
   }
+}
+
+fn split(edit draft: Draft, slot: Size, edit rejected: Set<List<u64>>) {
+  // The part that's cut off may need cutting too, and a whole round for each cut would be slow.
+  var whole = slot
+  while most_wanted_part(draft, whole) is some(part) {
+    if not try_split(edit draft, part, edit rejected) { break }
+    whole = draft.bundles.find_where(bundle => bundle.key() == part.key()) else break
+  }
+
+  other = most_alike(draft, slot) else return
+  shared = intersection(draft.bundles[slot], draft.bundles[other])
+  try_split(edit draft, shared, edit rejected)
 }
 
 // Hundreds of bundles can have the same part in common. So `rejected` has the parts that were tried

@@ -1,8 +1,10 @@
 // Looks for a cheap plan, by improving a draft until no step helps.
 import bitset { BitSet }
+import ./baseline { Part, Parts, parts_of }
+import ./bits { intersection }
 import ./candidates { add_candidates, add_replacements, replace_weakest }
 import ./choice { needed_picks }
-import ./draft { Draft }
+import ./draft { Draft, Pace }
 import ./grid { Grid, Row }
 import ./plan { Proposal }
 import ./reshape { absorb_bundles, merge_bundles, split_bundles, trim_bundles }
@@ -11,20 +13,70 @@ import ./terms { Mode, Policy }
 
 // On a table with no pattern, a lenient search creeps along for minutes, well above the strict
 // charge. So after each stretch of this many rounds, it's given up if it still costs over twice as
-// much, or another stretch at the same pace wouldn't catch up.
+// much, or another stretch at the same pace wouldn't catch up. A hurried one is judged by each
+// round.
 const rounds_to_catch_up = 8
 
-// Starts from no bundles. If that gets stuck above the charge of an obvious plan, it starts again
-// from that plan.
+// A baseline that takes no more bundles than this doesn't slow a search of the whole table.
+const few_for_a_baseline = 8
+
+// If joining a table's two parts saves more than one part in this many, they're related, and the
+// search carries on over the whole table.
+const least_joint_gain = 20
+
+// Starts from no bundles, unless the table has a baseline to search apart.
 pub fn strict_draft(rows: [Row], item_count: Size, policy: Policy) -> Draft {
-  draft = search_from([], rows, policy, :strict)
+  parts = parts_of(rows, item_count)
+    else return or_obvious(search_from([], rows, policy, :strict), item_count)
+
+  apart = in_parts(parts, rows, policy, :strict, part => {
+    or_obvious(search_from(part.start, part.rows, policy, :strict, :hurried), item_count)
+      .held_bundles()
+  })
+
+  // With a charge per grant, many small gains add up to too much to hurry past them.
+  pace: Pace = if policy.rations_grants() and policy.per_grant == 0 { :hurried } else { :patient }
+  or_obvious(apart else search_from([], rows, policy, :strict, pace), item_count)
+}
+
+// If a strict search is stuck above the charge of an obvious plan, it starts again from that plan.
+fn or_obvious(take draft: Draft, item_count: Size) -> Draft {
+  from draft
+
+  Draft { rows, policy, pace, .. } = draft
   if tight_start(rows, item_count, policy) is some(start) { return tight_draft(draft, start) }
 
   starts =
     [one_per_row(rows, policy), one_per_item(rows, item_count, policy)].filter_map(start => start)
   cheapest = starts.min_by(start => start.charge) else return draft
   if draft.charge() <= cheapest.charge { return draft }
-  search_from(cheapest.bundles(rows), rows, policy, :strict)
+  search_from(cheapest.bundles(rows), rows, policy, :strict, pace)
+}
+
+// Searches the baseline and the rest separately, and joins their bundles. It's none if that's
+// needless, or they're too many. It's also none if grants are rationed, since an owner's picks for
+// one part then depend on those for the other.
+fn in_parts(
+  parts: Parts,
+  rows: [Row],
+  policy: Policy,
+  mode: Mode,
+  search: fn(Part) -> List<BitSet>,
+) -> Draft? {
+  from rows
+
+  if policy.rations_grants() { return none }
+  var bundles = search(parts.baseline)
+  if not (few_for_a_baseline < bundles.size < policy.max_bundles) { return none }
+  bundles.append(search(parts.rest))
+  if bundles.size > policy.max_bundles { return none }
+
+  var draft = Draft.of(bundles, rows, policy, mode)
+  apart = draft.charge()
+  absorb_bundles(edit draft)
+  if apart - draft.charge() > apart / least_joint_gain { return search_on(draft) }
+  draft.finish()
+  draft
 }
 
 // Returns a bundle for each item, if the plan has to be exact but may have no room to mend an
@@ -58,8 +110,7 @@ fn tight_draft(take searched: Draft, start: Start) -> Draft {
 
   // With a bundle for each item and no others, no exception could tempt anyone. So that's the
   // start.
-  var plain = Draft.new(rows, policy, :lenient)
-  for bundle in singles { plain.add(bundle) }
+  var plain = Draft.of(singles, rows, policy, :lenient)
   plain.finish()
 
   var rebuilt = plain
@@ -80,37 +131,62 @@ pub fn used_leniently(take strict: Draft, policy: Policy) -> Draft {
   draft
 }
 
+// Searches a baseline apart too, if the table has one.
+pub fn lenient_draft(strict: Draft, item_count: Size) -> Draft {
+  Draft { rows, policy, .. } = strict
+  if tight_start(rows, item_count, policy) is not none { return strict }
+  parts = parts_of(rows, item_count) else return search_leniently(strict)
+
+  apart = in_parts(parts, rows, policy, :lenient, part => {
+    bundles = strict.bundles.map(bundle => intersection(bundle, part.items))
+    var share = Draft.of(bundles, part.rows, policy, :strict, :hurried)
+    share.remove_unpaid()
+    search_leniently(share).held_bundles()
+  })
+
+  if apart is some(draft) and draft.charge() <= strict.charge() {
+    draft
+  } else {
+    search_leniently(strict)
+  }
+}
+
 // Starts from no bundles too. Lenient mode allows every strict plan, so if that doesn't catch up
 // with the strict draft, it starts again from there.
-pub fn lenient_draft(strict: Draft, item_count: Size) -> Draft {
-  if tight_start(strict.rows, item_count, strict.policy) is not none { return strict }
-
-  var draft = Draft.new(strict.rows, strict.policy, :lenient), rounds = 0
+fn search_leniently(strict: Draft) -> Draft {
+  Draft { rows, policy, pace, .. } = strict
+  stretch = if pace is :hurried { 1 } else { rounds_to_catch_up }
+  var draft = Draft.new(rows, policy, :lenient, pace), rounds = 0
   var earlier_charge = draft.charge()
   while improve(edit draft) {
     rounds += 1
-    if rounds % rounds_to_catch_up != 0 { continue }
+    if rounds % stretch != 0 { continue }
 
     behind = draft.charge() - strict.charge()
-    if behind > min(strict.charge(), earlier_charge - draft.charge()) { break }
+    likely_gain = (earlier_charge - draft.charge()) * (rounds_to_catch_up / stretch)
+    if behind > likely_gain or (behind > strict.charge() and pace is :patient) { break }
     earlier_charge = draft.charge()
   }
 
   if draft.charge() > strict.charge() {
-    if strict.policy.rations_grants() { return search_on(strict.made_lenient(strict.policy)) }
-    return search_from(strict.bundles, strict.rows, strict.policy, :lenient)
+    if policy.rations_grants() { return search_on(strict.made_lenient(policy)) }
+    return search_from(strict.bundles, rows, policy, :lenient, pace)
   }
 
   draft.finish()
   draft
 }
 
-fn search_from(bundles: [BitSet], rows: [Row], policy: Policy, mode: Mode) -> Draft {
+fn search_from(
+  bundles: [BitSet],
+  rows: [Row],
+  policy: Policy,
+  mode: Mode,
+  pace: Pace = :patient,
+) -> Draft {
   from rows
 
-  var draft = Draft.new(rows, policy, mode)
-  for bundle in bundles { draft.add(bundle) }
-  search_on(draft)
+  search_on(Draft.of(bundles, rows, policy, mode, pace))
 }
 
 fn search_on(take draft: Draft) -> Draft {

@@ -89,6 +89,7 @@ pub fn Policy.without_limits(self) -> Policy {
   Policy { ..self, max_per_owner: no_limit, max_bundles: no_limit }
 }
 
+// Only callers use this.
 pub fn Policy.has_settings(self) -> Bool { @per_grant > 0 or @has_limits() }
 
 // Returns whether a bundle and a grant together cost less than an exception.

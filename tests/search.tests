@@ -2,6 +2,8 @@
 // void the promises about combinations, which only the search keeps. So these tests look at the
 // proposal itself.
 import bundles { Charges, Mode, Plan, Settings }
+import random
+import /src/baseline { parts_of }
 import /src/draft { Draft }
 import /src/found { found_from }
 import /src/grid { Grid, grid_of }
@@ -81,4 +83,32 @@ test "a hundred crowded plans with settings cost no more than they used to" {
   }
 
   expect total <= if mode is :strict { 27919 } else { 22443 }
+}
+
+// Returns 600 owners of three items out of 24, who also have nearly all of 16 more.
+fn baseline_problem(mode: Mode) -> Problem {
+  var rng = random.new(1)
+  owned = List.filled_by(600, _ => {
+    var mask: u64 = 0
+    for _ in 0..3 { mask |= u64(1) << rng.below(24) }
+    for item in 24..40 {
+      if rng.chance(0.97) { mask |= u64(1) << item }
+    }
+
+    mask
+  })
+
+  Problem { owned, charges: Charges { per_bundle: 1, per_exception: 2 }, mode }
+}
+
+test "the search's proposal stands, and fits exactly, where a baseline is searched apart" {
+  set_time_limit(120s)
+  problem = baseline_problem(each(Mode.all))
+  grid = grid_of(problem.owners())
+  expect parts_of(grid.rows, grid.items.size) is not none
+  expect_proposal_to_stand(problem)
+
+  plan = problem.solve()
+  problem.expect_sound(plan)
+  expect plan.exception_count() == 0 and plan.bundles.size < 40
 }

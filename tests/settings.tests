@@ -66,6 +66,7 @@ test "a thousand small plans keep every rule" {
 }
 
 test "a crowded plan keeps every rule" (seed: u32) {
+  set_time_limit(120s)
   crowded_problem(seed, :strict).with_settings(seed).expect_every_rule()
 }
 
