@@ -135,14 +135,22 @@ fn widened(draft: Draft, slot: Size) -> BitSet? {
 // Cuts bundles in two, where some owners want only a part, or several bundles have a part in
 // common.
 pub fn split_bundles(edit draft: Draft) {
-  // With a baseline, each cut has most owners look through hundreds of bundles.
-  is_slow = draft.pace is :hurried and draft.policy.rations_grants()
-  var rejected = Set<List<u64>>(), vain_splits = 0
+  // With a baseline, any cut has most owners look through hundreds of bundles.
+  are_all_costly = draft.pace is :hurried and draft.policy.rations_grants()
+  slow = draft.slow_slots()
+  var rejected = Set<List<u64>>(), vain_tries = 0
   for slot in draft.sample_of(draft.slots()) {
+    // A cut is made in every bundle that holds the part, such as an administrator's.
+    is_costly = are_all_costly
+      or slow.list()
+        .any(other => other != slot and draft.bundles[other].has_all(draft.bundles[slot]))
+    if is_costly and vain_tries == max_vain_tries { continue }
+
     before = draft.charge()
     split(edit draft, slot, edit rejected)
-    vain_splits = if draft.charge() < before { 0 } else { vain_splits + 1 }
-    if is_slow and vain_splits == max_vain_tries { return }
+    if is_costly {
+      vain_tries = if draft.charge() < before { 0 } else { vain_tries + 1 }
+    }
   }
 }
 

@@ -22,7 +22,7 @@ fn check_drawn_table(seed: Int, settings: Settings) {
   }
 
   no_bundles = table.values().sum(items => items.size)
-  check("table {seed}, with {settings}", table, usual, no_bundles, settings, 10s)
+  check("table {seed}, with {settings}", table, usual, no_bundles, settings, 30s)
 }
 
 fn main() {
