@@ -1,13 +1,20 @@
-// Tells whether an owner's bundles hold an item, without looking in each one. That would be too
-// slow for an owner who has thousands.
+// Tells whether an owner's bundles hold an item without looking in each one, and who has a bundle
+// without asking everyone. Those would be too slow where an owner has thousands of bundles.
 
-// For each item, the positions of the bundles that hold it. An item that's left out is looked for
-// in the bundles instead, so an empty catalog will do where owners have few.
-pub type Catalog<Item: Key + Copy> { holders: Map<Item, List<Size>> = Map() }
+// What's left out is looked for the slow way, so an empty catalog will do where owners have few.
+pub type Catalog<Item: Key + Copy> {
+  // For each item, the positions of the bundles that hold it.
+  holders: Map<Item, List<Size>> = Map(),
+  // For each bundle, the positions of the owners who may have it, in ascending order.
+  owners: List<List<Size>> = [],
+}
 
 pub fn Catalog.empty() -> Catalog<Item> { Catalog {} }
 
-pub fn Catalog.of<Item: Key + Copy + Owned>(bundles: [Set<Item>]) -> Catalog<Item> {
+pub fn Catalog.of<Item: Key + Copy + Owned>(
+  bundles: [Set<Item>],
+  take owners: List<List<Size>> = [],
+) -> Catalog<Item> {
   claim result.describes(bundles)
 
   var holders = Map<Item, List<Size>>()
@@ -30,7 +37,16 @@ pub fn Catalog.of<Item: Key + Copy + Owned>(bundles: [Set<Item>]) -> Catalog<Ite
     }
   }
 
-  Catalog { holders }
+  Catalog { holders, owners }
+}
+
+// Returns the first position, from `start` on, of an owner who may have the bundle.
+pub fn Catalog.next_owner(self, bundle: Size, start: Size) -> Size? {
+  claim if result is some(next) { next >= start }
+
+  owners = @owners.get(bundle) else return start
+  next = try owners.get(owners.partition_point(at => at < start))
+  next
 }
 
 // Returns whether any of the picks holds the item, apart from the `ignored` one. They have to be in

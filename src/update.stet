@@ -42,7 +42,7 @@ pub fn Plan.updated<Owner: Key + Copy, Item: Key + Copy + Owned>(
   policy = Policy.of(charges, settings)
   previous = @bundles_of(owner)
   prove if was_updatable { @is_orderly(kept, policy, mode) }
-  catalog = @catalog_for(items)
+  catalog = @catalog_for(owner, items)
   @reassign(owner, items, kept, previous, catalog, policy, mode)
 
   // Every other bundle was paying without this owner already.
@@ -69,13 +69,27 @@ const few_grants = 64
 // An owner gets no more bundles than they have items.
 fn Plan.catalog_for<Owner: Key + Copy, Item: Key + Copy + Owned>(
   self,
+  owner: Owner,
   items: Set<Item>,
 ) -> Catalog<Item> {
   claim result.describes(@bundles)
 
   is_needed =
     items.size > few_grants or @assignments.any((_, given) => given.bundles.size > few_grants)
-  if is_needed { Catalog.of(@bundles) } else { Catalog.empty() }
+  if not is_needed { return Catalog.empty() }
+
+  // The others only lose bundles in an update, but this owner may get any.
+  changed = @assignments.position(owner) else @assignments.size
+  var owners = List.filled(@bundles.size, List<Size>())
+  for at in 0..=@assignments.size {
+    if at == changed {
+      for edit each in owners { each.push(at) }
+    } else if at < @assignments.size {
+      for bundle in @assignments.value_at(at).bundles { owners[bundle].push(at) }
+    }
+  }
+
+  Catalog.of(@bundles, owners)
 }
 
 fn Plan.bundles_of(self, owner: Owner) -> List<Size> {
@@ -122,19 +136,23 @@ fn Plan.shortfall(
     @worth_of(bundle, policy) > policy.per_bundle
   }
 
-  var worth: i128 = 0
-  for at in 0..@assignments.size {
-    invariant 0 <= worth <= policy.per_bundle
+  var worth: i128 = 0, start: Size = 0
+  while catalog.next_owner(bundle, start) is some(at) and at < @assignments.size {
+    decreases @assignments.size - start
+
+    invariant 0 <= worth <= policy.per_bundle and start <= @assignments.size
     invariant if @has_sound_grants(policy) {
-      worth <= @assignments.values()[..at].sum(each => each.worth_of(bundle, @bundles, policy))
+      worth <= @assignments.values()[..start].sum(each => each.worth_of(bundle, @bundles, policy))
     }
 
+    proof later_owners_only_add(self, start, at, bundle, policy)
+    start = at + 1
     assignment = @assignments.value_at(at)
     proof worth_of_a_grant(assignment, bundle, @bundles, policy)
     if not assignment.bundles.has(bundle) or at == ignored { continue }
     worth += max(policy.net_saving(assignment.exceptions_saved_by(bundle, @bundles, catalog)), 0)
     if worth > policy.per_bundle {
-      proof later_owners_only_add(self, at + 1, bundle, policy)
+      proof later_owners_only_add(self, at + 1, @assignments.size, bundle, policy)
       break
     }
   }

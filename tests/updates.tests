@@ -86,6 +86,20 @@ fn Problem.update(self, plan: Plan<Int, u8>, owner: Int) -> Plan<Int, u8> {
   plan.updated(owner, @owners()[owner], @charges, @mode, @settings)
 }
 
+// An owner of over 64 items is updated by way of a catalog. Items that no bundle holds mustn't
+// matter.
+fn Problem.expect_the_same_with_many_items(
+  self,
+  before: Plan<Int, u8>,
+  after: Plan<Int, u8>,
+  owner: Int,
+) {
+  strays = Set.of(List.filled_by(65, at => u8(64 + at)))
+  wide = before.updated(owner, @owners()[owner].union(strays), @charges, @mode, @settings)
+  expect wide.bundles == after.bundles
+    and wide.total_charge == after.total_charge + @charge(0, 0, 65)
+}
+
 // Makes a plan, and checks one update after another. Returns how many of them dropped a bundle.
 fn expect_updates_to_keep_every_rule(take problem: Problem, seed: u32) -> ignorable Int {
   var rng = random.new(Int(seed) + (1 << 33)), plan = problem.solve(), drops = 0
@@ -105,6 +119,9 @@ fn expect_updates_to_keep_every_rule(take problem: Problem, seed: u32) -> ignora
     problem.expect_everything_to_pay(updated)
     problem.expect_little_change(plan, updated, owner)
     expect "{problem.update(updated, owner)}" == "{updated}"
+    if updated != plan {
+      problem.expect_the_same_with_many_items(plan, updated, owner)
+    }
 
     // An owner who's given the set that they had keeps their bundles, even if others are cheaper.
     if updated != plan and problem.promised_charge(updated, owner) is some(lowest) {

@@ -126,20 +126,22 @@ proof fn worth_adds_up<Owner: Key + Copy, Item: Key + Copy>(
 proof fn later_owners_only_add<Owner: Key + Copy, Item: Key + Copy>(
   plan: Plan<Owner, Item>,
   count: Int,
+  later_count: Int,
   bundle: Size,
   policy: Policy,
 ) {
-  require 0 <= count <= plan.assignments.size
+  require 0 <= count <= later_count <= plan.assignments.size
   claim if plan.has_sound_grants(policy) {
     plan.assignments.values()[..count].sum(each => each.worth_of(bundle, plan.bundles, policy))
-      <= plan.worth_of(bundle, policy)
+      <= plan.assignments.values()[..later_count]
+        .sum(each => each.worth_of(bundle, plan.bundles, policy))
   }
 
-  decreases plan.assignments.size - count
+  decreases later_count - count
 
-  if count < plan.assignments.size {
+  if count < later_count {
     worth_of_a_grant(plan.assignments.values()[count], bundle, plan.bundles, policy)
-    later_owners_only_add(plan, count + 1, bundle, policy)
+    later_owners_only_add(plan, count + 1, later_count, bundle, policy)
   }
 }
 
@@ -185,7 +187,7 @@ proof fn other_bundles_still_pay<Owner: Key + Copy, Item: Key + Copy>(
         has[..had.size],
         each => each.worth_of(bundle, after.bundles, policy),
       )
-      later_owners_only_add(after, had.size, Size(bundle), policy)
+      later_owners_only_add(after, had.size, has.size, Size(bundle), policy)
     }
   }
 }
