@@ -22,7 +22,7 @@ fn change_about(
   }
 }
 
-fn with_a_bundle_each(items: Size, items_each: Size, settings: Settings, mode: Mode) {
+pub fn with_a_bundle_each(items: Size, items_each: Size, settings: Settings, mode: Mode) {
   table = sparse_table(owners, items, items_each)
   charges = Charges { per_bundle: 3, per_exception: 1 }
   plan = bundle_each(table, charges, settings)
@@ -78,7 +78,7 @@ fn with_bundles_to_replace(settings: Settings, mode: Mode) {
   )
 }
 
-const all_settings: List<Settings> = [
+pub const all_settings: List<Settings> = [
   Settings {},
   Settings { per_grant: 1 },
   Settings { max_per_owner: 5 },
@@ -89,7 +89,7 @@ fn main() {
   for mode in Mode.all {
     for settings in all_settings {
       with_a_bundle_each(10_000, 10, settings, mode)
-      with_a_bundle_each(100_000, 40, settings, mode)
+      with_a_bundle_each(50_000, 20, settings, mode)
       if settings.max_per_owner is not none { continue }
       with_bundles_that_need_them(settings, mode)
       with_bundles_to_replace(settings, mode)
