@@ -256,6 +256,7 @@ fn Plan.withdraw_unpaid(
 
   // Two bundles that overshoot in the same way may only have paid together.
   @revoke_unpaid(losers, catalog, policy)
+  proof narrowing_keeps_order(old self, self, old kept, kept, policy, mode)
   true
 }
 
@@ -297,6 +298,7 @@ fn Plan.withdraw_replaceable<Owner: Key + Copy, Item: Key + Copy + Owned>(
 
   if not is_any_replaced { return none }
   @revoke_unpaid(losers, catalog, policy)
+  proof narrowing_keeps_order(old self, self, old kept, kept, policy, mode)
   switcher.picks()
 }
 

@@ -275,6 +275,23 @@ proof fn nobody_has_it<Owner: Key + Copy, Item: Key + Copy>(
   }
 }
 
+// Taking grants away breaks no rule on an owner, once those that are left pay.
+proof fn narrowing_keeps_order<Owner: Key + Copy, Item: Key + Copy>(
+  before: Plan<Owner, Item>,
+  after: Plan<Owner, Item>,
+  were_kept: [Size],
+  kept: [Size],
+  policy: Policy,
+  mode: Mode,
+) {
+  claim if before.is_orderly(were_kept, policy, mode)
+      and after.narrows(before)
+      and after.uses_only(kept)
+      and after.has_sound_grants(policy) {
+    after.is_orderly(kept, policy, mode)
+  }
+}
+
 // Other owners only lose grants in a round, and keep what's left when this owner chooses again.
 proof fn others_stay_narrowed<Owner: Key + Copy, Item: Key + Copy>(
   first: Plan<Owner, Item>,
