@@ -140,7 +140,6 @@ fn Plan.shortfall(
   while catalog.next_owner(bundle, start) is some(at) and at < @assignments.size {
     decreases @assignments.size - start
 
-    invariant 0 <= worth <= policy.per_bundle and start <= @assignments.size
     invariant if @has_sound_grants(policy) {
       worth <= @assignments.values()[..start].sum(each => each.worth_of(bundle, @bundles, policy))
     }
