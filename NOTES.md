@@ -14,7 +14,7 @@ Rules 6 to 8 and 15 are about a fresh search. The others hold for an updated pla
 7. If a bundle and a grant together cost less than an exception, and a bundle for each set or for each item would keep both limits, the plan has no exceptions. That holds even if the search found a cheaper plan that has some.
 8. If no owner's items are in over 12 of the returned plan's bundles, each owner has their cheapest combination within the limit, and no removal lowers the total even if owners switch. In strict mode that holds at any size, if there's no charge per grant and no limit per owner.
 9. A plan lists its owners in the order they were given, including those who have nothing. Each owner's bundles are listed once each, in ascending order of position.
-10. A program that was written before there were settings still builds, and gets the same plans, as fast.
+10. A program that was written before there were settings still builds, and gets the same plans, as fast. Where speed needs it, a large table's plan may differ, but its total may be at most 5% higher.
 11. After an update, that owner has exactly the new set, and everyone else has exactly what they had. A new owner is listed last, and the others keep their places. The plan that was passed is unchanged.
 12. An update makes and reshapes no bundle, keeps the bundles in order, and gives no other owner a bundle that they didn't have. It takes a bundle or a grant away from them only to keep rule 4 or rule 16.
 13. The updated owner has their cheapest combination of the updated plan's bundles, if their items are in at most 12 of those. In strict mode that holds at any size, if there's no charge per grant and no limit per owner.
@@ -24,6 +24,7 @@ Rules 6 to 8 and 15 are about a fresh search. The others hold for an updated pla
 
 ## Other rules
 - The same table, in the same order, always gives the same plan. Another order may give another plan.
+- A table with at least 400 different sets may have a baseline: the items that 85% of those sets have, leaving out any that most holders of some other item lack. Its bundles are then mostly apart from the others, unless grants are charged for or limited.
 - After a fresh search, bundles that save more, after the charge for their grants, generally come first.
 - Limits that the plan without any would keep can still change the plan, to one that costs the same or less.
 - Where rule 7 applies only because of a bundle for each item, and grants are charged for, both modes give the same plan, unless one that was found with no limits fits and is cheaper. To keep rule 8 as well, the plan may go without a bundle that would tempt an owner into an exception, and so cost more than another exact fit.

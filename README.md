@@ -107,7 +107,7 @@ fresh: 0 exceptions, charge 3
 - **A bundle is also dropped if the total is lower with this owner choosing again without it,** and everyone else keeping their other bundles.
 - A plan doesn't record its charges, mode or settings, so `updated` can't tell if you pass others. Its promises only hold if you pass the same.
 
-With 5,000 owners, an update usually takes about a millisecond, and took at most 60 ms on plans that a search had found. On a plan built to be hard, where one change drops 5,000 bundles, it takes half a second.
+With 5,000 owners, an update usually takes about a millisecond, and adding an administrator who has all of 10,000 items takes 20 ms. On plans built to be hard, where the owner has 86,000 items or one change drops 5,000 bundles, it takes up to 0.4 s.
 
 ## The interface
 `find(owners, charges, mode, settings)` returns a `Plan`, and refuses no table.
@@ -132,20 +132,25 @@ With 5,000 owners, an update usually takes about a millisecond, and took at most
 The charges decide how many bundles are too many, unless you set a limit. For fewer, raise `per_bundle`. For an exact fit, make `per_bundle` and `per_grant` together less than `per_exception`, and leave room for a bundle for each different set, or one for each item. If grants are free, bundles are cheap and owners are many, expect bundles of a single item.
 
 ## How it searches
-It generates candidates by intersecting owners' sets, and chooses those that save the most (src/candidates.stet). It then trims, merges and splits them (src/reshape.stet), and repeats until nothing helps (src/search.stet). With a charge per grant or a limit per owner, each owner picks among the bundles (src/rationing.stet). Finding the cheapest plan is NP-hard, so it may miss that one. The search only proposes: src/plan.stet works out the exceptions and removes any grant or bundle that doesn't pay or is over a limit, and src/obvious.stet falls back on an obvious plan if that would do better. An update runs no search: src/cheapest.stet chooses the one owner's bundles, and src/update.stet drops any that aren't worth having. For an owner with hundreds of bundles, both use a quicker way to choose (src/picker.stet).
+It generates candidates by intersecting owners' sets, and chooses those that save the most (src/candidates.stet). It then trims, merges and splits them (src/reshape.stet), and repeats until nothing helps (src/search.stet). With a charge per grant or a limit per owner, each owner picks among the bundles (src/rationing.stet). In a large table, items that nearly everyone has are searched apart from the rest (src/baseline.stet). With limits it also searches without them, and keeps the cheaper plan that fits (src/found.stet). Finding the cheapest plan is NP-hard, so it may miss that one. The search only proposes: src/plan.stet works out the exceptions and removes any grant or bundle that doesn't pay or is over a limit, and src/obvious.stet falls back on an obvious plan if that would do better. An update runs no search: src/cheapest.stet chooses the one owner's bundles, and src/update.stet drops any that aren't worth having. For an owner with hundreds of bundles, both use a quicker way to choose (src/picker.stet).
 
-bench/main.stet times it on tables that were mixed from known packs. Noise is the share of items that went missing or astray.
+bench/main.stet times it on tables that were mixed from known packs. Noise is the share of items that went missing or astray. These times are from one core of a busy server, and a quicker machine took less than half as long.
 
 | Owners | Items | Packs | Noise | Strict | Lenient |
 |-:|-:|-:|-:|-:|-:|
-| 300 | 60 | 15 | none | 0.01 s | 0.02 s |
-| 500 | 200 | 20 | 2% | 0.3 s | 0.4 s |
-| 1,000 | 500 | 50 | 10% | 1 s | 9 s |
-| 5,000 | 1,000 | 50 | 1% | 15 s | 19 s |
+| 300 | 60 | 15 | none | 0.02 s | 0.06 s |
+| 500 | 200 | 20 | 2% | 0.9 s | 1 s |
+| 1,000 | 500 | 50 | 10% | 4 s | 25 s |
+| 2,000 | 1,000 | 50 | 1% | 6 s | 8 s |
+| 5,000 | 1,000 | 50 | 1% | 36 s | 48 s |
 
-Time grows roughly with the square of the number of different sets, times the number of different items. Owners with identical sets add little. The shape matters too: 300 owners who each have nearly all of 300 items can take 9 s.
+Time grows roughly with the square of the number of different sets, times the number of different items. Owners with identical sets add little. The shape matters too:
+- **A baseline** of 100 items, that each owner has with a 99% chance, makes the last two rows take up to about twice as long. With a charge per grant it's four or five times, and a smaller table or a noisier baseline can also cost more.
+- **An administrator** who has everything, among 500 owners of ten items each, takes about half a second with a charge per grant, and 1 to 3 s with a limit per owner.
+- **Long chains of nested sets are slow.** 1,000 owners who each have one more item than the last take minutes.
+- **So are thousands of owners with little in common.** With ten random items each, 3,000 take 25 s in strict mode, and 5,000 can take over a quarter of an hour in lenient mode.
 
-Settings can make it slower. With them, the 5,000 owners take up to 45 s, and 300 owners with no pattern up to 40 s. To keep to that, a search that the settings hold back stops once a round saves under half a percent.
+Settings can make it slower, and a limit adds the time of a search without one. At 3 a bundle and 1 an exception, with at most 5 bundles each, a lenient search takes 30 s for the 2,000 owners and three minutes for the 5,000. With settings, 300 owners with no pattern can take two minutes. To keep to that, a search that the settings hold back stops once a round saves under half a percent.
 
 ## What's proved
 These hold for every plan that `find` returns, whatever the search proposed. The claims are in bundles.stet, and the longer proofs are in src/proofs/.
@@ -160,7 +165,7 @@ These hold for every plan that `find` returns, whatever the search proposed. The
 - A plan never costs more than using no bundles. Nor does it cost more than a bundle for each different set, or a bundle for each item, with their grants, if that would keep both limits. A lenient plan never costs more than the strict one with the same settings.
 - There are no exceptions if `per_bundle` and `per_grant` together are less than `per_exception`, and a bundle for each set or for each item would keep both limits.
 
-The last two points are checked on every call. `find` compares the search's plan with those others, and returns one of them if it has to.
+The last two points, and the one on limits that are kept anyway, are checked on every call. `find` compares the search's plan with those others, and returns one of them if it has to.
 
 These hold for every update of a plan from `find` or `updated`, given the same charges, mode and settings. The claims are in src/update.stet.
 - The updated owner ends up with exactly the new set, and everyone else with exactly what they had. Owners keep their places, and a new one is last.
@@ -174,17 +179,18 @@ The proofs leave these out:
 - **Switching.** A bundle "pays" with everyone keeping their other bundles. Removing it might still lower the total if an owner switched to others. It's only tested that the updated owner can't lower it that way.
 - **Good choices.** It's only tested that an owner gets their cheapest combination, and that changing one owner's set takes no bundle from others without cause.
 - **Time.** They cover calls that return, and don't say how long a call takes.
-- **Other types.** They're checked with Ints as owners and items. All but "lenient never costs more than strict" are checked with Texts too.
+- **Other types.** They're checked with Ints as owners and items. All but the two that compare one search with another are checked with Texts too.
 
 ## What's only tested
 - After a search, if no owner's items are in over 12 of the returned plan's bundles, each owner gets their cheapest combination within the limit, and no removal lowers the total even if owners switch. Strict mode keeps that promise at any size, if there's no charge per grant and no limit per owner. Otherwise it's tried, but can miss. Plans are checked against every combination.
 - An owner whose set changes gets their cheapest combination of the updated plan's bundles, if their items are in at most 12 of those. Strict mode keeps that promise at any size, if there's no charge per grant and no limit per owner.
 - On those same terms, no bundle stays whose removal would lower the total, with that owner choosing again and everyone else keeping their other bundles. Otherwise it's tried, but can miss.
 - An update only takes a bundle or a grant from other owners for that reason, or if it has stopped paying. Doing so never raises the total.
-- The search's own plan is the one that's returned. In the tests, `find` never has to remove anything from it, or fall back on another.
+- The plan that's returned is a search's own. In the tests, `find` never has to remove anything from it, or fall back on an obvious one.
 - The search finds good plans, though the cheapest isn't promised. It recovers planted packs, and on tables of four items it nearly always finds the cheapest plan. On 300 noisy owners of 12 packs, a lenient plan costs at most 5% more than the planted one, with a charge per grant or either limit.
-- A program from before there were settings still builds, and gets the same plans.
+- A program from before there were settings still builds, and gets the same plans, unless its table is large and has a baseline.
 - Bundles that save more generally come first, and the same table in the same order gives the same plan.
-- Time and memory stay within limits on tables that are hard on the search, and memory grows only in step with the number of items. slow/shapes.stet tries nine shapes over the range of charges, with and without settings. It takes about ten minutes, so it's run by hand.
-- A hundred owners are added to a plan for 2,000 or 5,000 in under ten seconds, and an update that drops 1,000 bundles takes under a second.
+- Time and memory stay within limits on tables that are hard on the search, and memory grows only in step with the number of items. slow/shapes.stet tries nine shapes over the range of charges, with and without settings. It takes over half an hour, so it's run by hand.
+- A baseline makes a search of 2,000 or 5,000 owners take at most three times as long, with no settings or at most 5 bundles each. One administrator among 500 owners takes under ten seconds. slow/baselines.stet has the longer cases.
+- A hundred owners are added to a plan for 2,000 or 5,000 in under ten seconds, and an update takes under a second even if the owner has tens of thousands of items, or it drops thousands of bundles.
 - `find` and `updated` end, and don't panic. The indexes and sums that the compiler couldn't prove safe are checked at run time.

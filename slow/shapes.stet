@@ -1,5 +1,5 @@
 // Checks that no shape of table takes too much time or memory, whatever the charges and limits.
-// It takes about ten minutes: `stet build slow/shapes.stet -o tmp/shapes && tmp/shapes`.
+// It takes over half an hour: `stet build slow/shapes.stet -o tmp/shapes && tmp/shapes`.
 import bundles { Charges, Settings }
 import random
 import /test/tables { check, table_of }
