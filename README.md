@@ -191,6 +191,6 @@ The proofs leave these out:
 - A program from before there were settings still builds, and gets the same plans, unless its table is large and has a baseline.
 - Bundles that save more generally come first, and the same table in the same order gives the same plan.
 - Time and memory stay within limits on tables that are hard on the search, and memory grows only in step with the number of items. slow/shapes.stet tries nine shapes over the range of charges, with and without settings. It takes over half an hour, so it's run by hand.
-- A baseline makes a search of 2,000 or 5,000 owners take at most three times as long, with no settings or at most 5 bundles each. One administrator among 500 owners takes under ten seconds. slow/baselines.stet has the longer cases.
+- A baseline makes a search of 2,000 or 5,000 owners take at most three times as long, with no settings or at most 5 bundles each. One administrator among 500 owners takes under ten seconds. slow/baselines.stet has the longer cases, and slow/alone.stet those that need an idle machine.
 - A hundred owners are added to a plan for 2,000 or 5,000 in under ten seconds, and an update takes under a second even if the owner has tens of thousands of items, or it drops thousands of bundles.
 - `find` and `updated` end, and don't panic. The indexes and sums that the compiler couldn't prove safe are checked at run time.

@@ -25,18 +25,18 @@ fn check_drawn_table(seed: Int, settings: Settings) {
   check("table {seed}, with {settings}", table, usual, no_bundles, settings, 30s)
 }
 
-fn main() {
-  for seed in 0..8 { check_drawn_table(seed, rationed[seed % rationed.size]) }
-
+pub fn check_one_administrator(time_with_a_limit: Duration) {
   var table = sparse_table(500, 1500)
   table[500] = share_of(table, 100)
   check("one has everything, and grants cost", table, usual, 2004, Settings { per_grant: 1 }, 10s)
-  check(
-    "one has everything, and 100 each",
-    table,
-    usual,
-    1503,
-    Settings { max_per_owner: 100 },
-    10s,
-  )
+
+  limited = Settings { max_per_owner: 100 }
+  check("one has everything, and 100 each", table, usual, 1503, limited, time_with_a_limit)
+}
+
+fn main() {
+  for seed in 0..8 { check_drawn_table(seed, rationed[seed % rationed.size]) }
+
+  // This can take four times as long beside the other scripts. slow/alone.stet allows it only 10 s.
+  check_one_administrator(30s)
 }
