@@ -145,7 +145,7 @@ bench/main.stet times it on tables that were mixed from known packs. Noise is th
 | 5,000 | 1,000 | 50 | 1% | 36 s | 48 s |
 
 Time grows roughly with the square of the number of different sets, times the number of different items. Owners with identical sets add little. The shape matters too:
-- **A baseline** of 100 items, that each owner has with a 99% chance, makes the last two rows take up to about twice as long. With a charge per grant it's four or five times, and a smaller table or a noisier baseline can also cost more.
+- **A baseline** of 100 items, that each owner has with a 99% chance, makes the last two rows take up to about twice as long. With a charge per grant it's five to seven times, and a smaller table or a noisier baseline can also cost more.
 - **An administrator** who has everything, among 500 owners of ten items each, takes about half a second with a charge per grant, and 1 to 3 s with a limit per owner.
 - **Long chains of nested sets are slow.** 1,000 owners who each have one more item than the last take minutes.
 - **So are thousands of owners with little in common.** With ten random items each, 3,000 take 25 s in strict mode, and 5,000 can take over a quarter of an hour in lenient mode.
