@@ -1,36 +1,7 @@
 // The cases that updates were specified with. Each word is an owner, and each letter an item.
-import bundles { Charge, Charges, Mode, Plan, Settings }
-import /src/letters { letters, owners_of }
-
-type Terms { charges: Charges, mode: Mode, settings: Settings }
-
-// The charges are for a bundle, a grant and an exception.
-fn terms_of(charges: [Charge; 3], mode: Mode, limits: Settings = Settings {}) -> Terms {
-  [per_bundle, per_grant, per_exception] = charges
-  settings = Settings { ..limits, per_grant }
-  Terms { charges: Charges { per_bundle, per_exception }, mode, settings }
-}
-
-fn Terms.find(self, words: Str) -> Plan<Int, Char> {
-  bundles.find(owners_of(words.words().list()), @charges, @mode, @settings)
-}
-
-fn Terms.update(self, plan: Plan<Int, Char>, owner: Int, word: Str) -> Plan<Int, Char> {
-  plan.updated(owner, letters(word), @charges, @mode, @settings)
-}
-
-fn word_of(items: Set<Char>) -> Text { items.keys().sorted().map(letter => "{letter}").join("") }
-
-fn spelled(plan: Plan<Int, Char>) -> Text { plan.bundles.map(word_of).sorted().join(" ") }
-
-// Spells out an owner's bundles, then what's added and what's withheld, as in "ab cd +e -b".
-fn given(plan: Plan<Int, Char>, owner: Int) -> Text {
-  assignment = plan.assignments[owner]
-  var words = assignment.bundles.map(at => word_of(plan.bundles[at])).sorted()
-  if not assignment.added.is_empty() { words.push("+{word_of(assignment.added)}") }
-  if not assignment.withheld.is_empty() { words.push("-{word_of(assignment.withheld)}") }
-  words.join(" ")
-}
+import bundles { Mode }
+import /src/letters { letters }
+import ./words { given, spelled, terms_of }
 
 const mixtures = "ab ab ab cd cd cd abcd abcd abcd"
 const two_packs = "abc abc abc de de de"
@@ -82,7 +53,7 @@ test "a new owner gets no more bundles than the limit" {
   both = free.update(free.find(two_packs), 6, "abcde")
   expect given(both, 6) == "abc de" and both.total_charge == 2
 
-  limited = terms_of([1, 0, 2], mode, Settings { max_per_owner: 1 })
+  limited = terms_of([1, 0, 2], mode, max_per_owner: 1)
   one = limited.update(limited.find(two_packs), 6, "abcde")
   expect given(one, 6) == "abc +de" and one.total_charge == 6
 }
@@ -100,7 +71,7 @@ test "a new owner only gets the grants that pay" {
 }
 
 test "an owner's old exceptions go, and the plan that was passed keeps them" {
-  terms = terms_of([1, 0, 2], each(Mode.all), Settings { max_bundles: 2 })
+  terms = terms_of([1, 0, 2], each(Mode.all), max_bundles: 2)
   plan = terms.find("{two_packs} f")
   moved = plan.updated(6, letters("de"), terms.charges, terms.mode, terms.settings)
   expect given(moved, 6) == "de" and moved.exception_count() == 0 and moved.total_charge == 2
@@ -108,7 +79,7 @@ test "an owner's old exceptions go, and the plan that was passed keeps them" {
 }
 
 test "a new owner gets the cheapest combination, though it leaves out the largest bundle" {
-  terms = terms_of([1, 0, 2], each(Mode.all), Settings { max_per_owner: 2 })
+  terms = terms_of([1, 0, 2], each(Mode.all), max_per_owner: 2)
   plan = terms.find("abcd abcd abcd abe abe abe cdf cdf cdf")
   expect spelled(plan) == "abcd abe cdf" and plan.total_charge == 3
 
