@@ -155,3 +155,69 @@ test "an owner gives up a bundle that costs more than the exception they get ins
   joined = terms.update(plan, 3, "abce")
   expect spelled(joined) == "ac ae be" and joined.total_charge == 9
 }
+
+test "a bundle stays if dropping it would only break even" {
+  terms = terms_of([2, 0, 2], each(Mode.all))
+  plan = terms.find("ac ae be")
+  expect spelled(plan) == "ac ae be" and plan.total_charge == 6
+
+  changed = terms.update(plan, 0, "abce")
+  expect changed.bundles == plan.bundles
+  expect given(changed, 0) == "ac be" and changed.total_charge == 6
+}
+
+test "a bundle that the owner can do without goes, and its other owner doesn't switch" {
+  terms = terms_of([3, 0, 2], each(Mode.all))
+  plan = terms.find("abe abcde bcde ad")
+  expect plan.bundles == [letters("bcde"), letters("abe"), letters("ad")]
+  expect given(plan, 1) == "abe bcde" and plan.total_charge == 9
+
+  changed = terms.update(plan, 0, "abcde")
+  expect changed.bundles == [letters("bcde"), letters("ad")] and changed.total_charge == 8
+  expect given(changed, 0) == "ad bcde" and given(changed, 1) == "bcde +a"
+}
+
+test "an owner only takes up a cheaper combination once their set changes" {
+  terms = terms_of([3, 0, 2], each(Mode.all))
+  plan = terms.update(terms.find("abe abcde bcde ad"), 0, "abcde")
+  expect "{terms.update(plan, 1, "abcde")}" == "{plan}"
+
+  restored = terms.update(terms.update(plan, 1, ""), 1, "abcde")
+  expect given(restored, 1) == "ad bcde" and restored.total_charge == 6
+}
+
+test "a limit per owner still holds in a plan that didn't need it" {
+  mode = each(Mode.all)
+  limited = terms_of([3, 0, 2], mode, max_per_owner: 2)
+  plan = limited.find("bcd abd c acd abd")
+  expect plan.bundles == [letters("bd"), letters("ad"), letters("c")] and plan.total_charge == 9
+
+  two = limited.update(plan, 5, "abcd")
+  expect two.assignments[5].bundles.size == 2 and two.assignments[5].added.size == 1
+  expect two.total_charge == 11
+
+  free = terms_of([3, 0, 2], mode)
+  three = free.update(free.find("bcd abd c acd abd"), 5, "abcd")
+  expect given(three, 5) == "ad bd c" and three.total_charge == 9
+}
+
+test "the room that a dropped bundle leaves isn't used" {
+  terms = terms_of([1, 0, 2], each(Mode.all), max_bundles: 2)
+  plan = terms.find("abc de de f")
+  expect plan.bundles == [letters("de"), letters("abc")] and plan.total_charge == 4
+
+  changed = terms.update(plan, 0, "f")
+  expect spelled(changed) == "de" and changed.total_charge == 5
+  expect given(changed, 0) == "+f" and given(changed, 3) == "+f"
+}
+
+test "with either limit at 0, a new owner gets no bundles" {
+  mode = each(Mode.all)
+  terms =
+    each(terms_of([1, 0, 2], mode, max_per_owner: 0), terms_of([1, 0, 2], mode, max_bundles: 0))
+  plan = terms.find("abc abc")
+  expect plan.bundles.is_empty() and plan.total_charge == 12
+
+  joined = terms.update(plan, 2, "abc")
+  expect joined.bundles.is_empty() and joined.total_charge == 18
+}
