@@ -2,11 +2,11 @@
 // each bundle's saving up to date.
 import bitset { BitSet }
 import random
-import ./choice {
+import ./choosing/choice {
   Choice, choose_greedily, choose_strictly, choose_thoroughly, max_combined, needed_picks,
 }
 import ./grid { Row }
-import ./rationing { Chooser, step_size }
+import ./choosing/rationed as rationing { RationedChooser, step_size }
 import ./terms { Mode, Policy }
 
 // In lenient mode, or where grants are rationed, a row chooses thoroughly while there are only a
@@ -158,13 +158,14 @@ fn Draft.offer(edit self, slot: Size) {
     if @chooser(row).could_use(@bundles[slot]) { @users[slot].add(row) }
 
     picks = @choices[row].picks
-    is_wanted = @users[slot].has(row) and @chooser(row).gain_from(@choices[row], @bundles[slot]) > 0
+    is_wanted =
+      @users[slot].has(row) and @chooser(row).charge_saved_by(@choices[row], @bundles[slot]) > 0
     if is_wanted or picks.has(slot) { @choose_again(row, picks) }
   }
 }
 
-fn Draft.chooser(self, row: Size) -> Chooser {
-  Chooser { items: @rows[row].items, bundles: @bundles, policy: @policy, mode: @mode }
+fn Draft.chooser(self, row: Size) -> RationedChooser {
+  RationedChooser { items: @rows[row].items, bundles: @bundles, policy: @policy, mode: @mode }
 }
 
 // Returns what a new bundle would save its owners, before its own charge.
@@ -179,7 +180,7 @@ pub fn Draft.gain_for(self, row: Size, bundle: BitSet) -> i128 {
   if not @policy.rations_grants() { return @policy.net_saving(@saving_for(row, bundle) else 0) }
 
   chooser = @chooser(row)
-  if chooser.could_use(bundle) { max(chooser.gain_from(@choices[row], bundle), 0) } else { 0 }
+  if chooser.could_use(bundle) { max(chooser.charge_saved_by(@choices[row], bundle), 0) } else { 0 }
 }
 
 // Returns how many exceptions one of a row's owners would save by also getting this bundle. It's
@@ -188,7 +189,7 @@ fn Draft.saving_for(self, row: Size, bundle: BitSet) -> Size? {
   choice = @choices[row]
   if @rows[row].items.has_all(bundle) { return bundle.count_shared(choice.missing) }
   if @mode is :strict or not bundle.has_any(choice.missing) { return none }
-  Size.of(choice.gain_from(bundle))
+  Size.of(choice.exceptions_saved_by(bundle))
 }
 
 // `previous` is the row's picks. Unless grants are rationed, it also has any new bundle that fits.

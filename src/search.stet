@@ -3,7 +3,7 @@ import bitset { BitSet }
 import ./baseline { Part, Parts, parts_of }
 import ./bits { intersection }
 import ./candidates { add_candidates, add_replacements, replace_weakest }
-import ./choice { needed_picks }
+import ./choosing/choice { needed_picks }
 import ./draft { Draft, Pace }
 import ./grid { Grid, Row }
 import ./plan { Proposal }

@@ -3,7 +3,7 @@ part of plan
 
 import ./assignment { is_ascending, is_cut }
 import ./catalog { Catalog }
-import ./cheapest { Switcher, cheapest_picks }
+import ./choosing/for_update as cheapest { Switcher, cheapest_picks }
 import ./terms { Settings }
 
 // Returns the plan with this as the owner's whole set, and a new owner listed last. Pass the

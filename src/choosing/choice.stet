@@ -2,8 +2,8 @@
 // from some `previous` picks, which have to include every bundle that fits inside the owner's
 // items. Looking through all the bundles for those, on every change, would be too slow.
 import bitset { BitSet }
-import ./bits { difference, intersection, union }
-import ./terms { Policy }
+import ../bits { difference, intersection, union }
+import ../terms { Policy }
 
 pub data Choice {
   // Positions in the list of bundles.
@@ -86,7 +86,7 @@ fn Choice.best_addition(self, bundles: [BitSet]) -> Size? {
   var best: Size? = none, best_gain = 0
   for at, bundle in bundles {
     if not bundle.has_any(@missing) { continue }
-    gain = @gain_from(bundle)
+    gain = @exceptions_saved_by(bundle)
     if gain > best_gain { (best, best_gain) = (at, gain) }
   }
 
@@ -94,7 +94,7 @@ fn Choice.best_addition(self, bundles: [BitSet]) -> Size? {
 }
 
 // Returns how many fewer exceptions there would be with this bundle too.
-pub fn Choice.gain_from(self, bundle: BitSet) -> Int {
+pub fn Choice.exceptions_saved_by(self, bundle: BitSet) -> Int {
   wanted = bundle.count_shared(@missing)
   unwanted = bundle.count() - wanted - bundle.count_shared(@supplied)
   wanted - unwanted
@@ -112,8 +112,14 @@ pub fn choose_thoroughly(items: BitSet, bundles: [BitSet], previous: [Size]) -> 
   if greedy.exceptions == 0 { return greedy }
 
   strict = choose_strictly(items, bundles, previous)
-  start = Combination { picks: strict.picks, missing: strict.missing, accepted: items, withheld: 0 }
-  var search = Search {
+  start = PartialChoice {
+    picks: strict.picks,
+    missing: strict.missing,
+    accepted: items,
+    withheld: 0,
+  }
+
+  var search = BranchAndBound {
     bundles,
     policy: only_exceptions,
     best: greedy.picks,
@@ -135,27 +141,33 @@ pub fn cheapest_combination(
   known: Choice,
   policy: Policy,
 ) -> List<Size> {
-  var search = Search { bundles, policy, best: known.picks, lowest_charge: known.charge(policy) }
-  search.explore(Combination { picks: [], missing: items, accepted: items, withheld: 0 }, options)
+  var search = BranchAndBound {
+    bundles,
+    policy,
+    best: known.picks,
+    lowest_charge: known.charge(policy),
+  }
+
+  search.explore(PartialChoice { picks: [], missing: items, accepted: items, withheld: 0 }, options)
   search.best
 }
 
 // A choice that's being explored. `accepted` has the owner's items and those that are already
 // withheld, which another bundle can hold at no cost.
-type Combination { picks: List<Size>, missing: BitSet, accepted: BitSet, withheld: Int }
+type PartialChoice { picks: List<Size>, missing: BitSet, accepted: BitSet, withheld: Int }
 
-fn Combination.overshoot(self, bundle: BitSet) -> Int {
+fn PartialChoice.overshoot(self, bundle: BitSet) -> Int {
   bundle.count() - bundle.count_shared(@accepted)
 }
 
-fn Combination.add(edit self, pick: Size, bundle: BitSet) {
+fn PartialChoice.add(edit self, pick: Size, bundle: BitSet) {
   @picks.push(pick)
   @withheld += @overshoot(bundle)
   @missing.remove_all(bundle)
   @accepted.add_all(bundle)
 }
 
-fn Combination.gain_from(self, bundle: BitSet) -> Int {
+fn PartialChoice.exceptions_saved_by(self, bundle: BitSet) -> Int {
   bundle.count_shared(@missing) - @overshoot(bundle)
 }
 
@@ -168,13 +180,15 @@ pub fn topped_up(
   options: [Size],
   policy: Policy,
 ) -> List<Size> {
-  var current = Combination { picks: [], missing: items, accepted: items, withheld: 0 }
+  var current = PartialChoice { picks: [], missing: items, accepted: items, withheld: 0 }
   for pick in picks { current.add(pick, bundles[pick]) }
-  while options.map(option => current.gain_from(bundles[option])).max() is some(most)
+  while options.map(option => current.exceptions_saved_by(bundles[option])).max() is some(most)
       and policy.is_worth_a_grant(most) {
     for option in options {
       if current.picks.size >= policy.max_per_owner { return current.picks }
-      if current.gain_from(bundles[option]) >= most { current.add(option, bundles[option]) }
+      if current.exceptions_saved_by(bundles[option]) >= most {
+        current.add(option, bundles[option])
+      }
     }
   }
 
@@ -183,7 +197,7 @@ pub fn topped_up(
 
 // A branch-and-bound search. It takes the most promising bundle first, to tighten the bound early.
 // A step is one look at a bundle, to see whether it could join those that were taken.
-type Search {
+type BranchAndBound {
   bundles: [BitSet],
   policy: Policy,
   best: List<Size>,
@@ -191,7 +205,7 @@ type Search {
   steps: Int = 0,
 }
 
-fn Search.explore(edit self, current: Combination, options: [Size]) {
+fn BranchAndBound.explore(edit self, current: PartialChoice, options: [Size]) {
   decreases options.size
 
   grants = current.picks.size

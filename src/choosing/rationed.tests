@@ -1,11 +1,11 @@
 import random
-import ./letters { bits_of, words_of }
+import ../letters { bits_of, words_of }
 
 // Returns the bundles that an owner ends up with, who starts from the `previous` picks.
 fn chosen(items: Str, words: [Str], previous: [Size], policy: Policy, mode: Mode) -> List<Text> {
   owned = bits_of(items)
   bundles = words.map(word => bits_of(word))
-  chooser = Chooser { items: owned, bundles, policy, mode }
+  chooser = RationedChooser { items: owned, bundles, policy, mode }
   options =
     List.filled_by(bundles.size, at => Size(at)).filter(at => chooser.could_use(bundles[at]))
   words_of(chooser.choose(previous, options).picks.map(pick => bundles[pick]))
@@ -54,7 +54,7 @@ test "no combination within the limit beats the thorough choice" (seed: u32, mod
 
   items = BitSet.of_words([wanted])
   bundles = masks.map(mask => BitSet.of_words([mask]))
-  choice = Chooser { items, bundles, policy, mode }.choose_thoroughly([], [])
+  choice = RationedChooser { items, bundles, policy, mode }.choose_thoroughly([], [])
   expect choice.charge(policy) == lowest and choice.picks.size <= policy.max_per_owner
   expect choice.savings.all(saving => 2 * saving > policy.per_grant)
 }

@@ -1,13 +1,13 @@
-// Chooses for an owner who has very many picks, such as an administrator. A Chooser compares every
-// option with every pick, at each step. Here a step only looks at the items of the bundles that
-// come and go, and takes any option that helps instead of the best one.
+// Chooses for an owner who has very many picks, such as an administrator. A RationedChooser
+// compares every option with every pick, at each step. Here a step only looks at the items of the
+// bundles that come and go, and takes any option that helps instead of the best one.
 import bitset { BitSet }
-import ./terms { Policy }
+import ../terms { Policy }
 
 // How many picks hold an item, and the sum of their positions. If there's one, that's its position.
 type Suppliers { count: Int = 0, sum: Int = 0 }
 
-pub type Picker {
+pub type WideChooser {
   wanted: BitSet,
   // The items of each bundle that the owner may get.
   options: List<List<Size>>,
@@ -26,14 +26,14 @@ pub type Picker {
   holders: List<List<Size>> = [],
 }
 
-pub fn Picker.new(
+pub fn WideChooser.new(
   take wanted: BitSet,
   take options: List<List<Size>>,
   picks: [Size],
   policy: Policy,
-) -> Picker {
+) -> WideChooser {
   last_item = options.filter_map(items => items.max()).max() else 0
-  var picker = Picker {
+  var chooser = WideChooser {
     wanted,
     policy,
     is_picked: List.filled(options.size, false),
@@ -42,21 +42,21 @@ pub fn Picker.new(
     options,
   }
 
-  for pick in picks { picker.add(pick) }
-  picker
+  for pick in picks { chooser.add(pick) }
+  chooser
 }
 
 // Returns what the owner's grants cost, less the exceptions that they save.
-pub fn Picker.charge(self) -> i128 {
+pub fn WideChooser.charge(self) -> i128 {
   @policy.total(0, @picks.size, 0) - i128(@policy.per_exception) * @saved
 }
 
 // Supplying an item saves an exception if the owner has it, and otherwise makes one.
-fn Picker.value_of(self, item: Size) -> Int {
+fn WideChooser.value_of(self, item: Size) -> Int {
   if @wanted.has(item) { 1 } else { -1 }
 }
 
-fn Picker.add(edit self, option: Size) {
+fn WideChooser.add(edit self, option: Size) {
   for item in @options[option] {
     Suppliers { count, sum } = @suppliers[item]
     if count == 0 { @savings[option] += @value_of(item) }
@@ -70,7 +70,7 @@ fn Picker.add(edit self, option: Size) {
   @changes.push(option)
 }
 
-fn Picker.remove(edit self, pick: Size) {
+fn WideChooser.remove(edit self, pick: Size) {
   for item in @options[pick] {
     Suppliers { count, sum } = @suppliers[item]
     if count == 2 { @savings[sum - pick] += @value_of(item) }
@@ -84,7 +84,7 @@ fn Picker.remove(edit self, pick: Size) {
 }
 
 // Undoes all but this many of the changes.
-fn Picker.undo(edit self, kept: Size) {
+fn WideChooser.undo(edit self, kept: Size) {
   for at in reverse kept..@changes.size {
     option = @changes[at]
     if @is_picked[option] { @remove(option) } else { @add(option) }
@@ -93,10 +93,10 @@ fn Picker.undo(edit self, kept: Size) {
   @changes.truncate(kept)
 }
 
-fn Picker.pays(self, pick: Size) -> Bool { @policy.is_worth_a_grant(@savings[pick]) }
+fn WideChooser.pays(self, pick: Size) -> Bool { @policy.is_worth_a_grant(@savings[pick]) }
 
 // Drops the weakest pick while it doesn't pay, or there are too many.
-fn Picker.prune(edit self) {
+fn WideChooser.prune(edit self) {
   claim @picks.size <= @policy.max_per_owner
 
   while @picks.min_by(pick => @savings[pick]) is some(weakest) {
@@ -106,16 +106,17 @@ fn Picker.prune(edit self) {
 }
 
 // Returns how many fewer exceptions there would be with this option too.
-fn Picker.gain_from(self, option: Size) -> Int {
+fn WideChooser.exceptions_saved_by(self, option: Size) -> Int {
   @options[option].sum(item => if @suppliers[item].count == 0 { @value_of(item) } else { 0 })
 }
 
 // Adds the option that saves the most, while one pays and there's room.
-pub fn Picker.top_up(edit self) {
+pub fn WideChooser.top_up(edit self) {
   @prune()
-  var queue = Heap.of(List.filled_by(@options.size, at => (-@gain_from(at), Size(at))), comes_first)
+  var queue =
+    Heap.of(List.filled_by(@options.size, at => (-@exceptions_saved_by(at), Size(at))), comes_first)
   while @picks.size < @policy.max_per_owner and queue.pop(comes_first) is some((loss, option)) {
-    gain = @gain_from(option)
+    gain = @exceptions_saved_by(option)
     if not @policy.is_worth_a_grant(gain) { continue }
     if gain >= -loss { @add(option) } else { queue.push((-gain, option), comes_first) }
   }
@@ -124,7 +125,7 @@ pub fn Picker.top_up(edit self) {
 fn comes_first(a: (Int, Size), b: (Int, Size)) -> Bool { a < b }
 
 // Takes an option in place of any picks that then have to go, if that's cheaper.
-fn Picker.try_adding(edit self, option: Size) {
+fn WideChooser.try_adding(edit self, option: Size) {
   var rivals = List<Size>()
   for item in @options[option] {
     if @suppliers[item].count == 1 { rivals.push(@suppliers[item].sum) }
@@ -144,7 +145,7 @@ fn Picker.try_adding(edit self, option: Size) {
 }
 
 // Tries each option in turn, until none helps. Then each pick pays, and they're within the limit.
-pub fn Picker.improve(edit self) {
+pub fn WideChooser.improve(edit self) {
   claim @picks.size <= @policy.max_per_owner
 
   @prune()
@@ -161,14 +162,14 @@ pub fn Picker.improve(edit self) {
 
 // Gives up a pick for good, if that raises the charge by less than the `allowance`. In its place it
 // only tries the options that hold an item that would go missing.
-pub fn Picker.try_without(edit self, pick: Size, allowance: i128) -> Bool {
+pub fn WideChooser.try_without(edit self, pick: Size, allowance: i128) -> Bool {
   if @holders.is_empty() { @list_holders() }
 
   (before, earlier_changes) = (@charge(), @changes.size)
   @remove(pick)
   missing = @options[pick].filter(item => @wanted.has(item) and @suppliers[item].count == 0)
   stand_ins = Set.of(missing.flat_map(item => @holders[item])).keys().filter(each => each != pick)
-  for option in stand_ins.sorted_by(each => -@gain_from(each)) { @try_adding(option) }
+  for option in stand_ins.sorted_by(each => -@exceptions_saved_by(each)) { @try_adding(option) }
   @prune()
 
   if @charge() - before >= allowance {
@@ -181,7 +182,7 @@ pub fn Picker.try_without(edit self, pick: Size, allowance: i128) -> Bool {
   true
 }
 
-fn Picker.list_holders(edit self) {
+fn WideChooser.list_holders(edit self) {
   @holders.grow_to(@suppliers.size, [])
   for option, items in @options {
     for item in items { @holders[item].push(option) }

@@ -1,5 +1,5 @@
 import random
-import ./letters { letters }
+import ../letters { letters }
 
 const free_grants = Policy { per_bundle: 0, per_exception: 1 }
 

@@ -1,5 +1,5 @@
 import random
-import ./letters { bits_of }
+import ../letters { bits_of }
 
 fn bundles_of(words: [Str]) -> List<BitSet> { words.map(word => bits_of(word)) }
 

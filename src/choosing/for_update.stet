@@ -1,9 +1,9 @@
 // Chooses one owner's bundles from those of a finished plan, without a search.
 import bitset { BitSet }
 import ./choice { Choice, max_combined, topped_up }
-import ./picker { Picker }
-import ./rationing { Chooser }
-import ./terms { Mode, Policy }
+import ./wide { WideChooser }
+import ./rationed { RationedChooser }
+import ../terms { Mode, Policy }
 
 // Returns the cheapest combination of the bundles at the `offered` positions. It can only miss if
 // over 12 of those hold any of the `items`, and never does in strict mode unless grants are
@@ -18,15 +18,17 @@ pub fn cheapest_picks<Item: Key + Copy + Owned>(
 ) -> List<Size> {
   claim result.size <= policy.max_per_owner and every pick in result { offered.has(pick) }
 
-  menu = Menu.of(items, bundles, offered, policy, mode)
-  menu.cheapest(menu.options_among(previous)).map(pick => menu.positions[pick])
+  chooser = UpdateChooser.of(items, bundles, offered, policy, mode)
+  chooser.cheapest(chooser.options_among(previous)).map(pick => chooser.positions[pick])
 }
 
-// A Picker chooses alone if a Chooser's step could compare more words of bits than this.
+// A WideChooser chooses alone if a RationedChooser's step could compare more words of bits than
+// this.
 const max_step = 2_000_000
 
-// The bundles that could help an owner. Their items are numbered, and picks are by position here.
-type Menu {
+// An owner, and those of a plan's bundles that could help them. It numbers their items, so that the
+// other choosers can work on them. Picks are positions in `options`.
+type UpdateChooser {
   // Where each option is in the plan.
   positions: List<Size>,
   options: List<List<Size>>,
@@ -36,13 +38,13 @@ type Menu {
   mode: Mode,
 }
 
-fn Menu.of<Item: Key + Copy + Owned>(
+fn UpdateChooser.of<Item: Key + Copy + Owned>(
   items: Set<Item>,
   bundles: [Set<Item>],
   offered: [Size],
   policy: Policy,
   mode: Mode,
-) -> Menu {
+) -> UpdateChooser {
   positions = offered.filter(at => {
     bundles[at].has_any(items) and (mode is :lenient or items.has_all(bundles[at]))
   })
@@ -50,45 +52,49 @@ fn Menu.of<Item: Key + Copy + Owned>(
   var numbers = Set<Item>()
   wanted = BitSet.of(numbers_of(items, edit numbers))
   options = positions.map(at => numbers_of(bundles[at], edit numbers))
-  Menu { positions, options, wanted, item_count: numbers.size, policy, mode }
+  UpdateChooser { positions, options, wanted, item_count: numbers.size, policy, mode }
 }
 
-fn Menu.all(self) -> List<Size> { List.filled_by(@options.size, at => Size(at)) }
+fn UpdateChooser.all(self) -> List<Size> { List.filled_by(@options.size, at => Size(at)) }
 
 // Returns the options that are at these positions in the plan.
-fn Menu.options_among(self, positions: [Size]) -> List<Size> {
+fn UpdateChooser.options_among(self, positions: [Size]) -> List<Size> {
   among = BitSet.of(positions)
   @all().filter(option => among.has(@positions[option]))
 }
 
-// Returns whether a Chooser would take too long, to choose this many times.
-fn Menu.is_long(self, choices: Size = 1) -> Bool {
+// Returns whether a RationedChooser would take too long, to choose this many times.
+fn UpdateChooser.is_long(self, choices: Size = 1) -> Bool {
   picks = min(min(@options.size, @wanted.count()), @policy.max_per_owner)
   step = i128(picks) * @options.size * @item_count.ceil_div(64)
   @options.size > max_combined and step > max_step / max(choices, 1)
 }
 
-fn Menu.picker(self, picks: [Size]) -> Picker { Picker.new(@wanted, @options, picks, @policy) }
+fn UpdateChooser.wide_from(self, picks: [Size]) -> WideChooser {
+  WideChooser.new(@wanted, @options, picks, @policy)
+}
 
-fn Menu.cheapest(self, previous: [Size]) -> List<Size> {
+fn UpdateChooser.cheapest(self, previous: [Size]) -> List<Size> {
   claim result.size <= @policy.max_per_owner
 
   if @is_long() {
-    var picker = @picker(previous)
-    picker.top_up()
-    picker.improve()
-    return picker.picks
+    var wide = @wide_from(previous)
+    wide.top_up()
+    wide.improve()
+    return wide.picks
   }
 
   bits = @options.map(option => BitSet.of(option))
-  chooser = Chooser { items: @wanted, bundles: bits, policy: @policy, mode: @mode }
-  useful = @all().filter(at => chooser.could_use(bits[at]))
-  standing = chooser.choose(paying_picks(Choice.of(@wanted, bits, previous), @policy), [])
-  chooser.choose_thoroughly(topped_up(@wanted, bits, standing.picks, useful, @policy), useful).picks
+  rationed = RationedChooser { items: @wanted, bundles: bits, policy: @policy, mode: @mode }
+  useful = @all().filter(at => rationed.could_use(bits[at]))
+  standing = rationed.choose(paying_picks(Choice.of(@wanted, bits, previous), @policy), [])
+  start = topped_up(@wanted, bits, standing.picks, useful, @policy)
+  rationed.choose_thoroughly(start, useful).picks
 }
 
-// An owner who's being asked to do without one of their bundles after another.
-pub type Switcher { menu: Menu, picker: Picker, is_thorough: Bool }
+// An owner who's being asked to do without one of their bundles after another. `current` has their
+// picks so far.
+pub type Switcher { chooser: UpdateChooser, current: WideChooser, is_thorough: Bool }
 
 pub fn Switcher.new<Item: Key + Copy + Owned>(
   items: Set<Item>,
@@ -98,30 +104,30 @@ pub fn Switcher.new<Item: Key + Copy + Owned>(
   policy: Policy,
   mode: Mode,
 ) -> Switcher {
-  menu = Menu.of(items, bundles, offered, policy, mode)
-  picker = menu.picker(menu.options_among(picks))
-  Switcher { is_thorough: not menu.is_long(picks.size), picker, menu }
+  chooser = UpdateChooser.of(items, bundles, offered, policy, mode)
+  current = chooser.wide_from(chooser.options_among(picks))
+  Switcher { is_thorough: not chooser.is_long(picks.size), current, chooser }
 }
 
-pub fn Switcher.picks(self) -> List<Size> { @picker.picks.map(pick => @menu.positions[pick]) }
+pub fn Switcher.picks(self) -> List<Size> { @current.picks.map(pick => @chooser.positions[pick]) }
 
 // Has the owner choose again without one of their picks, from now on, if that costs them less than
 // the `allowance`. It can only miss where `cheapest_picks` can.
 pub fn Switcher.gives_up(edit self, bundle: Size, allowance: i128) -> Bool {
-  pick = @menu.positions.find(bundle) else return false
-  if not @picker.picks.has(pick) { return false }
-  if not @is_thorough { return @picker.try_without(pick, allowance) }
+  pick = @chooser.positions.find(bundle) else return false
+  if not @current.picks.has(pick) { return false }
+  if not @is_thorough { return @current.try_without(pick, allowance) }
 
   // An option with no items is never picked.
-  var menu = @menu
-  menu.options[pick].clear()
-  picker = menu.picker(menu.cheapest(@picker.picks.filter(other => other != pick)))
-  if picker.charge() - @picker.charge() >= allowance { return false }
-  (@menu, @picker) = (menu, picker)
+  var chooser = @chooser
+  chooser.options[pick].clear()
+  next = chooser.wide_from(chooser.cheapest(@current.picks.filter(other => other != pick)))
+  if next.charge() - @current.charge() >= allowance { return false }
+  (@chooser, @current) = (chooser, next)
   true
 }
 
-// The chooser would drop the others one at a time, which is too slow for thousands.
+// A RationedChooser would drop the others one at a time, which is too slow for thousands.
 fn paying_picks(choice: Choice, policy: Policy) -> List<Size> {
   var picks = List<Size>()
   for at, pick in choice.picks {

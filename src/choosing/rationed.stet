@@ -1,22 +1,22 @@
 // Chooses one owner's bundles where grants are rationed, by a charge or by a limit. The owner can't
 // then just take all that fit.
 import bitset { BitSet }
-import ./bits { difference, intersection }
+import ../bits { difference, intersection }
 import ./choice { Choice, cheapest_combination }
-import ./picker { Picker }
-import ./terms { Mode, Policy }
+import ./wide { WideChooser }
+import ../terms { Mode, Policy }
 
-// A Picker takes over from an owner who has more than a few picks, if a step would compare more
-// words of bits than this.
+// A WideChooser takes over from an owner who has more than a few picks, if a step would compare
+// more words of bits than this.
 const max_step = 50_000
 const few_picks = 8
 
 // An owner of `items`, who's choosing among `bundles`.
-pub data Chooser { items: read BitSet, bundles: [BitSet], policy: Policy, mode: Mode }
+pub data RationedChooser { items: read BitSet, bundles: [BitSet], policy: Policy, mode: Mode }
 
 // Returns whether a bundle would do the owner any good by itself. Only those are their options,
 // except in a thorough choice.
-pub fn Chooser.could_use(self, bundle: BitSet) -> Bool {
+pub fn RationedChooser.could_use(self, bundle: BitSet) -> Bool {
   if not bundle.has_any(@items) { return false }
   if @mode is :strict {
     @items.has_all(bundle)
@@ -25,13 +25,13 @@ pub fn Chooser.could_use(self, bundle: BitSet) -> Bool {
   }
 }
 
-fn Chooser.may_get(self, bundle: BitSet) -> Bool {
+fn RationedChooser.may_get(self, bundle: BitSet) -> Bool {
   bundle.has_any(@items) and (@mode is :lenient or @items.has_all(bundle))
 }
 
 // Starts from the `previous` picks, and takes one option after another while that's cheaper, in
 // place of any picks that it makes needless. The choice is within the limit, and each pick pays.
-pub fn Chooser.choose(self, previous: [Size], options: [Size]) -> Choice {
+pub fn RationedChooser.choose(self, previous: [Size], options: [Size]) -> Choice {
   picks = previous.filter(pick => @may_get(@bundles[pick]))
   if is_too_wide(picks.size, options.size, @items) { return @choose_widely(picks, options) }
 
@@ -56,17 +56,17 @@ pub fn step_size(picks: Size, options: Size, items: BitSet) -> i128 {
   i128(picks) * options * items.key().size
 }
 
-fn Chooser.choose_widely(self, picks: [Size], options: [Size]) -> Choice {
+fn RationedChooser.choose_widely(self, picks: [Size], options: [Size]) -> Choice {
   picked = BitSet.of(picks)
   all = picks + options.filter(option => not picked.has(option))
   lists = all.map(at => @bundles[at].list())
-  var picker = Picker.new(@items, lists, List.filled_by(picks.size, at => at), @policy)
-  picker.improve()
-  Choice.of(@items, @bundles, picker.picks.map(pick => all[pick]))
+  var wide = WideChooser.new(@items, lists, List.filled_by(picks.size, at => at), @policy)
+  wide.improve()
+  Choice.of(@items, @bundles, wide.picks.map(pick => all[pick]))
 }
 
 // Finds the cheapest choice, if at most 12 of the bundles hold any of the owner's items.
-pub fn Chooser.choose_thoroughly(self, previous: [Size], options: [Size]) -> Choice {
+pub fn RationedChooser.choose_thoroughly(self, previous: [Size], options: [Size]) -> Choice {
   claim result.picks.size <= @policy.max_per_owner
 
   greedy = @choose(previous, options)
@@ -75,7 +75,7 @@ pub fn Chooser.choose_thoroughly(self, previous: [Size], options: [Size]) -> Cho
 }
 
 // Drops the weakest pick while it doesn't pay, or there are too many.
-fn Chooser.pruned(self, take picks: List<Size>) -> Choice {
+fn RationedChooser.pruned(self, take picks: List<Size>) -> Choice {
   claim result.picks.size <= @policy.max_per_owner
 
   loop {
@@ -89,11 +89,11 @@ fn Chooser.pruned(self, take picks: List<Size>) -> Choice {
   }
 }
 
-fn Chooser.improved(self, choice: Choice, options: [Size]) -> Choice? {
+fn RationedChooser.improved(self, choice: Choice, options: [Size]) -> Choice? {
   var ranked = List<(i128, Size)>()
   for option in options {
     if choice.picks.has(option) { continue }
-    gain = @gain_from(choice, @bundles[option])
+    gain = @charge_saved_by(choice, @bundles[option])
     if gain > 0 { ranked.push((-gain, option)) }
   }
 
@@ -108,7 +108,7 @@ fn Chooser.improved(self, choice: Choice, options: [Size]) -> Choice? {
 
 // Returns how much less the owner would be charged with this bundle, and without the picks that
 // would then have to go. It's too hopeful if several would go, and they overlap.
-pub fn Chooser.gain_from(self, choice: Choice, bundle: BitSet) -> i128 {
+pub fn RationedChooser.charge_saved_by(self, choice: Choice, bundle: BitSet) -> i128 {
   // At best it mends what it supplies and all that's withheld, and stands in for every pick.
   most_saved = bundle.count_shared(choice.missing) + choice.withheld
   could_help = most_saved > 0 or (@policy.per_grant > 0 and choice.picks.size > 1)
@@ -119,7 +119,7 @@ pub fn Chooser.gain_from(self, choice: Choice, bundle: BitSet) -> i128 {
     return 0
   }
 
-  var gain = @policy.net_saving(choice.gain_from(bundle))
+  var gain = @policy.net_saving(choice.exceptions_saved_by(bundle))
   savings = @savings_beside(choice, bundle)
   for saving in savings { gain -= min(@policy.net_saving(saving), 0) }
   if savings.size < @policy.max_per_owner { return gain }
@@ -129,7 +129,7 @@ pub fn Chooser.gain_from(self, choice: Choice, bundle: BitSet) -> i128 {
 }
 
 // Returns how many exceptions each pick would still save, if the owner had this bundle too.
-fn Chooser.savings_beside(self, choice: Choice, bundle: BitSet) -> List<Int> {
+fn RationedChooser.savings_beside(self, choice: Choice, bundle: BitSet) -> List<Int> {
   if not bundle.has_any(choice.supplied) { return choice.savings }
 
   taken_over = difference(bundle, choice.supplied_twice)
