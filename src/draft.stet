@@ -2,11 +2,11 @@
 // each bundle's saving up to date.
 import bitset { BitSet }
 import random
-import ./choosing/choice {
-  Choice, choose_greedily, choose_strictly, choose_thoroughly, max_combined, needed_picks,
-}
+import ./choosing/choice { Choice, needed_picks }
+import ./choosing/combinations { max_combined }
+import ./choosing/free { choose_greedily, choose_strictly, choose_thoroughly }
+import ./choosing/rationed { RationedChooser, step_size }
 import ./grid { Row }
-import ./choosing/rationed as rationing { RationedChooser, step_size }
 import ./terms { Mode, Policy }
 
 // In lenient mode, or where grants are rationed, a row chooses thoroughly while there are only a

@@ -1,9 +1,10 @@
 // Chooses one owner's bundles from those of a finished plan, without a search.
 import bitset { BitSet }
-import ./choice { Choice, max_combined, topped_up }
-import ./wide { WideChooser }
-import ./rationed { RationedChooser }
 import ../terms { Mode, Policy }
+import ./choice { Choice }
+import ./combinations { max_combined, topped_up }
+import ./rationed { RationedChooser }
+import ./wide { WideChooser }
 
 // Returns the cheapest combination of the bundles at the `offered` positions. It can only miss if
 // over 12 of those hold any of the `items`, and never does in strict mode unless grants are

@@ -2,9 +2,10 @@
 // then just take all that fit.
 import bitset { BitSet }
 import ../bits { difference, intersection }
-import ./choice { Choice, cheapest_combination }
-import ./wide { WideChooser }
 import ../terms { Mode, Policy }
+import ./choice { Choice }
+import ./combinations { PartialChoice, cheapest_combination }
+import ./wide { WideChooser }
 
 // A WideChooser takes over from an owner who has more than a few picks, if a step would compare
 // more words of bits than this.
@@ -71,7 +72,7 @@ pub fn RationedChooser.choose_thoroughly(self, previous: [Size], options: [Size]
 
   greedy = @choose(previous, options)
   allowed = List.filled_by(@bundles.size, at => Size(at)).filter(at => @may_get(@bundles[at]))
-  @pruned(cheapest_combination(@items, @bundles, allowed, greedy, @policy))
+  @pruned(cheapest_combination(PartialChoice.empty(@items), @bundles, allowed, greedy, @policy))
 }
 
 // Drops the weakest pick while it doesn't pay, or there are too many.

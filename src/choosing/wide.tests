@@ -1,6 +1,6 @@
 import random
-import ./choice { Choice }
 import ../letters { bits_of, words_of }
+import ./choice { Choice }
 
 // Returns the bundles that an owner ends up with, who starts from these picks.
 fn improved(items: Str, words: [Str], picks: [Size], policy: Policy) -> List<Text> {
