@@ -5,7 +5,8 @@ import random
 import ./choosing/choice { Choice, needed_picks }
 import ./choosing/combinations { max_combined }
 import ./choosing/free { choose_greedily, choose_strictly, choose_thoroughly }
-import ./choosing/rationed { RationedChooser, step_size }
+import ./choosing/rationed { RationedChooser }
+import ./choosing/width { largest_step }
 import ./grid { Row }
 import ./terms { Mode, Policy }
 
@@ -283,8 +284,8 @@ pub fn Draft.slow_slots(self) -> BitSet {
   }
 
   for at, choice in @choices {
-    (items, options) = (@rows[at].items, option_counts[at])
-    step = step_size(min(min(options, items.count()), @policy.max_per_owner), options, items)
+    items = @rows[at].items
+    step = largest_step(items.count(), option_counts[at], items.key().size, @policy)
     for pick in choice.picks { steps[pick] += step }
   }
 

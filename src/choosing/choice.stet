@@ -5,7 +5,8 @@
 // - for_update.stet is for an update, on any terms.
 //
 // Those call on two more. combinations.stet tries one combination after another, for a choice that
-// has to be the cheapest. wide.stet takes over where an owner has too many picks for the others.
+// has to be the cheapest. wide.stet takes over where an owner has very many picks, and width.stet
+// says when.
 import bitset { BitSet }
 import ../bits { difference, intersection }
 import ../terms { Policy }

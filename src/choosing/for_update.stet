@@ -2,9 +2,10 @@
 import bitset { BitSet }
 import ../terms { Mode, Policy }
 import ./choice { Choice }
-import ./combinations { max_combined, topped_up }
+import ./combinations { topped_up }
 import ./rationed { RationedChooser }
 import ./wide { WideChooser }
+import ./width { is_too_wide_for_an_update, largest_step }
 
 // Returns the cheapest combination of the bundles at the `offered` positions. It can only miss if
 // over 12 of those hold any of the `items`, and never does in strict mode unless grants are
@@ -22,10 +23,6 @@ pub fn cheapest_picks<Item: Key + Copy + Owned>(
   chooser = UpdateChooser.of(items, bundles, offered, policy, mode)
   chooser.cheapest(chooser.options_among(previous)).map(pick => chooser.positions[pick])
 }
-
-// A WideChooser chooses alone if a RationedChooser's step could compare more words of bits than
-// this.
-const max_step = 2_000_000
 
 // An owner, and those of a plan's bundles that could help them. It numbers their items, so that the
 // other choosers can work on them. Picks are positions in `options`.
@@ -65,10 +62,9 @@ fn UpdateChooser.options_among(self, positions: [Size]) -> List<Size> {
 }
 
 // Returns whether a RationedChooser would take too long, to choose this many times.
-fn UpdateChooser.is_long(self, choices: Size = 1) -> Bool {
-  picks = min(min(@options.size, @wanted.count()), @policy.max_per_owner)
-  step = i128(picks) * @options.size * @item_count.ceil_div(64)
-  @options.size > max_combined and step > max_step / max(choices, 1)
+fn UpdateChooser.is_too_wide(self, choices: Size = 1) -> Bool {
+  step = largest_step(@wanted.count(), @options.size, @item_count.ceil_div(64), @policy)
+  is_too_wide_for_an_update(@options.size, step, choices)
 }
 
 fn UpdateChooser.wide_from(self, picks: [Size]) -> WideChooser {
@@ -78,7 +74,7 @@ fn UpdateChooser.wide_from(self, picks: [Size]) -> WideChooser {
 fn UpdateChooser.cheapest(self, previous: [Size]) -> List<Size> {
   claim result.size <= @policy.max_per_owner
 
-  if @is_long() {
+  if @is_too_wide() {
     var wide = @wide_from(previous)
     wide.top_up()
     wide.improve()
@@ -107,7 +103,7 @@ pub fn Switcher.new<Item: Key + Copy + Owned>(
 ) -> Switcher {
   chooser = UpdateChooser.of(items, bundles, offered, policy, mode)
   current = chooser.wide_from(chooser.options_among(picks))
-  Switcher { is_thorough: not chooser.is_long(picks.size), current, chooser }
+  Switcher { is_thorough: not chooser.is_too_wide(picks.size), current, chooser }
 }
 
 pub fn Switcher.picks(self) -> List<Size> { @current.picks.map(pick => @chooser.positions[pick]) }

@@ -6,11 +6,7 @@ import ../terms { Mode, Policy }
 import ./choice { Choice }
 import ./combinations { PartialChoice, cheapest_combination }
 import ./wide { WideChooser }
-
-// A WideChooser takes over from an owner who has more than a few picks, if a step would compare
-// more words of bits than this.
-const max_step = 50_000
-const few_picks = 8
+import ./width { is_too_wide_to_improve }
 
 // An owner of `items`, who's choosing among `bundles`.
 pub data RationedChooser { items: read BitSet, bundles: [BitSet], policy: Policy, mode: Mode }
@@ -34,11 +30,14 @@ fn RationedChooser.may_get(self, bundle: BitSet) -> Bool {
 // place of any picks that it makes needless. The choice is within the limit, and each pick pays.
 pub fn RationedChooser.choose(self, previous: [Size], options: [Size]) -> Choice {
   picks = previous.filter(pick => @may_get(@bundles[pick]))
-  if is_too_wide(picks.size, options.size, @items) { return @choose_widely(picks, options) }
+  words = @items.key().size
+  if is_too_wide_to_improve(picks.size, options.size, words) {
+    return @choose_widely(picks, options)
+  }
 
   var choice = @pruned(picks)
   while @improved(choice, options) is some(better) {
-    if is_too_wide(better.picks.size, options.size, @items) {
+    if is_too_wide_to_improve(better.picks.size, options.size, words) {
       return @choose_widely(better.picks, options)
     }
 
@@ -46,15 +45,6 @@ pub fn RationedChooser.choose(self, previous: [Size], options: [Size]) -> Choice
   }
 
   choice
-}
-
-fn is_too_wide(picks: Size, options: Size, items: BitSet) -> Bool {
-  picks > few_picks and step_size(picks, options, items) > max_step
-}
-
-// Returns about how many words of bits a step compares.
-pub fn step_size(picks: Size, options: Size, items: BitSet) -> i128 {
-  i128(picks) * options * items.key().size
 }
 
 fn RationedChooser.choose_widely(self, picks: [Size], options: [Size]) -> Choice {
