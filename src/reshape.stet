@@ -25,25 +25,32 @@ fn best_fit(draft: Draft, slot: Size) -> BitSet? {
   if fitted.key() == bundle.key() { none } else { fitted }
 }
 
-// A step gives up on its slow tries once this many in a row have saved nothing.
+// A step gives up on its costly tries once this many in a row have saved nothing.
 const max_vain_tries = 48
+
+// Counts the costly tries of one step.
+type Tries { vain_in_a_row: Size = 0 }
+
+// Makes a try, unless it's costly and the step has given up on those.
+fn Tries.run(edit self, edit draft: Draft, is_costly: Bool, change: fn(edit Draft)) {
+  if not is_costly { return change(edit draft) }
+  if @vain_in_a_row == max_vain_tries { return }
+
+  before = draft.charge()
+  change(edit draft)
+  @vain_in_a_row = if draft.charge() < before { 0 } else { @vain_in_a_row + 1 }
+}
 
 // Replaces two bundles with one, where they have much the same owners or much the same items.
 // Others are tried too, as long shots, which are costly if either bundle is slow to change.
 pub fn merge_bundles(edit draft: Draft) {
   slow = draft.slow_slots()
-  var vain_tries = 0
+  var tries = Tries {}
   for slot in draft.sample_of(draft.slots()) {
     for likeness in Likeness.all {
       other = likeness.partner(draft, slot) else continue
       is_costly = (slow.has(slot) or slow.has(other)) and not likeness.is_close(draft, slot, other)
-      if is_costly and vain_tries == max_vain_tries { continue }
-
-      before = draft.charge()
-      merge(edit draft, slot, other, likeness.merged(draft.bundles[slot], draft.bundles[other]))
-      if is_costly {
-        vain_tries = if draft.charge() < before { 0 } else { vain_tries + 1 }
-      }
+      tries.run(edit draft, is_costly, (edit tried) => merge(edit tried, slot, other, likeness))
     }
   }
 }
@@ -77,7 +84,8 @@ fn share_most_items(draft: Draft, slot: Size, other: Size) -> Bool {
   2 * one.count_shared(another) > union(one, another).count()
 }
 
-fn merge(edit draft: Draft, slot: Size, other: Size, merged: BitSet) {
+fn merge(edit draft: Draft, slot: Size, other: Size, likeness: Likeness) {
+  merged = likeness.merged(draft.bundles[slot], draft.bundles[other])
   draft.attempt((edit trial) => {
     trial.put(slot, merged)
     trial.remove(other)
@@ -138,19 +146,13 @@ pub fn split_bundles(edit draft: Draft) {
   // With a baseline, any cut has most owners look through hundreds of bundles.
   are_all_costly = draft.pace is :hurried and draft.policy.rations_grants()
   slow = draft.slow_slots()
-  var rejected = Set<List<u64>>(), vain_tries = 0
+  var rejected = Set<List<u64>>(), tries = Tries {}
   for slot in draft.sample_of(draft.slots()) {
     // A cut is made in every bundle that holds the part, such as an administrator's.
     is_costly = are_all_costly
       or slow.list()
         .any(other => other != slot and draft.bundles[other].has_all(draft.bundles[slot]))
-    if is_costly and vain_tries == max_vain_tries { continue }
-
-    before = draft.charge()
-    split(edit draft, slot, edit rejected)
-    if is_costly {
-      vain_tries = if draft.charge() < before { 0 } else { vain_tries + 1 }
-    }
+    tries.run(edit draft, is_costly, (edit tried) => split(edit tried, slot, edit rejected))
   }
 }
 

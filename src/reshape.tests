@@ -61,3 +61,21 @@ test "where grants are rationed, a split stops after a dozen cuts" {
   split_off(edit draft, bits_of("a"))
   expect draft.bundles.count(bundle => bundle.count() == 2) == 3
 }
+
+test "a step gives up on costly tries after 48 in a row that save nothing, but not on others" {
+  rows = rows_of(["abcd"])
+  var draft = Draft.new(rows, policy, :strict), tries = Tries {}, made = 0
+  for _ in 0..47 {
+    tries.run(edit draft, true, (edit _tried) => {})
+  }
+
+  tries.run(edit draft, true, (edit tried) => { tried.add(bits_of("abcd")) })
+  for _ in 0..100 {
+    tries.run(edit draft, true, (edit _tried) => { made += 1 })
+  }
+
+  expect made == 48
+
+  tries.run(edit draft, false, (edit _tried) => { made += 1 })
+  expect made == 49
+}
