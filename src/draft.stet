@@ -8,28 +8,20 @@ import ./choosing/free { choose_greedily, choose_strictly, choose_thoroughly }
 import ./choosing/rationed { RationedChooser }
 import ./choosing/width { largest_step }
 import ./grid { Row }
+import ./pace { Pace }
 import ./terms { Mode, Policy }
 
 // In lenient mode, or where grants are rationed, a row chooses thoroughly while there are only a
 // few bundles, and at the end of the search. In between, it chooses greedily.
 const few_bundles = 4
 
-// Under a charge per grant or a limit, the search's steps take longer, and can go on finding tiny
-// savings for minutes. So there a gain only counts if it's at least one part in this many.
-const least_gain = 200
-
-// For the same reason, a step there tries at most this many rows or bundles.
+// Under a charge per grant or a limit, each try takes longer. So there a step tries at most this
+// many rows or bundles.
 const max_sample = 400
 
 // Where grants are rationed, a bundle is slow to change if its owners would compare this many words
 // of bits between them, at each step of choosing again.
 const slow_step = 200_000
-
-// A baseline makes each round long, so a search of a table that has one may be hurried.
-pub type Pace = patient | hurried
-
-// In a hurry, a gain has to be more than one part in this many.
-const least_hurried_gain = 100
 
 pub type Rank = (i128, Size, Size)
 
@@ -270,9 +262,8 @@ pub fn Draft.rank(self) -> Rank {
 
 // Returns whether the draft has improved on an earlier rank by enough to keep searching.
 pub fn Draft.has_gained(self, before: Rank) -> Bool {
-  if @rank() >= before { return false }
-  if @pace is :hurried { return before.0 - @charge() > before.0 / least_hurried_gain }
-  not @is_constrained() or before.0 - @charge() >= before.0 / least_gain
+  after = @rank()
+  after < before and @pace.is_enough_gain(before.0, after.0, @is_constrained())
 }
 
 // Returns the slots whose bundles are slow to change. Without one, a row may need a pick for each

@@ -143,8 +143,7 @@ fn widened(draft: Draft, slot: Size) -> BitSet? {
 // Cuts bundles in two, where some owners want only a part, or several bundles have a part in
 // common.
 pub fn split_bundles(edit draft: Draft) {
-  // With a baseline, any cut has most owners look through hundreds of bundles.
-  are_all_costly = draft.pace is :hurried and draft.policy.rations_grants()
+  are_all_costly = draft.pace.is_every_cut_costly(draft.policy)
   slow = draft.slow_slots()
   var rejected = Set<List<u64>>(), tries = Tries {}
   for slot in draft.sample_of(draft.slots()) {

@@ -4,18 +4,13 @@ import ./baseline { Part, Parts, parts_of }
 import ./bits { intersection }
 import ./candidates { add_candidates, add_replacements, replace_weakest }
 import ./choosing/choice { needed_picks }
-import ./draft { Draft, Pace }
+import ./draft { Draft }
 import ./grid { Grid, Row }
+import ./pace { Pace }
 import ./plan { Proposal }
 import ./reshape { absorb_bundles, merge_bundles, split_bundles, trim_bundles }
 import ./starts { Start, one_per_item, one_per_row }
 import ./terms { Mode, Policy }
-
-// On a table with no pattern, a lenient search creeps along for minutes, well above the strict
-// charge. So after each stretch of this many rounds, it's given up if it still costs over twice as
-// much, or another stretch at the same pace wouldn't catch up. A hurried one is judged by each
-// round.
-const rounds_to_catch_up = 8
 
 // A baseline that takes no more bundles than this doesn't slow a search of the whole table.
 const few_for_a_baseline = 8
@@ -34,8 +29,7 @@ pub fn strict_draft(rows: [Row], item_count: Size, policy: Policy) -> Draft {
       .held_bundles()
   })
 
-  // With a charge per grant, many small gains add up to too much to hurry past them.
-  pace: Pace = if policy.rations_grants() and policy.per_grant == 0 { :hurried } else { :patient }
+  pace = Pace.with_a_baseline(policy)
   or_obvious(apart else search_from([], rows, policy, :strict, pace), item_count)
 }
 
@@ -155,16 +149,12 @@ pub fn lenient_draft(strict: Draft, item_count: Size) -> Draft {
 // with the strict draft, it starts again from there.
 fn search_leniently(strict: Draft) -> Draft {
   Draft { rows, policy, pace, .. } = strict
-  stretch = if pace is :hurried { 1 } else { rounds_to_catch_up }
   var draft = Draft.new(rows, policy, :lenient, pace), rounds = 0
   var earlier_charge = draft.charge()
   while improve(edit draft) {
     rounds += 1
-    if rounds % stretch != 0 { continue }
-
-    behind = draft.charge() - strict.charge()
-    likely_gain = (earlier_charge - draft.charge()) * (rounds_to_catch_up / stretch)
-    if behind > likely_gain or (behind > strict.charge() and pace is :patient) { break }
+    if rounds % pace.stretch() != 0 { continue }
+    if pace.is_too_far_behind(earlier_charge, draft.charge(), strict.charge()) { break }
     earlier_charge = draft.charge()
   }
 
