@@ -3,7 +3,11 @@
 // search of the whole table has to weigh again.
 import bitset { BitSet }
 import ./bits { intersection }
+import ./draft { Draft }
 import ./grid { Row }
+import ./reshape { absorb_bundles }
+import ./rounds { search_on }
+import ./terms { Mode, Policy }
 
 // An item can be in the baseline if this percentage of the rows have it.
 const least_share = 85
@@ -78,4 +82,37 @@ fn halves_of(items: [Size]) -> List<BitSet> {
   }
 
   halves
+}
+
+// A baseline that takes no more bundles than this doesn't slow a search of the whole table.
+const few_for_a_baseline = 8
+
+// If joining a table's two parts saves more than one part in this many, they're related, and the
+// search carries on over the whole table.
+const least_joint_gain = 20
+
+// Searches the baseline and the rest separately, and joins their bundles. It's none if that's
+// needless, or they're too many. It's also none if grants are rationed, since an owner's picks for
+// one part then depend on those for the other.
+pub fn Parts.search_apart(
+  self,
+  rows: [Row],
+  policy: Policy,
+  mode: Mode,
+  search: fn(Part) -> List<BitSet>,
+) -> Draft? {
+  from rows
+
+  if policy.rations_grants() { return none }
+  var bundles = search(@baseline)
+  if not (few_for_a_baseline < bundles.size < policy.max_bundles) { return none }
+  bundles.append(search(@rest))
+  if bundles.size > policy.max_bundles { return none }
+
+  var draft = Draft.of(bundles, rows, policy, mode)
+  apart = draft.charge()
+  absorb_bundles(edit draft)
+  if apart - draft.charge() > apart / least_joint_gain { return search_on(draft) }
+  draft.finish()
+  draft
 }

@@ -86,6 +86,13 @@ pub fn Draft.made_lenient(take self, policy: Policy) -> Draft {
   self
 }
 
+// Lets a strict draft's owners take any cheaper combinations that lenient mode allows.
+pub fn Draft.used_leniently(take self, policy: Policy) -> Draft {
+  var draft = @made_lenient(policy)
+  draft.finish()
+  draft
+}
+
 pub fn Draft.charge(self) -> i128 { @policy.total(@slots().size, @grants.sum(), @exceptions) }
 
 pub fn Draft.is_full(self) -> Bool { @slots().size >= @policy.max_bundles }

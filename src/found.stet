@@ -3,7 +3,7 @@ import ./draft { Draft }
 import ./grid { Grid }
 import ./obvious { is_good_enough, or_exact_fit, rivals_obvious_fits }
 import ./plan { Plan, beats_no_bundles, settle }
-import ./search { lenient_draft, proposal_of, used_leniently }
+import ./search { lenient_draft, proposal_of }
 import ./terms { Mode, Policy }
 
 // `plan` is for the mode that was asked for. A lenient search finds the strict one on its way.
@@ -73,7 +73,7 @@ pub fn Found.or_unlimited<Owner: Key + Copy, Item: Key + Copy + Owned>(
   if mode is :strict or not beats(unlimited.strict, @plan, policy) { return @plan }
 
   // Strict mode would return that plan, so lenient mode has to match it.
-  lenient_plan(used_leniently(unlimited_draft, policy), unlimited.strict, owners, grid, policy)
+  lenient_plan(unlimited_draft.used_leniently(policy), unlimited.strict, owners, grid, policy)
 }
 
 fn beats<Owner: Key + Copy, Item: Key + Copy>(

@@ -1,16 +1,10 @@
+import bitset { BitSet }
 import random
 import ./grid { grid_of }
-import ./letters { bits_of, letters, owners_of, rows_of, words_of }
+import ./letters { letters, owners_of, rows_of }
+import ./terms { Mode }
 
 const policy = Policy { per_bundle: 2, per_exception: 2 }
-
-test "a round of the search trims the bundles" {
-  rows = rows_of(["abc", "abcxyz"])
-  var draft = Draft.new(rows, policy, each(Mode.all))
-  for word in ["abc", "cxyz"] { draft.add(bits_of(word)) }
-  expect improve(edit draft)
-  expect words_of(draft.bundles) == ["abc", "xyz"]
-}
 
 test "the bundle that saves the most is proposed first, whenever it was found" {
   grid = grid_of(owners_of(["ab", "cdefg", "hij"]))

@@ -7,7 +7,7 @@ import /src/baseline { parts_of }
 import /src/draft { Draft }
 import /src/found { found_from }
 import /src/grid { Grid, grid_of }
-import /src/search { lenient_draft, proposal_of, strict_draft, used_leniently }
+import /src/search { lenient_draft, proposal_of, strict_draft }
 import /src/terms { Policy }
 import ./problems { Problem, crowded_problem, random_problem, tight_problem }
 
@@ -39,7 +39,7 @@ fn expect_proposal_to_stand(problem: Problem) {
 
   expect mode is :lenient
   start = strict_draft(grid.rows, grid.items.size, Policy.of(charges, unlimited.settings))
-  expect_to_stand(used_leniently(start, policy), grid, plan)
+  expect_to_stand(start.used_leniently(policy), grid, plan)
 }
 
 test "the search's proposal stands" (seed: u32, mode: Mode) {
