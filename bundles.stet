@@ -7,7 +7,7 @@ import ./src/found { found_from }
 import ./src/grid { grid_of }
 import ./src/obvious { rivals_obvious_fits }
 import ./src/plan { valid_plan_is_updatable }
-import ./src/search { strict_draft }
+import ./src/search { first_draft }
 import ./src/terms
 
 pub type Charge = terms.Charge
@@ -51,11 +51,11 @@ pub fn find<Owner: Key + Copy, Item: Key + Copy + Owned>(
 
   policy = Policy.of(charges, settings)
   grid = grid_of(owners)
-  found = found_from(strict_draft(grid.rows, grid.items.size, policy), owners, grid, policy, mode)
+  found = found_from(first_draft(grid.rows, grid.items.size, policy), owners, grid, policy, mode)
   best = if policy.has_limits() {
     // A search may pass through larger plans on its way to a small one, and a limit blocks that.
     unlimited_policy = policy.without_limits()
-    draft = strict_draft(grid.rows, grid.items.size, unlimited_policy)
+    draft = first_draft(grid.rows, grid.items.size, unlimited_policy)
     unlimited = found_from(draft, owners, grid, unlimited_policy, mode)
     found.or_unlimited(draft, unlimited, owners, grid, policy, mode)
   } else {

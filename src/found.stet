@@ -3,7 +3,7 @@ import ./draft { Draft }
 import ./grid { Grid }
 import ./obvious { is_good_enough, or_exact_fit, rivals_obvious_fits }
 import ./plan { Plan, beats_no_bundles, settle }
-import ./search { lenient_draft, proposal_of }
+import ./search { FirstDraft, proposal_of }
 import ./terms { Mode, Policy }
 
 // `plan` is for the mode that was asked for. A lenient search finds the strict one on its way.
@@ -12,9 +12,9 @@ pub data Found<Owner: Key + Copy, Item: Key + Copy> {
   strict: Plan<Owner, Item>,
 }
 
-// Carries on from a strict draft.
+// Carries on from a search's first draft.
 pub fn found_from<Owner: Key + Copy, Item: Key + Copy + Owned>(
-  draft: Draft,
+  first: FirstDraft,
   owners: Map<Owner, Set<Item>>,
   grid: Grid<Item>,
   policy: Policy,
@@ -24,12 +24,12 @@ pub fn found_from<Owner: Key + Copy, Item: Key + Copy + Owned>(
   claim is_finished(result.plan, owners, policy, mode)
   claim is_finished(result.strict, owners, policy, :strict)
 
-  searched = settle(owners, proposal_of(draft, grid), policy, :strict)
+  searched = settle(owners, proposal_of(first.as_it_is(), grid), policy, :strict)
   strict = or_exact_fit(searched, owners, policy)
   proof beats_no_bundles(strict, owners, policy)
   plan = match mode {
     :strict => strict
-    :lenient => lenient_plan(lenient_draft(draft, grid.items.size), strict, owners, grid, policy)
+    :lenient => lenient_plan(first.for_lenient_mode(grid.items.size), strict, owners, grid, policy)
   }
 
   Found { plan, strict }
@@ -54,7 +54,7 @@ fn lenient_plan<Owner: Key + Copy, Item: Key + Copy + Owned>(
 // Returns the plan, unless a search with no limits found a cheaper one that keeps them anyway.
 pub fn Found.or_unlimited<Owner: Key + Copy, Item: Key + Copy + Owned>(
   self,
-  take unlimited_draft: Draft,
+  unlimited_draft: FirstDraft,
   unlimited: Found<Owner, Item>,
   owners: Map<Owner, Set<Item>>,
   grid: Grid<Item>,
@@ -73,7 +73,13 @@ pub fn Found.or_unlimited<Owner: Key + Copy, Item: Key + Copy + Owned>(
   if mode is :strict or not beats(unlimited.strict, @plan, policy) { return @plan }
 
   // Strict mode would return that plan, so lenient mode has to match it.
-  lenient_plan(unlimited_draft.used_leniently(policy), unlimited.strict, owners, grid, policy)
+  lenient_plan(
+    unlimited_draft.as_it_is().used_leniently(policy),
+    unlimited.strict,
+    owners,
+    grid,
+    policy,
+  )
 }
 
 fn beats<Owner: Key + Copy, Item: Key + Copy>(

@@ -12,18 +12,44 @@ import ./starts { one_per_item, one_per_row }
 import ./terms { Policy }
 import ./tight { tight_draft, tight_start }
 
-// Starts from no bundles, unless the table has a baseline to search apart.
-pub fn strict_draft(rows: [Row], item_count: Size, policy: Policy) -> Draft {
-  parts = parts_of(rows, item_count)
-    else return or_obvious(search_from([], rows, policy, :strict), item_count)
+// What a search finds first, whichever mode was asked for. It withholds nothing, so both allow it.
+// A lenient search carries on from a strict draft. A tight one, which is an exact fit that may have
+// been finished in either mode, is the answer for both.
+pub type FirstDraft = strict(Draft) | tight(Draft)
 
+pub fn first_draft(rows: [Row], item_count: Size, policy: Policy) -> FirstDraft {
+  from rows
+
+  draft = strict_draft(rows, item_count, policy)
+  if tight_start(rows, item_count, policy) is some(start) {
+    :tight(tight_draft(draft, start))
+  } else {
+    :strict(or_obvious(draft, item_count))
+  }
+}
+
+pub fn FirstDraft.as_it_is(self) -> read Draft {
+  match self {
+    :strict(draft) | :tight(draft) => draft
+  }
+}
+
+pub fn FirstDraft.for_lenient_mode(self, item_count: Size) -> Draft {
+  match self {
+    :strict(draft) => lenient_draft(draft, item_count)
+    :tight(draft) => draft
+  }
+}
+
+// Starts from no bundles, unless the table has a baseline to search apart.
+fn strict_draft(rows: [Row], item_count: Size, policy: Policy) -> Draft {
+  parts = parts_of(rows, item_count) else return search_from([], rows, policy, :strict)
   apart = parts.search_apart(rows, policy, :strict, part => {
-    or_obvious(search_from(part.start, part.rows, policy, :strict, :hurried), item_count)
-      .held_bundles()
+    searched = search_from(part.start, part.rows, policy, :strict, :hurried)
+    or_obvious(searched, item_count).held_bundles()
   })
 
-  pace = Pace.with_a_baseline(policy)
-  or_obvious(apart else search_from([], rows, policy, :strict, pace), item_count)
+  apart else search_from([], rows, policy, :strict, Pace.with_a_baseline(policy))
 }
 
 // If a strict search is stuck above the charge of an obvious plan, it starts again from that plan.
@@ -31,8 +57,6 @@ fn or_obvious(take draft: Draft, item_count: Size) -> Draft {
   from draft
 
   Draft { rows, policy, pace, .. } = draft
-  if tight_start(rows, item_count, policy) is some(start) { return tight_draft(draft, start) }
-
   starts =
     [one_per_row(rows, policy), one_per_item(rows, item_count, policy)].filter_map(start => start)
   cheapest = starts.min_by(start => start.charge) else return draft
@@ -41,9 +65,8 @@ fn or_obvious(take draft: Draft, item_count: Size) -> Draft {
 }
 
 // Searches a baseline apart too, if the table has one.
-pub fn lenient_draft(strict: Draft, item_count: Size) -> Draft {
+fn lenient_draft(strict: Draft, item_count: Size) -> Draft {
   Draft { rows, policy, .. } = strict
-  if tight_start(rows, item_count, policy) is not none { return strict }
   parts = parts_of(rows, item_count) else return search_leniently(strict)
 
   apart = parts.search_apart(rows, policy, :lenient, part => {

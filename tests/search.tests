@@ -7,7 +7,7 @@ import /src/baseline { parts_of }
 import /src/draft { Draft }
 import /src/found { found_from }
 import /src/grid { Grid, grid_of }
-import /src/search { lenient_draft, proposal_of, strict_draft }
+import /src/search { first_draft, proposal_of }
 import /src/terms { Policy }
 import ./problems { Problem, crowded_problem, random_problem, tight_problem }
 
@@ -23,12 +23,12 @@ fn expect_proposal_to_stand(problem: Problem) {
   owners = problem.owners()
   grid = grid_of(owners)
   policy = Policy.of(charges, settings)
-  strict = strict_draft(grid.rows, grid.items.size, policy)
-  draft = if mode is :strict { strict } else { lenient_draft(strict, grid.items.size) }
+  first = first_draft(grid.rows, grid.items.size, policy)
+  draft = if mode is :strict { first.as_it_is() } else { first.for_lenient_mode(grid.items.size) }
   plan = problem.solve()
   if not policy.has_limits() { return expect_to_stand(draft, grid, plan) }
 
-  own = found_from(strict, owners, grid, policy, mode).plan
+  own = found_from(first, owners, grid, policy, mode).plan
   expect_to_stand(draft, grid, own)
   if plan == own { return }
 
@@ -38,8 +38,8 @@ fn expect_proposal_to_stand(problem: Problem) {
   if plan == unlimited.solve() { return }
 
   expect mode is :lenient
-  start = strict_draft(grid.rows, grid.items.size, Policy.of(charges, unlimited.settings))
-  expect_to_stand(start.used_leniently(policy), grid, plan)
+  start = first_draft(grid.rows, grid.items.size, Policy.of(charges, unlimited.settings))
+  expect_to_stand(start.as_it_is().used_leniently(policy), grid, plan)
 }
 
 test "the search's proposal stands" (seed: u32, mode: Mode) {
