@@ -3,11 +3,9 @@
 pub module
 
 import ./src/assignment
-import ./src/found { found_from }
-import ./src/grid { grid_of }
+import ./src/found { best_plan }
 import ./src/obvious { rivals_obvious_fits }
 import ./src/plan { valid_plan_is_updatable }
-import ./src/search { first_draft }
 import ./src/terms
 
 pub type Charge = terms.Charge
@@ -50,17 +48,7 @@ pub fn find<Owner: Key + Copy, Item: Key + Copy + Owned>(
   claim result.is_updatable(Policy.of(charges, settings), mode)
 
   policy = Policy.of(charges, settings)
-  grid = grid_of(owners)
-  found = found_from(first_draft(grid.rows, grid.items.size, policy), owners, grid, policy, mode)
-  best = if policy.has_limits() {
-    // A search may pass through larger plans on its way to a small one, and a limit blocks that.
-    unlimited_policy = policy.without_limits()
-    draft = first_draft(grid.rows, grid.items.size, unlimited_policy)
-    unlimited = found_from(draft, owners, grid, unlimited_policy, mode)
-    found.or_unlimited(draft, unlimited, owners, grid, policy, mode)
-  } else {
-    found.plan
-  }
+  best = best_plan(owners, policy, mode)
 
   // The prover can find this by itself, but slowly, and each caller's program proves it again.
   proof valid_plan_is_updatable(best, owners, policy, mode)

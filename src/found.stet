@@ -1,10 +1,27 @@
 // Makes plans of the search's drafts, and chooses among them.
 import ./draft { Draft }
-import ./grid { Grid }
+import ./grid { Grid, grid_of }
 import ./obvious { is_good_enough, or_exact_fit, rivals_obvious_fits }
 import ./plan { Plan, beats_no_bundles, settle }
-import ./search { FirstDraft, proposal_of }
+import ./search { FirstDraft, first_draft, proposal_of }
 import ./terms { Mode, Policy }
+
+pub fn best_plan<Owner: Key + Copy, Item: Key + Copy + Owned>(
+  owners: Map<Owner, Set<Item>>,
+  policy: Policy,
+  mode: Mode,
+) -> Plan<Owner, Item> {
+  from owners
+  claim is_finished(result, owners, policy, mode)
+
+  grid = grid_of(owners)
+  found = found_from(first_draft(grid.rows, grid.items.size, policy), owners, grid, policy, mode)
+  if policy.has_limits() {
+    or_unlimited(found.plan, owners, grid, policy, mode)
+  } else {
+    found.plan
+  }
+}
 
 // `plan` is for the mode that was asked for. A lenient search finds the strict one on its way.
 pub data Found<Owner: Key + Copy, Item: Key + Copy> {
@@ -51,35 +68,28 @@ fn lenient_plan<Owner: Key + Copy, Item: Key + Copy + Owned>(
   if is_good_enough(lenient, strict.total_charge, owners, policy) { lenient } else { strict }
 }
 
-// Returns the plan, unless a search with no limits found a cheaper one that keeps them anyway.
-pub fn Found.or_unlimited<Owner: Key + Copy, Item: Key + Copy + Owned>(
-  self,
-  unlimited_draft: FirstDraft,
-  unlimited: Found<Owner, Item>,
+// A search may pass through larger plans on its way to a small one, and a limit blocks that. So
+// this searches again with no limits, and returns that plan if it keeps them anyway and is cheaper.
+fn or_unlimited<Owner: Key + Copy, Item: Key + Copy + Owned>(
+  take plan: Plan<Owner, Item>,
   owners: Map<Owner, Set<Item>>,
   grid: Grid<Item>,
   policy: Policy,
   mode: Mode,
 ) -> Plan<Owner, Item> {
-  from self, unlimited, owners
-  proved require is_finished(@plan, owners, policy, mode)
-  proved require is_finished(unlimited.plan, owners, policy.without_limits(), mode)
-  proved require is_finished(unlimited.strict, owners, policy.without_limits(), :strict)
+  from plan, owners
+  proved require is_finished(plan, owners, policy, mode)
   claim is_finished(result, owners, policy, mode)
 
+  first = first_draft(grid.rows, grid.items.size, policy.without_limits())
+  unlimited = found_from(first, owners, grid, policy.without_limits(), mode)
   proof limits_only_ask_to_be_kept(unlimited.plan, owners, policy, mode)
   proof limits_only_ask_to_be_kept(unlimited.strict, owners, policy, :strict)
-  if beats(unlimited.plan, @plan, policy) { return unlimited.plan }
-  if mode is :strict or not beats(unlimited.strict, @plan, policy) { return @plan }
+  if beats(unlimited.plan, plan, policy) { return unlimited.plan }
+  if mode is :strict or not beats(unlimited.strict, plan, policy) { return plan }
 
   // Strict mode would return that plan, so lenient mode has to match it.
-  lenient_plan(
-    unlimited_draft.as_it_is().used_leniently(policy),
-    unlimited.strict,
-    owners,
-    grid,
-    policy,
-  )
+  lenient_plan(first.as_it_is().used_leniently(policy), unlimited.strict, owners, grid, policy)
 }
 
 fn beats<Owner: Key + Copy, Item: Key + Copy>(
