@@ -1,5 +1,5 @@
 // What one owner gets.
-import ./catalog { Catalog }
+import ./holders { Holders }
 import ./terms { Mode, Policy }
 
 part proofs/assignment, proofs/revoking
@@ -61,16 +61,16 @@ internal fn Assignment.exceptions_saved_by(
   self,
   bundle: Size,
   bundles: [Set<Item>],
-  catalog: Catalog<Item> = Catalog.empty(),
+  holders: Holders<Item> = Holders.empty(),
 ) -> Int {
-  proved require catalog.describes(bundles)
-  claim if catalog.is_empty() or @is_in_order() { result == @saving_from(bundle, bundles) }
+  proved require holders.describes(bundles)
+  claim if holders.is_empty() or @is_in_order() { result == @saving_from(bundle, bundles) }
 
   if not @bundles.has(bundle) { return 0 }
 
   var saved = 0
   for item in bundles[bundle] {
-    if catalog.others_hold(item, @bundles, bundle, bundles) { continue }
+    if holders.others_hold(item, @bundles, bundle, bundles) { continue }
     saved += if @withheld.has(item) { -1 } else { 1 }
   }
 
@@ -128,16 +128,16 @@ internal fn Assignment.revoke(
   edit self,
   bundle: Size,
   bundles: [Set<Item>],
-  catalog: Catalog<Item>,
+  holders: Holders<Item>,
 ) {
   from bundles
-  proved require @bundles.has(bundle) and catalog.describes(bundles)
+  proved require @bundles.has(bundle) and holders.describes(bundles)
   claim not @bundles.has(bundle) and @bundles.size < old @bundles.size
   claim if (old self).is_tidy(bundles) { @narrows(old self, bundles) }
 
   spec before = self
   @bundles = @bundles.filter(at => at != bundle)
-  lost = @lacking(bundle, bundles, catalog)
+  lost = @lacking(bundle, bundles, holders)
   @added.add_all(lost.difference(@withheld))
   @withheld.remove_all(lost)
   prove if before.is_tidy(bundles) { @narrows(before, bundles) } by {
@@ -150,28 +150,28 @@ fn Assignment.lacking(
   self,
   bundle: Size,
   bundles: [Set<Item>],
-  catalog: Catalog<Item>,
+  holders: Holders<Item>,
 ) -> Set<Item> {
   from bundles
-  proved require not @bundles.has(bundle) and catalog.describes(bundles)
+  proved require not @bundles.has(bundle) and holders.describes(bundles)
   claim if @is_in_order() {
     every item: Item {
       result.has(item) == (bundles[bundle].has(item) and not supplies(bundles, @bundles, item))
     }
   }
 
-  bundles[bundle].filter(item => not catalog.others_hold(item, @bundles, bundle, bundles))
+  bundles[bundle].filter(item => not holders.others_hold(item, @bundles, bundle, bundles))
 }
 
 // Grants go one at a time, since losing one changes what the others save.
 internal fn Assignment.revoke_unpaid(
   edit self,
   bundles: [Set<Item>],
-  catalog: Catalog<Item>,
+  holders: Holders<Item>,
   policy: Policy,
 ) {
   from bundles
-  proved require catalog.describes(bundles)
+  proved require holders.describes(bundles)
   claim if (old self).is_tidy(bundles) {
     @narrows(old self, bundles) and @has_only_paying_grants(bundles, policy)
   }
@@ -179,14 +179,14 @@ internal fn Assignment.revoke_unpaid(
   loop {
     decreases @bundles.size
 
-    first = @bundles.find_where(at => not @gains_by(at, bundles, catalog, policy)) else return
+    first = @bundles.find_where(at => not @gains_by(at, bundles, holders, policy)) else return
     later = copy @bundles[first + 1..]
-    @revoke(@bundles[first], bundles, catalog)
+    @revoke(@bundles[first], bundles, holders)
 
     // Starting again after each one would be too slow for thousands.
     for at in later {
-      if @bundles.has(at) and not @gains_by(at, bundles, catalog, policy) {
-        @revoke(at, bundles, catalog)
+      if @bundles.has(at) and not @gains_by(at, bundles, holders, policy) {
+        @revoke(at, bundles, holders)
       }
     }
   }
@@ -196,12 +196,12 @@ fn Assignment.gains_by(
   self,
   bundle: Size,
   bundles: [Set<Item>],
-  catalog: Catalog<Item>,
+  holders: Holders<Item>,
   policy: Policy,
 ) -> Bool {
-  proved require catalog.describes(bundles)
+  proved require holders.describes(bundles)
 
-  policy.is_worth_a_grant(@exceptions_saved_by(bundle, bundles, catalog))
+  policy.is_worth_a_grant(@exceptions_saved_by(bundle, bundles, holders))
 }
 
 // Moves the owner's bundles to their positions in `kept`, which lists those that stay in the plan.

@@ -19,7 +19,7 @@ test "picks that are out of order, or repeated, are listed once each in ascendin
 test "revoking a bundle leaves the owner with the same items" {
   bundles = [letters("abxy"), letters("bcy")]
   var assignment = assign(letters("abcd"), bundles, [0, 1], :lenient)
-  assignment.revoke(0, bundles, each(Catalog<Char>.empty(), Catalog.of(bundles)))
+  assignment.revoke(0, bundles, each(Holders<Char>.empty(), Holders.of(bundles)))
   expect assignment == Assignment { bundles: [1], added: letters("ad"), withheld: letters("y") }
   expect assignment.has_just(letters("abcd"), bundles)
   expect not assignment.has_just(letters(each("abc", "abcdy")), bundles)
@@ -28,7 +28,7 @@ test "revoking a bundle leaves the owner with the same items" {
 test "of two grants that make each other needless, only one is revoked" {
   bundles = [letters("abc"), letters("abcd")]
   var assignment = assign(letters("abcd"), bundles, [0, 1], :strict)
-  assignment.revoke_unpaid(bundles, Catalog.of(bundles), Policy {
+  assignment.revoke_unpaid(bundles, Holders.of(bundles), Policy {
     per_bundle: 0,
     per_grant: 1,
     per_exception: 1,

@@ -2,8 +2,9 @@
 part of plan
 
 import ./assignment { is_ascending, is_cut }
-import ./catalog { Catalog }
 import ./choosing/for_update as cheapest { Switcher, cheapest_picks }
+import ./grantees { Grantees }
+import ./holders { Holders }
 import ./terms { Settings }
 
 // Returns the plan with this as the owner's whole set, and a new owner listed last. Pass the
@@ -42,18 +43,17 @@ pub fn Plan.updated<Owner: Key + Copy, Item: Key + Copy + Owned>(
   policy = Policy.of(charges, settings)
   previous = @bundles_of(owner)
   prove if was_updatable { @is_orderly(kept, policy, mode) }
-  catalog = @catalog_for(owner, items)
-  @reassign(owner, items, kept, previous, catalog, policy, mode)
+  update = @update_for(owner, items, policy, mode)
+  @reassign(owner, items, kept, previous, update)
 
   // Every other bundle was paying without this owner already.
-  position = @assignments.position(owner)
-  if previous.all(bundle => @shortfall(bundle, position, catalog, policy) < 0) {
+  if previous.all(bundle => @shortfall(bundle, update.position, update) < 0) {
     proof nothing_is_cut(old self, self, kept, owner)
     prove if was_updatable { @every_bundle_pays(policy) } by {
       other_bundles_still_pay(old self, self, owner, policy)
     }
   } else {
-    @drop_unpaid(owner, items, edit kept, catalog, policy, mode)
+    @drop_unpaid(owner, items, edit kept, update)
   }
 
   prove if was_updatable { @is_lean(policy, mode) }
@@ -63,33 +63,37 @@ pub fn Plan.updated<Owner: Key + Copy, Item: Key + Copy + Owned>(
   self
 }
 
-// Looking through up to this many of an owner's bundles is quicker than making a catalog.
+// What every step of one update works with. None of it changes on the way.
+type Update<Item: Key + Copy> {
+  // Where the updated owner is listed, or will be if they're new.
+  position: Size,
+  policy: Policy,
+  mode: Mode,
+  holders: Holders<Item>,
+  grantees: Grantees,
+}
+
+// Looking through up to this many of an owner's bundles is quicker than making the indexes.
 const few_grants = 64
 
-// An owner gets no more bundles than they have items.
-fn Plan.catalog_for<Owner: Key + Copy, Item: Key + Copy + Owned>(
+fn Plan.update_for<Owner: Key + Copy, Item: Key + Copy + Owned>(
   self,
   owner: Owner,
   items: Set<Item>,
-) -> Catalog<Item> {
-  claim result.describes(@bundles)
+  policy: Policy,
+  mode: Mode,
+) -> Update<Item> {
+  claim result.policy == policy and result.mode == mode and result.holders.describes(@bundles)
 
-  is_needed =
-    items.size > few_grants or @assignments.any((_, given) => given.bundles.size > few_grants)
-  if not is_needed { return Catalog.empty() }
+  position = @assignments.position(owner) else @assignments.size
 
-  // The others only lose bundles in an update, but this owner may get any.
-  changed = @assignments.position(owner) else @assignments.size
-  var owners = List.filled(@bundles.size, List<Size>())
-  for at in 0..=@assignments.size {
-    if at == changed {
-      for edit each in owners { each.push(at) }
-    } else if at < @assignments.size {
-      for bundle in @assignments.value_at(at).bundles { owners[bundle].push(at) }
-    }
+  // An owner gets no more bundles than they have items.
+  if items.size <= few_grants and @assignments.all((_, given) => given.bundles.size <= few_grants) {
+    return Update { position, policy, mode, holders: Holders.empty(), grantees: Grantees.empty() }
   }
 
-  Catalog.of(@bundles, owners)
+  grantees = Grantees.of(@assignments, @bundles.size, position)
+  Update { position, policy, mode, holders: Holders.of(@bundles), grantees }
 }
 
 fn Plan.bundles_of(self, owner: Owner) -> List<Size> {
@@ -105,39 +109,34 @@ fn Plan.reassign<Owner: Key + Copy, Item: Key + Copy + Owned>(
   items: Set<Item>,
   offered: [Size],
   previous: [Size],
-  catalog: Catalog<Item>,
-  policy: Policy,
-  mode: Mode,
+  update: Update<Item>,
 ) {
   from owner
-  proved require catalog.describes(@bundles)
+  proved require update.holders.describes(@bundles)
   claim @lists_owners_of(old self, owner) and @changes_only(owner, old self)
   claim @gives_exactly(owner, items)
-  claim if (old self).is_orderly(offered, policy, mode) { @is_orderly(offered, policy, mode) }
+  claim if (old self).is_orderly(offered, update.policy, update.mode) {
+    @is_orderly(offered, update.policy, update.mode)
+  }
 
-  picks = cheapest_picks(items, @bundles, offered, previous, policy, mode)
-  var given = assign(items, @bundles, picks, mode)
-  given.revoke_unpaid(@bundles, catalog, policy)
+  picks = cheapest_picks(items, @bundles, offered, previous, update.policy, update.mode)
+  var given = assign(items, @bundles, picks, update.mode)
+  given.revoke_unpaid(@bundles, update.holders, update.policy)
   @assignments[owner] = given
 }
 
 // Returns the charge for a bundle, less what its paying grants save, apart from any to the
 // `ignored` owner. It stops as soon as that's negative, which for most bundles is after a few
 // owners.
-fn Plan.shortfall(
-  self,
-  bundle: Size,
-  ignored: Int?,
-  catalog: Catalog<Item>,
-  policy: Policy,
-) -> i128 {
-  proved require catalog.describes(@bundles)
-  claim if result < 0 and @has_sound_grants(policy) {
-    @worth_of(bundle, policy) > policy.per_bundle
+fn Plan.shortfall(self, bundle: Size, ignored: Int?, update: Update<Item>) -> i128 {
+  proved require update.holders.describes(@bundles)
+  claim if result < 0 and @has_sound_grants(update.policy) {
+    @worth_of(bundle, update.policy) > update.policy.per_bundle
   }
 
+  Update { policy, holders, grantees, .. } = update
   var worth: i128 = 0, start: Size = 0
-  while catalog.next_owner(bundle, start) is some(at) and at < @assignments.size {
+  while grantees.next(bundle, start) is some(at) and at < @assignments.size {
     decreases @assignments.size - start
 
     invariant if @has_sound_grants(policy) {
@@ -149,7 +148,7 @@ fn Plan.shortfall(
     assignment = @assignments.value_at(at)
     proof worth_of_a_grant(assignment, bundle, @bundles, policy)
     if not assignment.bundles.has(bundle) or at == ignored { continue }
-    worth += max(policy.net_saving(assignment.exceptions_saved_by(bundle, @bundles, catalog)), 0)
+    worth += max(policy.net_saving(assignment.exceptions_saved_by(bundle, @bundles, holders)), 0)
     if worth > policy.per_bundle {
       proof later_owners_only_add(self, at + 1, @assignments.size, bundle, policy)
       break
@@ -166,22 +165,20 @@ fn Plan.drop_unpaid<Owner: Key + Copy, Item: Key + Copy + Owned>(
   owner: Owner,
   items: Set<Item>,
   edit kept: List<Size>,
-  catalog: Catalog<Item>,
-  policy: Policy,
-  mode: Mode,
+  update: Update<Item>,
 ) {
   from owner
-  proved require catalog.describes(@bundles)
+  proved require update.holders.describes(@bundles)
   proved require @gives_exactly(owner, items)
   claim @assignments.keys() == old @assignments.keys()
-  claim if (old self).is_orderly(old kept, policy, mode) {
-    @is_lean(policy, mode) and @carries_out(old self, kept, owner, items)
+  claim if (old self).is_orderly(old kept, update.policy, update.mode) {
+    @is_lean(update.policy, update.mode) and @carries_out(old self, kept, owner, items)
   }
 
   loop {
     invariant @assignments.keys() == old @assignments.keys()
-    invariant if (old self).is_orderly(old kept, policy, mode) {
-      @is_orderly(kept, policy, mode)
+    invariant if (old self).is_orderly(old kept, update.policy, update.mode) {
+      @is_orderly(kept, update.policy, update.mode)
         and @gives_exactly(owner, items)
         and @narrows_others(old self, owner)
     }
@@ -189,27 +186,29 @@ fn Plan.drop_unpaid<Owner: Key + Copy, Item: Key + Copy + Owned>(
     spec before = self
 
     // The owner's picks go first, since the owner may then take up one that would have gone too.
-    has_withdrawn = @withdraw_unpaid(@bundles_of(owner), edit kept, catalog, policy, mode)
-      or @withdraw_unpaid(copy kept, edit kept, catalog, policy, mode)
+    has_withdrawn = @withdraw_unpaid(@bundles_of(owner), edit kept, update)
+      or @withdraw_unpaid(copy kept, edit kept, update)
     picks = if has_withdrawn {
       @bundles_of(owner)
     } else {
-      @withdraw_replaceable(owner, items, edit kept, catalog, policy, mode) else break
+      @withdraw_replaceable(owner, items, edit kept, update) else break
     }
 
     spec withdrawn = self
-    @reassign(owner, items, kept, picks, catalog, policy, mode)
-    prove if (old self).is_orderly(old kept, policy, mode) { @narrows_others(old self, owner) } by {
+    @reassign(owner, items, kept, picks, update)
+    prove if (old self).is_orderly(old kept, update.policy, update.mode) {
+      @narrows_others(old self, owner)
+    } by {
       others_stay_narrowed(old self, before, withdrawn, self, owner)
     }
   }
 
   spec uncut = self
   @keep_only(kept)
-  prove if (old self).is_orderly(old kept, policy, mode) {
-    @is_lean(policy, mode) and @carries_out(old self, kept, owner, items)
+  prove if (old self).is_orderly(old kept, update.policy, update.mode) {
+    @is_lean(update.policy, update.mode) and @carries_out(old self, kept, owner, items)
   } by {
-    cut_keeps_the_rules(uncut, self, kept, policy, mode)
+    cut_keeps_the_rules(uncut, self, kept, update.policy, update.mode)
     cut_spares_others(old self, uncut, self, kept, owner, items)
   }
 }
@@ -220,42 +219,43 @@ fn Plan.withdraw_unpaid(
   edit self,
   suspects: [Size],
   edit kept: List<Size>,
-  catalog: Catalog<Item>,
-  policy: Policy,
-  mode: Mode,
+  update: Update<Item>,
 ) -> Bool {
-  proved require catalog.describes(@bundles)
-  spec was_orderly = (old self).is_orderly(old kept, policy, mode)
+  proved require update.holders.describes(@bundles)
+  spec was_orderly = (old self).is_orderly(old kept, update.policy, update.mode)
 
   claim @assignments.keys() == old @assignments.keys()
-  claim if was_orderly { @is_orderly(kept, policy, mode) and @narrows(old self) }
+  claim if was_orderly {
+    @is_orderly(kept, update.policy, update.mode) and @narrows(old self)
+  }
+
   claim if not result { identical(self, old self) and kept == old kept }
   claim if was_orderly and not result {
-    every bundle in suspects { @worth_of(bundle, policy) > policy.per_bundle }
+    every bundle in suspects { @worth_of(bundle, update.policy) > update.policy.per_bundle }
   }
 
   var losers = Set<Size>(), is_any_unpaid = false
   for at, bundle in reverse suspects {
     invariant @assignments.keys() == old @assignments.keys()
     invariant if was_orderly {
-      @uses_only(kept) and @narrows(old self) and @pays_except_for(losers, policy)
+      @uses_only(kept) and @narrows(old self) and @pays_except_for(losers, update.policy)
     }
 
     invariant if not is_any_unpaid { identical(self, old self) and kept == old kept }
     invariant if was_orderly and not is_any_unpaid {
-      every later in suspects[at..] { @worth_of(later, policy) > policy.per_bundle }
+      every later in suspects[at..] { @worth_of(later, update.policy) > update.policy.per_bundle }
     }
 
-    if @shortfall(bundle, none, catalog, policy) < 0 { continue }
+    if @shortfall(bundle, none, update) < 0 { continue }
     is_any_unpaid = true
-    @withdraw(bundle, edit kept, edit losers, catalog, policy)
+    @withdraw(bundle, edit kept, edit losers, update)
   }
 
   if not is_any_unpaid { return false }
 
   // Two bundles that overshoot in the same way may only have paid together.
-  @revoke_unpaid(losers, catalog, policy)
-  proof narrowing_keeps_order(old self, self, old kept, kept, policy, mode)
+  @revoke_unpaid(losers, update)
+  proof narrowing_keeps_order(old self, self, old kept, kept, update.policy, update.mode)
   true
 }
 
@@ -266,38 +266,38 @@ fn Plan.withdraw_replaceable<Owner: Key + Copy, Item: Key + Copy + Owned>(
   owner: Owner,
   items: Set<Item>,
   edit kept: List<Size>,
-  catalog: Catalog<Item>,
-  policy: Policy,
-  mode: Mode,
+  update: Update<Item>,
 ) -> List<Size>? {
-  proved require catalog.describes(@bundles)
-  spec was_orderly = (old self).is_orderly(old kept, policy, mode)
+  proved require update.holders.describes(@bundles)
+  spec was_orderly = (old self).is_orderly(old kept, update.policy, update.mode)
 
   claim @assignments.keys() == old @assignments.keys()
-  claim if was_orderly { @is_orderly(kept, policy, mode) and @narrows(old self) }
+  claim if was_orderly {
+    @is_orderly(kept, update.policy, update.mode) and @narrows(old self)
+  }
+
   claim if result is none { identical(self, old self) and kept == old kept }
 
   picks = @bundles_of(owner)
-  position = @assignments.position(owner)
-  var switcher = Switcher.new(items, @bundles, kept, picks, policy, mode)
+  var switcher = Switcher.new(items, @bundles, kept, picks, update.policy, update.mode)
   var losers = Set<Size>(), is_any_replaced = false
   for bundle in reverse picks {
     invariant @assignments.keys() == old @assignments.keys()
     invariant if was_orderly {
-      @uses_only(kept) and @narrows(old self) and @pays_except_for(losers, policy)
+      @uses_only(kept) and @narrows(old self) and @pays_except_for(losers, update.policy)
     }
 
     invariant if not is_any_replaced { identical(self, old self) and kept == old kept }
 
-    allowance = @shortfall(bundle, position, catalog, policy)
+    allowance = @shortfall(bundle, update.position, update)
     if allowance <= 0 or not switcher.gives_up(bundle, allowance) { continue }
     is_any_replaced = true
-    @withdraw(bundle, edit kept, edit losers, catalog, policy)
+    @withdraw(bundle, edit kept, edit losers, update)
   }
 
   if not is_any_replaced { return none }
-  @revoke_unpaid(losers, catalog, policy)
-  proof narrowing_keeps_order(old self, self, old kept, kept, policy, mode)
+  @revoke_unpaid(losers, update)
+  proof narrowing_keeps_order(old self, self, old kept, kept, update.policy, update.mode)
   switcher.picks()
 }
 
@@ -307,27 +307,26 @@ fn Plan.withdraw(
   bundle: Size,
   edit kept: List<Size>,
   edit losers: Set<Size>,
-  catalog: Catalog<Item>,
-  policy: Policy,
+  update: Update<Item>,
 ) {
-  proved require catalog.describes(@bundles)
+  proved require update.holders.describes(@bundles)
   claim @assignments.keys() == old @assignments.keys() and identical(@bundles, old @bundles)
   claim if (old self).uses_only(old kept)
       and (old self).is_tidy()
-      and (old self).pays_except_for(old losers, policy) {
-    @uses_only(kept) and @narrows(old self) and @pays_except_for(losers, policy)
+      and (old self).pays_except_for(old losers, update.policy) {
+    @uses_only(kept) and @narrows(old self) and @pays_except_for(losers, update.policy)
   }
 
   kept = kept.filter(each => each != bundle)
-  @revoke_everywhere(bundle, catalog, edit losers)
+  @revoke_everywhere(bundle, update, edit losers)
   prove if (old self).uses_only(old kept) and (old self).is_tidy() { @uses_only(kept) } by {
     nobody_has_it(old self, self, bundle, old kept, kept)
   }
 }
 
 // Takes a bundle from all of its owners, and adds their positions to `losers`.
-fn Plan.revoke_everywhere(edit self, bundle: Size, catalog: Catalog<Item>, edit losers: Set<Size>) {
-  proved require catalog.describes(@bundles)
+fn Plan.revoke_everywhere(edit self, bundle: Size, update: Update<Item>, edit losers: Set<Size>) {
+  proved require update.holders.describes(@bundles)
   claim @assignments.keys() == old @assignments.keys() and identical(@bundles, old @bundles)
   claim losers.has_all(old losers)
   claim every at in 0..@assignments.size {
@@ -348,28 +347,28 @@ fn Plan.revoke_everywhere(edit self, bundle: Size, catalog: Catalog<Item>, edit 
     }
 
     if not @assignments.value_at(at).bundles.has(bundle) { continue }
-    @assignments.value_at(at).revoke(bundle, @bundles, catalog)
+    @assignments.value_at(at).revoke(bundle, @bundles, update.holders)
     losers.add(at)
   }
 }
 
-fn Plan.revoke_unpaid(edit self, losers: Set<Size>, catalog: Catalog<Item>, policy: Policy) {
-  proved require catalog.describes(@bundles)
-  spec was_ready = (old self).is_tidy() and (old self).pays_except_for(losers, policy)
+fn Plan.revoke_unpaid(edit self, losers: Set<Size>, update: Update<Item>) {
+  proved require update.holders.describes(@bundles)
+  spec was_ready = (old self).is_tidy() and (old self).pays_except_for(losers, update.policy)
 
   claim @assignments.keys() == old @assignments.keys()
-  claim if was_ready { @narrows(old self) and @has_sound_grants(policy) }
+  claim if was_ready { @narrows(old self) and @has_sound_grants(update.policy) }
 
   for at in 0..@assignments.size {
     invariant @assignments.keys() == old @assignments.keys()
     invariant if was_ready {
-      @narrows(old self) and @pays_except_for(losers, policy) and every earlier in 0..at {
-        @assignments.values()[earlier].has_only_paying_grants(@bundles, policy)
+      @narrows(old self) and @pays_except_for(losers, update.policy) and every earlier in 0..at {
+        @assignments.values()[earlier].has_only_paying_grants(@bundles, update.policy)
       }
     }
 
     if losers.has(at) {
-      @assignments.value_at(at).revoke_unpaid(@bundles, catalog, policy)
+      @assignments.value_at(at).revoke_unpaid(@bundles, update.holders, update.policy)
     }
   }
 }

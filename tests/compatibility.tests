@@ -41,3 +41,10 @@ test "hundreds of plans are just as they were, down to their order" {
 
   expect fingerprint == if mode is :strict { 5530816387597724713 } else { 7082219661580034861 }
 }
+
+test "owners can be borrowed texts, in a search and in an update" {
+  owners = Map<Str, Set<u8>>.of_pairs([("ana", Set<u8>.of([1, 2, 3]))])
+  charges = Charges { per_bundle: 2, per_exception: 1 }
+  joined = bundles.find(owners, charges, :strict).updated("ben", owners["ana"], charges, :strict)
+  expect joined.assignments["ben"].bundles == [0]
+}

@@ -86,7 +86,7 @@ fn Problem.update(self, plan: Plan<Int, u8>, owner: Int) -> Plan<Int, u8> {
   plan.updated(owner, @owners()[owner], @charges, @mode, @settings)
 }
 
-// An owner of over 64 items is updated by way of a catalog. Items that no bundle holds mustn't
+// An owner of over 64 items is updated by way of two indexes. Items that no bundle holds mustn't
 // matter.
 fn Problem.expect_the_same_with_many_items(
   self,
