@@ -132,7 +132,7 @@ With 5,000 owners, an update usually takes about a millisecond, and adding an ad
 The charges decide how many bundles are too many, unless you set a limit. For fewer, raise `per_bundle`. For an exact fit, make `per_bundle` and `per_grant` together less than `per_exception`, and leave room for a bundle for each different set, or one for each item. If grants are free, bundles are cheap and owners are many, expect bundles of a single item.
 
 ## How it searches
-It generates candidates by intersecting owners' sets, and chooses those that save the most (src/candidates.stet). It then trims, merges and splits them (src/reshape.stet), and repeats until nothing helps (src/rounds.stet). With a charge per grant or a limit per owner, each owner picks among the bundles (src/choosing/rationed.stet). In a large table, items that nearly everyone has are searched apart from the rest (src/baseline.stet). With limits it also searches without them, and keeps the cheaper plan that fits (src/found.stet). Finding the cheapest plan is NP-hard, so it may miss that one. The search only proposes: src/plan.stet works out the exceptions and removes any grant or bundle that doesn't pay or is over a limit, and src/obvious.stet falls back on an obvious plan if that would do better. An update runs no search: src/choosing/for_update.stet chooses the one owner's bundles, and src/update.stet drops any that aren't worth having. For an owner with hundreds of bundles, both use a quicker way to choose (src/choosing/wide.stet).
+It generates candidates by intersecting owners' sets, and chooses those that save the most (src/candidates.stet). It then trims, merges and splits them (src/reshape.stet), and repeats until nothing helps (src/rounds.stet). With a charge per grant or a limit per owner, each owner picks among the bundles (src/choosing/rationed.stet). In a large table, items that nearly everyone has are searched apart from the rest (src/baseline.stet). With limits it also searches without them, and keeps the cheaper plan that fits (src/found.stet). Finding the cheapest plan is NP-hard, so it may miss that one. The search only proposes: src/plan.stet works out the exceptions and removes any grant or bundle that doesn't pay or is over a limit, and src/obvious.stet falls back on an obvious plan if that would do better. An update runs no search: src/choosing/for_update.stet chooses the one owner's bundles, and src/dropping.stet drops any that aren't worth having. For an owner with hundreds of bundles, both use a quicker way to choose (src/choosing/wide.stet).
 
 bench/main.stet times it on tables that were mixed from known packs. Noise is the share of items that went missing or astray. These times are from one core of a busy server, and a quicker machine took less than half as long.
 

@@ -3,7 +3,7 @@
 import ./assignment { Assignment, assign, granted_at_most_once, supplies }
 import ./terms { Mode, Policy }
 
-part plain_charges, update, proofs/plan, proofs/update
+part plain_charges, update, dropping, proofs/plan, proofs/update
 
 pub data Plan<Owner: Key + Copy, Item: Key + Copy> {
   bundles: List<Set<Item>>,

@@ -296,14 +296,14 @@ proof fn narrowing_keeps_order<Owner: Key + Copy, Item: Key + Copy>(
 proof fn others_stay_narrowed<Owner: Key + Copy, Item: Key + Copy>(
   first: Plan<Owner, Item>,
   before: Plan<Owner, Item>,
-  withdrawn: Plan<Owner, Item>,
+  dropped: Plan<Owner, Item>,
   after: Plan<Owner, Item>,
   owner: Owner,
 ) {
-  require before.narrows_others(first, owner), withdrawn.narrows(before)
-  require after.changes_only(owner, withdrawn)
+  require before.narrows_others(first, owner), dropped.narrows(before)
+  require after.changes_only(owner, dropped)
   require before.assignments.keys() == first.assignments.keys()
-  require withdrawn.assignments.keys() == first.assignments.keys()
+  require dropped.assignments.keys() == first.assignments.keys()
   require after.assignments.keys() == first.assignments.keys()
   claim after.narrows_others(first, owner)
 }
