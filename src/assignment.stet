@@ -85,26 +85,6 @@ pub fn Assignment.picks_without(self, bundle: Size) -> List<Size> {
   @bundles.filter(at => at != bundle).map(at => if at < bundle { at } else { at - 1 })
 }
 
-// Returns what the owner gets if they lose one of their bundles, and keep the others.
-internal fn Assignment.without(
-  self,
-  bundle: Size,
-  items: Set<Item>,
-  bundles: [Set<Item>],
-  mode: Mode,
-) -> Assignment<Item> {
-  proved require @bundles.has(bundle) and @is_sound(items, bundles, mode)
-  claim result.is_sound(items, bundles, mode)
-  claim result.bundles.size < @bundles.size
-  claim result.added.size + result.withheld.size
-    == @added.size + @withheld.size + @saving_from(bundle, bundles)
-
-  others = @bundles.filter(at => at != bundle)
-  after = assign(items, bundles, others, mode)
-  proof only_one_is_lost(self, bundle, others, after, items, bundles, mode)
-  after
-}
-
 // Returns whether the owner ends up with exactly these items.
 internal fn Assignment.has_just(self, items: Set<Item>, bundles: [Set<Item>]) -> Bool {
   claim result == every item: Item { @gives(item, bundles) == items.has(item) }
@@ -122,8 +102,7 @@ internal fn Assignment.has_just(self, items: Set<Item>, bundles: [Set<Item>]) ->
   had.has_all(items) and items.has_all(had)
 }
 
-// Takes one of the owner's bundles away, and makes up for it with exceptions. Unlike `without`, it
-// only looks at that bundle's items.
+// Takes one of the owner's bundles away, and makes up for it with exceptions.
 internal fn Assignment.revoke(
   edit self,
   bundle: Size,
@@ -133,6 +112,7 @@ internal fn Assignment.revoke(
   from bundles
   proved require @bundles.has(bundle) and holders.describes(bundles)
   claim not @bundles.has(bundle) and @bundles.size < old @bundles.size
+  claim every at in old @bundles { at == bundle or @bundles.has(at) }
   claim if (old self).is_tidy(bundles) { @narrows(old self, bundles) }
 
   spec before = self
@@ -160,7 +140,13 @@ fn Assignment.lacking(
     }
   }
 
-  bundles[bundle].filter(item => not holders.others_hold(item, @bundles, bundle, bundles))
+  // With `filter`, the prover can't show that two searches give the same plan.
+  var lacking = Set<Item>()
+  for item in bundles[bundle] {
+    if not holders.others_hold(item, @bundles, bundle, bundles) { lacking.add(item) }
+  }
+
+  lacking
 }
 
 // Grants go one at a time, since losing one changes what the others save.

@@ -1,6 +1,7 @@
 // Turns a proposal into a plan. The search only proposes, so the rules that are proved here hold
 // whatever it comes up with.
-import ./assignment { Assignment, assign, granted_at_most_once, supplies }
+import ./assignment { Assignment, assign, granted_at_most_once, only_one_is_lost, supplies }
+import ./holders { Holders }
 import ./terms { Mode, Policy }
 
 part plain_charges, update, dropping, proofs/plan, proofs/update
@@ -134,7 +135,9 @@ fn Plan.without_grant(
   claim result.exceptions() == (old self).exceptions() + (old self).saving_for(owner, bundle)
   claim if (old self).keeps_limits(policy) { result.keeps_limits(policy) }
 
-  @assignments[owner] = @assignments[owner].without(bundle, owners[owner], @bundles, mode)
+  spec had = @assignments[owner]
+  @assignments[owner].revoke(bundle, @bundles, Holders.empty())
+  proof only_one_is_lost(had, bundle, @assignments[owner], owners[owner], @bundles, mode)
   @total_charge = policy.total(@bundles.size, @grant_count(), @exception_count())
   self
 }

@@ -4,7 +4,6 @@ part of plan
 import ./assignment { is_ascending, is_cut }
 import ./choosing/for_update as cheapest { cheapest_picks }
 import ./grantees { Grantees }
-import ./holders { Holders }
 import ./terms { Settings }
 
 // Returns the plan with this as the owner's whole set, and a new owner listed last. Pass the

@@ -147,25 +147,20 @@ pub proof fn saves_more_beside_fewer<Item: Key + Copy>(
 }
 
 // An owner who loses one grant has just the extra exceptions that it saved.
-proof fn only_one_is_lost<Item: Key + Copy>(
+pub proof fn only_one_is_lost<Item: Key + Copy>(
   before: Assignment<Item>,
   bundle: Size,
-  others: [Size],
   after: Assignment<Item>,
   items: Set<Item>,
   bundles: [Set<Item>],
   mode: Mode,
 ) {
   require bundle < bundles.size, before.is_sound(items, bundles, mode)
-  require every at in others { at != bundle and before.bundles.has(at) }
-  require every at in before.bundles { at == bundle or others.has(at) }
-  require after.follows(others, items, bundles, mode), after.is_sound(items, bundles, mode)
+  require after.narrows(before, bundles), not after.bundles.has(bundle)
+  require every at in before.bundles { at == bundle or after.bundles.has(at) }
+  claim after.is_sound(items, bundles, mode)
   claim after.added.size + after.withheld.size
     == before.added.size + before.withheld.size + before.saving_from(bundle, bundles)
-
-  prove every item: Item {
-    supplies(bundles, others, item) == before.others_supply(item, bundle, bundles)
-  }
 
   prove every item: Item {
     supplies(bundles, after.bundles, item) == before.others_supply(item, bundle, bundles)
