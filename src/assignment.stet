@@ -258,9 +258,11 @@ internal spec fn Assignment.pays_for(
 }
 
 // The owner's bundles are listed in ascending order, so none is listed twice.
-pub spec fn Assignment.is_in_order(self) -> Bool {
-  every later in 0..@bundles.size {
-    every earlier in 0..later { @bundles[earlier] < @bundles[later] }
+pub spec fn Assignment.is_in_order(self) -> Bool { is_ascending(@bundles) }
+
+pub spec fn is_ascending(positions: [Size]) -> Bool {
+  every later in 0..positions.size {
+    every earlier in 0..later { positions[earlier] < positions[later] }
   }
 }
 

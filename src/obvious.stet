@@ -47,7 +47,7 @@ fn cheapest_fit<Owner: Key + Copy, Item: Key + Copy>(
   owners: Map<Owner, Set<Item>>,
   policy: Policy,
 ) -> Proposal<Item>? {
-  claim if result is some(fit) { fit.fits_exactly(owners) and fit.is_within_limits(policy) }
+  claim if result is some(fit) { fit.fits_exactly(owners) and fit.keeps_limits(policy) }
   claim if allows_bundle_per_set(owners.values(), policy) {
     result is some(fit)
       and is_as_cheap(
@@ -71,11 +71,11 @@ fn cheapest_fit<Owner: Key + Copy, Item: Key + Copy>(
   if all.size <= per_set.bundles.size {
     per_item = bundle_per_item(owners, all)
     is_better =
-      per_item.charge(policy) <= per_set.charge(policy) or not per_set.keeps_limits(policy)
-    if is_better and per_item.keeps_limits(policy) { return per_item }
+      per_item.charge(policy) <= per_set.charge(policy) or not per_set.is_within_limits(policy)
+    if is_better and per_item.is_within_limits(policy) { return per_item }
   }
 
-  if per_set.keeps_limits(policy) { per_set } else { none }
+  if per_set.is_within_limits(policy) { per_set } else { none }
 }
 
 // Returns every item that anyone has.

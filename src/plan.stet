@@ -22,8 +22,8 @@ pub fn Proposal.charge(self, policy: Policy) -> i128 {
   policy.total(@bundles.size, @picks.sum(picks => picks.size), 0)
 }
 
-pub fn Proposal.keeps_limits(self, policy: Policy) -> Bool {
-  claim result == @is_within_limits(policy)
+pub fn Proposal.is_within_limits(self, policy: Policy) -> Bool {
+  claim result == @keeps_limits(policy)
 
   @bundles.size <= policy.max_bundles and @picks.all(picks => picks.size <= policy.max_per_owner)
 }
@@ -37,7 +37,7 @@ pub fn settle<Owner: Key + Copy, Item: Key + Copy>(
   mode: Mode,
 ) -> Plan<Owner, Item> {
   claim result.is_valid(owners, policy, mode)
-  claim if proposal.fits_exactly(owners) and proposal.is_within_limits(policy) {
+  claim if proposal.fits_exactly(owners) and proposal.keeps_limits(policy) {
     result.rivals_exact_fit(proposal.bundles.size, proposal.grants(), policy)
   }
 
@@ -47,7 +47,7 @@ pub fn settle<Owner: Key + Copy, Item: Key + Copy>(
   loop {
     decreases plan.bundles.size + plan.grants()
 
-    invariant if proposal.fits_exactly(owners) and proposal.is_within_limits(policy) {
+    invariant if proposal.fits_exactly(owners) and proposal.keeps_limits(policy) {
       plan.keeps_limits(policy)
         and plan.rivals_exact_fit(proposal.bundles.size, proposal.grants(), policy)
     }
@@ -342,7 +342,7 @@ spec fn Plan.grants_of(self, bundle: Int) -> Int {
   @assignments.values().sum(each => each.grants_of(bundle))
 }
 
-pub spec fn Proposal.is_within_limits(self, policy: Policy) -> Bool {
+pub spec fn Proposal.keeps_limits(self, policy: Policy) -> Bool {
   @bundles.size <= policy.max_bundles
     and every picks in @picks { picks.size <= policy.max_per_owner }
 }

@@ -39,7 +39,7 @@ proof fn no_more_than_proposed<Owner: Key + Copy, Item: Key + Copy>(
 ) {
   require plan.follows(proposal, owners, mode), identical(plan.bundles, proposal.bundles)
   claim if proposal.picks.size == owners.size { plan.grants() <= proposal.grants() }
-  claim if proposal.is_within_limits(policy) { plan.keeps_limits(policy) }
+  claim if proposal.keeps_limits(policy) { plan.keeps_limits(policy) }
 }
 
 // Proposing each owner's other bundles again leaves out just this one's grants.
@@ -57,7 +57,7 @@ proof fn others_are_proposed<Owner: Key + Copy, Item: Key + Copy>(
   }
 
   claim proposal.grants() == plan.grants() - plan.grants_of(bundle)
-  claim if plan.keeps_limits(policy) { proposal.is_within_limits(policy) }
+  claim if plan.keeps_limits(policy) { proposal.keeps_limits(policy) }
 }
 
 // What `exceptions_saved_by` counts is what removing the bundle would add.

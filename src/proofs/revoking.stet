@@ -1,12 +1,6 @@
 // What stays true of an owner who loses grants, or whose bundles move to other positions.
 part of assignment
 
-pub spec fn is_ascending(positions: [Size]) -> Bool {
-  every later in 0..positions.size {
-    every earlier in 0..later { positions[earlier] < positions[later] }
-  }
-}
-
 pub spec fn Assignment.picks_from(self, positions: [Size]) -> Bool {
   every bundle in @bundles {
     any position in positions { position == bundle }
