@@ -20,14 +20,15 @@ fn Plan.drop_needless<Owner: Key + Copy, Item: Key + Copy + Owned>(
   proved require update.holders.describes(@bundles)
   proved require @gives_exactly(owner, items)
   claim @assignments.keys() == old @assignments.keys()
-  claim if (old self).is_orderly(old kept, update.policy, update.mode) {
-    @is_lean(update.policy, update.mode) and @carries_out(old self, kept, owner, items)
+  claim if (old self).is_mid_update(old kept, update.policy, update.mode) {
+    @is_updatable_but_for_total(update.policy, update.mode)
+      and @carries_out(old self, kept, owner, items)
   }
 
   loop {
     invariant @assignments.keys() == old @assignments.keys()
-    invariant if (old self).is_orderly(old kept, update.policy, update.mode) {
-      @is_orderly(kept, update.policy, update.mode)
+    invariant if (old self).is_mid_update(old kept, update.policy, update.mode) {
+      @is_mid_update(kept, update.policy, update.mode)
         and @gives_exactly(owner, items)
         and @narrows_others(old self, owner)
     }
@@ -43,7 +44,7 @@ fn Plan.drop_needless<Owner: Key + Copy, Item: Key + Copy + Owned>(
 
     spec dropped = self
     @reassign(owner, items, kept, picks, update)
-    prove if (old self).is_orderly(old kept, update.policy, update.mode) {
+    prove if (old self).is_mid_update(old kept, update.policy, update.mode) {
       @narrows_others(old self, owner)
     } by {
       others_stay_narrowed(old self, before, dropped, self, owner)
@@ -52,8 +53,9 @@ fn Plan.drop_needless<Owner: Key + Copy, Item: Key + Copy + Owned>(
 
   spec uncut = self
   @keep_only(kept)
-  prove if (old self).is_orderly(old kept, update.policy, update.mode) {
-    @is_lean(update.policy, update.mode) and @carries_out(old self, kept, owner, items)
+  prove if (old self).is_mid_update(old kept, update.policy, update.mode) {
+    @is_updatable_but_for_total(update.policy, update.mode)
+      and @carries_out(old self, kept, owner, items)
   } by {
     cut_keeps_the_rules(uncut, self, kept, update.policy, update.mode)
     cut_spares_others(old self, uncut, self, kept, owner, items)
@@ -86,28 +88,28 @@ fn Plan.drop_each(
   update: Update<Item>,
 ) -> List<Size>? {
   proved require update.holders.describes(@bundles)
-  spec was_orderly = (old self).is_orderly(old kept, update.policy, update.mode)
+  spec was_mid_update = (old self).is_mid_update(old kept, update.policy, update.mode)
 
   claim @assignments.keys() == old @assignments.keys()
-  claim if was_orderly {
-    @is_orderly(kept, update.policy, update.mode) and @narrows(old self)
+  claim if was_mid_update {
+    @is_mid_update(kept, update.policy, update.mode) and @narrows(old self)
   }
 
   claim if result is none { identical(self, old self) and kept == old kept }
-  claim if was_orderly and result is none and old cause is :unpaid {
+  claim if was_mid_update and result is none and old cause is :unpaid {
     every bundle in suspects { @worth_of(bundle, update.policy) > update.policy.per_bundle }
   }
 
   var losers = Set<Size>(), has_dropped = false
   for at, bundle in reverse suspects {
     invariant @assignments.keys() == old @assignments.keys()
-    invariant if was_orderly {
+    invariant if was_mid_update {
       @uses_only(kept) and @narrows(old self) and @pays_except_for(losers, update.policy)
     }
 
     invariant if not has_dropped { identical(self, old self) and kept == old kept }
     invariant (cause is :unpaid) == (old cause is :unpaid)
-    invariant if was_orderly and not has_dropped and cause is :unpaid {
+    invariant if was_mid_update and not has_dropped and cause is :unpaid {
       every later in suspects[at..] { @worth_of(later, update.policy) > update.policy.per_bundle }
     }
 
@@ -120,7 +122,7 @@ fn Plan.drop_each(
 
   // Two bundles that overshoot in the same way may only have paid together.
   @revoke_unpaid(losers, update)
-  proof narrowing_keeps_order(old self, self, old kept, kept, update.policy, update.mode)
+  proof narrowing_keeps_the_rules(old self, self, old kept, kept, update.policy, update.mode)
   match cause {
     :unpaid => @bundles_of(owner)
     :replaceable(switcher) => switcher.picks()

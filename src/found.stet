@@ -1,7 +1,7 @@
 // Makes plans of the search's drafts, and chooses among them.
 import ./draft { Draft }
 import ./grid { Grid, grid_of }
-import ./obvious { is_good_enough, or_exact_fit, rivals_obvious_fits }
+import ./obvious { is_good_enough, or_exact_fit }
 import ./plan { Plan, beats_no_bundles, settle }
 import ./search { FirstDraft, first_draft, proposal_of }
 import ./terms { Mode, Policy }
@@ -12,7 +12,7 @@ pub fn best_plan<Owner: Key + Copy, Item: Key + Copy + Owned>(
   mode: Mode,
 ) -> Plan<Owner, Item> {
   from owners
-  claim is_finished(result, owners, policy, mode)
+  claim result.is_valid_and_cheap(owners, policy, mode)
 
   grid = grid_of(owners)
   found = found_from(first_draft(grid.rows, grid.items.size, policy), owners, grid, policy, mode)
@@ -38,8 +38,8 @@ pub fn found_from<Owner: Key + Copy, Item: Key + Copy + Owned>(
   mode: Mode,
 ) -> Found<Owner, Item> {
   from owners
-  claim is_finished(result.plan, owners, policy, mode)
-  claim is_finished(result.strict, owners, policy, :strict)
+  claim result.plan.is_valid_and_cheap(owners, policy, mode)
+  claim result.strict.is_valid_and_cheap(owners, policy, :strict)
 
   searched = settle(owners, proposal_of(first.as_it_is(), grid), policy, :strict)
   strict = or_exact_fit(searched, owners, policy)
@@ -61,8 +61,9 @@ fn lenient_plan<Owner: Key + Copy, Item: Key + Copy + Owned>(
   policy: Policy,
 ) -> Plan<Owner, Item> {
   from strict, owners
-  proved require is_finished(strict, owners, policy, :strict)
-  claim is_finished(result, owners, policy, :lenient) and result.total_charge <= strict.total_charge
+  proved require strict.is_valid_and_cheap(owners, policy, :strict)
+  claim result.is_valid_and_cheap(owners, policy, :lenient)
+    and result.total_charge <= strict.total_charge
 
   lenient = settle(owners, proposal_of(draft, grid), policy, :lenient)
   if is_good_enough(lenient, strict.total_charge, owners, policy) { lenient } else { strict }
@@ -78,8 +79,8 @@ fn or_unlimited<Owner: Key + Copy, Item: Key + Copy + Owned>(
   mode: Mode,
 ) -> Plan<Owner, Item> {
   from plan, owners
-  proved require is_finished(plan, owners, policy, mode)
-  claim is_finished(result, owners, policy, mode)
+  proved require plan.is_valid_and_cheap(owners, policy, mode)
+  claim result.is_valid_and_cheap(owners, policy, mode)
 
   first = first_draft(grid.rows, grid.items.size, policy.without_limits())
   unlimited = found_from(first, owners, grid, policy.without_limits(), mode)
@@ -100,24 +101,12 @@ fn beats<Owner: Key + Copy, Item: Key + Copy>(
   plan.total_charge < other.total_charge and plan.is_within_limits(policy)
 }
 
-// The plan keeps every rule on a fresh search that can be judged by itself.
-pub spec fn is_finished<Owner: Key + Copy, Item: Key + Copy>(
-  plan: Plan<Owner, Item>,
-  owners: Map<Owner, Set<Item>>,
-  policy: Policy,
-  mode: Mode,
-) -> Bool {
-  plan.is_valid(owners, policy, mode)
-    and plan.total_charge <= policy.per_exception * owners.values().sum(items => items.size)
-    and rivals_obvious_fits(plan, owners, policy)
-}
-
 proof fn limits_only_ask_to_be_kept<Owner: Key + Copy, Item: Key + Copy>(
   plan: Plan<Owner, Item>,
   owners: Map<Owner, Set<Item>>,
   policy: Policy,
   mode: Mode,
 ) {
-  require is_finished(plan, owners, policy.without_limits(), mode)
-  claim if plan.keeps_limits(policy) { is_finished(plan, owners, policy, mode) }
+  require plan.is_valid_and_cheap(owners, policy.without_limits(), mode)
+  claim if plan.keeps_limits(policy) { plan.is_valid_and_cheap(owners, policy, mode) }
 }

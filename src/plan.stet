@@ -4,7 +4,7 @@ import ./assignment { Assignment, assign, granted_at_most_once, only_one_is_lost
 import ./holders { Holders }
 import ./terms { Mode, Policy }
 
-part plain_charges, update, dropping, proofs/plan, proofs/update
+part stages, plain_charges, update, dropping, proofs/plan, proofs/update
 
 pub data Plan<Owner: Key + Copy, Item: Key + Copy> {
   bundles: List<Set<Item>>,
@@ -68,7 +68,7 @@ fn follow<Owner: Key + Copy, Item: Key + Copy>(
   mode: Mode,
 ) -> Plan<Owner, Item> {
   claim identical(result.bundles, proposal.bundles)
-  claim result.is_sound(owners, policy, mode)
+  claim result.is_valid_but_for_surplus(owners, policy, mode)
   claim result.follows(proposal, owners, mode)
 
   var assignments = Map<Owner, Assignment<Item>>()
@@ -99,9 +99,9 @@ fn Plan.without(
   policy: Policy,
   mode: Mode,
 ) -> Plan<Owner, Item> {
-  proved require bundle < @bundles.size and @is_sound(owners, policy, mode)
+  proved require bundle < @bundles.size and @is_valid_but_for_surplus(owners, policy, mode)
   claim identical(result.bundles, @bundles.without(bundle))
-  claim result.is_sound(owners, policy, mode)
+  claim result.is_valid_but_for_surplus(owners, policy, mode)
   claim result.exceptions() == @exceptions_without(bundle, owners)
   claim result.grants() <= @grants() - @grants_of(bundle)
   claim if @keeps_limits(policy) { result.keeps_limits(policy) }
@@ -127,10 +127,10 @@ fn Plan.without_grant(
   policy: Policy,
   mode: Mode,
 ) -> Plan<Owner, Item> {
-  proved require @is_sound(owners, policy, mode)
+  proved require @is_valid_but_for_surplus(owners, policy, mode)
   proved require @assignments.has(owner) and @assignments[owner].bundles.has(bundle)
   claim identical(result.bundles, old @bundles)
-  claim result.is_sound(owners, policy, mode)
+  claim result.is_valid_but_for_surplus(owners, policy, mode)
   claim result.grants() < (old self).grants()
   claim result.exceptions() == (old self).exceptions() + (old self).saving_for(owner, bundle)
   claim if (old self).keeps_limits(policy) { result.keeps_limits(policy) }
@@ -151,8 +151,8 @@ fn Plan.without_surplus(
   policy: Policy,
   mode: Mode,
 ) -> Plan<Owner, Item> {
-  proved require @is_sound(owners, policy, mode) and @has(surplus)
-  claim result.is_sound(owners, policy, mode)
+  proved require @is_valid_but_for_surplus(owners, policy, mode) and @has(surplus)
+  claim result.is_valid_but_for_surplus(owners, policy, mode)
   claim result.bundles.size + result.grants() < old @bundles.size + (old self).grants()
   claim if (old self).keeps_limits(policy) { result.keeps_limits(policy) }
   claim if (old self).is_unpaid(surplus, policy) { result.total_charge <= old @total_charge }
@@ -266,23 +266,7 @@ pub fn Plan.exceptions_saved_by(self, bundle: Size) -> Int {
   saved
 }
 
-// The package's claims are written in terms of these definitions.
-
-pub spec fn Plan.is_valid(self, owners: Map<Owner, Set<Item>>, policy: Policy, mode: Mode) -> Bool {
-  @is_sound(owners, policy, mode)
-    and @loses_by_any_removal(owners, policy)
-    and @every_bundle_pays(policy)
-    and @every_grant_pays(policy)
-    and @keeps_limits(policy)
-}
-
-// These are the rules that hold even before what doesn't pay is removed.
-spec fn Plan.is_sound(self, owners: Map<Owner, Set<Item>>, policy: Policy, mode: Mode) -> Bool {
-  @reproduces(owners)
-    and (mode is :lenient or @stays_within(owners))
-    and @is_in_order(owners)
-    and @adds_up(policy)
-}
+// The package's claims are written in terms of these definitions. stages.stet combines them.
 
 // Each owner is supplied with what was picked for them, if the mode allows it.
 spec fn Plan.follows(

@@ -41,7 +41,7 @@ pub fn Plan.updated<Owner: Key + Copy, Item: Key + Copy + Owned>(
 
   policy = Policy.of(charges, settings)
   previous = @bundles_of(owner)
-  prove if was_updatable { @is_orderly(kept, policy, mode) }
+  prove if was_updatable { @is_mid_update(kept, policy, mode) }
   update = @update_for(owner, items, policy, mode)
   @reassign(owner, items, kept, previous, update)
 
@@ -55,7 +55,7 @@ pub fn Plan.updated<Owner: Key + Copy, Item: Key + Copy + Owned>(
     @drop_needless(owner, items, edit kept, update)
   }
 
-  prove if was_updatable { @is_lean(policy, mode) }
+  prove if was_updatable { @is_updatable_but_for_total(policy, mode) }
   prove if was_updatable { @carries_out(old self, kept, owner, items) }
   @total_charge = policy.total(@bundles.size, @grant_count(), @exception_count())
   prove if was_updatable { @is_cut_from(old self, kept, owner) }
@@ -114,8 +114,8 @@ fn Plan.reassign<Owner: Key + Copy, Item: Key + Copy + Owned>(
   proved require update.holders.describes(@bundles)
   claim @lists_owners_of(old self, owner) and @changes_only(owner, old self)
   claim @gives_exactly(owner, items)
-  claim if (old self).is_orderly(offered, update.policy, update.mode) {
-    @is_orderly(offered, update.policy, update.mode)
+  claim if (old self).is_mid_update(offered, update.policy, update.mode) {
+    @is_mid_update(offered, update.policy, update.mode)
   }
 
   picks = cheapest_picks(items, @bundles, offered, previous, update.policy, update.mode)
@@ -125,16 +125,6 @@ fn Plan.reassign<Owner: Key + Copy, Item: Key + Copy + Owned>(
 }
 
 // The claims on `updated` are written in terms of these definitions.
-
-// These are the rules that a plan from `find` keeps, and that an update needs and keeps too.
-pub spec fn Plan.is_updatable(self, policy: Policy, mode: Mode) -> Bool {
-  @is_tidy()
-    and (mode is :lenient or @withholds_nothing())
-    and @keeps_limits(policy)
-    and @every_bundle_pays(policy)
-    and @every_grant_pays(policy)
-    and @adds_up(policy)
-}
 
 spec fn Plan.is_tidy(self) -> Bool {
   every _, assignment in @assignments { assignment.is_tidy(@bundles) }

@@ -114,7 +114,8 @@ proof fn removal_is_as_defined<Owner: Key + Copy, Item: Key + Copy>(
   mode: Mode,
 ) {
   require bundle < before.bundles.size
-  require before.is_sound(owners, policy, mode), after.is_sound(owners, policy, mode)
+  require before.is_valid_but_for_surplus(owners, policy, mode),
+    after.is_valid_but_for_surplus(owners, policy, mode)
   require identical(proposal.bundles, before.bundles.without(bundle)),
     identical(after.bundles, proposal.bundles)
   require after.follows(proposal, owners, mode)
@@ -159,7 +160,7 @@ proof fn exact_fit_has_no_exceptions<Owner: Key + Copy, Item: Key + Copy>(
   policy: Policy,
   mode: Mode,
 ) {
-  require plan.is_sound(owners, policy, mode), plan.follows(proposal, owners, mode)
+  require plan.is_valid_but_for_surplus(owners, policy, mode), plan.follows(proposal, owners, mode)
   require identical(plan.bundles, proposal.bundles)
   claim if proposal.fits_exactly(owners) { plan.exceptions() == 0 }
 

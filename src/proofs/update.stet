@@ -3,22 +3,6 @@ part of plan
 
 import ../assignment { renumbering_is_harmless, worth_of_a_grant }
 
-// The plan keeps the rules on each owner, and its bundles outside `kept` have no owners.
-spec fn Plan.is_orderly(self, kept: [Size], policy: Policy, mode: Mode) -> Bool {
-  @uses_only(kept)
-    and @has_sound_grants(policy)
-    and @keeps_limits(policy)
-    and (mode is :lenient or @withholds_nothing())
-}
-
-// The plan keeps every rule but the one on its total.
-spec fn Plan.is_lean(self, policy: Policy, mode: Mode) -> Bool {
-  @has_sound_grants(policy)
-    and @every_bundle_pays(policy)
-    and @keeps_limits(policy)
-    and (mode is :lenient or @withholds_nothing())
-}
-
 spec fn Plan.carries_out(
   self,
   before: Plan<Owner, Item>,
@@ -38,6 +22,7 @@ spec fn Plan.uses_only(self, kept: [Size]) -> Bool {
     and every _, assignment in @assignments { assignment.picks_from(kept) }
 }
 
+// Each owner's assignment is tidy, and each of their grants pays.
 spec fn Plan.has_sound_grants(self, policy: Policy) -> Bool {
   every _, assignment in @assignments {
     assignment.is_tidy(@bundles) and assignment.has_only_paying_grants(@bundles, policy)
@@ -79,25 +64,6 @@ spec fn Plan.renumbers(self, before: Plan<Owner, Item>, kept: [Size]) -> Bool {
 // What a bundle saves, less what its grants cost.
 spec fn Plan.worth_of(self, bundle: Int, policy: Policy) -> Int {
   @assignments.values().sum(each => each.worth_of(bundle, @bundles, policy))
-}
-
-pub proof fn valid_plan_is_updatable<Owner: Key + Copy, Item: Key + Copy>(
-  plan: Plan<Owner, Item>,
-  owners: Map<Owner, Set<Item>>,
-  policy: Policy,
-  mode: Mode,
-) {
-  require plan.is_valid(owners, policy, mode)
-  claim plan.is_updatable(policy, mode)
-
-  assignments = plan.assignments.values()
-  prove every at in 0..owners.size {
-    identical(plan.assignments.get(owners.keys()[at]), some(assignments[at]))
-  }
-
-  prove every at in 0..owners.size {
-    assignments[at].is_sound(owners.values()[at], plan.bundles, mode)
-  }
 }
 
 proof fn worth_adds_up<Owner: Key + Copy, Item: Key + Copy>(
@@ -200,9 +166,9 @@ proof fn cut_keeps_the_rules<Owner: Key + Copy, Item: Key + Copy>(
   policy: Policy,
   mode: Mode,
 ) {
-  require before.is_orderly(kept, policy, mode), after.renumbers(before, kept)
+  require before.is_mid_update(kept, policy, mode), after.renumbers(before, kept)
   require every bundle in kept { before.worth_of(bundle, policy) > policy.per_bundle }
-  claim after.is_lean(policy, mode)
+  claim after.is_updatable_but_for_total(policy, mode)
 
   had = before.assignments.values()
   has = after.assignments.values()
@@ -276,7 +242,7 @@ proof fn nobody_has_it<Owner: Key + Copy, Item: Key + Copy>(
 }
 
 // Taking grants away breaks no rule on an owner, once those that are left pay.
-proof fn narrowing_keeps_order<Owner: Key + Copy, Item: Key + Copy>(
+proof fn narrowing_keeps_the_rules<Owner: Key + Copy, Item: Key + Copy>(
   before: Plan<Owner, Item>,
   after: Plan<Owner, Item>,
   were_kept: [Size],
@@ -284,11 +250,11 @@ proof fn narrowing_keeps_order<Owner: Key + Copy, Item: Key + Copy>(
   policy: Policy,
   mode: Mode,
 ) {
-  claim if before.is_orderly(were_kept, policy, mode)
+  claim if before.is_mid_update(were_kept, policy, mode)
       and after.narrows(before)
       and after.uses_only(kept)
       and after.has_sound_grants(policy) {
-    after.is_orderly(kept, policy, mode)
+    after.is_mid_update(kept, policy, mode)
   }
 }
 
