@@ -8,6 +8,8 @@ import ./src/obvious { rivals_obvious_fits }
 import ./src/plan { valid_plan_is_updatable }
 import ./src/terms
 
+part src/old_callers/bundles
+
 pub type Charge = terms.Charge
 pub type Charges = terms.Charges
 pub type Limit = terms.Limit
@@ -56,16 +58,6 @@ pub fn find<Owner: Key + Copy, Item: Key + Copy + Owned>(
 }
 
 // Allowing items to be withheld never makes a plan cost more.
-pub proof fn lenient_costs_no_more<Owner: Key + Copy, Item: Key + Copy + Owned>(
-  owners: Map<Owner, Set<Item>>,
-  charges: Charges,
-) {
-  claim if find(owners, charges, :lenient) returns lenient {
-    if find(owners, charges, :strict) returns strict { lenient.total_charge <= strict.total_charge }
-  }
-}
-
-// Nor does it with any settings.
 pub proof fn lenient_costs_no_more_with<Owner: Key + Copy, Item: Key + Copy + Owned>(
   owners: Map<Owner, Set<Item>>,
   charges: Charges,

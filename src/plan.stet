@@ -4,7 +4,7 @@ import ./assignment { Assignment, assign, granted_at_most_once, only_one_is_lost
 import ./holders { Holders }
 import ./terms { Mode, Policy }
 
-part stages, plain_charges, update, dropping, proofs/plan, proofs/update
+part stages, update, dropping, old_callers/plan, proofs/plan, proofs/update
 
 pub data Plan<Owner: Key + Copy, Item: Key + Copy> {
   bundles: List<Set<Item>>,

@@ -1,5 +1,7 @@
 // What a plan is charged for, and what it may do.
 
+part old_callers/terms
+
 pub type Charge = Int where it >= 0
 
 // A bundle is charged once, however many owners get it. An exception is one item that's added to
@@ -88,9 +90,6 @@ pub fn Policy.has_limits(self) -> Bool { @max_per_owner < no_limit or @max_bundl
 pub fn Policy.without_limits(self) -> Policy {
   Policy { ..self, max_per_owner: no_limit, max_bundles: no_limit }
 }
-
-// Only callers use this.
-pub fn Policy.has_settings(self) -> Bool { @per_grant > 0 or @has_limits() }
 
 // Returns whether a bundle and a grant together cost less than an exception.
 pub fn Policy.favors_exact_fit(self) -> Bool {

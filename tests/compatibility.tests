@@ -1,6 +1,6 @@
-// Uses the package as programs did before it had settings. They have to build unchanged, and get
-// the same plans.
-import bundles { Charges, Mode, Plan }
+// Uses the package as older programs do, including the names in src/old_callers/. They have to
+// build unchanged, and get the same plans.
+import bundles { Charges, Mode, Plan, Policy, Settings }
 import ./problems { crowded_problem, random_problem }
 
 type Solver { find: fn(Map<Int, Set<u8>>, Charges, Mode) -> Plan<Int, u8> }
@@ -28,6 +28,13 @@ pub fn find_as_before(owners: Map<Int, Set<u8>>, charges: Charges) -> Plan<Int, 
 
   proof bundles.lenient_costs_no_more(owners, charges)
   bundles.find(owners, charges, :strict)
+}
+
+test "a policy says whether it has settings" {
+  charges = Charges { per_bundle: 2, per_exception: 1 }
+  settings =
+    each(Settings { per_grant: 1 }, Settings { max_per_owner: 0 }, Settings { max_bundles: 0 })
+  expect Policy.of(charges, settings).has_settings() and not Policy.of(charges).has_settings()
 }
 
 test "hundreds of plans are just as they were, down to their order" {

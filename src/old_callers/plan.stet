@@ -1,7 +1,8 @@
-// Callers' own claims may name these rules, which take just the Charges.
+// Only for old callers, whose own claims may name these rules. They take just the Charges, as they
+// did before there were settings. New code passes a Policy to the rule that each one calls.
 part of plan
 
-import ./terms { Charges }
+import ../terms { Charges }
 
 pub spec fn Plan.is_settled(
   self,
