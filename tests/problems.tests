@@ -187,3 +187,23 @@ pub fn Problem.cheapest_charge(self, masks: [u64]) -> i128 {
     charges.min() else panic("no bundles is allowed")
   })
 }
+
+// Returns whether an owner of this set is promised their cheapest combination of these bundles.
+pub fn Problem.promises_cheapest(self, owned: u64, masks: [u64]) -> Bool {
+  are_grants_free = @settings.per_grant == 0 and @settings.max_per_owner is none
+  (@mode is :strict and are_grants_free) or masks.count(mask => (mask & owned) != 0) <= 12
+}
+
+pub fn Problem.promises_best_use(self, plan: Plan<Int, u8>) -> Bool {
+  masks = plan.bundles.map(mask_of)
+  @owned.all(owned => @promises_cheapest(owned, masks))
+}
+
+// Each owner has their cheapest combination, and no bundle could go even if its owners switched.
+pub fn Problem.expect_best_use(self, plan: Plan<Int, u8>) {
+  masks = plan.bundles.map(mask_of)
+  expect @cheapest_charge(masks) == plan.total_charge
+  for at in 0..masks.size {
+    expect @cheapest_charge(masks[..at] + masks[at + 1..]) > plan.total_charge
+  }
+}

@@ -1,23 +1,7 @@
 // Checks plans against the spec's words by brute force. A set of items is a mask here, and nothing
 // of the package's is called but `find`.
-import bundles { Charges, Mode, Plan }
+import bundles { Charges, Mode }
 import ./problems { Problem, crowded_problem, mask_of, random_problem }
-
-// Returns the charge for these bundles, if each owner gets the best combination that's allowed.
-fn Problem.lowest_charge(self, masks: [u64]) -> Int {
-  exceptions = @owned.sum(owned => {
-    // A bundle that holds none of an owner's items can't help them.
-    var unions = Set<u64>.of([0])
-    for mask in masks {
-      if (mask & owned) != 0 { unions.extend(unions.map(union => union | mask)) }
-    }
-
-    allowed = unions.keys().filter(union => @mode is :lenient or (union & ~owned) == 0)
-    allowed.map(union => (union ^ owned).count_ones()).min() else panic("no bundles is allowed")
-  })
-
-  @charges.per_bundle * masks.size + @charges.per_exception * exceptions
-}
 
 test "a plan gives each owner their set, and is charged for what it uses" (seed: u32, mode: Mode) {
   problem = random_problem(seed, mode, 20, 40)
@@ -38,15 +22,6 @@ test "a plan gives each owner their set, and is charged for what it uses" (seed:
   expect plan.total_charge == per_bundle * plan.bundles.size + per_exception * exceptions
 }
 
-// Each owner has the best combination, and no bundle could go even if its owners switched.
-fn Problem.expect_best_use(self, plan: Plan<Int, u8>) {
-  masks = plan.bundles.map(mask_of)
-  expect @lowest_charge(masks) == plan.total_charge
-  for at in 0..masks.size {
-    expect @lowest_charge(masks[..at] + masks[at + 1..]) > plan.total_charge
-  }
-}
-
 test "removing a bundle costs more, even if its owners switch to others" (seed: u32, mode: Mode) {
   problem = random_problem(seed, mode, 12, 12)
   problem.expect_best_use(problem.solve())
@@ -55,7 +30,7 @@ test "removing a bundle costs more, even if its owners switch to others" (seed: 
 test "a crowded plan makes the best use of its bundles" (seed: u32, mode: Mode) {
   problem = crowded_problem(seed, mode)
   plan = problem.solve()
-  if mode is :strict or plan.bundles.size <= 12 { problem.expect_best_use(plan) }
+  if problem.promises_best_use(plan) { problem.expect_best_use(plan) }
 }
 
 // Only about one crowded table in 25 needs more than a greedy choice, so a few generated ones
@@ -80,8 +55,7 @@ test "lenient plans make the best use of their bundles, however many only concer
   for seed in 0..150 {
     problem = crowded_problem(u32(seed), :lenient).with_bystanders(12)
     plan = problem.solve()
-    masks = plan.bundles.map(mask_of)
-    if problem.owned.any(owned => masks.count(mask => (mask & owned) != 0) > 12) { continue }
+    if not problem.promises_best_use(plan) { continue }
     problem.expect_best_use(plan)
     checked += 1
   }
@@ -154,8 +128,8 @@ test "the same table gives the same plan, down to its order" (seed: u32, mode: M
 }
 
 // Tries every way to add up to `room` of the masks below `limit` to the chosen bundles.
-fn Problem.optimum(self, chosen: [u64], limit: u64, room: Size) -> Int {
-  var lowest = @lowest_charge(chosen)
+fn Problem.optimum(self, chosen: [u64], limit: u64, room: Size) -> i128 {
+  var lowest = @cheapest_charge(chosen)
   if room == 0 { return lowest }
   for mask in 1..limit {
     lowest = min(lowest, @optimum(chosen + [mask], mask, room - 1))

@@ -20,20 +20,6 @@ fn Problem.expect_to_rival_obvious_plans(self, plan: Plan<Int, u8>) {
   }
 }
 
-// Where it's promised, each owner has their cheapest combination, and no bundle could go even if
-// its owners switched.
-fn Problem.expect_best_use(self, plan: Plan<Int, u8>) {
-  masks = plan.bundles.map(mask_of)
-  is_small = @owned.all(owned => masks.count(mask => (mask & owned) != 0) <= 12)
-  are_grants_free = @settings.per_grant == 0 and @settings.max_per_owner is none
-  if not (is_small or (@mode is :strict and are_grants_free)) { return }
-
-  expect @cheapest_charge(masks) == plan.total_charge
-  for at in 0..masks.size {
-    expect @cheapest_charge(masks[..at] + masks[at + 1..]) > plan.total_charge
-  }
-}
-
 // Checks the plans of both modes.
 fn Problem.expect_every_rule(self) {
   var totals = List<i128>()
@@ -43,7 +29,7 @@ fn Problem.expect_every_rule(self) {
     problem.expect_sound(plan)
     problem.expect_everything_to_pay(plan)
     problem.expect_to_rival_obvious_plans(plan)
-    problem.expect_best_use(plan)
+    if problem.promises_best_use(plan) { problem.expect_best_use(plan) }
     totals.push(plan.total_charge)
   }
 

@@ -56,9 +56,8 @@ fn Problem.expect_little_change(self, before: Plan<Int, u8>, after: Plan<Int, u8
 
 // Returns what the owner's cheapest combination costs, or none where that isn't promised.
 fn Problem.promised_charge(self, plan: Plan<Int, u8>, owner: Int) -> i128? {
-  masks = plan.bundles.map(mask_of).filter(mask => (mask & @owned[owner]) != 0)
-  are_grants_free = @settings.per_grant == 0 and @settings.max_per_owner is none
-  if masks.size > 12 and not (@mode is :strict and are_grants_free) { return none }
+  masks = plan.bundles.map(mask_of)
+  if not @promises_cheapest(@owned[owner], masks) { return none }
   Problem { ..self, owned: [@owned[owner]] }.cheapest_charge(masks) - @charge(masks.size, 0, 0)
 }
 
