@@ -2,7 +2,7 @@
 // It takes over half an hour: `stet build slow/shapes.stet -o tmp/shapes && tmp/shapes`.
 import bundles { Charges, Settings }
 import random
-import /test/tables { check, table_of }
+import /test/tables { check_search, table_of }
 
 const size = 300
 
@@ -13,7 +13,7 @@ fn sweep(name: Str, items: Size, has: fn(Int, Int) -> Bool) {
   while per_bundle < 1000 {
     start = Clock.monotonic()
     charges = Charges { per_bundle, per_exception: 2 }
-    check("{name}, at {per_bundle} a bundle", owners, charges, per_bundle * size)
+    check_search("{name}, at {per_bundle} a bundle", owners, charges, per_bundle * size)
     slowest = max(slowest, Clock.monotonic() - start)
     per_bundle += 1 + per_bundle / 4
   }
@@ -40,7 +40,7 @@ fn slowest_with_settings(name: Str, owners: Map<Int, Set<Int>>) -> Duration {
     for per_bundle in [1, 9, 60, 300] {
       start = Clock.monotonic()
       charges = Charges { per_bundle: Size(per_bundle), per_exception: 3 }
-      check(
+      check_search(
         "{name}, at {per_bundle} a bundle, with {settings}",
         owners,
         charges,

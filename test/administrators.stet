@@ -1,7 +1,7 @@
 // Times searches of small tables in which a few owners have very many items, in the built package.
 import bundles { Charges, Settings }
 import random
-import ./tables { check, share_of, sparse_table }
+import ./tables { check_search, share_of, sparse_table }
 
 const usual = Charges { per_bundle: 3, per_exception: 1 }
 
@@ -22,16 +22,26 @@ fn check_drawn_table(seed: Int, settings: Settings) {
   }
 
   no_bundles = table.values().sum(items => items.size)
-  check("table {seed}, with {settings}", table, usual, no_bundles, settings, 30s)
+  check_search("table {seed}, with {settings}", table, usual, no_bundles, settings, 30s)
 }
 
 pub fn check_one_administrator(time_with_a_limit: Duration) {
   var table = sparse_table(500, 1500)
   table[500] = share_of(table, 100)
-  check("one has everything, and grants cost", table, usual, 2004, Settings { per_grant: 1 }, 10s)
+
+  // Each plan may cost as much as a bundle for each of the 501 owners, with its grant.
+  charged = Settings { per_grant: 1 }
+  check_search("one has everything, and grants cost", table, usual, 501 * (3 + 1), charged, 10s)
 
   limited = Settings { max_per_owner: 100 }
-  check("one has everything, and 100 each", table, usual, 1503, limited, time_with_a_limit)
+  check_search(
+    "one has everything, and 100 each",
+    table,
+    usual,
+    501 * 3,
+    limited,
+    time_with_a_limit,
+  )
 }
 
 fn main() {

@@ -3,7 +3,7 @@
 import bundles { Charges, Mode, Settings }
 import random
 import /bench/planted { Recipe, plant }
-import ./plans { check }
+import ./plans { fail_unless }
 
 pub data Terms { per_bundle: Size, mode: Mode, settings: Settings = Settings {} }
 
@@ -16,13 +16,15 @@ fn Terms.search(self, table: Map<Int, Set<Int>>) -> (Duration, i128) {
   (Clock.monotonic() - start, plan.total_charge)
 }
 
-// `earlier_total` is what the plan came to when the search took far longer.
+// `reference_total` is what a search comes to if it takes no shortcut for the baseline, as when
+// `least_rows` in src/baseline.stet is raised past the table's size. The shortcuts may cost 5%
+// more.
 pub fn check_baseline(
   owners: Size,
   seed: Int,
   baseline: Baseline,
   terms: Terms,
-  earlier_total: Int,
+  reference_total: Int,
 ) {
   var table = copy plant(Recipe { owners, items: 1000, packs: 50, noise: 0.01 }, seed).owners
   (without, _) = terms.search(table)
@@ -37,8 +39,8 @@ pub fn check_baseline(
   (elapsed, total) = terms.search(table)
   name = "{owners} owners, {baseline}, {terms}"
   Console.print("{name}: {without.ms()} ms without, and {elapsed.ms()} ms with, for {total}")
-  check(name, "it took {elapsed}, against {without}", elapsed <= without * 3)
-  check(name, "the total is {total}", 100 * total <= 105 * earlier_total)
+  fail_unless(name, "it took {elapsed}, against {without}", elapsed <= without * 3)
+  fail_unless(name, "the total is {total}", 100 * total <= 105 * reference_total)
 }
 
 // Draws the size of the baseline, the charge and the mode, with more or less noise.
@@ -54,7 +56,8 @@ pub fn check_drawn_baseline(seed: Size) {
     mode: if rng.chance(0.5) { :strict } else { :lenient },
   }
 
-  check_baseline(2000, seed, baseline, terms, [4019, 2210, 3995, 3787][seed])
+  reference_totals = [4019, 2210, 3995, 3787]
+  check_baseline(2000, seed, baseline, terms, reference_totals[seed])
 }
 
 // slow/baselines.stet has the cases that take longer.

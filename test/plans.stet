@@ -2,7 +2,7 @@
 import bundles { Assignment, Charges, Plan, Settings }
 import ./tables { Failed }
 
-pub fn check(name: Str, problem: Str, is_fine: Bool) {
+pub fn fail_unless(name: Str, problem: Str, is_fine: Bool) {
   if not is_fine { fail Failed { name, problem } }
 }
 

@@ -26,7 +26,7 @@ pub data Failed { name: Text, problem: Text }
 
 // Fails if the plan costs over `most`, or finding it goes over the limits. The usual one on time
 // leaves room for a machine that's several times slower.
-pub fn check(
+pub fn check_search(
   name: Str,
   owners: Map<Int, Set<Int>>,
   charges: Charges,

@@ -1,7 +1,7 @@
 // Times updates to plans for thousands of owners, in the built package.
 import bundles { Assignment, Charges, Mode, Plan, Settings }
 import /bench/planted { Recipe, plant }
-import ./plans { bundle_each, check, timed }
+import ./plans { bundle_each, fail_unless, timed }
 import ./tables { share_of, sparse_table }
 
 fn add_a_hundred(owners: Size, mode: Mode) {
@@ -19,13 +19,13 @@ fn add_a_hundred(owners: Size, mode: Mode) {
     plan
   })
 
-  check(name, "an owner is missing", last.assignments.keys() == table.keys())
+  fail_unless(name, "an owner is missing", last.assignments.keys() == table.keys())
   check_that_others_stay(name, first, last)
 }
 
 fn check_that_others_stay(name: Str, first: Plan<Int, Int>, last: Plan<Int, Int>) {
-  check(name, "the bundles changed", last.bundles == first.bundles)
-  check(
+  fail_unless(name, "the bundles changed", last.bundles == first.bundles)
+  fail_unless(
     name,
     "an owner changed",
     first.assignments.all((owner, given) => last.assignments[owner] == given),
@@ -35,18 +35,21 @@ fn check_that_others_stay(name: Str, first: Plan<Int, Int>, last: Plan<Int, Int>
 const usual = Charges { per_bundle: 3, per_exception: 1 }
 const charged = Settings { per_grant: 1 }
 
-// `totals` has what it came to for all of the items and for 80%, when the choice took far longer.
+// Adds an owner of all the items, and one of 80%. The `reference_totals` are what those come to if
+// a WideChooser never takes over, as when the limits in src/choosing/width.stet are lifted. Handing
+// over may cost 5% more.
 fn add_an_administrator(
   table: Map<Int, Set<Int>>,
   plan: Plan<Int, Int>,
   mode: Mode,
-  totals: [Int; 2],
+  reference_totals: [Int; 2],
 ) {
   for at, percent in [100, 80] {
     name = "an owner of {percent}% on top of {table.size}, {mode.name}"
     items = share_of(table, percent)
     joined = timed(name, 1s, () => plan.updated(-1, items, usual, mode, charged))
-    check(name, "the total is {joined.total_charge}", 100 * joined.total_charge <= 105 * totals[at])
+    total = joined.total_charge
+    fail_unless(name, "the total is {total}", 100 * total <= 105 * reference_totals[at])
     check_that_others_stay(name, plan, joined)
   }
 }
@@ -54,10 +57,10 @@ fn add_an_administrator(
 fn add_administrators() {
   table = sparse_table(3000, 7000)
   plan = bundles.find(table, usual, :strict, charged)
-  check(
+  fail_unless(
     "3000 owners",
     "the plan isn't a bundle each",
-    plan.bundles.size == 3000 and plan.total_charge == 12_000,
+    plan.bundles.size == 3000 and plan.total_charge == 3000 * (3 + 1),
   )
   add_an_administrator(table, plan, :strict, [13_395, 15_368])
 
@@ -84,13 +87,13 @@ fn drop_every_bundle(teams: Size, mode: Mode) {
   }
 
   left = timed(name, 1s, () => plan.updated(0, Set(), charges, mode))
-  check(name, "a bundle was kept", left.bundles.is_empty())
-  check(name, "the total is wrong", left.total_charge == 3 * (teams + 5000))
+  fail_unless(name, "a bundle was kept", left.bundles.is_empty())
+  fail_unless(name, "the total is wrong", left.total_charge == 3 * (teams + 5000))
 
   // Here the owner would keep every bundle, in lenient mode, but each saves too little.
   fewer = Set.of(all.flat_map(team => plan.bundles[team].keys()[1..]))
   changed = timed("{name}, less a third", 1s, () => plan.updated(0, fewer, charges, mode))
-  check(name, "a bundle was kept", changed.bundles.is_empty())
+  fail_unless(name, "a bundle was kept", changed.bundles.is_empty())
 }
 
 fn main() {

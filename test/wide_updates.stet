@@ -1,7 +1,7 @@
 // Times updates in which the owner has very many items, to plans of several shapes for 5,000
 // owners.
 import bundles { Charges, Mode, Plan, Settings }
-import ./plans { bundle_each, check, exact_plan, timed }
+import ./plans { bundle_each, exact_plan, fail_unless, timed }
 import ./tables { share_of, sparse_table }
 
 const owners = 5000
@@ -71,7 +71,7 @@ fn with_bundles_to_replace(settings: Settings, mode: Mode) {
   everything = Set.of(List.filled_by(5 * groups, item => Int(item)))
   name = "bundles to replace, {mode.name}, with {settings}"
   changed = timed(name, 1s, () => plan.updated(0, everything, charges, mode, settings))
-  check(
+  fail_unless(
     name,
     "the total is {changed.total_charge}",
     changed.total_charge == groups * (14 + 4 * settings.per_grant),
