@@ -102,6 +102,7 @@ fn Plan.drop_each(
 
   var losers = Set<Size>(), has_dropped = false
   for at, bundle in reverse suspects {
+    // A caller's program proves this again for its own types, so it's spelled out.
     invariant @assignments.keys() == old @assignments.keys()
     invariant if was_mid_update {
       @uses_only(kept) and @narrows(old self) and @pays_except_for(losers, update.policy)

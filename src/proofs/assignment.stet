@@ -162,6 +162,7 @@ pub proof fn only_one_is_lost<Item: Key + Copy>(
   claim after.added.size + after.withheld.size
     == before.added.size + before.withheld.size + before.saving_from(bundle, bundles)
 
+  // The bundles that are left supply just what the others did.
   prove every item: Item {
     supplies(bundles, after.bundles, item) == before.others_supply(item, bundle, bundles)
   }

@@ -56,6 +56,7 @@ pub proof fn renumbering_is_harmless<Item: Key + Copy>(
     after.saving_from(at, remaining) == before.saving_from(kept[at], bundles)
       and after.grants_of(at) == before.grants_of(kept[at])
   } by {
+    // The owner had the bundle once or not at all, and still does.
     granted_at_most_once(before, kept[at])
 
     sum_same(
