@@ -2,7 +2,7 @@
 part of plan
 
 import ./assignment { is_ascending, is_cut }
-import ./choosing/for_update as cheapest { cheapest_picks }
+import ./choosing/for_update { cheapest_picks }
 import ./grantees { Grantees }
 import ./terms { Settings }
 
